@@ -1,0 +1,15 @@
+# Notes
+
+## Open questions about the spec
+- **What makes a telescope "more sensitive"?** Here, a fainter `--faint-limit`. The sizes of the errors are separate options, and don't change with the limit or with a star's brightness, since the spec lets noise depend only on a star's number and the seed. Limits apply to what was measured, so a smaller `--magnitude-error` can remove a star that noise had carried over the limit. That isn't counted as more sensitive.
+- **What is a star's number?** Here, its `id` if the file has that column, and otherwise its line, counting from 1 below the header.
+- **Is a damaged row a missed star?** Here it isn't. It stops the run, because a report on part of a galaxy would look like a report on all of it.
+
+## Rules that must always hold
+1. Every star that I supply is either in the catalog or counted under exactly one reason for being missed.
+2. A star's noise depends only on its number and the seed: not on the other stars, their order, the telescope's limits or the number of cores.
+3. Making the telescope more sensitive never removes a star from my catalog.
+4. A star is cataloged exactly when what was measured of it is within the survey's limits.
+5. Positions, brightnesses and motions are what the observer would really see, and dust never brightens a star.
+6. The bias that I'm shown comes from the missing stars alone.
+7. A run that fails never leaves a catalog file that looks complete, and no run overwrites my stars.
