@@ -1,0 +1,101 @@
+// Where a star is on the observer's sky, how it moves there, and how bright it would look through
+// empty space. Nothing here branches or calls out, so it all runs in vector lanes.
+import ./stars { Star, Vector }
+
+const sun_absolute_magnitude = 4.83  // In the V band.
+const km_per_s_in_au_per_year = 4.740470463533348
+const magnitudes_per_e_fold = 1.0857362047581296  // 2.5 / ln 10
+
+// A star that's nearer than this, in kpc, is at the observer, and so isn't anywhere on the sky.
+const min_distance = 1e-100
+
+// Longitude 0 is along (`forward_x`, `forward_y`), and latitude 90 is along +z.
+pub type Observer {
+  pub readonly position: Vector,
+  velocity: Vector,
+  forward_x: F64,
+  forward_y: F64,
+}
+
+// The observer faces the galaxy's axis, or faces +x if she's on it.
+pub fn Observer.new(position: Vector, velocity: Vector) -> Observer {
+  radius = position.x.hypot(position.y)
+  if radius < min_distance {
+    return Observer { position, velocity, forward_x: 1.0, forward_y: 0.0 }
+  }
+
+  Observer { position, velocity, forward_x: -position.x / radius, forward_y: -position.y / radius }
+}
+
+// A direction, as the cosines and sines of its longitude and latitude.
+pub data Direction { cos_l: F64, sin_l: F64, cos_b: F64, sin_b: F64 }
+
+// If the star is at the observer, its direction, magnitude and motions on the sky are NaN.
+pub data View {
+  distance: F64,  // kpc
+  direction: Direction,
+  magnitude: F64,        // It's infinite for a star that gives no light.
+  motion_l: F64,         // mas/yr toward greater longitude, along a great circle
+  motion_b: F64,         // mas/yr toward greater latitude
+  radial_velocity: F64,  // km/s away from the observer
+  speed: F64,            // km/s relative to the observer
+}
+
+pub inline fn Observer.view(self, star: Star) -> View {
+  offset = @relative(star.position, @position)
+  velocity = @relative(star.velocity, @velocity)
+  in_plane_squared = offset.x * offset.x + offset.y * offset.y
+  in_plane = in_plane_squared.sqrt()
+  distance = (in_plane_squared + offset.z * offset.z).sqrt()
+  per_distance = if distance < min_distance { F64.nan() } else { 1.0 / distance }
+
+  // Every longitude meets at a pole, where we use 0.
+  is_at_pole = in_plane_squared < F64.smallest_normal()
+  per_in_plane = 1.0 / in_plane
+  cos_l = if is_at_pole { 1.0 } else { offset.x * per_in_plane }
+  sin_l = if is_at_pole { 0.0 } else { offset.y * per_in_plane }
+  (cos_b, sin_b) = (in_plane * per_distance, offset.z * per_distance)
+
+  outward = velocity.x * cos_l + velocity.y * sin_l
+  mas_per_year = per_distance * (1.0 / km_per_s_in_au_per_year)
+  View {
+    distance,
+    direction: Direction { cos_l, sin_l, cos_b, sin_b },
+    magnitude: apparent_magnitude(star.luminosity, per_distance),
+    motion_l: (velocity.y * cos_l - velocity.x * sin_l) * mas_per_year,
+    motion_b: (velocity.z * cos_b - outward * sin_b) * mas_per_year,
+    radial_velocity: outward * cos_b + velocity.z * sin_b,
+    speed: (velocity.x * velocity.x + velocity.y * velocity.y + velocity.z * velocity.z).sqrt(),
+  }
+}
+
+// Returns `to - from`, in axes whose x points to longitude 0 and whose y points to longitude 90.
+inline fn Observer.relative(self, to: Vector, from: Vector) -> Vector {
+  (x, y) = (to.x - from.x, to.y - from.y)
+  Vector {
+    x: x * @forward_x + y * @forward_y,
+    y: y * @forward_x - x * @forward_y,
+    z: to.z - from.z,
+  }
+}
+
+// The Sun has its absolute magnitude at 0.01 kpc. Taking the square root of the flux keeps the
+// product within a float's range for every luminosity and distance, so one logarithm is enough.
+inline fn apparent_magnitude(luminosity: F64, per_distance: F64) -> F64 {
+  root_flux = luminosity.sqrt() * 0.01 * per_distance
+  sun_absolute_magnitude - 2.0 * magnitudes_per_e_fold * root_flux.ln()
+}
+
+// Returns the longitude, from 0 up to 360, and the latitude, in degrees, of the point that's offset
+// from this direction by the given radians. The step is taken in the plane that touches the sky
+// here, so it can cross a pole.
+pub inline fn Direction.angles(self, along_l: F64, along_b: F64) -> (F64, F64) {
+  outward = @cos_b - along_b * @sin_b
+  up = @sin_b + along_b * @cos_b
+  x = outward * @cos_l - along_l * @sin_l
+  y = outward * @sin_l + along_l * @cos_l
+  signed = y.atan2(x).to_degrees()
+  longitude = if signed < 0.0 { signed + 360.0 } else { signed }
+  latitude = up.atan2((outward * outward + along_l * along_l).sqrt()).to_degrees()
+  (if longitude == 360.0 { 0.0 } else { longitude }, latitude)
+}
