@@ -1,0 +1,55 @@
+import math
+
+fn deviates_at(noise: Noise, lane: Lane) -> List<F64> {
+  Channel.all.map(channel => noise.get(channel, lane))
+}
+
+fn alone(number: u64, seed: u64) -> List<F64> {
+  deviates_at(Noise.draw([number; block_size], 1, seed), 0)
+}
+
+test "a star's noise is the same in any lane, beside any other stars" (
+  number: u64,
+  seed: u64,
+  lane: Lane,
+  other: u64,
+) {
+  var numbers = [u64(0); block_size]
+  for i in 0..block_size { numbers[i] = other +% u64(i) }
+  numbers[lane] = number
+  expect deviates_at(Noise.draw(numbers, block_size, seed), lane) == alone(number, seed)
+}
+
+test "another seed or number gives other noise" (number: u64, seed: u64) {
+  expect alone(number, seed) != alone(number +% 1, seed)
+  expect alone(number, seed) != alone(number, seed +% 1)
+  expect alone(number +% 1, seed) != alone(number, seed +% 1)
+}
+
+test "the ends of the hash's range give finite deviates" {
+  (first, second) =
+    normal_pair(each(u32(0), u32.max_value()), each(u32(0), 1 << 31, u32.max_value()))
+  expect first.abs() <= 6.7 and second.abs() <= 6.7
+}
+
+test "the channels are standard normal, and independent of each other and of the next star" {
+  var rows = List<List<F64>>(), numbers = [u64(0); block_size]
+  for block in 0..160 {
+    for lane in 0..block_size { numbers[lane] = u64(block * block_size + lane) }
+    noise = Noise.draw(numbers, block_size, 0)
+    for lane in 0..block_size { rows.push(deviates_at(noise, lane)) }
+  }
+
+  // Each tolerance is at least four standard errors.
+  n = F64(rows.size)
+  for a in 0..Channel.all.size {
+    expect (math.sum_of(rows, row => row[a]) / n).is_near(0.0, 0.03)
+    expect (F64(rows.count(row => row[a].abs() > 2.0)) / n).is_near(0.0455, 0.006)
+    for b in 0..Channel.all.size {
+      covariance = math.sum_of(rows, row => row[a] * row[b]) / n
+      expect covariance.is_near(if a == b { 1.0 } else { 0.0 }, 0.04)
+      with_next = math.sum_of_pairs(rows[1..], rows[..rows.size - 1], (x, y) => x[a] * y[b]) / n
+      expect with_next.is_near(0.0, 0.03)
+    }
+  }
+}
