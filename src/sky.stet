@@ -30,13 +30,16 @@ pub fn Observer.new(position: Vector, velocity: Vector) -> Observer {
 // A direction, as the cosines and sines of its longitude and latitude.
 pub data Direction { cos_l: F64, sin_l: F64, cos_b: F64, sin_b: F64 }
 
-// If the star is at the observer, its direction, magnitude and motions on the sky are NaN.
+// If the star is at the observer, it has only a distance and a speed, and its other numbers are
+// NaN.
 pub data View {
   distance: F64,  // kpc
+  parallax: F64,  // mas
   direction: Direction,
   magnitude: F64,        // It's infinite for a star that gives no light.
   motion_l: F64,         // mas/yr toward greater longitude, along a great circle
   motion_b: F64,         // mas/yr toward greater latitude
+  proper_motion: F64,    // mas/yr in all
   radial_velocity: F64,  // km/s away from the observer
   speed: F64,            // km/s relative to the observer
 }
@@ -57,13 +60,17 @@ pub inline fn Observer.view(self, star: Star) -> View {
   (cos_b, sin_b) = (in_plane * per_distance, offset.z * per_distance)
 
   outward = velocity.x * cos_l + velocity.y * sin_l
+  along_l = velocity.y * cos_l - velocity.x * sin_l
+  along_b = velocity.z * cos_b - outward * sin_b
   mas_per_year = per_distance * (1.0 / km_per_s_in_au_per_year)
   View {
     distance,
+    parallax: per_distance,
     direction: Direction { cos_l, sin_l, cos_b, sin_b },
     magnitude: apparent_magnitude(star.luminosity, per_distance),
-    motion_l: (velocity.y * cos_l - velocity.x * sin_l) * mas_per_year,
-    motion_b: (velocity.z * cos_b - outward * sin_b) * mas_per_year,
+    motion_l: along_l * mas_per_year,
+    motion_b: along_b * mas_per_year,
+    proper_motion: (along_l * along_l + along_b * along_b).sqrt() * mas_per_year,
     radial_velocity: outward * cos_b + velocity.z * sin_b,
     speed: (velocity.x * velocity.x + velocity.y * velocity.y + velocity.z * velocity.z).sqrt(),
   }
