@@ -1,0 +1,104 @@
+// Applies the survey's limits to what was measured, and gives each star its one fate.
+import ./measure { Measurements }
+import ./stars { Lane }
+
+// Both ends are included.
+pub data Span { from: F64, to: F64 }
+
+pub data Limits {
+  faint: F64,        // the greatest magnitude that's detected
+  bright: F64,       // the least magnitude that doesn't saturate the detector
+  longitudes: Span,  // If `from` is above `to`, the field runs through 360.
+  latitudes: Span,
+}
+
+// A star that's missed in several ways counts under the first.
+pub table Fate   | label: Str {
+  cataloged      | "cataloged"
+  at_observer    | "missed: at the observer"
+  outside_field  | "missed: outside the field"
+  too_bright     | "missed: too bright"
+  too_faint      | "missed: too faint"
+  hidden_by_dust | "missed: hidden by dust"
+}
+
+// The measurements that the limits apply to. The magnitude is NaN for a star at the observer.
+pub data Detection { longitude: F64, latitude: F64, magnitude: F64, dust_free_magnitude: F64 }
+
+pub inline fn detection(measured: Measurements, lane: Lane) -> Detection {
+  Detection {
+    longitude: measured.reading(:longitude, lane),
+    latitude: measured.reading(:latitude, lane),
+    magnitude: measured.reading(:magnitude, lane),
+    dust_free_magnitude: measured.dust_free_magnitudes[lane],
+  }
+}
+
+spec fn is_in_field(limits: Limits, star: Detection) -> Bool {
+  Span { from, to } = limits.longitudes
+  limits.latitudes.from <= star.latitude <= limits.latitudes.to
+    and if from > to {
+      star.longitude >= from or star.longitude <= to
+    } else {
+      from <= star.longitude <= to
+    }
+}
+
+pub spec fn is_within(limits: Limits, star: Detection) -> Bool {
+  is_in_field(limits, star) and limits.bright <= star.magnitude <= limits.faint
+}
+
+pub inline fn Limits.fate(self, star: Detection) -> Fate {
+  claim (result == :cataloged) == is_within(self, star)
+
+  // No star is counted under a reason that isn't true of it.
+  claim (result == :at_observer) == star.magnitude.is_nan()
+  claim if result == :outside_field { not is_in_field(self, star) }
+  claim if result == :too_bright { not (star.magnitude >= @bright) }
+  claim if result == :too_faint {
+    not (star.magnitude <= @faint or star.dust_free_magnitude <= @faint)
+  }
+
+  claim if result == :hidden_by_dust { star.dust_free_magnitude <= @faint < star.magnitude }
+
+  if star.magnitude.is_nan() { return :at_observer }
+  if not @covers(star.longitude, star.latitude) { return :outside_field }
+  if not (star.magnitude >= @bright) { return :too_bright }
+  if star.magnitude <= @faint { return :cataloged }
+  if star.dust_free_magnitude <= @faint { :hidden_by_dust } else { :too_faint }
+}
+
+inline fn Limits.covers(self, longitude: F64, latitude: F64) -> Bool {
+  (is_after, is_before) = (longitude >= @longitudes.from, longitude <= @longitudes.to)
+  has_longitude = if @longitudes.from > @longitudes.to {
+    is_after | is_before
+  } else {
+    is_after & is_before
+  }
+
+  has_longitude & (latitude >= @latitudes.from) & (latitude <= @latitudes.to)
+}
+
+// Returns the fate of each star in a block.
+pub simd fn Limits.fates(self, measured: Measurements) -> List<Fate> {
+  claim result.size == measured.count
+  claim every lane in 0..measured.count { result[lane] == @fate(detection(measured, lane)) }
+
+  var fates = List.filled(measured.count, Fate.cataloged)
+  for lane in 0..measured.count { fates[lane] = @fate(detection(measured, lane)) }
+  fates
+}
+
+pub proof fn a_more_sensitive_telescope_loses_no_star(
+  limits: Limits,
+  fainter: F64,
+  measured: Measurements,
+) {
+  require fainter >= limits.faint
+
+  claim every lane in 0..measured.count {
+    if limits.fates(measured)[lane] == :cataloged {
+      Limits { ..limits, faint: fainter }.fates(measured)[lane] == :cataloged
+    }
+  }
+}
