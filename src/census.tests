@@ -1,0 +1,53 @@
+expect Fate.all.size == fate_count
+
+// Each star's truths are its value times 1, 2, 3 and so on. The unused lanes hold leftovers.
+fn add_stars(edit census: Census, galaxy: [(Fate, F64)]) {
+  var measured = Measurements { count: galaxy.size, truths: [[999.0; block_size]; truth_count] }
+  for lane, (_, value) in galaxy {
+    for i in 0..truth_count { measured.truths[i][lane] = value * F64(i + 1) }
+  }
+
+  census.add(measured, galaxy.map(star => star.0))
+}
+
+fn plain_mean(values: [F64]) -> F64? {
+  var sum = 0.0
+  for value in values { sum += value }
+  if values.is_empty() { none } else { sum / F64(values.size) }
+}
+
+test "a census in parts matches plain counts and averages" (parts: List<List<(Fate, i16)>>) {
+  var census = Census(), galaxy = List<(Fate, F64)>()
+  for part in parts {
+    some_stars = part.map(((fate, value)) => (fate, F64(value)))
+    var partial = Census()
+    for block in some_stars.chunks(block_size) { add_stars(edit partial, block) }
+    census.merge(partial)
+    galaxy.extend(some_stars)
+  }
+
+  expect census.counts.stars == galaxy.size
+  for fate in Fate.all {
+    expect census.counts.of(fate) == galaxy.count(star => star.0 == fate)
+  }
+
+  for truth in Truth.all {
+    scale = F64(Int(truth) + 1)
+    cataloged = galaxy.filter(star => star.0 == :cataloged).map(star => star.1 * scale)
+    missed = galaxy.filter(star => star.0 != :cataloged).map(star => star.1 * scale)
+    expect census.cataloged(truth).value() == plain_mean(cataloged)
+    expect census.missed(truth).value() == plain_mean(missed)
+  }
+}
+
+test "a star that lacks a property is counted, but left out of that average" {
+  var census = Census()
+  add_stars(edit census, [
+    (:at_observer, F64.nan()),
+    (:too_faint, F64.infinity()),
+    (:too_faint, 3.0),
+  ])
+  expect census.counts.stars == 3
+  expect census.missed(:distance).value() == 3.0
+  expect census.cataloged(:distance).value() is none
+}
