@@ -1,0 +1,70 @@
+import ./stars { Star, Vector }
+
+const plain_header = "x,y,z,vx,vy,vz,luminosity"
+
+fn read_stars(header: Str, rows: [u8]) -> List<Star> {
+  var found = List<Star>()
+  Header.parse(header, 1).each_block(rows, 2, block => {
+    for lane in 0..block.count { found.push(block.star(lane)) }
+  })
+
+  found
+}
+
+fn star_numbered(number: u64) -> Star {
+  Star {
+    number,
+    position: Vector { x: 1.0, y: -2.5, z: 0.003 },
+    velocity: Vector { x: 40.0, y: 0.5, z: -6.0 },
+    luminosity: 7.0,
+  }
+}
+
+fn problem_in(header: Str, rows: Str) -> Text {
+  _ = read_stars(header, rows) catch e { return "{e}" }
+  "none"
+}
+
+test "a star's number is its line below the header, even after a blank line" {
+  rows = "1,-2.5,3e-3,+4E1,.5,-6.,7\r\n \n1.0, -2.50 ,0.003,\"40\",0.5,-6,7"
+  expect read_stars(plain_header, rows) == [star_numbered(1), star_numbered(3)]
+  expect read_stars(plain_header, "").is_empty()
+}
+
+test "columns come in any order, an id is the number, and others are ignored" {
+  header = `"Luminosity", name ,vz,vy,vx,ID,z,y,x,name`
+  rows = `7,"a ""big"", red one",-6,0.5,40,18446744073709551615,0.003,-2.5,1,`
+  expect read_stars(header, rows) == [star_numbered(u64.max_value())]
+}
+
+test "no star is lost at the edge of a block" {
+  count = each(127, 128, 129, 256, 257)
+  found = read_stars(plain_header, "1,-2.5,0.003,40,0.5,-6,7\n".repeat(count))
+  expect found == List.filled_by(count, i => star_numbered(u64(i + 1)))
+}
+
+test problem_in {
+  "x,y,z,vx,vy,vz", ""                      => "line 1: the header has no column named luminosity"
+  "x,y,z,X", ""                             => "line 1: the header has two columns named x"
+  "{plain_header},age\r1,2,3,4,5,6,7,8", "" => "line 1: lines have to end with LF or CR LF"
+  plain_header, "1,2,3,4,5,6,7\n\n1,2,3"    => "line 4: expected 7 cells, but found 3"
+  plain_header, "1,2,3,4,5,6,7,\n"          => "line 2: expected 7 cells, but found 8"
+  plain_header, "# late comment"            => "line 2: expected 7 cells, but found 1"
+  plain_header, "1,nan,3,4,5,6,7"           => "line 2: y isn't a finite number"
+  plain_header, "1,2,,4,5,6,7"              => "line 2: z isn't a finite number"
+  plain_header, "1,2,3,1e999,5,6,7"         => "line 2: vx isn't a finite number"
+  plain_header, "1,2,3,4,-2e100,6,7"        => "line 2: vy is more than 1e100 in size"
+  plain_header, "1,2,3,4,5,6,-1"            => "line 2: luminosity is negative"
+  plain_header, "1,2,3,4,5,-1e100,0"        => "none"
+  plain_header, "1,2,3,4,5,6,\"7\n\""       => "line 2: a quoted cell has to end with its quote, on the same line"
+  plain_header, "1,2,3,4,5,\"6\"6,7"        => "line 2: a quoted cell has to end with its quote, on the same line"
+  "{plain_header},id", "1,2,3,4,5,6,7,-1"   => "line 2: id has to be a whole number from 0 to 18446744073709551615"
+}
+
+test "a damaged row is read or refused, and never dropped" (position: u16, new_byte: u8?) {
+  var rows = copy "9,\"a,b\",1.5,-2,3e-2,4,5,6,7\n10,c,1.25,2,3,4,5,6,7.125\r\n".bytes
+  at = Int(position) % rows.size
+  if new_byte is some(byte) { rows[at] = byte } else { rows.truncate(at) }
+  found = read_stars("id,name,{plain_header}", rows) catch _ { return }
+  expect found.size == rows.lines().count(line => not line.trim().is_empty())
+}
