@@ -129,6 +129,8 @@ fn split_cells(row: [u8]) -> List<[u8]>? {
 }
 
 fn closing_quote(cell: [u8]) -> Int? {
+  claim if result is some(found) { 1 <= found < cell.size }
+
   var at = 1
   loop {
     at += try cell[at..].find('"')
