@@ -1,0 +1,76 @@
+// Shows where the stars went, and how the missing ones bias the catalog's averages.
+import unicode
+import ./census { Census, Counts }
+import ./measure { Truth }
+import ./selection { Fate }
+
+// A star can be coming or going and a magnitude is a logarithm, so a percentage of their means
+// would say nothing.
+table row_for(truth: Truth) -> (Str, Bool) {
+  :distance        => ("distance (kpc)", true)
+  :height          => ("height |z| (kpc)", true)
+  :luminosity      => ("luminosity (Suns)", true)
+  :magnitude       => ("apparent magnitude", false)
+  :extinction      => ("extinction (mag)", true)
+  :proper_motion   => ("proper motion (mas/yr)", true)
+  :radial_velocity => ("radial velocity (km/s)", false)
+  :speed           => ("relative speed (km/s)", true)
+}
+
+const nothing = "-"
+
+pub fn describe(census: Census) -> Text {
+  "{counts_table(census.counts)}\n{averages_table(census)}"
+}
+
+fn counts_table(counts: Counts) -> Text {
+  var rows: List<List<Text>> = [["Stars", counts.stars.with_commas()]]
+  for fate in Fate.all {
+    count = counts.of(fate)
+    share = if counts.stars == 0 {
+      nothing
+    } else {
+      "{(100.0 * F64(count) / F64(counts.stars)).to_fixed(2)}%"
+    }
+
+    rows.push(["  {fate.label}", count.with_commas(), share])
+  }
+
+  unicode.format_table(rows, [:left, :right, :right])
+}
+
+fn averages_table(census: Census) -> Text {
+  var rows: List<List<Text>> = [["True averages", "all stars", "cataloged", "missed", "bias"]]
+  for truth in Truth.all {
+    (label, has_percentage) = row_for(truth)
+    (cataloged, missed) = (census.cataloged(truth), census.missed(truth))
+    everyone = cataloged.plus(missed).value()
+    var row: List<Text> = [
+      "  {label}",
+      mean_text(everyone),
+      mean_text(cataloged.value()),
+      mean_text(missed.value()),
+    ]
+    if everyone is some(whole) and cataloged.value() is some(seen) {
+      row.push(signed(seen - whole, 4))
+      if has_percentage and whole > 0.0 { row.push("{signed(100.0 * (seen - whole) / whole, 1)}%") }
+    } else {
+      row.push(nothing)
+    }
+
+    rows.push(row)
+  }
+
+  unicode.format_table(rows, [:left, :right, :right, :right, :right, :right])
+}
+
+fn mean_text(mean: F64?) -> Text {
+  if mean is some(value) { fixed(value, 4) } else { nothing }
+}
+
+fn signed(value: F64, places: Int) -> Text {
+  if value.round_to(places) > 0.0 { "+{fixed(value, places)}" } else { fixed(value, places) }
+}
+
+// Adding 0 turns -0 into 0.
+fn fixed(value: F64, places: Int) -> Text { (value.round_to(places) + 0.0).to_fixed(places) }
