@@ -1,0 +1,74 @@
+// The command line, and the survey that it describes.
+import cli
+import ./dust { Dust }
+import ./measure { Errors, Scene }
+import ./selection { Limits, Span }
+import ./sky { Observer }
+import ./stars { Vector, max_number }
+import ./survey { Survey }
+
+type Number = F64 where -max_number <= it <= max_number, "has to be from -1e100 to 1e100"
+type Amount = F64 where 0.0 <= it <= max_number, "has to be from 0 to 1e100"
+type Height = F64 where 1e-100 <= it <= max_number, "has to be from 1e-100 to 1e100"
+type Longitude = F64 where 0.0 <= it <= 360.0, "has to be from 0 to 360"
+type Latitude = F64 where -90.0 <= it <= 90.0, "has to be from -90 to 90"
+
+// Shows how a simulated galaxy's stars would appear to an observer inside it, and which of them a
+// telescope would miss.
+pub data Options {
+  stars: cli.FileOrDash,  // CSV with x,y,z (kpc), vx,vy,vz (km/s), luminosity (Suns) and maybe id
+  out: cli.File?,  // the catalog. Without this it's printed, and the report goes to standard error
+  observer: (Number, Number, Number) = (-8.2, 0.0, 0.02),  // in kpc (-8.2 0 0.02 by default)
+  // in km/s (11 245 7 by default)
+  observer_velocity: (Number, Number, Number) = (11.0, 245.0, 7.0),
+  dust: Amount = 1.0,          // extinction in the midplane, in mag/kpc
+  dust_height: Height = 0.1,   // the dust's scale height, in kpc
+  faint_limit: Number = 20.0,  // the faintest magnitude that's detected
+  bright_limit: Number?,       // anything brighter than this magnitude saturates
+  // the field, in degrees. 350 10 runs through 0
+  longitudes: (Longitude, Longitude) = (0.0, 360.0),
+  latitudes: (Latitude, Latitude) = (-90.0, 90.0),  // the field, in degrees
+  position_error: Amount = 0.1,                     // in mas
+  parallax_error: Amount = 0.1,                     // in mas
+  magnitude_error: Amount = 0.02,                   // in magnitudes
+  motion_error: Amount = 0.1,                       // in mas/yr
+  velocity_error: Amount = 1.0,                     // of the radial velocity, in km/s
+  seed: u64 = 0,                                    // chooses the noise
+}
+  where latitudes.0 <= latitudes.1, "--latitudes needs the lower one first",
+    (bright_limit else faint_limit) <= faint_limit, "--bright-limit is fainter than --faint-limit"
+
+pub Options is cli.Cli {
+  stars as "STARS",
+  out as "-o --out CATALOG",
+  observer as "--observer X Y Z",
+  observer_velocity as "--observer-velocity VX VY VZ",
+  longitudes as "--longitudes FROM TO",
+  latitudes as "--latitudes FROM TO"
+}
+
+pub fn Options.survey(self) -> Survey {
+  (x, y, z) = @observer
+  (vx, vy, vz) = @observer_velocity
+  scene = Scene {
+    observer: Observer(Vector { x, y, z }, Vector { x: vx, y: vy, z: vz }),
+    dust: Dust(@dust, @dust_height, z),
+    errors: Errors {
+      position: @position_error,
+      parallax: @parallax_error,
+      magnitude: @magnitude_error,
+      motion: @motion_error,
+      radial_velocity: @velocity_error,
+    },
+    seed: @seed,
+  }
+
+  limits = Limits {
+    faint: @faint_limit,
+    bright: @bright_limit else -F64.infinity(),
+    longitudes: Span { from: @longitudes.0, to: @longitudes.1 },
+    latitudes: Span { from: @latitudes.0, to: @latitudes.1 },
+  }
+
+  Survey { scene, limits }
+}
