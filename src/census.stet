@@ -84,18 +84,22 @@ pub fn Census.merge(edit self, other: Census) {
 }
 
 // Averages the lanes that are marked with 1, apart from stars that don't have this property. It
-// keeps a row of sums, so that one addition needn't wait for the last.
+// keeps a row of sums, so that one addition needn't wait for the last, and counts in floats, which
+// have no overflow to check.
 simd fn mean_of(values: Column, marks: [Int; block_size]) -> Mean {
-  var sums = [0.0; 8], counts = [0; 8]
+  var sums = [0.0; 8], counts = [0.0; 8]
   for at in 0..block_size by 8 {
     for k in 0..8 {
       is_included = (marks[at + k] == 1) & values[at + k].is_finite()
       sums[k] += if is_included { values[at + k] } else { 0.0 }
-      counts[k] += Int(is_included)
+      counts[k] += if is_included { 1.0 } else { 0.0 }
     }
   }
 
   var mean = Mean {}
-  for k in 0..8 { mean = mean.plus(Mean { sum: sums[k], count: counts[k] }) }
+  for k in 0..8 {
+    mean = mean.plus(Mean { sum: sums[k], count: Int(counts[k]) })
+  }
+
   mean
 }

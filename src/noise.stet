@@ -29,10 +29,11 @@ pub simd fn Noise.draw(numbers: [u64; block_size], count: Count, seed: u64) -> N
       (highs[lane], lows[lane]) = (u32(bits >> 32), u32.wrap(bits))
     }
 
-    for lane in 0..count {
-      (deviates[2 * pair][lane], deviates[2 * pair + 1][lane]) =
-        normal_pair(highs[lane], lows[lane])
-    }
+    deviates.edit_two(2 * pair, 2 * pair + 1, (edit first, edit second) => {
+      for lane in 0..count {
+        (first[lane], second[lane]) = normal_pair(highs[lane], lows[lane])
+      }
+    })
   }
 
   Noise { deviates }
