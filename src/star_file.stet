@@ -1,4 +1,5 @@
 // Reads stars from CSV. A row is one line, so a file can be cut at any line for another core.
+import ./cells
 import ./stars { Block, Lane, Property, block_size, max_number }
 
 pub type Problem =
@@ -75,19 +76,26 @@ fn role_named(name: Str) -> Role {
 pub fn Header.each_block(self, text: [u8], first_line: Int, handle: fn(Block)) {
   require first_line > @line
 
-  var block = Block {}, at: Size = 0, line = first_line
+  delimiters = cells.delimiters(text)
+  var block = Block {}, at: Size = 0, next: Size = 0, line = first_line
   while at < text.size {
-    end = at + text[at..].find_or_end('\n')
-    if not text[at..end].trim().is_empty() {
-      block.numbers[block.count] = u64(line - @line)  // An id replaces this.
-      @read_row(text[at..end], edit block, block.count) catch problem {
-        fail BadLine { line, problem }
+    block.numbers[block.count] = u64(line - @line)  // An id replaces this.
+    if @read_simple_row(text, at, delimiters[next..], edit block, block.count) {
+      block.count += 1
+      next += @roles.size
+      at += Size(delimiters[next - 1] - at) + 1
+    } else {
+      row = text[at..].cut('\n').0
+      if not row.trim().is_empty() {
+        @read_row(row, edit block, block.count) catch problem { fail BadLine { line, problem } }
+        block.count += 1
       }
 
-      block.count += 1
+      at += row.size + 1
+      while next < delimiters.size and delimiters[next] < at { next += 1 }
     }
 
-    (at, line) = (end + 1, line + 1)
+    line += 1
     if block.count == block_size {
       handle(block)
       block.count = 0
@@ -97,18 +105,55 @@ pub fn Header.each_block(self, text: [u8], first_line: Int, handle: fn(Block)) {
   if block.count > 0 { handle(block) }
 }
 
+// Reads the row at `at` if it's valid, has no quotes and ends with a newline. Otherwise it returns
+// false, and leaves the row to `read_row`, which also says what's wrong with it.
+inline fn Header.read_simple_row(
+  self,
+  text: [u8],
+  at: Size,
+  delimiters: [Size],
+  edit block: Block,
+  lane: Lane,
+) -> Bool {
+  if delimiters.size < @roles.size { return false }
+  var start = at
+  for i, role in @roles {
+    is_last = i == @roles.size - 1
+    end = delimiters[i]
+    if text[end] != if is_last { '\n' } else { ',' } { return false }
+    match role {
+      :property(property) => {
+        has_return = is_last and end > start and text[end - 1] == '\r'
+        value = cells.number(text, start, end - Int(has_return)) else return false
+        if range_problem(property, value) is not none { return false }
+        block.properties[Int(property)][lane] = value
+      }
+      :id => block.numbers[lane] = text[start..end].trim().to_u64() else return false
+      :ignored => {}
+    }
+
+    start = end + 1
+  }
+
+  true
+}
+
+inline fn range_problem(property: Property, value: F64) -> Problem? {
+  if value.abs() > max_number { return :too_large(property) }
+  if (property == :luminosity) & (value < 0.0) { :negative_luminosity } else { none }
+}
+
 fn Header.read_row(self, row: [u8], edit block: Block, lane: Lane) {
-  cells = split_cells(row) else fail Problem.bad_quotes
-  if cells.size != @roles.size { fail Problem.wrong_cell_count(cells.size, @roles.size) }
+  texts = split_cells(row) else fail Problem.bad_quotes
+  if texts.size != @roles.size { fail Problem.wrong_cell_count(texts.size, @roles.size) }
   for i, role in @roles {
     match role {
       :property(property) => {
-        value = cells[i].to_float() else fail Problem.bad_number(property)
-        if value.abs() > max_number { fail Problem.too_large(property) }
-        if property == :luminosity and value < 0.0 { fail Problem.negative_luminosity }
+        value = texts[i].to_float() else fail Problem.bad_number(property)
+        if range_problem(property, value) is some(problem) { fail problem }
         block.properties[Int(property)][lane] = value
       }
-      :id => block.numbers[lane] = cells[i].to_u64() else fail Problem.bad_id
+      :id => block.numbers[lane] = texts[i].to_u64() else fail Problem.bad_id
       :ignored => {}
     }
   }
@@ -117,14 +162,14 @@ fn Header.read_row(self, row: [u8], edit block: Block, lane: Lane) {
 // Returns the cells without the spaces or quotes around them, or none if a quote is out of place.
 // Doubled quotes stay doubled, since no cell that we use can have one.
 fn split_cells(row: [u8]) -> List<[u8]>? {
-  var cells = List<[u8]>(), rest = row
+  var found = List<[u8]>(), rest = row
   loop {
     rest = rest.trim_start()
     quoted_size = if rest.starts_with("\"") { 1 + try closing_quote(rest) } else { 0 }
     (tail, more) = rest[quoted_size..].cut(',')
     if quoted_size > 0 and not tail.trim().is_empty() { return none }
-    cells.push(if quoted_size > 0 { rest[1..quoted_size - 1].trim() } else { tail.trim() })
-    rest = more else return cells
+    found.push(if quoted_size > 0 { rest[1..quoted_size - 1].trim() } else { tail.trim() })
+    rest = more else return found
   }
 }
 

@@ -68,3 +68,42 @@ test "a damaged row is read or refused, and never dropped" (position: u16, new_b
   found = read_stars("id,name,{plain_header}", rows) catch _ { return }
   expect found.size == rows.lines().count(line => not line.trim().is_empty())
 }
+
+// Reads every row in the general way.
+fn read_plainly(header: Str, rows: [u8]) -> List<Star> {
+  var found = List<Star>(), block = Block {}
+  parsed = Header.parse(header, 1)
+  for i, row in rows.split('\n').list() {
+    if row.trim().is_empty() { continue }
+    block.numbers[0] = u64(i + 1)
+    parsed.read_row(row, edit block, 0) catch problem { fail BadLine { line: i + 2, problem } }
+    found.push(block.star(0))
+  }
+
+  found
+}
+
+test "the fast way gives the general way's stars and errors" (
+  changes: List<(u16, u8)>,
+  has_id: Bool,
+) {
+  header = if has_id { "id,name,{plain_header}" } else { "age,name,{plain_header}" }
+  lines = [
+    "1,a,1.5,-2.25,3e-2,4,5.0,-6.125,7.5\n",
+    "2,\"b,c\",1.5,2.5,3.5,4.5,5.5,6.5,0.0\n\n",
+    "3,,-0.000001,12345.678,3.5, 4.5,5.5,6.5,7.125\r\n",
+  ]
+  var rows = lines.join("").repeat(2).into_bytes()
+  for (position, choice) in changes.first_items(8) {
+    at = Int(position) % rows.size
+    before = rows[at]
+    rows[at] = "09,\n\"-. \re"[Int(choice) % 10]
+    expected = read_plainly(header, rows) catch e {
+      expect read_stars(header, rows) fails BadLine(same) and same == e
+      rows[at] = before
+      continue
+    }
+
+    expect read_stars(header, rows) == expected
+  }
+}
