@@ -5,6 +5,7 @@
 // can't be read or written.
 import cli
 import cores
+import file_changes { Writer }
 import io
 import streams
 import system
@@ -13,10 +14,10 @@ import ./census { Census }
 import ./options { Options }
 import ./report
 import ./star_file { BadLine, Header }
-import ./survey { Piece, Survey }
+import ./survey { Findings, Piece, Survey }
 
 const piece_bytes = 1 << 18
-const pieces_at_once = 32
+const closed_pipe_code = 141  // As after SIGPIPE, so that `| head` prints no error.
 
 type Input { reader: io.Reader, lines: streams.LineReader, header_line: Int }
 
@@ -37,30 +38,58 @@ fn Input.next(edit self) -> Piece? {
   Piece { text: @lines.take_line_with_ending(), first_line }
 }
 
-fn write_catalog(survey: Survey, from: Path?, to: Path?) -> Census {
-  var reader = open_stars(from, to), census = Census()
+// With no `file`, the catalog goes to standard output.
+type Output { file: Writer?, census: Census = Census() }
+
+fn Output.write(edit self, bytes: [u8]) {
+  if edit @file is some(writer) { writer.add(bytes) } else { io.write_stdout(bytes) }
+}
+
+fn Output.add(edit self, take findings: Findings) {
+  @write(findings.catalog_rows)
+  @census.merge(findings.census)
+}
+
+// Reading, surveying and writing overlap.
+fn survey_all(survey: Survey, take reader: io.Reader, take output: Output) -> Output {
   (header, header_line) = read_header(edit reader)
   lines = streams.LineReader.new_batching(system.no_limit, piece_bytes)
-  var input = Input { reader, lines, header_line }
-  io.save_or_print(to, add => {
-    add(catalog.header)
-    loop {
-      var pieces = List<Piece>()
-      while pieces.size < pieces_at_once and input.next() is some(piece) { pieces.push(piece) }
-      if pieces.is_empty() { break }
-      for findings in cores.map(pieces, piece => survey.observe(header, piece)) {
-        add(findings.catalog_rows)
-        census.merge(findings.census)
-      }
-    }
+  output.write(catalog.header)
+  (finished, _) = cores.fold_stream(
+    Input { reader, lines, header_line },
+    Input.next,
+    :in_order,
+    output,
+    piece => survey.observe(header, piece),
+    Output.add,
+  )
+
+  finished
+}
+
+fn write_catalog(survey: Survey, from: Path?, to: Path?) -> Census {
+  path = to else return survey_all(survey, io.reader_or_stdin(from), Output { file: none }).census
+  var census = Census()
+  with_writer(path, (edit writer) => {
+    output = survey_all(survey, open_stars(from, path), Output { file: writer.take() })
+    census = output.census
+    writer = take output.file else panic("the output keeps its file")
   })
 
   census
 }
 
+// A file is replaced only once it's complete. A pipe or a device can only be written as we go.
+fn with_writer<E>(path: Path, fill: fn(edit Writer) fails E | io.Error) {
+  if io.stat(path) is some(stat) and stat.kind != :file {
+    file_changes.write_from(file_changes.create(path), 0, fill)
+  } else {
+    file_changes.save_by_writer(path, fill)
+  }
+}
+
 // Opens the named file or standard input, unless saving the catalog would replace it.
-fn open_stars(from: Path?, to: Path?) -> io.Reader {
-  out = to else return io.reader_or_stdin(from)
+fn open_stars(from: Path?, out: Path) -> io.Reader {
   clash = cli.invalid("mock-survey", "--out would overwrite the stars")
   if from is some(stars) {
     if io.is_same_file(stars, out) { fail clash }
@@ -83,6 +112,7 @@ fn main() -> u8 {
   options = cli.read<Options>("mock-survey") catch e { return cli.report(e) }
   run(options) catch e {
     if e is cli.Error(invalid) { return cli.report(invalid) }
+    if e is io.Error { reason: :closed, .. } { return closed_pipe_code }
     code: u8 = if e is BadLine(_) { 1 } else { 2 }
     io.report(code, "mock-survey: {system.unquoted_line("{e}")}")
   }

@@ -12,6 +12,12 @@ cmp report piped_report
 
 "$PROGRAM" - -o /dev/null < stars.csv | cmp - report
 
+mkfifo pipe
+timeout 60 cat pipe > through_pipe &
+"$PROGRAM" stars.csv -o pipe > /dev/null
+wait
+cmp catalog.csv through_pipe
+
 # The catalog can't be saved over the stars under another name.
 cp stars.csv original
 ln -s stars.csv link
