@@ -12,41 +12,69 @@ pub type Channel = along_l | along_b | magnitude | parallax | motion_l | motion_
 const pair_count = 4
 
 // Single precision is ample for noise, and puts twice as many stars in a vector.
-pub type Noise { deviates: [[F32; block_size]; 2 * pair_count] }
+type Pair { first: [F32; block_size], second: [F32; block_size] }
 
-pub simd fn Noise.draw(numbers: [u64; block_size], count: Count, seed: u64) -> Noise {
-  // The seed is scrambled first, or nearby seeds would give the same noise to nearby stars.
-  key = splitmix.mix(seed +% splitmix.increment)
-  var states = [u64(0); block_size]
-  for lane in 0..count { states[lane] = splitmix.mix(numbers[lane] ^ key) }
+inline fn Pair.at(self, lane: Lane) -> (F32, F32) { (@first[lane], @second[lane]) }
 
-  var deviates = [[F32(0); block_size]; 2 * pair_count]
-  var highs = [u32(0); block_size], lows = [u32(0); block_size]
-  for pair in 0..pair_count {
-    for lane in 0..count {
-      states[lane] +%= splitmix.increment
-      bits = splitmix.mix(states[lane])
-      (highs[lane], lows[lane]) = (u32(bits >> 32), u32.wrap(bits))
+pub type Noise { pairs: [Pair; pair_count] }
+
+pub fn Noise.draw(numbers: [u64; block_size], count: Count, seed: u64) -> Noise {
+  // A lane's noise comes from its own star's number and the seed, and nothing else.
+  claim every pair in 0..pair_count { is_drawn(result.pairs[pair], numbers, count, seed, pair) }
+
+  Noise {
+    pairs: [
+      draw_pair(numbers, count, seed, 0),
+      draw_pair(numbers, count, seed, 1),
+      draw_pair(numbers, count, seed, 2),
+      draw_pair(numbers, count, seed, 3),
+    ],
+  }
+}
+
+spec fn is_drawn(
+  drawn: Pair,
+  numbers: [u64; block_size],
+  count: Count,
+  seed: u64,
+  pair: Size,
+) -> Bool {
+  every lane in 0..count {
+    identical(drawn.at(lane), star_pair(numbers[lane], seed, pair))
+  }
+}
+
+simd fn draw_pair(numbers: [u64; block_size], count: Count, seed: u64, pair: Size) -> Pair {
+  claim is_drawn(result, numbers, count, seed, pair)
+
+  var first = [F32(0); block_size], second = [F32(0); block_size]
+  for lane in 0..count {
+    invariant every done in 0..lane {
+      identical((first[done], second[done]), star_pair(numbers[done], seed, pair))
     }
 
-    deviates.edit_two(2 * pair, 2 * pair + 1, (edit first, edit second) => {
-      for lane in 0..count {
-        (first[lane], second[lane]) = normal_pair(highs[lane], lows[lane])
-      }
-    })
+    (first[lane], second[lane]) = star_pair(numbers[lane], seed, pair)
   }
 
-  Noise { deviates }
+  Pair { first, second }
+}
+
+// Each star has a SplitMix sequence of its own, with a word for each pair. The seed is scrambled
+// first, or nearby seeds would give the same noise to nearby stars.
+inline fn star_pair(number: u64, seed: u64, pair: Size) -> (F32, F32) {
+  start = splitmix.mix(number ^ splitmix.mix(seed +% splitmix.increment))
+  normal_pair(splitmix.mix(start +% u64(pair + 1) *% splitmix.increment))
 }
 
 pub inline fn Noise.get(self, channel: Channel, lane: Lane) -> F64 {
-  F64(@deviates[Int(channel)][lane])
+  (first, second) = @pairs[Int(channel) / 2].at(lane)
+  F64(if Int(channel) % 2 == 0 { first } else { second })
 }
 
 // The Box-Muller transform. Its first uniform number is never 0, so a deviate is at most 6.7.
-inline fn normal_pair(high: u32, low: u32) -> (F32, F32) {
-  uniform = (F32(i32(high >> 1)) + 0.5) * (1.0 / 2_147_483_648.0)
+inline fn normal_pair(bits: u64) -> (F32, F32) {
+  uniform = (F32(i32(bits >> 33)) + 0.5) * (1.0 / 2_147_483_648.0)
   radius = (-2.0 * uniform.ln()).sqrt()
-  angle = F32(i32.wrap(low)) * F32(tau / 4_294_967_296.0)
+  angle = F32(i32.wrap(bits)) * F32(tau / 4_294_967_296.0)
   (radius * angle.cos(), radius * angle.sin())
 }

@@ -27,8 +27,8 @@ test "another seed or number gives other noise" (number: u64, seed: u64) {
 }
 
 test "the ends of the hash's range give finite deviates" {
-  (first, second) =
-    normal_pair(each(u32(0), u32.max_value()), each(u32(0), 1 << 31, u32.max_value()))
+  (high, low) = (each(u32(0), u32.max_value()), each(u32(0), 1 << 31, u32.max_value()))
+  (first, second) = normal_pair((u64(high) << 32) | u64(low))
   expect first.abs() <= 6.7 and second.abs() <= 6.7
 }
 
@@ -52,4 +52,10 @@ test "the channels are standard normal, and independent of each other and of the
       expect with_next.is_near(0.0, 0.03)
     }
   }
+}
+
+// These values were worked out separately, in double precision.
+test "a seed keeps giving the same noise" {
+  expected = [0.523779, 0.064935, -0.694116, 0.564779, -1.052976, 1.037243, -1.055323]
+  for i, deviate in alone(42, 7) { expect deviate.is_near(expected[i], 1e-5) }
 }
