@@ -13,3 +13,14 @@
 5. Positions, brightnesses and motions are what the observer would really see, and dust never brightens a star.
 6. The bias that I'm shown comes from the missing stars alone.
 7. A run that fails never leaves a catalog file that looks complete, and no run overwrites my stars.
+
+## Other rules
+- Blank lines are skipped, but still count toward the numbers of the stars below them. Lines that begin with `#` are comments only above the header.
+- Column names ignore case. Cells may be quoted or have spaces around them, but can't hold a line break.
+- An id is a whole number from 0 to 2^64 - 1. Stars that share one are separate stars with the same noise.
+- Numbers have to be finite and at most 1e100 in size, and the dust's height at least 1e-100, so that no result overflows. A star within 1e-100 kpc of the observer is at the observer.
+- A luminosity can't be negative. A star with none is too faint for any telescope.
+- A star that lacks a property is left out of that average alone. One with no light has no magnitude, and one at the observer has no magnitude, proper motion or radial velocity. An average of no stars is shown as `-`.
+- An observer on the galaxy's axis has longitude 0 along +x. A star exactly at a pole has longitude 0, and no star has 360.
+- Noise can make a parallax negative, as in a real catalog.
+- A catalog that goes to standard output or a pipe is written as it's made, so a failed run leaves part of it there, with no report and a nonzero exit code.
