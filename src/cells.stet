@@ -1,76 +1,378 @@
-// The fast way through CSV: find all the delimiters with vectors, and then read each number eight
-// digits at a time. With its ends known, no cell has to wait for the one before it.
-import masks
+// Reads a column of numbers, with a cell in each vector lane. It gives exactly what the library
+// would, and leaves any cell that it isn't sure of for the caller to pass to the library.
+//
+// A lane's faults are gathered in a word, which is 0 if it has none. What's worked out for a lane
+// with a fault is never used, so the arithmetic here wraps.
+import ./rows { Rows }
+import ./stars { Column, Count, LaneSet, block_size }
 
-// Returns the position of every comma, newline and quote.
-pub simd fn delimiters(text: [u8]) -> List<Size> {
-  var found = List<Size>(), at: Size = 0
-  found.reserve(text.size / 8)
-  while at + 64 <= text.size {
-    var mask = masks.bitmask_x64(k => is_delimiter(text[at + k]))
-    while mask != 0 {
-      found.push(at + masks.first_set_bit(mask))
-      mask = masks.clear_first_set_bit(mask)
+// Copies of a column's cells, side by side. A cell that couldn't be copied is filled with `junk`.
+pub type Cells {
+  bytes: [u8; 32 * block_size] = [0; 32 * block_size],
+  tails: [u32; block_size] = [0; block_size],  // each cell's last four bytes
+}
+
+const junk: u8 = '?'
+
+pub fn Cells.new() -> Cells { Cells {} }
+
+// Returns the lanes that it didn't read, or whose numbers are below `least`.
+pub fn Cells.read_numbers(
+  edit self,
+  text: [u8],
+  edit rows: Rows,
+  is_last: Bool,
+  least: F64,
+  edit values: Column,
+) -> LaneSet {
+  // The first cell is a good guide to the rest.
+  if looks_short(rows.rest(text, 0) else "") {
+    @copy_short(text, edit rows, is_last)
+    @read_short(rows, edit values)
+    unread = lanes_below(values, rows.count, least)
+    if unread.size() <= 8 { return unread }
+  }
+
+  @copy_long(text, edit rows, is_last)
+  @read_long(rows, edit values)
+  lanes_below(values, rows.count, least)
+}
+
+// Returns the lanes that it didn't read.
+pub fn Cells.read_ids(
+  edit self,
+  text: [u8],
+  edit rows: Rows,
+  is_last: Bool,
+  edit ids: [u64; block_size],
+) -> LaneSet {
+  @copy_ends(text, edit rows, is_last)
+  @read_whole(rows, edit ids)
+}
+
+fn looks_short(rest: [u8]) -> Bool {
+  size = rest.first_items(16).find_or_end(',')
+  size <= 14 and not (size > 4 and rest[size - 4] > '9')
+}
+
+// Copies the 16 bytes at the start of each cell.
+simd fn Cells.copy_short(edit self, text: [u8], edit rows: Rows, is_last: Bool) {
+  rows.each_cell(text, is_last, (lane, from, _) => {
+    edit slot = @bytes[16 * lane..16 * lane + 16]
+    if from is some(start) { slot.copy_from(text[start..start + 16]) } else { slot.fill(junk) }
+  })
+}
+
+// Copies the 32 bytes at the start of each cell, and its tail.
+simd fn Cells.copy_long(edit self, text: [u8], edit rows: Rows, is_last: Bool) {
+  rows.each_cell(text, is_last, (lane, from, size) => {
+    edit slot = @bytes[32 * lane..32 * lane + 32]
+    if from is some(start) and text.le32(start + size - 4) is some(tail) {
+      slot.copy_from(text[start..start + 32])
+      @tails[lane] = tail
+    } else {
+      slot.fill(junk)
     }
-
-    at += 64
-  }
-
-  for i in at..text.size {
-    if is_delimiter(text[i]) { found.push(i) }
-  }
-
-  found
+  })
 }
 
-inline fn is_delimiter(byte: u8) -> Bool { (byte == ',') | (byte == '\n') | (byte == '"') }
-
-// Returns what `text[start..end].trim().to_float()` would.
-pub inline fn number(text: [u8], start: Size, end: Size) -> F64? {
-  require start <= end <= text.size
-
-  short_decimal(text, start, end) else text[start..end].trim().to_float()
+// Copies the 32 bytes at the end of each cell.
+simd fn Cells.copy_ends(edit self, text: [u8], edit rows: Rows, is_last: Bool) {
+  rows.each_cell(text, is_last, (lane, from, size) => {
+    edit slot = @bytes[32 * lane..32 * lane + 32]
+    if from is some(start) and 32 <= start + size <= text.size {
+      slot.copy_from(text[start + size - 32..start + size])
+    } else {
+      slot.fill(junk)
+    }
+  })
 }
 
+// A NaN is below everything.
+simd fn lanes_below(values: Column, count: Count, least: F64) -> LaneSet {
+  LaneSet.of(count, lane => not (values[lane] >= least))
+}
+
+// Eight bytes of each of eight cells. The earliest byte is the lowest.
+type Words = [u64; 8]
+
+const no_words: Words = [0; 8]
 const ascii_zeros: u64 = 0x3030_3030_3030_3030
 
-const powers_of_ten: [Int; 9] = [
-  1, 10, 100, 1000, 10_000, 100_000, 1_000_000, 10_000_000, 100_000_000,
-]
+// Returns the first and second words of a group of eight 16-byte cells.
+inline fn Cells.word_pairs(self, group: Size) -> (Words, Words) {
+  unzip(@words(128 * group), @words(128 * group + 64))
+}
 
-// Reads a number such as -12.345, with 1 to 7 digits before its point and 1 to 8 after it. It gives
-// up on any other, and near the ends of the text, where its loads wouldn't fit.
-inline fn short_decimal(text: [u8], start: Size, end: Size) -> F64? {
-  require start <= end <= text.size
+// The same for the four words of 32-byte cells.
+inline fn Cells.word_quads(self, group: Size) -> [Words; 4] {
+  (even, odd) = @word_pairs(2 * group)
+  (later_even, later_odd) = @word_pairs(2 * group + 1)
+  (first, third) = unzip(even, later_even)
+  (second, fourth) = unzip(odd, later_odd)
+  [first, second, third, fourth]
+}
 
-  if end < 8 or start + 9 > text.size { return none }
-  is_negative = text[start] == '-'
-  first = start + Int(is_negative)
-  head = text.load_le64(first) ^ ascii_zeros
-  whole_size = non_digits(head).trailing_zeros() >> 3
-  places = end - first - whole_size - 1
-  if not (1 <= whole_size <= 7 and 1 <= places <= 8 and text[first + whole_size] == '.') {
-    return none
+inline fn Cells.words(self, at: Size) -> Words {
+  var words = no_words
+  for k in 0..8 { words[k] = @bytes.load_le64(at + 8 * k) }
+  words
+}
+
+inline fn unzip(a: Words, b: Words) -> (Words, Words) {
+  var even = no_words, odd = no_words
+  for k in 0..8 {
+    even[k] = if k < 4 { a[2 * k] } else { b[2 * k - 8] }
   }
 
-  unused_bits = 64 - 8 * places
-  tail = ((text.load_le64(end - 8) ^ ascii_zeros) >> unused_bits) <<% unused_bits
-  if non_digits(tail) != 0 { return none }
+  for k in 0..8 {
+    odd[k] = if k < 4 { a[2 * k + 1] } else { b[2 * k - 7] }
+  }
 
-  // Both sides of the division are exact floats, so it gives the nearest one to the decimal.
-  scale = powers_of_ten[places]
-  units = eight_digits(head <<% (64 - 8 * whole_size)) * scale + eight_digits(tail)
-  F64(units) / F64(scale) * F64(1 - 2 * Int(is_negative))
+  (even, odd)
 }
 
-// Sets the top bit of each byte that's above 9.
-inline fn non_digits(word: u64) -> u64 {
-  (((word & 0x7f7f_7f7f_7f7f_7f7f) +% 0x7676_7676_7676_7676) | word) & 0x8080_8080_8080_8080
+// Reads numbers such as -12.345, of up to 15 bytes, and gives NaN for any other cell.
+simd fn Cells.read_short(self, rows: Rows, edit values: Column) {
+  for group in 0..(rows.count + 7) / 8 {
+    (front, back) = @word_pairs(group)
+    var bits = no_words, second = no_words
+    for k in 0..8 { bits[k] = u64(rows.sizes[8 * group + k]) << 3 }
+    head = read_head(front, bits)
+    for k in 0..8 {
+      second[k] = (back[k] ^ ascii_zeros) & shift_down(ones, 128 -% bits[k])
+    }
+
+    strays = non_digits(head.digits, second, second)
+    (high, low) = (eight_digits(head.digits), eight_digits(second))
+    for k in 0..8 {
+      // Both sides of the division are exact floats, so it gives the nearest one to the decimal.
+      scale = short_scales[Int((head.whole_bits[k] >> 3) & 7)]
+      faults = head.faults[k] | strays[k] | (bits[k] >> 7)
+      value = sixteen_digits(high[k], low[k]) / (scale * head.signs[k])
+      values[8 * group + k] = if faults == 0 { value } else { F64.nan() }
+    }
+  }
 }
 
-// The value of eight digits, with the most significant in the lowest byte.
-inline fn eight_digits(word: u64) -> Int {
-  pairs = ((word *% 2561) >> 8) & 0x00ff_00ff_00ff_00ff
-  fours = ((pairs *% 6_553_601) >> 16) & 0x0000_ffff_0000_ffff
-  Int((fours *% 42_949_672_960_001) >> 32)
+const short_scales: [F64; 8] = [1e15, 1e14, 1e13, 1e12, 1e11, 1e10, 1e9, 1e8]
+
+// Reads numbers such as -1.2345678901234567e-05, with up to 24 bytes before any exponent. It gives
+// NaN for any other cell, and for most that are above 1e15 or below 1e-17.
+simd fn Cells.read_long(self, rows: Rows, edit values: Column) {
+  var exponent_sizes = [u32(0); block_size], exponents = [i32(0); block_size]
+  for lane in 0..block_size {
+    (exponent_sizes[lane], exponents[lane]) = read_exponent(@tails[lane])
+  }
+
+  var leading = [0.0; block_size], last = [0.0; block_size], scales = [u64(0); block_size]
+  for group in 0..(rows.count + 7) / 8 {
+    words = @word_quads(group)
+    var bits = no_words, second = no_words, third = no_words
+    for k in 0..8 {
+      bits[k] = (u64(rows.sizes[8 * group + k]) -% u64(exponent_sizes[8 * group + k])) <<% 3
+    }
+
+    head = read_head(words[0], bits)
+    for k in 0..8 {
+      second[k] = (words[1][k] ^ ascii_zeros) & ~shift_up(ones, max(bits[k], 64) - 64)
+      third[k] = (words[2][k] ^ ascii_zeros) & shift_down(ones, 192 -% bits[k])
+    }
+
+    strays = non_digits(head.digits, second, third)
+    (high, middle, low) = (eight_digits(head.digits), eight_digits(second), eight_digits(third))
+    for k in 0..8 {
+      lane = 8 * group + k
+      scale = u64(23 - fewest_places) -% (head.whole_bits[k] >> 3) -% u64.wrap(Int(exponents[lane]))
+      faults = head.faults[k] | strays[k] | (scale >> 5) | ((192 -% bits[k]) >> 8) | (bits[k] >> 8)
+      values[lane] = if faults == 0 { head.signs[k] } else { F64.nan() }
+      (leading[lane], last[lane]) = (sixteen_digits(high[k], middle[k]), F64(Int.wrap(low[k])))
+      scales[lane] = scale
+    }
+  }
+
+  for group in 0..(rows.count + 7) / 8 {
+    for k in 0..8 {
+      lane = 8 * group + k
+      values[lane] *= nearest(leading[lane], last[lane], scales[lane])
+    }
+  }
 }
+
+// Reads whole numbers of up to 19 digits, and returns the lanes that have anything else.
+simd fn Cells.read_whole(self, rows: Rows, edit ids: [u64; block_size]) -> LaneSet {
+  var faults = [u64(0); block_size]
+  for group in 0..(rows.count + 7) / 8 {
+    words = @word_quads(group)
+    var sizes = no_words, first = no_words, second = no_words, third = no_words
+    for k in 0..8 {
+      sizes[k] = u64(rows.sizes[8 * group + k])
+      bits = sizes[k] << 3
+      first[k] = (words[1][k] ^ ascii_zeros) & shift_up(ones, 192 -% bits)
+      second[k] = (words[2][k] ^ ascii_zeros) & ~shift_down(ones, max(bits, 64) - 64)
+      third[k] = (words[3][k] ^ ascii_zeros) & ~shift_down(ones, bits)
+    }
+
+    strays = non_digits(first, second, third)
+    (high, middle, low) = (eight_digits(first), eight_digits(second), eight_digits(third))
+    for k in 0..8 {
+      faults[8 * group + k] = if sizes[k] -% 1 < 19 { strays[k] } else { 1 }
+      ids[8 * group + k] = (high[k] *% 100_000_000 +% middle[k]) *% 100_000_000 +% low[k]
+    }
+  }
+
+  LaneSet.of(rows.count, lane => faults[lane] != 0)
+}
+
+// The first eight bytes of each number. In `digits`, a minus sign has become a 0, and the whole
+// part has moved up over the point and left another 0 in front. Its size counts the sign.
+type Head { digits: Words, whole_bits: Words, signs: [F64; 8], faults: Words }
+
+// `bits` is the size of each number, without any exponent.
+inline fn read_head(words: Words, bits: Words) -> Head {
+  var used = no_words, values = no_words, signs = [0.0; 8]
+  for k in 0..8 {
+    used[k] = ~shift_up(ones, bits[k])
+    is_negative = words[k] <<% 56 == u64('-') << 56
+    unsigned = if is_negative { words[k] +% ('0' - '-') } else { words[k] }
+    values[k] = (unsigned ^ ascii_zeros) & used[k]
+    signs[k] = if is_negative { -1.0 } else { 1.0 }
+  }
+
+  bytes = bytes_of(values)
+  var point_bytes = [u8(0); 64], other_bytes = [u8(0); 64]
+  for k in 0..64 {
+    point_bytes[k] = if bytes[k] == '.' ^ '0' { 1 } else { 0 }
+    other_bytes[k] = if bytes[k] == '.' ^ '0' { 0 } else { bytes[k] }
+  }
+
+  (points, others) = (words_of(point_bytes), words_of(other_bytes))
+  var digits = no_words, whole_bits = no_words, faults = no_words
+  for k in 0..8 {
+    before_point = (points[k] -% 1) & used[k]
+    whole = others[k] & before_point
+    digits[k] = (whole <<% 8) | (others[k] ^ whole)
+    whole_bits[k] = u64(before_point.count_ones())
+
+    // A second point, or no room for the 0 in front.
+    misplaced = before_point & (points[k] | (1 << 63))
+
+    // Digits have this bit, which a sign and a point lack.
+    faults[k] = if words[k] & used[k] & 0x1010_1010_1010_1010 == 0 { 1 } else { misplaced }
+  }
+
+  Head { digits, whole_bits, signs, faults }
+}
+
+// Returns the size and value of an exponent such as e-05 or E-7, from a cell's last four bytes. If
+// there's no such exponent both are 0, so any other is found among the digits.
+inline fn read_exponent(tail: u32) -> (u32, i32) {
+  is_long = (tail & 0xdf) == 'E'
+  aligned = if is_long { tail } else { ((tail >> 8) & 0xffff) | (tail & 0xff00_0000) | 0x30_0000 }
+  (tens, units) = (((aligned >> 16) & 0xff) ^ '0', (aligned >> 24) ^ '0')
+  amount = i32(tens * 10 + units)
+  mark = if max(tens, units) <= 9 { aligned & 0xffdf } else { 0 }
+  size: u32 = if is_long { 4 } else { 3 }
+  if mark == 'E' + (u32('-') << 8) { return (size, -amount) }
+  if mark == 'E' + (u32('+') << 8) { (size, amount) } else { (0, 0) }
+}
+
+const ones = u64.max_value()
+
+// Vectors shift in this way, so these are one instruction.
+inline fn shift_up(word: u64, bits: u64) -> u64 {
+  if bits < 64 { word <<% Int(bits) } else { 0 }
+}
+
+inline fn shift_down(word: u64, bits: u64) -> u64 {
+  if bits < 64 { word >> Int(bits) } else { 0 }
+}
+
+inline fn bytes_of(words: Words) -> [u8; 64] {
+  var bytes = [u8(0); 64]
+  for k in 0..8 { bytes.store_le64(8 * k, words[k]) }
+  bytes
+}
+
+inline fn words_of(bytes: [u8; 64]) -> Words {
+  var words = no_words
+  for k in 0..8 { words[k] = bytes.load_le64(8 * k) }
+  words
+}
+
+// Gives 0 where no byte of the three words is above 9.
+inline fn non_digits(a: Words, b: Words, c: Words) -> Words {
+  (x, y, z) = (bytes_of(a), bytes_of(b), bytes_of(c))
+  var excess = [u8(0); 64]
+  for k in 0..64 { excess[k] = max(max(x[k], y[k]), z[k]).saturating_sub(9) }
+  words_of(excess)
+}
+
+// The value of the eight digits in each word.
+inline fn eight_digits(words: Words) -> Words {
+  var pairs = [i16(0); 32], fours = [u32(0); 16], eights = no_words
+  for k in 0..32 {
+    pairs[k] = i16((u16.wrap(words[k / 4] >> (16 * (k % 4))) *% 2561) >> 8)
+  }
+
+  for k in 0..16 {
+    fours[k] = u32.wrap(i32(pairs[2 * k]) * 100 + i32(pairs[2 * k + 1]))
+  }
+
+  for k in 0..8 {
+    eights[k] = u64(fours[2 * k]) * 10_000 + u64(fours[2 * k + 1])
+  }
+
+  eights
+}
+
+// It's exact, since the first digit is a 0.
+inline fn sixteen_digits(high: u64, low: u64) -> F64 {
+  F64(Int.wrap((high & 0xffff_ffff) * 100_000_000 +% low))
+}
+
+// 1 / 10^places for 16 numbers of places, as the nearest float and what that leaves out. A table of
+// this size is read by one instruction.
+type Scales { rounded: [F64; 16], rests: [F64; 16] }
+
+const fewest_places = 8
+const larger_scales: Scales = reciprocals(fewest_places)
+const smaller_scales: Scales = reciprocals(fewest_places + 16)
+
+fn reciprocals(first: Int) -> Scales {
+  var scales = Scales { rounded: [0.0; 16], rests: [0.0; 16] }
+  for i in 0..16 {
+    places = first + i
+
+    // These powers are exact, and so their product is exactly `power + power_rest`.
+    (a, b) = (F64.from_decimal(1, places / 2), F64.from_decimal(1, places - places / 2))
+    power = a * b
+    power_rest = a.mul_add(b, -power)
+    rounded = F64.from_decimal(1, -places)
+    scales.rounded[i] = rounded
+    scales.rests[i] = (-rounded).mul_add(power_rest, (-rounded).mul_add(power, 1.0)) * rounded
+  }
+
+  scales
+}
+
+// Returns the float that's nearest to (leading * 1e8 + last) / 10^(fewest_places + scale), or NaN
+// if that's too close to call. The product and its correction are together right to about 100 bits,
+// and `doubt` is a thousand times their error.
+inline fn nearest(leading: F64, last: F64, scale: u64) -> F64 {
+  digits = leading.mul_add(1e8, last)
+  digits_rest = leading.mul_add(1e8, -digits) + last
+  entry = Int(scale & 15)
+  (larger, larger_rest) = (larger_scales.rounded[entry], larger_scales.rests[entry])
+  (smaller, smaller_rest) = (smaller_scales.rounded[entry], smaller_scales.rests[entry])
+  factor = if scale < 16 { larger } else { smaller }
+  factor_rest = if scale < 16 { larger_rest } else { smaller_rest }
+  product = digits * factor
+  correction =
+    digits_rest.mul_add(factor, digits.mul_add(factor_rest, digits.mul_add(factor, -product)))
+  above = product + product.mul_add(doubt, correction)
+  below = product + product.mul_add(-doubt, correction)
+  if above == below { above } else { F64.nan() }
+}
+
+const doubt = 1e-27

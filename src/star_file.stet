@@ -1,5 +1,6 @@
 // Reads stars from CSV. A row is one line, so a file can be cut at any line for another core.
-import ./cells
+import ./cells { Cells }
+import ./rows { Rows }
 import ./stars { Block, Lane, Property, block_size, max_number }
 
 pub type Problem =
@@ -76,66 +77,80 @@ fn role_named(name: Str) -> Role {
 pub fn Header.each_block(self, text: [u8], first_line: Int, handle: fn(Block)) {
   require first_line > @line
 
-  delimiters = cells.delimiters(text)
-  var block = Block {}, at: Size = 0, next: Size = 0, line = first_line
-  while at < text.size {
-    block.numbers[block.count] = u64(line - @line)  // An id replaces this.
-    if @read_simple_row(text, at, delimiters[next..], edit block, block.count) {
-      block.count += 1
-      next += @roles.size
-      at += Size(delimiters[next - 1] - at) + 1
-    } else {
-      row = text[at..].cut('\n').0
-      if not row.trim().is_empty() {
-        @read_row(row, edit block, block.count) catch problem { fail BadLine { line, problem } }
-        block.count += 1
-      }
-
-      at += row.size + 1
-      while next < delimiters.size and delimiters[next] < at { next += 1 }
+  var block = Block {}, rows = Rows(), cells = Cells(), from: Size = 0, line = first_line
+  while from < text.size {
+    rows.find(text, from)
+    block.count = rows.count
+    number_by_line(edit block, rows, u64(line - @line))  // Ids replace these.
+    if rows.count > 0 and not @read_columns(text, edit rows, edit cells, edit block) {
+      @read_lines(text[from..from + rows.size], line, edit block)
     }
 
-    line += 1
-    if block.count == block_size {
-      handle(block)
-      block.count = 0
-    }
+    if block.count > 0 { handle(block) }
+    from += rows.size + 1
+    line += rows.line_count
   }
-
-  if block.count > 0 { handle(block) }
 }
 
-// Reads the row at `at` if it's valid, has no quotes and ends with a newline. Otherwise it returns
-// false, and leaves the row to `read_row`, which also says what's wrong with it.
-inline fn Header.read_simple_row(
+simd fn number_by_line(edit block: Block, rows: Rows, first: u64) {
+  require first < 1 << 63
+
+  for lane in 0..block_size { block.numbers[lane] = first + rows.lines[lane] }
+}
+
+// The fast way to read a block. If a row is bad, or is a long run of spaces, it returns false and
+// leaves the block to `read_lines`, which also says what's wrong.
+fn Header.read_columns(
   self,
   text: [u8],
-  at: Size,
-  delimiters: [Size],
+  edit rows: Rows,
+  edit cells: Cells,
   edit block: Block,
-  lane: Lane,
 ) -> Bool {
-  if delimiters.size < @roles.size { return false }
-  var start = at
-  for i, role in @roles {
-    is_last = i == @roles.size - 1
-    end = delimiters[i]
-    if text[end] != if is_last { '\n' } else { ',' } { return false }
-    match role {
+  for column, role in @roles {
+    is_last = column == @roles.size - 1
+    if column > 0 { rows.next_column() }
+    if is_last and not rows.are_inside() { return false }
+    is_read = match role {
       :property(property) => {
-        has_return = is_last and end > start and text[end - 1] == '\r'
-        value = cells.number(text, start, end - Int(has_return)) else return false
-        if range_problem(property, value) is not none { return false }
-        block.properties[Int(property)][lane] = value
+        edit values = block.properties[Int(property)]
+        least = if property == :luminosity { 0.0 } else { -max_number }
+        cells.read_numbers(text, edit rows, is_last, least, edit values).all(lane => {
+          values[lane] = only_cell(rows.cell(text, lane))?.to_float() else return false
+          range_problem(property, values[lane]) is none
+        })
       }
-      :id => block.numbers[lane] = text[start..end].trim().to_u64() else return false
-      :ignored => {}
+      :id => cells.read_ids(text, edit rows, is_last, edit block.numbers).all(lane => {
+        block.numbers[lane] = only_cell(rows.cell(text, lane))?.to_u64() else return false
+        true
+      })
+      :ignored => rows.skip_cells(text, is_last).all(lane => {
+        rest = rows.rest(text, lane) else return false
+        (_, more) = first_cell(rest) else return false
+        if more is some(after) { rows.set_size(lane, rest.size - after.size - 1) }
+        is_last == (more is none)
+      })
     }
 
-    start = end + 1
+    if not is_read { return false }
   }
 
   true
+}
+
+// The general way to read a block.
+fn Header.read_lines(self, text: [u8], first_line: Int, edit block: Block) {
+  var line = first_line
+  block.count = 0
+  for row in text.split('\n') {
+    if not row.trim().is_empty() {
+      block.numbers[block.count] = u64(line - @line)  // An id replaces this.
+      @read_row(row, edit block, block.count) catch problem { fail BadLine { line, problem } }
+      block.count += 1
+    }
+
+    line += 1
+  }
 }
 
 inline fn range_problem(property: Property, value: F64) -> Problem? {
@@ -159,18 +174,30 @@ fn Header.read_row(self, row: [u8], edit block: Block, lane: Lane) {
   }
 }
 
-// Returns the cells without the spaces or quotes around them, or none if a quote is out of place.
-// Doubled quotes stay doubled, since no cell that we use can have one.
+// Returns none if a quote is out of place.
 fn split_cells(row: [u8]) -> List<[u8]>? {
   var found = List<[u8]>(), rest = row
   loop {
-    rest = rest.trim_start()
-    quoted_size = if rest.starts_with("\"") { 1 + try closing_quote(rest) } else { 0 }
-    (tail, more) = rest[quoted_size..].cut(',')
-    if quoted_size > 0 and not tail.trim().is_empty() { return none }
-    found.push(if quoted_size > 0 { rest[1..quoted_size - 1].trim() } else { tail.trim() })
+    (cell, more) = try first_cell(rest)
+    found.push(cell)
     rest = more else return found
   }
+}
+
+// Returns the first cell without the spaces or quotes around it, and what follows its comma.
+// Doubled quotes stay doubled, since no cell that we use can have one.
+inline fn first_cell(row: [u8]) -> ([u8], [u8]?)? {
+  rest = row.trim_start()
+  quoted_size = if rest.starts_with("\"") { 1 + try closing_quote(rest) } else { 0 }
+  (tail, more) = rest[quoted_size..].cut(',')
+  if quoted_size > 0 and not tail.trim().is_empty() { return none }
+  (if quoted_size > 0 { rest[1..quoted_size - 1].trim() } else { tail.trim() }, more)
+}
+
+// Returns none unless the text is just one cell.
+fn only_cell(text: [u8]?) -> [u8]? {
+  (cell, none) = try first_cell(try text) else return none
+  cell
 }
 
 fn closing_quote(cell: [u8]) -> Int? {

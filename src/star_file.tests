@@ -1,3 +1,4 @@
+import sim
 import ./stars { Star, Vector }
 
 const plain_header = "x,y,z,vx,vy,vz,luminosity"
@@ -106,4 +107,65 @@ test "the fast way gives the general way's stars and errors" (
 
     expect read_stars(header, rows) == expected
   }
+}
+
+fn any_number() -> Text {
+  value = F64(Sim.below(1 << 53)) / F64(1 << 53) * 10.0.powi(Sim.below(12) - 7)
+  match Sim.below(40) {
+    0 => sim.one_of(["0", "1e100", "+2", "123456789012", "0.{"3".repeat(70)}"])
+    1 => " \"{value}\" "
+    2 => "\t{value} "
+    3..=19 => "{value}"
+    else => value.to_fixed(Sim.below(8))
+  }
+}
+
+fn any_cell(name: Str) -> Text {
+  match name {
+    "id" => "{u64.max_value() >> Sim.below(64)}"
+    "name" => sim.one_of(["", "disk", "a\"b", `"a, ""b"""`, ` "c,d"`, "long ".repeat(20)])
+    "luminosity" => any_number()
+    else => if Sim.below(2) == 0 { any_number() } else { "-{Sim.below(300)}.{Sim.below(1000)}" }
+  }
+}
+
+test "so it does for generated files of several blocks" (size: u8) {
+  header =
+    sim.one_of([plain_header, "name,{plain_header},id", "id,x,name,y,z,vx,vy,vz,luminosity,name"])
+  ending = sim.one_of(["\n", "\r\n"])
+  var rows = List<u8>()
+  for _ in 0..Int(size) + 20 {
+    rows.extend(header.split(',').map(name => any_cell(name)).join(","))
+    rows.extend(
+      if Sim.below(50) > 0 {
+        ending
+      } else {
+        sim.one_of(["\n", "\r\n", "\n\n \n", "\n              \n"])
+      }
+    )
+  }
+
+  if Sim.below(2) == 0 { rows.pop() }
+  for _ in 0..3 {
+    expected = read_plainly(header, rows) catch e {
+      expect read_stars(header, rows) fails BadLine(same) and same == e
+      return
+    }
+
+    expect read_stars(header, rows) == expected
+    rows[Sim.below(rows.size)] = "09,\n\"-. \re"[Sim.below(10)]
+  }
+}
+
+test "rows with too few cells and too many don't make up for each other" {
+  filler = "1,2,3,4,5,6,7,a\n".repeat(8)
+  expect problem_in("{plain_header},name", "1.5,2.5,3,4,5,6,7\n1,2,3,4,5,6,7,8,9\n{filler}")
+    == "line 2: expected 8 cells, but found 7"
+  expect problem_in("{plain_header},name", "1,2,3,4,5,6,7,8,9\n{filler}")
+    == "line 2: expected 8 cells, but found 9"
+}
+
+test "a block of blank lines still counts toward the numbers" {
+  expect read_stars(plain_header, "{"\n".repeat(300)}1,-2.5,0.003,40,0.5,-6,7\n")
+    == [star_numbered(301)]
 }

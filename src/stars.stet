@@ -1,5 +1,6 @@
 // The simulation's stars. They travel in blocks, with an array for each quantity, so that a loop
 // over a block compiles to vector instructions and its data stays in the first-level cache.
+import masks
 
 pub const block_size = 128
 
@@ -44,4 +45,52 @@ pub inline fn Block.star(self, lane: Lane) -> Star {
 
 inline fn Block.get(self, property: Property, lane: Lane) -> F64 {
   @properties[Int(property)][lane]
+}
+
+// Some of a block's lanes.
+pub type LaneSet { low: u64, high: u64 }
+
+pub inline fn LaneSet.first(count: Count) -> LaneSet {
+  LaneSet { low: first_bits(min(count, 64)), high: first_bits(max(count, 64) - 64) }
+}
+
+inline fn first_bits(count: Int) -> u64 {
+  require 0 <= count <= 64
+
+  if count == 64 { u64.max_value() } else { (u64(1) << count) - 1 }
+}
+
+// Those of the first `count` lanes that pass the test, which is made on every lane.
+pub inline fn LaneSet.of(count: Count, passes: fn(Lane) -> Bool) -> LaneSet {
+  used = LaneSet.first(count)
+  LaneSet {
+    low: masks.bitmask_x64(k => passes(k)) & used.low,
+    high: masks.bitmask_x64(k => passes(64 + k)) & used.high,
+  }
+}
+
+pub inline fn LaneSet.size(self) -> Count { @low.count_ones() + @high.count_ones() }
+
+pub fn LaneSet.add(edit self, lane: Lane) {
+  if lane < 64 { @low |= u64(1) << lane } else { @high |= u64(1) << (lane - 64) }
+}
+
+// Passes the lanes to `visit` in order.
+pub inline fn LaneSet.each(self, visit: fn(Lane)) {
+  each_bit(@low, bit => visit(bit))
+  each_bit(@high, bit => visit(64 + bit))
+}
+
+inline fn each_bit(bits: u64, visit: fn(masks.Lane64)) {
+  var left = bits
+  while left != 0 {
+    visit(masks.first_set_bit(left))
+    left = masks.clear_first_set_bit(left)
+  }
+}
+
+pub inline fn LaneSet.all(self, passes: fn(Lane) -> Bool) -> Bool {
+  var have_passed = true
+  @each(lane => { have_passed = have_passed and passes(lane) })
+  have_passed
 }

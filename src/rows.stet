@@ -1,0 +1,168 @@
+// Walks across a block of CSV rows side by side, a column at a time. Each row has a lane, so no
+// cell has to wait for the one before it.
+import hint
+import masks
+import ./stars { Count, Lane, LaneSet, block_size }
+
+// A line that's shorter than this is blank or bad.
+const shortest_row = 13
+
+// Up to `block_size` lines, and the current cell in each one that isn't blank.
+//
+// A cell ends at the next comma, even if that's inside quotes or on a later line. So what was read
+// only counts once `are_inside` is true at the last column.
+pub type Rows {
+  pub readonly count: Count = 0,
+  pub readonly line_count: Count = 0,
+  pub readonly size: Size = 0,                      // in bytes, without the last newline
+  pub readonly lines: [u8; block_size] = in_order,  // each row's line, counting from 0
+  line_ends: [Size; block_size + 64] = [0; block_size + 64],
+  starts: [Size; block_size] = [0; block_size],
+  pub readonly sizes: [Size; block_size] = [0; block_size],
+}
+
+const in_order: [u8; block_size] = lanes_in_order()
+
+fn lanes_in_order() -> [u8; block_size] {
+  var lanes = [u8(0); block_size]
+  for lane in 0..block_size { lanes[lane] = u8(lane) }
+  lanes
+}
+
+pub fn Rows.new() -> Rows { Rows {} }
+
+// Moves to the first column of the block at `from`, which is the start of a line.
+pub simd fn Rows.find(edit self, text: [u8], from: Size) {
+  require from < text.size
+
+  var at = from, count: Size = 0
+  while count < block_size and at + 64 <= text.size {
+    var mask = masks.bitmask_x64(k => text[at + k] == '\n')
+    found = mask.count_ones()
+
+    // Two are written even if there are none, since a branch on that would be unpredictable.
+    for k in 0..2 {
+      @line_ends[count + k] = at + mask.trailing_zeros()
+      mask = masks.clear_first_set_bit(mask)
+    }
+
+    for k in 2..found {
+      @line_ends[count + k] = at + mask.trailing_zeros()
+      mask = masks.clear_first_set_bit(mask)
+    }
+
+    count += found
+    at += 64
+  }
+
+  at = if count == 0 { from } else { @line_ends[count - 1] + 1 }
+  while count < block_size and at < text.size {
+    @line_ends[count] = at + text[at..].find_or_end('\n')
+    at = @line_ends[count] + 1
+    count += 1
+  }
+
+  @line_count = min(count, block_size)
+  (@count, @lines, @size) = (@line_count, in_order, @line_ends[@line_count - 1] - from)
+  @starts[0] = from
+  for lane in 1..block_size { @starts[lane] = @line_ends[lane - 1] + 1 }
+  if LaneSet.of(@count, lane => @line_ends[lane] - @starts[lane] < shortest_row).size() > 0
+      or text[@line_ends[0] - 1] == '\r' {
+    @trim_lines(text)
+  }
+}
+
+// Drops the blank lines, and the CR of each CR LF.
+fn Rows.trim_lines(edit self, text: [u8]) {
+  @count = 0
+  for line in 0..@line_count {
+    (start, end) = (@starts[line], @line_ends[line])
+    if end - start < shortest_row and text[start..end].trim().is_empty() { continue }
+    (@starts[@count], @lines[@count]) = (start, u8(line))
+    @line_ends[@count] = end - Int(text[end - 1] == '\r')
+    @count += 1
+  }
+}
+
+// Whether no row has run out of cells.
+pub simd fn Rows.are_inside(self) -> Bool {
+  LaneSet.of(@count, lane => @starts[lane] > @line_ends[lane]).size() == 0
+}
+
+pub simd fn Rows.next_column(edit self) {
+  for lane in 0..@count { @starts[lane] += @sizes[lane] + 1 }
+}
+
+// Returns the rest of a row, from the start of its current cell, unless it has run out of cells.
+pub inline fn Rows.rest(self, text: [u8], lane: Lane) -> [u8]? {
+  from text
+
+  text.slice(@starts[lane], @line_ends[lane])
+}
+
+// The current cell, once its size has been found.
+pub inline fn Rows.cell(self, text: [u8], lane: Lane) -> [u8]? {
+  from text
+
+  text.slice(@starts[lane], @starts[lane] + @sizes[lane])
+}
+
+pub const window_size = 32
+
+// Finds the size of each row's cell, which in the last column is the rest of the row. It passes
+// `visit` the lane, and the cell's start and size. The start is none if the cell may not fit in a
+// window, or a window from there wouldn't fit in the text.
+pub inline fn Rows.each_cell(edit self, text: [u8], is_last: Bool, visit: fn(Lane, Size?, Size)) {
+  if is_last {
+    for lane in 0..@count {
+      start = @starts[lane]
+      @sizes[lane] = @line_ends[lane] - start
+      if start + window_size <= text.size {
+        visit(lane, start, @sizes[lane])
+      } else {
+        visit(lane, none, 0)
+      }
+    }
+  } else {
+    for lane in 0..@count {
+      start = @starts[lane]
+      if start + window_size <= text.size {
+        commas = masks.bitmask_x32(k => text[start + k] == ',')
+        if commas != 0 {
+          @sizes[lane] = commas.trailing_zeros()
+          visit(lane, start, commas.trailing_zeros())
+          continue
+        }
+      }
+
+      @sizes[lane] = size_before_comma(text, start, @line_ends[lane])
+      visit(lane, none, 0)
+    }
+  }
+}
+
+fn size_before_comma(text: [u8], start: Size, end: Size) -> Size {
+  hint.no_inline()
+  if start < end { text[start..end].find_or_end(',') } else { 0 }
+}
+
+// Finds the sizes of cells that won't be read. It returns the lanes that the caller has to find
+// with `set_size`, because the cell is long, may be quoted, or should be its row's last and may not
+// be.
+pub simd fn Rows.skip_cells(edit self, text: [u8], is_last: Bool) -> LaneSet {
+  var doubtful = LaneSet.first(0)
+  for lane in 0..@count {
+    start = @starts[lane]
+    if start + 64 <= text.size and text[start] > '"' {
+      size = masks.bitmask_x64(k => text[start + k] == ',').trailing_zeros()
+      @sizes[lane] = size
+      if if is_last { start + size >= @line_ends[lane] } else { size < 64 } { continue }
+    }
+
+    doubtful.add(lane)
+  }
+
+  doubtful
+}
+
+pub fn Rows.set_size(edit self, lane: Lane, size: Size) { @sizes[lane] = size }
