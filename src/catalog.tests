@@ -1,3 +1,5 @@
+import sim
+
 fn cell(value: F64, places: Places) -> Text {
   var out = List<u8>()
   write_cell(edit out, value, places)
@@ -20,15 +22,55 @@ test "a cell matches the library's formatting" (numerator: i32, places: Places) 
   expect cell(value, places) == ",{value.to_fixed(places)}"
 }
 
+fn rows_of(block: Block, measured: Measurements, fates: [Fate]) -> Text {
+  var page = Page(), typesetter = Typesetter()
+  typesetter.write_rows(edit page, block, measured, fates)
+  page.text().utf8_lossy()
+}
+
 test "only cataloged stars get rows, and a longitude never rounds up to 360" {
-  var block = Block { count: 3 }, measured = Measurements { count: 3 }, out = List<u8>()
+  var block = Block { count: 3 }, measured = Measurements { count: 3 }
   (block.numbers[0], block.numbers[1], block.numbers[2]) = (5, 6, u64.max_value())
   for i in 0..measured.readings.size { measured.readings[i][0] = F64(i) + 0.5 }
   measured.readings[0][2] = each(359.9999999995, 360.0.nextafter(0.0))
-  write_rows(edit out, block, measured, [:cataloged, :too_faint, :cataloged])
-  expect out.into_text_lossy().lines() == [
+  expect rows_of(block, measured, [:cataloged, :too_faint, :cataloged]).lines() == [
     "5,0.500000000,1.500000000,2.500000,3.5000,4.500000,5.500000,6.5000",
     "18446744073709551615,0.000000000,0.000000000,0.000000,0.0000,0.000000,0.000000,0.0000",
   ]
   expect cell(full_circle.nextafter(0.0), 9) == ",359.999999999"
+}
+
+// Favors the numbers at which a digit is gained, or rounding could go either way.
+fn any_reading(places: Places) -> F64 {
+  last_place = 10.0.powi(-places)
+  size = match Sim.below(3) {
+    0 => 10.0.powi(Sim.below(14) - 10) + F64(Sim.below(5) - 2) * last_place / 2.0
+    1 => (F64(Sim.below(10.pow(Sim.below(places + 4)))) + 0.5) * last_place
+    else => F64(Sim.below(1 << 53)) / F64(1 << 53) * 10.0.powi(Sim.below(8) - 4)
+  }
+
+  if Sim.below(100) == 0 {
+    return sim.one_of([-0.0, 9998.9, -9999.99999, 1e4, 1e20, F64.nan()])
+  }
+
+  if Sim.below(2) == 0 { size } else { -size }
+}
+
+fn any_id() -> u64 {
+  bits = (u64(Sim.below(1 << 32)) << 32) | u64(Sim.below(1 << 32))
+  random = bits >> Sim.below(64)
+  step = u64(10).pow(Sim.below(20))
+  sim.one_of([random, step, random / step * step]) -% u64(Sim.below(2))
+}
+
+test "rows that are spelled in lanes are those that the general way writes" (count: stars.Count) {
+  var block = Block { count }, measured = Measurements { count }, expected = Page()
+  for lane in 0..count {
+    block.numbers[lane] = any_id()
+    for i, places in column_places { measured.readings[i][lane] = any_reading(places) }
+    write_any_row(edit expected, block.numbers[lane], measured, lane)
+  }
+
+  expect rows_of(block, measured, List.filled(count, Fate.cataloged))
+    == expected.text().utf8_lossy()
 }

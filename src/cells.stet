@@ -5,6 +5,7 @@
 // with a fault is never used, so the arithmetic here wraps.
 import ./rows { Rows }
 import ./stars { Column, Count, LaneSet, block_size }
+import ./words { Words, ascii_zeros, bytes_of, no_words, shift_down, shift_up, words_of }
 
 // Copies of a column's cells, side by side. A cell that couldn't be copied is filled with `junk`.
 pub type Cells {
@@ -93,12 +94,6 @@ simd fn lanes_below(values: Column, count: Count, least: F64) -> LaneSet {
   LaneSet.of(count, lane => not (values[lane] >= least))
 }
 
-// Eight bytes of each of eight cells. The earliest byte is the lowest.
-type Words = [u64; 8]
-
-const no_words: Words = [0; 8]
-const ascii_zeros: u64 = 0x3030_3030_3030_3030
-
 // Returns the first and second words of a group of eight 16-byte cells.
 inline fn Cells.word_pairs(self, group: Size) -> (Words, Words) {
   unzip(@words(128 * group), @words(128 * group + 64))
@@ -167,16 +162,16 @@ simd fn Cells.read_long(self, rows: Rows, edit values: Column) {
 
   var leading = [0.0; block_size], last = [0.0; block_size], scales = [u64(0); block_size]
   for group in 0..(rows.count + 7) / 8 {
-    words = @word_quads(group)
+    quads = @word_quads(group)
     var bits = no_words, second = no_words, third = no_words
     for k in 0..8 {
       bits[k] = (u64(rows.sizes[8 * group + k]) -% u64(exponent_sizes[8 * group + k])) <<% 3
     }
 
-    head = read_head(words[0], bits)
+    head = read_head(quads[0], bits)
     for k in 0..8 {
-      second[k] = (words[1][k] ^ ascii_zeros) & ~shift_up(ones, max(bits[k], 64) - 64)
-      third[k] = (words[2][k] ^ ascii_zeros) & shift_down(ones, 192 -% bits[k])
+      second[k] = (quads[1][k] ^ ascii_zeros) & ~shift_up(ones, max(bits[k], 64) - 64)
+      third[k] = (quads[2][k] ^ ascii_zeros) & shift_down(ones, 192 -% bits[k])
     }
 
     strays = non_digits(head.digits, second, third)
@@ -203,14 +198,14 @@ simd fn Cells.read_long(self, rows: Rows, edit values: Column) {
 simd fn Cells.read_whole(self, rows: Rows, edit ids: [u64; block_size]) -> LaneSet {
   var faults = [u64(0); block_size]
   for group in 0..(rows.count + 7) / 8 {
-    words = @word_quads(group)
+    quads = @word_quads(group)
     var sizes = no_words, first = no_words, second = no_words, third = no_words
     for k in 0..8 {
       sizes[k] = u64(rows.sizes[8 * group + k])
       bits = sizes[k] << 3
-      first[k] = (words[1][k] ^ ascii_zeros) & shift_up(ones, 192 -% bits)
-      second[k] = (words[2][k] ^ ascii_zeros) & ~shift_down(ones, max(bits, 64) - 64)
-      third[k] = (words[3][k] ^ ascii_zeros) & ~shift_down(ones, bits)
+      first[k] = (quads[1][k] ^ ascii_zeros) & shift_up(ones, 192 -% bits)
+      second[k] = (quads[2][k] ^ ascii_zeros) & ~shift_down(ones, max(bits, 64) - 64)
+      third[k] = (quads[3][k] ^ ascii_zeros) & ~shift_down(ones, bits)
     }
 
     strays = non_digits(first, second, third)
@@ -278,27 +273,6 @@ inline fn read_exponent(tail: u32) -> (u32, i32) {
 }
 
 const ones = u64.max_value()
-
-// Vectors shift in this way, so these are one instruction.
-inline fn shift_up(word: u64, bits: u64) -> u64 {
-  if bits < 64 { word <<% Int(bits) } else { 0 }
-}
-
-inline fn shift_down(word: u64, bits: u64) -> u64 {
-  if bits < 64 { word >> Int(bits) } else { 0 }
-}
-
-inline fn bytes_of(words: Words) -> [u8; 64] {
-  var bytes = [u8(0); 64]
-  for k in 0..8 { bytes.store_le64(8 * k, words[k]) }
-  bytes
-}
-
-inline fn words_of(bytes: [u8; 64]) -> Words {
-  var words = no_words
-  for k in 0..8 { words[k] = bytes.load_le64(8 * k) }
-  words
-}
 
 // Gives 0 where no byte of the three words is above 9.
 inline fn non_digits(a: Words, b: Words, c: Words) -> Words {

@@ -46,7 +46,7 @@ fn Output.write(edit self, bytes: [u8]) {
 }
 
 fn Output.add(edit self, take findings: Findings) {
-  @write(findings.catalog_rows)
+  @write(findings.page.text())
   @census.merge(findings.census)
 }
 

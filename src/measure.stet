@@ -40,7 +40,7 @@ pub type Truth =
   | radial_velocity
   | speed
 
-const reading_count = 7
+pub const reading_count = 7
 pub const truth_count = 8
 
 // A value that a star doesn't have isn't finite (see `sky.View`).

@@ -71,6 +71,10 @@ pub inline fn LaneSet.of(count: Count, passes: fn(Lane) -> Bool) -> LaneSet {
 
 pub inline fn LaneSet.size(self) -> Count { @low.count_ones() + @high.count_ones() }
 
+pub inline fn LaneSet.has(self, lane: Lane) -> Bool {
+  ((if lane < 64 { @low } else { @high }) >> (lane % 64)) & 1 == 1
+}
+
 pub fn LaneSet.add(edit self, lane: Lane) {
   if lane < 64 { @low |= u64(1) << lane } else { @high |= u64(1) << (lane - 64) }
 }

@@ -1,5 +1,5 @@
 // Surveys one piece of the star file. Pieces share nothing, so any core can take any of them.
-import ./catalog
+import ./catalog { Page, Typesetter }
 import ./census { Census }
 import ./measure { Scene }
 import ./selection { Limits }
@@ -10,16 +10,16 @@ pub data Survey { scene: Scene, limits: Limits }
 // Some whole lines of the star file.
 pub data Piece { text: List<u8>, first_line: Int }
 
-pub data Findings { catalog_rows: List<u8>, census: Census }
+pub data Findings { page: Page, census: Census }
 
 pub fn Survey.observe(self, header: Header, piece: Piece) -> Findings {
-  var catalog_rows = List<u8>(), census = Census()
+  var page = Page(), typesetter = Typesetter(), census = Census()
   header.each_block(piece.text, piece.first_line, block => {
     measured = @scene.measure(block)
     fates = @limits.fates(measured)
     census.add(measured, fates)
-    catalog.write_rows(edit catalog_rows, block, measured, fates)
+    typesetter.write_rows(edit page, block, measured, fates)
   })
 
-  Findings { catalog_rows, census }
+  Findings { page, census }
 }
