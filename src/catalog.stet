@@ -2,7 +2,7 @@
 import ./digits { Decimals, Pieces, Places, max_decimal, powers_of_ten }
 import ./measure { Measurements, reading_count }
 import ./selection { Fate }
-import ./stars { Block, Lane, LaneSet }
+import ./stars { Lane, LaneSet }
 
 pub const header = "id,l,b,parallax,magnitude,pm_l,pm_b,radial_velocity\n"
 
@@ -33,31 +33,25 @@ pub type Typesetter {
 
 pub fn Typesetter.new() -> Typesetter { Typesetter {} }
 
-pub fn Typesetter.write_rows(
-  edit self,
-  edit page: Page,
-  block: Block,
-  measured: Measurements,
-  fates: [Fate],
-) {
+pub fn Typesetter.write_rows(edit self, edit page: Page, measured: Measurements, fates: [Fate]) {
   require fates.size == measured.count
 
   // There's a row for each cataloged star, and for no other.
   claim write_row.calls.size == fates.count(fate => fate == :cataloged)
   claim before write_row(_, _, number, _, lane) {
-    fates[lane] == :cataloged and number == block.numbers[lane]
+    fates[lane] == :cataloged and number == measured.numbers[lane]
   }
 
-  @spell(block, measured)
+  @spell(measured)
   for lane, fate in fates {
     if fate == :cataloged {
-      write_row(edit page, self, block.numbers[lane], measured, lane)
+      write_row(edit page, self, measured.numbers[lane], measured, lane)
     }
   }
 }
 
-fn Typesetter.spell(edit self, block: Block, measured: Measurements) {
-  digits.spell_wholes(block.numbers, measured.count, edit @ids)
+fn Typesetter.spell(edit self, measured: Measurements) {
+  digits.spell_wholes(measured.numbers, measured.count, edit @ids)
   for i in 0..reading_count {
     @cells[i].spell(measured.readings[i], measured.count, column_places[i])
   }

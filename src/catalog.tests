@@ -22,18 +22,18 @@ test "a cell matches the library's formatting" (numerator: i32, places: Places) 
   expect cell(value, places) == ",{value.to_fixed(places)}"
 }
 
-fn rows_of(block: Block, measured: Measurements, fates: [Fate]) -> Text {
+fn rows_of(measured: Measurements, fates: [Fate]) -> Text {
   var page = Page(), typesetter = Typesetter()
-  typesetter.write_rows(edit page, block, measured, fates)
+  typesetter.write_rows(edit page, measured, fates)
   page.text().utf8_lossy()
 }
 
 test "only cataloged stars get rows, and a longitude never rounds up to 360" {
-  var block = Block { count: 3 }, measured = Measurements { count: 3 }
-  (block.numbers[0], block.numbers[1], block.numbers[2]) = (5, 6, u64.max_value())
+  var measured = Measurements { count: 3 }
+  (measured.numbers[0], measured.numbers[1], measured.numbers[2]) = (5, 6, u64.max_value())
   for i in 0..measured.readings.size { measured.readings[i][0] = F64(i) + 0.5 }
   measured.readings[0][2] = each(359.9999999995, 360.0.nextafter(0.0))
-  expect rows_of(block, measured, [:cataloged, :too_faint, :cataloged]).lines() == [
+  expect rows_of(measured, [:cataloged, :too_faint, :cataloged]).lines() == [
     "5,0.500000000,1.500000000,2.500000,3.5000,4.500000,5.500000,6.5000",
     "18446744073709551615,0.000000000,0.000000000,0.000000,0.0000,0.000000,0.000000,0.0000",
   ]
@@ -64,13 +64,12 @@ fn any_id() -> u64 {
 }
 
 test "rows that are spelled in lanes are those that the general way writes" (count: stars.Count) {
-  var block = Block { count }, measured = Measurements { count }, expected = Page()
+  var measured = Measurements { count }, expected = Page()
   for lane in 0..count {
-    block.numbers[lane] = any_id()
+    measured.numbers[lane] = any_id()
     for i, places in column_places { measured.readings[i][lane] = any_reading(places) }
-    write_any_row(edit expected, block.numbers[lane], measured, lane)
+    write_any_row(edit expected, measured.numbers[lane], measured, lane)
   }
 
-  expect rows_of(block, measured, List.filled(count, Fate.cataloged))
-    == expected.text().utf8_lossy()
+  expect rows_of(measured, List.filled(count, Fate.cataloged)) == expected.text().utf8_lossy()
 }

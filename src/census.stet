@@ -1,5 +1,5 @@
 // Counts the stars by their fates, and averages their true properties.
-import ./measure { Measurements, Truth, truth_count }
+import ./measure { Truth, Truths, truth_count }
 import ./selection { Fate }
 import ./stars { Column, block_size }
 
@@ -60,8 +60,8 @@ pub fn Census.cataloged(self, truth: Truth) -> Mean { @cataloged_means[Int(truth
 
 pub fn Census.missed(self, truth: Truth) -> Mean { @missed_means[Int(truth)] }
 
-pub fn Census.add(edit self, measured: Measurements, fates: [Fate]) {
-  require fates.size == measured.count
+pub fn Census.add(edit self, truths: Truths, fates: [Fate]) {
+  require fates.size == truths.count
 
   @counts.add(fates)
   var is_cataloged = [0; block_size], is_missed = [0; block_size]
@@ -69,7 +69,7 @@ pub fn Census.add(edit self, measured: Measurements, fates: [Fate]) {
     (is_cataloged[lane], is_missed[lane]) = (Int(fate == :cataloged), Int(fate != :cataloged))
   }
 
-  for i, column in measured.truths {
+  for i, column in truths.columns {
     @cataloged_means[i] = @cataloged_means[i].plus(mean_of(column, is_cataloged))
     @missed_means[i] = @missed_means[i].plus(mean_of(column, is_missed))
   }

@@ -2,12 +2,12 @@ expect Fate.all.size == fate_count
 
 // Each star's truths are its value times 1, 2, 3 and so on. The unused lanes hold leftovers.
 fn add_stars(edit census: Census, galaxy: [(Fate, F64)]) {
-  var measured = Measurements { count: galaxy.size, truths: [[999.0; block_size]; truth_count] }
+  var truths = Truths { count: galaxy.size, columns: [[999.0; block_size]; truth_count] }
   for lane, (_, value) in galaxy {
-    for i in 0..truth_count { measured.truths[i][lane] = value * F64(i + 1) }
+    for i in 0..truth_count { truths.columns[i][lane] = value * F64(i + 1) }
   }
 
-  census.add(measured, galaxy.map(star => star.0))
+  census.add(truths, galaxy.map(star => star.0))
 }
 
 fn plain_mean(values: [F64]) -> F64? {

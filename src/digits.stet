@@ -1,6 +1,6 @@
 // Spells a block's numbers in decimal, with a number in each vector lane. Text is held in words,
 // with its first byte lowest, and can be followed there by anything.
-import ./stars { Column, Count, Lane, block_size }
+import ./stars { Column, Count, Lane, block_size, whole_vectors }
 import ./words { Words, ascii_zeros, no_words, shift_down, words_of }
 
 type PieceSize = u64 where it <= 10
@@ -30,7 +30,7 @@ pub const max_decimal = 9999.0
 pub simd fn Decimals.spell(edit self, values: Column, count: Count, places: Places) {
   (scale, tail_scale) = (F64(powers_of_ten[places]), F64(powers_of_ten[places - 1]))
   (per_tail_scale, padding) = (1.0 / tail_scale, F64(powers_of_ten[9 - places]))
-  lanes = count.round_up(8)
+  lanes = whole_vectors(count)
 
   // In one loop, these steps would be too long a chain for the processor to overlap.
   for lane in 0..lanes {
@@ -64,7 +64,7 @@ pub simd fn Decimals.spell(edit self, values: Column, count: Count, places: Plac
 
 // Spells each number as three pieces, of which the first two may be empty.
 pub simd fn spell_wholes(numbers: [u64; block_size], count: Count, edit pieces: [Pieces; 3]) {
-  lanes = count.round_up(8)
+  lanes = whole_vectors(count)
   for lane in 0..lanes {
     // Vectors can't divide, so this guesses the quotient in floats. It may be one too small.
     number = numbers[lane]

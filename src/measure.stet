@@ -3,8 +3,8 @@
 import math { pi }
 import ./dust { Dust }
 import ./noise { Noise }
-import ./sky { Observer }
-import ./stars { Block, Column, Count, Lane, zeros }
+import ./sky { Direction, Observer }
+import ./stars { Block, Column, Count, Lane, block_size, whole_vectors, zeros }
 
 const radians_per_mas = pi / 648_000_000.0
 
@@ -40,66 +40,147 @@ pub type Truth =
   | radial_velocity
   | speed
 
+// What a star would look like with no noise, which is all that its readings are made from.
+pub type Feature =
+  | cos_l
+  | sin_l
+  | cos_b
+  | sin_b
+  | parallax
+  | dust_free_magnitude
+  | extinction
+  | motion_l
+  | motion_b
+  | radial_velocity
+
 pub const reading_count = 7
 pub const truth_count = 8
+const feature_count = 10
 
-// A value that a star doesn't have isn't finite (see `sky.View`).
+// A value that a star doesn't have isn't finite (see `sky.View`), here and below.
+pub data Truths { count: Count = 0, columns: [Column; truth_count] = [zeros; truth_count] }
+
+pub inline fn Truths.get(self, truth: Truth, lane: Lane) -> F64 { @columns[Int(truth)][lane] }
+
+inline fn Truths.set(edit self, truth: Truth, lane: Lane, value: F64) {
+  @columns[Int(truth)][lane] = value
+}
+
+pub data Sights {
+  count: Count = 0,
+  numbers: [u64; block_size] = [0; block_size],
+  features: [Column; feature_count] = [zeros; feature_count],
+}
+
+pub inline fn Sights.get(self, feature: Feature, lane: Lane) -> F64 {
+  @features[Int(feature)][lane]
+}
+
+inline fn Sights.set(edit self, feature: Feature, lane: Lane, value: F64) {
+  @features[Int(feature)][lane] = value
+}
+
+pub inline fn Sights.direction(self, lane: Lane) -> Direction {
+  Direction {
+    cos_l: @get(:cos_l, lane),
+    sin_l: @get(:sin_l, lane),
+    cos_b: @get(:cos_b, lane),
+    sin_b: @get(:sin_b, lane),
+  }
+}
+
 pub data Measurements {
   count: Count = 0,
+  numbers: [u64; block_size] = [0; block_size],
   readings: [Column; reading_count] = [zeros; reading_count],
   dust_free_magnitudes: Column = zeros,  // What would be read if there were no dust.
-  truths: [Column; truth_count] = [zeros; truth_count],
 }
 
 pub inline fn Measurements.reading(self, reading: Reading, lane: Lane) -> F64 {
   @readings[Int(reading)][lane]
 }
 
-pub inline fn Measurements.truth(self, truth: Truth, lane: Lane) -> F64 {
-  @truths[Int(truth)][lane]
-}
-
-inline fn Measurements.set_reading(edit self, reading: Reading, lane: Lane, value: F64) {
+inline fn Measurements.set(edit self, reading: Reading, lane: Lane, value: F64) {
   @readings[Int(reading)][lane] = value
 }
 
-inline fn Measurements.set_truth(edit self, truth: Truth, lane: Lane, value: F64) {
-  @truths[Int(truth)][lane] = value
-}
-
-pub simd fn Scene.measure(self, block: Block) -> Measurements {
-  noise = Noise.draw(block.numbers, block.count, @seed)
-  errors = @errors
-  position_error = errors.position * radians_per_mas
-  var out = Measurements { count: block.count }
-  for lane in 0..block.count {
+// The first step, which has no noise. Both steps are several short loops, because the processor
+// can't overlap the passes of a long one.
+pub simd fn Scene.view(self, block: Block, edit sights: Sights, edit truths: Truths) {
+  (sights.count, sights.numbers, truths.count) = (block.count, block.numbers, block.count)
+  lanes = whole_vectors(block.count)
+  for lane in 0..lanes {
     star = block.star(lane)
     view = @observer.view(star)
-    extinction = @dust.extinction(star.position.z, view.distance)
-    out.set_truth(:distance, lane, view.distance)
-    out.set_truth(:height, lane, star.position.z.abs())
-    out.set_truth(:luminosity, lane, star.luminosity)
-    out.set_truth(:magnitude, lane, view.magnitude + extinction)
-    out.set_truth(:extinction, lane, extinction)
-    out.set_truth(:proper_motion, lane, view.proper_motion)
-    out.set_truth(:radial_velocity, lane, view.radial_velocity)
-    out.set_truth(:speed, lane, view.speed)
-
-    (longitude, latitude) = view.direction.angles(
-      position_error * noise.get(:along_l, lane),
-      position_error * noise.get(:along_b, lane),
-    )
-    dust_free = view.magnitude + errors.magnitude * noise.get(:magnitude, lane)
-    out.dust_free_magnitudes[lane] = dust_free
-    out.set_reading(:longitude, lane, longitude)
-    out.set_reading(:latitude, lane, latitude)
-    out.set_reading(:parallax, lane, view.parallax + errors.parallax * noise.get(:parallax, lane))
-    out.set_reading(:magnitude, lane, dust_free + extinction)
-    out.set_reading(:motion_l, lane, view.motion_l + errors.motion * noise.get(:motion_l, lane))
-    out.set_reading(:motion_b, lane, view.motion_b + errors.motion * noise.get(:motion_b, lane))
-    velocity_noise = errors.radial_velocity * noise.get(:radial_velocity, lane)
-    out.set_reading(:radial_velocity, lane, view.radial_velocity + velocity_noise)
+    sights.set(:cos_l, lane, view.direction.cos_l)
+    sights.set(:sin_l, lane, view.direction.sin_l)
+    sights.set(:cos_b, lane, view.direction.cos_b)
+    sights.set(:sin_b, lane, view.direction.sin_b)
+    sights.set(:parallax, lane, view.parallax)
+    sights.set(:motion_l, lane, view.motion_l)
+    sights.set(:motion_b, lane, view.motion_b)
+    sights.set(:radial_velocity, lane, view.radial_velocity)
+    truths.set(:distance, lane, view.distance)
+    truths.set(:height, lane, star.position.z.abs())
+    truths.set(:luminosity, lane, star.luminosity)
+    truths.set(:proper_motion, lane, view.proper_motion)
+    truths.set(:radial_velocity, lane, view.radial_velocity)
+    truths.set(:speed, lane, view.speed)
   }
 
-  out
+  for lane in 0..lanes {
+    extinction = @dust.extinction(block.star(lane).position.z, truths.get(:distance, lane))
+    sights.set(:extinction, lane, extinction)
+    truths.set(:extinction, lane, extinction)
+  }
+
+  for lane in 0..lanes {
+    magnitude = sky.apparent_magnitude(truths.get(:luminosity, lane), sights.get(:parallax, lane))
+    sights.set(:dust_free_magnitude, lane, magnitude)
+    truths.set(:magnitude, lane, magnitude + sights.get(:extinction, lane))
+  }
+}
+
+// The second step, which adds the noise.
+pub simd fn Scene.measure(self, sights: Sights, edit out: Measurements) {
+  (out.count, out.numbers) = (sights.count, sights.numbers)
+  lanes = whole_vectors(sights.count)
+  noise = Noise.draw(sights.numbers, lanes, @seed)
+  errors = @errors
+  position_error = errors.position * radians_per_mas
+  for lane in 0..lanes {
+    along_l = position_error * noise.get(:along_l, lane)
+    along_b = position_error * noise.get(:along_b, lane)
+    out.set(:longitude, lane, sights.direction(lane).angles(along_l, along_b).0)
+  }
+
+  for lane in 0..lanes {
+    along_l = position_error * noise.get(:along_l, lane)
+    along_b = position_error * noise.get(:along_b, lane)
+    out.set(:latitude, lane, sights.direction(lane).angles(along_l, along_b).1)
+  }
+
+  for lane in 0..lanes {
+    dust_free =
+      sights.get(:dust_free_magnitude, lane) + errors.magnitude * noise.get(:magnitude, lane)
+    out.dust_free_magnitudes[lane] = dust_free
+    out.set(:magnitude, lane, dust_free + sights.get(:extinction, lane))
+    out.set(
+      :parallax,
+      lane,
+      sights.get(:parallax, lane) + errors.parallax * noise.get(:parallax, lane),
+    )
+    out.set(
+      :motion_l,
+      lane,
+      sights.get(:motion_l, lane) + errors.motion * noise.get(:motion_l, lane),
+    )
+    out.set(
+      :motion_b,
+      lane,
+      sights.get(:motion_b, lane) + errors.motion * noise.get(:motion_b, lane),
+    )
+    velocity_noise = errors.radial_velocity * noise.get(:radial_velocity, lane)
+    out.set(:radial_velocity, lane, sights.get(:radial_velocity, lane) + velocity_noise)
+  }
 }

@@ -11,6 +11,13 @@ fn scene_of(setup: Setup) -> Scene {
   }
 }
 
+fn measure_all(setup: Setup, galaxy: [Star]) -> (Measurements, Truths) {
+  var sights = Sights {}, truths = Truths {}, measured = Measurements {}
+  scene_of(setup).view(block_of(galaxy), edit sights, edit truths)
+  scene_of(setup).measure(sights, edit measured)
+  (measured, truths)
+}
+
 // The observer is off the samples' grid, since the model can't handle a pole or a level line.
 fn setup_with(seed: u64) -> Setup {
   Setup {
@@ -24,19 +31,20 @@ fn setup_with(seed: u64) -> Setup {
 }
 
 expect Reading.all.size == reading_count and Truth.all.size == truth_count
+expect Feature.all.size == feature_count
 expect stars.Property.all.size == stars.property_count
 
 test "every measurement matches the plain model's" (samples: List<Sample>, first: u32, seed: u64) {
   setup = setup_with(seed)
   count = min(samples.size, stars.block_size)
   galaxy = List.filled_by(count, i => samples[i].star(u64(first) + u64(i)))
-  measured = scene_of(setup).measure(block_of(galaxy))
+  (measured, truths) = measure_all(setup, galaxy)
   expect measured.count == count
   for lane, star in galaxy {
     seen = model.observe(setup, star)
     expect measured.dust_free_magnitudes[lane].is_near(seen.dust_free_magnitude, 1e-10)
     for i, value in seen.readings { expect measured.readings[i][lane].is_near(value, 1e-10) }
-    for i, value in seen.truths { expect measured.truths[i][lane].is_near(value, 1e-10) }
+    for i, value in seen.truths { expect truths.columns[i][lane].is_near(value, 1e-10) }
   }
 }
 
@@ -58,7 +66,7 @@ test "the most extreme numbers that are allowed give finite measurements" {
     luminosity: each(5e-324, 1e100),
   }
 
-  measured = scene_of(setup).measure(block_of([star]))
+  (measured, truths) = measure_all(setup, [star])
   expect Reading.all.all(reading => measured.reading(reading, 0).is_finite())
-  expect Truth.all.all(truth => measured.truth(truth, 0).abs() < 1e210)
+  expect Truth.all.all(truth => truths.get(truth, 0).abs() < 1e210)
 }

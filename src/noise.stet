@@ -18,16 +18,20 @@ inline fn Pair.at(self, lane: Lane) -> (F32, F32) { (@first[lane], @second[lane]
 
 pub type Noise { pairs: [Pair; pair_count] }
 
-pub fn Noise.draw(numbers: [u64; block_size], count: Count, seed: u64) -> Noise {
+pub simd fn Noise.draw(numbers: [u64; block_size], count: Count, seed: u64) -> Noise {
   // A lane's noise comes from its own star's number and the seed, and nothing else.
-  claim every pair in 0..pair_count { is_drawn(result.pairs[pair], numbers, count, seed, pair) }
+  tested claim every pair in 0..pair_count {
+    is_drawn(result.pairs[pair], numbers, count, seed, pair)
+  }
 
+  var starts = [u64(0); block_size]
+  for lane in 0..count { starts[lane] = sequence_start(numbers[lane], seed) }
   Noise {
     pairs: [
-      draw_pair(numbers, count, seed, 0),
-      draw_pair(numbers, count, seed, 1),
-      draw_pair(numbers, count, seed, 2),
-      draw_pair(numbers, count, seed, 3),
+      draw_pair(starts, count, 0),
+      draw_pair(starts, count, 1),
+      draw_pair(starts, count, 2),
+      draw_pair(starts, count, 3),
     ],
   }
 }
@@ -44,26 +48,34 @@ spec fn is_drawn(
   }
 }
 
-simd fn draw_pair(numbers: [u64; block_size], count: Count, seed: u64, pair: Size) -> Pair {
-  claim is_drawn(result, numbers, count, seed, pair)
-
+// This is `normal_pair` in three short loops, whose passes the processor can overlap.
+simd fn draw_pair(starts: [u64; block_size], count: Count, pair: Size) -> Pair {
   var first = [F32(0); block_size], second = [F32(0); block_size]
   for lane in 0..count {
-    invariant every done in 0..lane {
-      identical((first[done], second[done]), star_pair(numbers[done], seed, pair))
-    }
+    bits = sequence_word(starts[lane], pair)
+    (first[lane], second[lane]) = (uniform_of(bits), angle_of(bits))
+  }
 
-    (first[lane], second[lane]) = star_pair(numbers[lane], seed, pair)
+  for lane in 0..count { first[lane] = radius_of(first[lane]) }
+  for lane in 0..count {
+    (first[lane], second[lane]) = point_at(first[lane], second[lane])
   }
 
   Pair { first, second }
 }
 
+spec fn star_pair(number: u64, seed: u64, pair: Size) -> (F32, F32) {
+  normal_pair(sequence_word(sequence_start(number, seed), pair))
+}
+
 // Each star has a SplitMix sequence of its own, with a word for each pair. The seed is scrambled
 // first, or nearby seeds would give the same noise to nearby stars.
-inline fn star_pair(number: u64, seed: u64, pair: Size) -> (F32, F32) {
-  start = splitmix.mix(number ^ splitmix.mix(seed +% splitmix.increment))
-  normal_pair(splitmix.mix(start +% u64(pair + 1) *% splitmix.increment))
+inline fn sequence_start(number: u64, seed: u64) -> u64 {
+  splitmix.mix(number ^ splitmix.mix(seed +% splitmix.increment))
+}
+
+inline fn sequence_word(start: u64, pair: Size) -> u64 {
+  splitmix.mix(start +% u64(pair + 1) *% splitmix.increment)
 }
 
 pub inline fn Noise.get(self, channel: Channel, lane: Lane) -> F64 {
@@ -72,9 +84,14 @@ pub inline fn Noise.get(self, channel: Channel, lane: Lane) -> F64 {
 }
 
 // The Box-Muller transform. Its first uniform number is never 0, so a deviate is at most 6.7.
-inline fn normal_pair(bits: u64) -> (F32, F32) {
-  uniform = (F32(i32(bits >> 33)) + 0.5) * (1.0 / 2_147_483_648.0)
-  radius = (-2.0 * uniform.ln()).sqrt()
-  angle = F32(i32.wrap(bits)) * F32(tau / 4_294_967_296.0)
+fn normal_pair(bits: u64) -> (F32, F32) { point_at(radius_of(uniform_of(bits)), angle_of(bits)) }
+
+inline fn uniform_of(bits: u64) -> F32 { (F32(i32(bits >> 33)) + 0.5) * (1.0 / 2_147_483_648.0) }
+
+inline fn angle_of(bits: u64) -> F32 { F32(i32.wrap(bits)) * F32(tau / 4_294_967_296.0) }
+
+inline fn radius_of(uniform: F32) -> F32 { (-2.0 * uniform.ln()).sqrt() }
+
+inline fn point_at(radius: F32, angle: F32) -> (F32, F32) {
   (radius * angle.cos(), radius * angle.sin())
 }

@@ -1,15 +1,15 @@
-import ./measure { Measurements }
+import ./measure { Truths }
 
 test "the bias is the catalog's average minus that of all the stars" {
-  var measured = Measurements { count: 4 }, census = Census()
+  var truths = Truths { count: 4 }, census = Census()
   for lane, distance in [1.0, 2.0, 4.0, 9.0] {
-    measured.truths[Int(Truth.distance)][lane] = distance
-    measured.truths[Int(Truth.luminosity)][lane] = 10.0 - distance
-    measured.truths[Int(Truth.radial_velocity)][lane] = -distance
-    measured.truths[Int(Truth.magnitude)][lane] = -1e-9
+    truths.columns[Int(Truth.distance)][lane] = distance
+    truths.columns[Int(Truth.luminosity)][lane] = 10.0 - distance
+    truths.columns[Int(Truth.radial_velocity)][lane] = -distance
+    truths.columns[Int(Truth.magnitude)][lane] = -1e-9
   }
 
-  census.add(measured, [:cataloged, :cataloged, :hidden_by_dust, :too_faint])
+  census.add(truths, [:cataloged, :cataloged, :hidden_by_dust, :too_faint])
   expect describe(census) == """
     Stars                        4
       cataloged                  2  50.00%

@@ -88,7 +88,7 @@ inline fn Observer.relative(self, to: Vector, from: Vector) -> Vector {
 
 // The Sun has its absolute magnitude at 0.01 kpc. Taking the square root of the flux keeps the
 // product within a float's range for every luminosity and distance, so one logarithm is enough.
-inline fn apparent_magnitude(luminosity: F64, per_distance: F64) -> F64 {
+pub inline fn apparent_magnitude(luminosity: F64, per_distance: F64) -> F64 {
   root_flux = luminosity.sqrt() * 0.01 * per_distance
   sun_absolute_magnitude - 2.0 * magnitudes_per_e_fold * root_flux.ln()
 }

@@ -13,6 +13,9 @@ pub type Column = [F64; block_size]
 
 pub const zeros: Column = [0.0; block_size]
 
+// A loop over this many lanes has none left to do one at a time. The extra ones hold leftovers.
+pub inline fn whole_vectors(count: Count) -> Count { (count + 7) / 8 * 8 }
+
 // The galaxy's center is the origin, and its midplane is z = 0.
 pub data Vector { x: F64, y: F64, z: F64 }
 

@@ -1,7 +1,7 @@
 // Surveys one piece of the star file. Pieces share nothing, so any core can take any of them.
 import ./catalog { Page, Typesetter }
 import ./census { Census }
-import ./measure { Scene }
+import ./measure { Measurements, Scene, Sights, Truths }
 import ./selection { Limits }
 import ./star_file { Header }
 
@@ -14,11 +14,13 @@ pub data Findings { page: Page, census: Census }
 
 pub fn Survey.observe(self, header: Header, piece: Piece) -> Findings {
   var page = Page(), typesetter = Typesetter(), census = Census()
+  var sights = Sights {}, truths = Truths {}, measured = Measurements {}
   header.each_block(piece.text, piece.first_line, block => {
-    measured = @scene.measure(block)
+    @scene.view(block, edit sights, edit truths)
+    @scene.measure(sights, edit measured)
     fates = @limits.fates(measured)
-    census.add(measured, fates)
-    typesetter.write_rows(edit page, block, measured, fates)
+    census.add(truths, fates)
+    typesetter.write_rows(edit page, measured, fates)
   })
 
   Findings { page, census }
