@@ -4,9 +4,9 @@ import math { pi }
 import ./dust { Dust }
 import ./noise { Noise }
 import ./sky { Direction, Observer }
-import ./stars { Block, Column, Count, Lane, block_size, whole_vectors, zeros }
+import ./stars { Block, Column, Count, Lane, LaneSet, block_size, whole_vectors, zeros }
 
-const radians_per_mas = pi / 648_000_000.0
+pub const radians_per_mas = pi / 648_000_000.0
 
 // Standard deviations, which are the same for every star.
 pub data Errors {
@@ -87,6 +87,18 @@ pub inline fn Sights.direction(self, lane: Lane) -> Direction {
     cos_b: @get(:cos_b, lane),
     sin_b: @get(:sin_b, lane),
   }
+}
+
+// Replaces these with some of a block's stars, in order.
+pub fn Sights.pick(edit self, all: Sights, chosen: LaneSet) {
+  var count: Count = 0
+  chosen.each(lane => {
+    @numbers[count] = all.numbers[lane]
+    for i in 0..feature_count { @features[i][count] = all.features[i][lane] }
+    count += 1
+  })
+
+  @count = count
 }
 
 pub data Measurements {

@@ -8,6 +8,9 @@ import ./stars { Count, Lane, block_size }
 // every catalog.
 pub type Channel = along_l | along_b | magnitude | parallax | motion_l | motion_b | radial_velocity
 
+// No deviate is larger than this in size.
+pub const max_deviate = 6.7
+
 // Deviates are made two at a time.
 const pair_count = 4
 
@@ -83,7 +86,7 @@ pub inline fn Noise.get(self, channel: Channel, lane: Lane) -> F64 {
   F64(if Int(channel) % 2 == 0 { first } else { second })
 }
 
-// The Box-Muller transform. Its first uniform number is never 0, so a deviate is at most 6.7.
+// The Box-Muller transform. Its first uniform number is never 0, which bounds the deviates.
 fn normal_pair(bits: u64) -> (F32, F32) { point_at(radius_of(uniform_of(bits)), angle_of(bits)) }
 
 inline fn uniform_of(bits: u64) -> F32 { (F32(i32(bits >> 33)) + 0.5) * (1.0 / 2_147_483_648.0) }

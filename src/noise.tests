@@ -29,7 +29,7 @@ test "another seed or number gives other noise" (number: u64, seed: u64) {
 test "the ends of the hash's range give finite deviates" {
   (high, low) = (each(u32(0), u32.max_value()), each(u32(0), 1 << 31, u32.max_value()))
   (first, second) = normal_pair((u64(high) << 32) | u64(low))
-  expect first.abs() <= 6.7 and second.abs() <= 6.7
+  expect first.abs() <= F32(max_deviate) and second.abs() <= F32(max_deviate)
 }
 
 test "the channels are standard normal, and independent of each other and of the next star" {

@@ -70,5 +70,5 @@ pub fn Options.survey(self) -> Survey {
     latitudes: Span { from: @latitudes.0, to: @latitudes.1 },
   }
 
-  Survey { scene, limits }
+  Survey(scene, limits)
 }
