@@ -6,6 +6,7 @@ import server/scenarios {
 import ./model { Sample, Setup }
 import ./selection
 import ./stars { Star, Vector }
+import ./catalog
 
 const columns = "x,y,z,vx,vy,vz,luminosity"
 

@@ -73,16 +73,29 @@ fn role_named(name: Str) -> Role {
   if name == "id" { :id } else { :ignored }
 }
 
+// Scratch space for reading a block.
+pub type Workspace { block: Block = Block {}, rows: Rows = Rows(), cells: Cells = Cells() }
+
+pub fn Workspace.new() -> Workspace { Workspace {} }
+
 // Passes the stars in some whole lines to `handle`, a block at a time.
-pub fn Header.each_block(self, text: [u8], first_line: Int, handle: fn(Block)) {
+pub fn Header.each_block(
+  self,
+  text: [u8],
+  first_line: Int,
+  edit space: Workspace,
+  handle: fn(Block),
+) {
   require first_line > @line
 
-  var block = Block {}, rows = Rows(), cells = Cells(), from: Size = 0, line = first_line
+  edit block = space.block
+  edit rows = space.rows
+  var from: Size = 0, line = first_line
   while from < text.size {
     rows.find(text, from)
     block.count = rows.count
     number_by_line(edit block, rows, u64(line - @line))  // Ids replace these.
-    if rows.count > 0 and not @read_columns(text, edit rows, edit cells, edit block) {
+    if rows.count > 0 and not @read_columns(text, edit rows, edit space.cells, edit block) {
       @read_lines(text[from..from + rows.size], line, edit block)
     }
 

@@ -4,7 +4,7 @@ import ./census { Census }
 import ./measure { Measurements, Scene, Sights, Truths }
 import ./screen { Screen }
 import ./selection { Fate, Limits }
-import ./star_file { Header }
+import ./star_file { Header, Workspace }
 import ./stars { Block, block_size }
 
 pub type Survey { scene: Scene, limits: Limits, screen: Screen }
@@ -13,13 +13,12 @@ pub fn Survey.new(scene: Scene, limits: Limits) -> Survey {
   Survey { scene, limits, screen: Screen(limits, scene.errors) }
 }
 
-// Some whole lines of the star file.
-pub data Piece { text: List<u8>, first_line: Int }
-
 pub data Findings { page: Page = Page(), census: Census = Census() }
 
 // Scratch space for a block.
-type Desk {
+pub type Desk { reading: Workspace = Workspace(), work: Sheets = Sheets {} }
+
+type Sheets {
   sights: Sights = Sights {},
   truths: Truths = Truths {},
   fates: [Fate; block_size] = [Fate.cataloged; block_size],
@@ -28,34 +27,44 @@ type Desk {
   typesetter: Typesetter = Typesetter(),
 }
 
-pub fn Survey.observe(self, header: Header, piece: Piece) -> Findings {
-  var findings = Findings {}, desk = Desk {}
+pub fn Desk.new() -> Desk { Desk {} }
+
+// Adds the stars in some whole lines of the star file to the findings.
+pub fn Survey.observe(
+  self,
+  header: Header,
+  text: [u8],
+  first_line: Int,
+  edit desk: Desk,
+  edit findings: Findings,
+) {
   header.each_block(
-    piece.text,
-    piece.first_line,
-    block => @observe_block(block, edit desk, edit findings),
+    text,
+    first_line,
+    edit desk.reading,
+    block => @observe_block(block, edit desk.work, edit findings),
   )
-  findings
 }
 
-fn Survey.observe_block(self, block: Block, edit desk: Desk, edit findings: Findings) {
-  @scene.view(block, edit desk.sights, edit desk.truths)
-  candidates = @screen.sort(desk.sights, edit desk.fates)
+fn Survey.observe_block(self, block: Block, edit sheets: Sheets, edit findings: Findings) {
+  @scene.view(block, edit sheets.sights, edit sheets.truths)
+  candidates = @screen.sort(sheets.sights, edit sheets.fates)
   if 4 * candidates.size() > 3 * block.count {
     // Picking them out would cost more than measuring the rest.
-    fates = @record(desk.sights, edit desk.measured, edit desk.typesetter, edit findings.page)
-    desk.fates[..block.count].copy_from(fates)
+    fates = @record(sheets.sights, edit sheets.measured, edit sheets.typesetter, edit findings.page)
+    sheets.fates[..block.count].copy_from(fates)
   } else if candidates.size() > 0 {
-    desk.candidates.pick(desk.sights, candidates)
-    fates = @record(desk.candidates, edit desk.measured, edit desk.typesetter, edit findings.page)
+    sheets.candidates.pick(sheets.sights, candidates)
+    fates =
+      @record(sheets.candidates, edit sheets.measured, edit sheets.typesetter, edit findings.page)
     var next: Size = 0
     candidates.each(lane => {
-      desk.fates[lane] = fates[next]
+      sheets.fates[lane] = fates[next]
       next += 1
     })
   }
 
-  findings.census.add(desk.truths, desk.fates[..block.count])
+  findings.census.add(sheets.truths, sheets.fates[..block.count])
 }
 
 // Measures the stars, writes the rows of those that are within the limits, and returns the fates.

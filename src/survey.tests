@@ -7,11 +7,11 @@ import ./sky { Observer }
 import ./stars { Star, Vector }
 
 // The plain way, which measures every star.
-fn Survey.observe_all(self, block: Block, edit desk: Desk, edit findings: Findings) {
-  @scene.view(block, edit desk.sights, edit desk.truths)
-  fates = @record(desk.sights, edit desk.measured, edit desk.typesetter, edit findings.page)
-  desk.fates[..block.count].copy_from(fates)
-  findings.census.add(desk.truths, fates)
+fn Survey.observe_all(self, block: Block, edit sheets: Sheets, edit findings: Findings) {
+  @scene.view(block, edit sheets.sights, edit sheets.truths)
+  fates = @record(sheets.sights, edit sheets.measured, edit sheets.typesetter, edit findings.page)
+  sheets.fates[..block.count].copy_from(fates)
+  findings.census.add(sheets.truths, fates)
 }
 
 const still = Vector { x: 0.0, y: 0.0, z: 0.0 }
@@ -68,12 +68,12 @@ test "screening changes no star's fate or row, even at the edges of the limits" 
 
   dust = Dust(sim.one_of([0.0, 0.05, 20.0]), 0.3, 0.0)
   survey = Survey(Scene { observer: Observer(still, still), dust, errors, seed }, limits)
-  var desk = Desk {}, found = Findings {}, plain_desk = Desk {}, expected = Findings {}
+  var sheets = Sheets {}, found = Findings {}, plain_sheets = Sheets {}, expected = Findings {}
   for count in [block_size, Sim.below(block_size)] {
     block = block_of(List.filled_by(count, _ => any_star(limits, errors)))
-    survey.observe_block(block, edit desk, edit found)
-    survey.observe_all(block, edit plain_desk, edit expected)
-    expect desk.fates[..count] == plain_desk.fates[..count]
+    survey.observe_block(block, edit sheets, edit found)
+    survey.observe_all(block, edit plain_sheets, edit expected)
+    expect sheets.fates[..count] == plain_sheets.fates[..count]
   }
 
   expect found.page.text() == expected.page.text() and found.census == expected.census

@@ -1,0 +1,155 @@
+// Reads, surveys and writes the pieces on all cores. The catalog comes out in the order of the
+// input.
+import cores
+import file_changes { Writer }
+import io
+import tasks
+import ./catalog { Page }
+import ./census { Census }
+import ./pieces { Layout }
+import ./star_file { BadLine, Header }
+import ./survey { Desk, Findings, Survey }
+
+const stretch_size = 1 << 18
+
+// With no `file`, the catalog goes to standard output.
+pub type Output { pub file: Writer?, pub census: Census = Census() }
+
+fn Output.write(edit self, bytes: [u8]) {
+  if edit @file is some(writer) { writer.add(bytes) } else { io.write_stdout(bytes) }
+}
+
+fn Output.add(edit self, take findings: Findings) {
+  @write(findings.page.text())
+  @census.merge(findings.census)
+  findings.page.clear()
+  Spares.put_page(take findings.page)
+}
+
+// What a core needs while it works on a piece.
+type Bench { text: List<u8> = [], desk: Desk = Desk() }
+
+// Memory that's used again. The last in is the first out, so a core usually gets its own back, and
+// finds it in its cache.
+type Shelf { benches: List<Box<Bench>> = [], pages: List<Page> = [] }
+
+fn Shelf.take_bench(edit self) -> Box<Bench>? { @benches.pop() }
+
+fn Shelf.put_bench(edit self, take bench: Box<Bench>) { @benches.push(bench) }
+
+fn Shelf.take_page(edit self) -> Page? { @pages.pop() }
+
+fn Shelf.put_page(edit self, take page: Page) { @pages.push(page) }
+
+locked port Spares = Shelf { take_bench, put_bench, take_page, put_page }
+
+// Works out each piece's first line, once the lines of all the earlier ones have been counted.
+type Tally {
+  next_piece: Size = 0,
+  next_line: Int,
+  counts: Map<Int, Size> = Map(),  // of the later pieces that were counted early
+  first_lines: Map<Int, Int> = Map(),
+  advanced: tasks.Notify,
+}
+
+// Returns the piece's first line, if that's known yet.
+fn Tally.add(edit self, piece: Size, line_count: Size) -> Int? {
+  @counts[piece] = line_count
+  while @counts.swap_remove(@next_piece) is some(count) {
+    @first_lines[@next_piece] = @next_line
+    @next_line += count
+    @next_piece += 1
+  }
+
+  if @next_piece > piece + 1 { @advanced.wake_all() }
+  @take_first_line(piece)
+}
+
+fn Tally.take_first_line(edit self, piece: Size) -> Int? { @first_lines.swap_remove(piece) }
+
+fn Tally.knows(self, piece: Size) -> Bool { piece < @next_piece }
+
+locked port Lines = Tally { add, knows, take_first_line }
+
+fn first_line_of(piece: Size, text: [u8], advanced: tasks.Notify) -> Int {
+  if Lines.add(piece, pieces.count_newlines(text)) is some(line) { return line }
+
+  // This is only canceled when another piece has failed, and then that's what is reported.
+  _ = advanced.wait_until(() => Lines.knows(piece))
+  Lines.take_first_line(piece) else fail NoAnswer {}
+}
+
+// A pipe is read in turn. A file is only handed out in turn, and is read by the cores side by side.
+type Input { pipe: io.Reader?, layout: Layout, next_piece: Size = 0 }
+
+type Piece { number: Size, text: List<u8>? }
+
+fn Input.next(edit self) -> Piece? {
+  var piece = Piece { number: @next_piece, text: none }
+  if edit @pipe is some(reader) {
+    piece.text = try pieces.next_lines(edit reader, @layout)
+  } else if @layout.start + @next_piece * @layout.stretch_size >= @layout.end {
+    return none
+  }
+
+  @next_piece += 1
+  piece
+}
+
+type Job { survey: Survey, header: Header, layout: Layout, advanced: tasks.Notify }
+
+fn Job.observe(self, stars: io.File?, take piece: Piece) -> Findings {
+  var bench = Spares.take_bench() else Box.of(Bench {})
+  var findings = Findings { page: Spares.take_page() else Page() }, from: Size = 0, to: Size = 0
+  if take piece.text is some(text) {
+    to = text.size
+    bench.text = text
+  } else if stars is some(file) {
+    (from, to) = pieces.read_stretch(file, @layout, piece.number, edit bench.text)
+  }
+
+  first_line = first_line_of(piece.number, bench.text[from..to], @advanced)
+  @survey.observe(@header, bench.text[from..to], first_line, edit bench.desk, edit findings)
+  Spares.put_bench(bench)
+  findings
+}
+
+// Returns the header and its line.
+fn read_header(edit reader: io.Reader) -> (Header, Int) {
+  var line = 1
+  while reader.read_line() is some(text) {
+    if not star_file.is_preamble(text) { return (Header.parse(text, line), line) }
+    line += 1
+  }
+
+  fail BadLine { line, problem: :no_header }
+}
+
+// With no `stars`, they come from standard input.
+pub fn survey_all(
+  survey: Survey,
+  stars: io.File?,
+  take output: Output,
+  stretch: Size = stretch_size,
+) -> Output {
+  var reader = if stars is some(file) { file.reader() } else { io.stdin() }
+  (header, header_line) = read_header(edit reader)
+  output.write(catalog.header)
+
+  // A small file may be one of the system's, whose size isn't true.
+  layout = Layout { start: reader.position(), end: reader.size() else 0, stretch_size: stretch }
+  is_shared = stars is not none and layout.end > layout.start + stretch
+  job = Job { survey, header, layout, advanced: tasks.Notify.new() }
+  with Spares = Shelf {}, Lines = Tally { next_line: header_line + 1, advanced: job.advanced } {
+    (finished, _) = cores.fold_stream(
+      Input { pipe: if is_shared { none } else { reader }, layout },
+      Input.next,
+      :in_order,
+      output,
+      piece => job.observe(stars, piece),
+      Output.add,
+    )
+
+    finished
+  }
+}

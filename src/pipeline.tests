@@ -1,0 +1,83 @@
+import sim
+import system { FakeDisk }
+import ./dust { Dust }
+import ./measure { Errors, Scene }
+import ./selection { Limits, Span }
+import ./sky { Observer }
+import ./stars { Vector }
+
+with Fs, Disk, FileInfo, FileControl = FakeDisk.new()
+
+fn all_sky() -> Survey {
+  origin = Vector { x: 0.0, y: 0.0, z: 0.0 }
+  errors = Errors {
+    position: 0.1,
+    parallax: 0.1,
+    magnitude: 0.1,
+    motion: 0.1,
+    radial_velocity: 1.0,
+  }
+
+  Survey(
+    Scene { observer: Observer(origin, origin), dust: Dust(1.0, 0.1, 0.0), errors, seed: 0 },
+    Limits {
+      faint: 20.0,
+      bright: 0.0,
+      longitudes: Span { from: 0.0, to: 360.0 },
+      latitudes: Span { from: -90.0, to: 90.0 },
+    },
+  )
+}
+
+fn any_rows(count: Int) -> Text {
+  var rows = ""
+  for i in 0..count {
+    rows.add(sim.one_of([
+      "\n",
+      "{i},2,3,4,5,6,0\n",
+      "{i},2,3,4,5,6,1000\n",
+      "{i},{" ".repeat(150)}2,3,4,5,6,1000\n",
+    ]))
+  }
+
+  rows
+}
+
+fn survey_in_pieces(survey: Survey) -> Census {
+  var census = Census()
+  file_changes.save_by_writer("catalog", (edit writer) => {
+    output = survey_all(survey, io.open("stars"), Output { file: writer.take() }, 64)
+    census = output.census
+    writer = take output.file else panic("the output keeps its file")
+  })
+
+  census
+}
+
+test "cores that share a file give the catalog of one that reads it whole, or its first bad line" {
+  survey = all_sky()
+  columns = "x,y,z,vx,vy,vz,luminosity"
+  damage = each("", "1,2\n")
+  rows = "{any_rows(15)}{damage}{any_rows(5)}{damage}"
+  io.save("stars", "# comment\n{columns}\n{rows}")
+
+  var desk = Desk(), whole = Findings {}, first_bad: BadLine? = none
+  survey.observe(Header.parse(columns, 2), rows, 3, edit desk, edit whole) catch e { first_bad = e }
+  simulate(only: [], () => {
+    census = survey_in_pieces(survey) catch BadLine(bad) {
+      expect bad == first_bad
+      return
+    }
+
+    expect first_bad is none and census.counts == whole.census.counts
+    expect Fs.files["catalog"] == concat([catalog.header, whole.page.text()])
+  })
+}
+
+test "when a read fails, the cores that wait for its lines stop, and that's the failure" {
+  io.save("stars", "x,y,z,vx,vy,vz,luminosity\n{"1,2,3,4,5,6,7\n".repeat(30)}")
+  simulate(only: [:error], () => {
+    census = survey_in_pieces(all_sky()) catch io.Error(_) { return }
+    expect census.counts.stars == 30
+  })
+}
