@@ -14,13 +14,22 @@ import ./report
 import ./star_file { BadLine }
 import ./survey { Survey }
 
+const sync_interval = 16 << 20
 const closed_pipe_code = 141  // As after SIGPIPE, so that `| head` prints no error.
 
 fn write_catalog(survey: Survey, from: Path?, to: Path?) -> Census {
   path = to else return survey_all(survey, open_stars(from, none), Output { file: none }).census
   var census = Census()
-  with_writer(path, (edit writer) => {
-    output = survey_all(survey, open_stars(from, path), Output { file: writer.take() })
+
+  // A file is replaced only once it's complete. A pipe or a device can only be written as we go.
+  is_saved = not (io.stat(path) is some(stat) and stat.kind != :file)
+  with_writer(path, is_saved, (edit writer) => {
+    start = Output {
+      file: writer.take(),
+      sync_interval: if is_saved { sync_interval } else { none },
+    }
+
+    output = survey_all(survey, open_stars(from, path), start)
     census = output.census
     writer = take output.file else panic("the output keeps its file")
   })
@@ -28,12 +37,11 @@ fn write_catalog(survey: Survey, from: Path?, to: Path?) -> Census {
   census
 }
 
-// A file is replaced only once it's complete. A pipe or a device can only be written as we go.
-fn with_writer<E>(path: Path, fill: fn(edit Writer) fails E | io.Error) {
-  if io.stat(path) is some(stat) and stat.kind != :file {
-    file_changes.write_from(file_changes.create(path), 0, fill)
-  } else {
+fn with_writer<E>(path: Path, is_saved: Bool, fill: fn(edit Writer) fails E | io.Error) {
+  if is_saved {
     file_changes.save_by_writer(path, fill)
+  } else {
+    file_changes.write_from(file_changes.create(path), 0, fill)
   }
 }
 

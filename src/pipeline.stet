@@ -13,10 +13,33 @@ import ./survey { Desk, Findings, Survey }
 const stretch_size = 1 << 18
 
 // With no `file`, the catalog goes to standard output.
-pub type Output { pub file: Writer?, pub census: Census = Census() }
+pub data Output {
+  file: Writer?,
+  census: Census = Census(),
+  sync_interval: Size? = none,  // in bytes, for a file that will be synced in the end
+  unsynced: Size = 0,
+}
 
 fn Output.write(edit self, bytes: [u8]) {
-  if edit @file is some(writer) { writer.add(bytes) } else { io.write_stdout(bytes) }
+  edit writer = @file else return io.write_stdout(bytes)
+  writer.add(bytes)
+  @unsynced += bytes.size
+  if @sync_interval is some(interval) and @unsynced >= interval {
+    @unsynced = 0
+    start_sync(edit writer)
+  }
+}
+
+// Has the disk start on what's been written, so that little is left for the save's own sync. Only
+// the wait is canceled. The sync goes on, and if it fails, so does the next one.
+fn start_sync(edit writer: Writer) {
+  (failure, _) = tasks.race(() => sync_failure(edit writer), () => { _ = tasks.yield_now() })
+  if failure is some(e) and e.reason != :canceled { fail e }
+}
+
+fn sync_failure(edit writer: Writer) -> io.Error? {
+  writer.sync() catch e { return e }
+  none
 }
 
 fn Output.add(edit self, take findings: Findings) {

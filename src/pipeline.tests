@@ -46,7 +46,8 @@ fn any_rows(count: Int) -> Text {
 fn survey_in_pieces(survey: Survey) -> Census {
   var census = Census()
   file_changes.save_by_writer("catalog", (edit writer) => {
-    output = survey_all(survey, io.open("stars"), Output { file: writer.take() }, 64)
+    output =
+      survey_all(survey, io.open("stars"), Output { file: writer.take(), sync_interval: 200 }, 64)
     census = output.census
     writer = take output.file else panic("the output keeps its file")
   })
@@ -74,10 +75,20 @@ test "cores that share a file give the catalog of one that reads it whole, or it
   })
 }
 
-test "when a read fails, the cores that wait for its lines stop, and that's the failure" {
+test "when a read, a write or a sync fails, every core stops, and no part of a catalog is saved" {
   io.save("stars", "x,y,z,vx,vy,vz,luminosity\n{"1,2,3,4,5,6,7\n".repeat(30)}")
-  simulate(only: [:error], () => {
-    census = survey_in_pieces(all_sky()) catch io.Error(_) { return }
-    expect census.counts.stars == 30
+  census = survey_in_pieces(all_sky())
+  whole = io.read("catalog")
+  expect census.counts.of(:cataloged) == 30
+  io.save("catalog", "old")
+  var is_saved = false
+  simulate(only: [:error, :slow], () => {
+    again = survey_in_pieces(all_sky()) catch io.Error(_) { return }
+    expect again == census
+    is_saved = true
   })
+
+  Disk.restart(Sim.below(9))
+  left = io.read("catalog")
+  expect left == whole or (left == "old".bytes and not is_saved)
 }

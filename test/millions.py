@@ -90,3 +90,12 @@ for k, size in enumerate((0.1 / 3.6e6, 0.1, 0.02, 0.1, 0.1, 1), start=1):
 done = run("-", "-o", "catalog.csv", stdin=text + b"1,2\n" + "".join(lines).encode() + b"3\n")
 assert done.returncode == 1 and f"line {DISTINCT * COPIES + 3}:".encode() in done.stderr, done.stderr
 assert os.listdir(".") == ["stars.csv"], os.listdir(".")
+
+# A catalog that's long enough to be synced as it's written can go to a file, a pipe or a device.
+deep = run("stars.csv", "--faint-limit=60")
+assert run("stars.csv", "--faint-limit=60", "-o", "/dev/stdout").stdout == deep.stdout + deep.stderr
+for out in ("/dev/null", "catalog.csv"):
+    done = run("stars.csv", "--faint-limit=60", "-o", out)
+    assert (done.returncode, done.stdout) == (0, deep.stderr), done.stderr
+with open("catalog.csv", "rb") as file:
+    assert len(deep.stdout) > 100 << 20 and file.read() == deep.stdout
