@@ -18,16 +18,16 @@ pub fn Counts.new() -> Counts {
 pub fn Counts.of(self, fate: Fate) -> Int { @by_fate[Int(fate)] }
 
 pub fn Counts.add(edit self, fates: [Fate]) {
-  claim @stars == old @stars + fates.size
-  claim every fate: Fate {
+  tested claim @stars == old @stars + fates.size
+  tested claim every fate: Fate {
     @of(fate) == (old self).of(fate) + fates.count(each => each == fate)
   }
 
-  for fate in fates {
-    @by_fate[Int(fate)] += 1
-    @stars += 1
-  }
+  for fate in Fate.all { @by_fate[Int(fate)] += count_of(fate, fates) }
+  @stars += fates.size
 }
+
+simd fn count_of(fate: Fate, fates: [Fate]) -> Size { fates.count(each => each == fate) }
 
 pub fn Counts.merge(edit self, other: Counts) {
   claim @stars == old @stars + other.stars
@@ -63,15 +63,18 @@ pub fn Census.missed(self, truth: Truth) -> Mean { @missed_means[Int(truth)] }
 pub fn Census.add(edit self, truths: Truths, fates: [Fate]) {
   require fates.size == truths.count
 
+  before = @counts.of(:cataloged)
   @counts.add(fates)
-  var is_cataloged = [0; block_size], is_missed = [0; block_size]
-  for lane, fate in fates {
-    (is_cataloged[lane], is_missed[lane]) = (Int(fate == :cataloged), Int(fate != :cataloged))
-  }
-
+  cataloged_count = @counts.of(:cataloged) - before
+  (cataloged, missed) = sum_columns(truths, fates)
   for i, column in truths.columns {
-    @cataloged_means[i] = @cataloged_means[i].plus(mean_of(column, is_cataloged))
-    @missed_means[i] = @missed_means[i].plus(mean_of(column, is_missed))
+    var found = Mean { sum: cataloged[i], count: cataloged_count }
+    var lost = Mean { sum: missed[i], count: fates.size - cataloged_count }
+
+    // Sums can't overflow, so this means that a star lacks the property.
+    if not (found.sum + lost.sum).is_finite() { (found, lost) = finite_means(column, fates) }
+    @cataloged_means[i] = @cataloged_means[i].plus(found)
+    @missed_means[i] = @missed_means[i].plus(lost)
   }
 }
 
@@ -81,6 +84,53 @@ pub fn Census.merge(edit self, other: Census) {
     @cataloged_means[i] = @cataloged_means[i].plus(other.cataloged_means[i])
     @missed_means[i] = @missed_means[i].plus(other.missed_means[i])
   }
+}
+
+type Sums = [F64; truth_count]
+
+// Adds up each truth over the cataloged stars, and over the missed ones. It keeps a row of eight
+// running sums for each, so that one addition needn't wait for the last.
+simd fn sum_columns(truths: Truths, fates: [Fate]) -> (Sums, Sums) {
+  require fates.size == truths.count
+
+  var signs = [0.0; block_size]
+  for lane, fate in fates {
+    signs[lane] = if fate == :cataloged { 1.0 } else { -1.0 }
+  }
+
+  var cataloged = [[0.0; 8]; truth_count], missed = [[0.0; 8]; truth_count]
+  for group in 0..(fates.size + 7) / 8 {
+    for i in 0..truth_count {
+      for k in 0..8 {
+        (sign, value) = (signs[8 * group + k], truths.columns[i][8 * group + k])
+        cataloged[i][k] += if sign > 0.0 { value } else { 0.0 }
+        missed[i][k] += if sign < 0.0 { value } else { 0.0 }
+      }
+    }
+  }
+
+  (row_totals(cataloged), row_totals(missed))
+}
+
+inline fn row_totals(rows: [[F64; 8]; truth_count]) -> Sums {
+  var totals = [0.0; truth_count]
+  for k in 0..8 {
+    for i in 0..truth_count { totals[i] += rows[i][k] }
+  }
+
+  totals
+}
+
+// The same for one column, apart from the stars that don't have this property.
+simd fn finite_means(values: Column, fates: [Fate]) -> (Mean, Mean) {
+  require fates.size <= block_size
+
+  var is_cataloged = [0; block_size], is_missed = [0; block_size]
+  for lane, fate in fates {
+    (is_cataloged[lane], is_missed[lane]) = (Int(fate == :cataloged), Int(fate != :cataloged))
+  }
+
+  (mean_of(values, is_cataloged), mean_of(values, is_missed))
 }
 
 // Averages the lanes that are marked with 1, apart from stars that don't have this property. It
