@@ -11,6 +11,11 @@ import ./words { Words, ascii_zeros, bytes_of, no_words, shift_down, shift_up, w
 pub type Cells {
   bytes: [u8; 32 * block_size] = [0; 32 * block_size],
   tails: [u32; block_size] = [0; block_size],  // each cell's last four bytes
+  // These pass from one loop to the next.
+  digits: [[u64; block_size]; 3] = [[0; block_size]; 3],
+  scales: [u64; block_size] = [0; block_size],
+  leading: Column = [0.0; block_size],
+  last: Column = [0.0; block_size],
 }
 
 const junk: u8 = '?'
@@ -58,19 +63,19 @@ fn looks_short(rest: [u8]) -> Bool {
 
 // Copies the 16 bytes at the start of each cell.
 simd fn Cells.copy_short(edit self, text: [u8], edit rows: Rows, is_last: Bool) {
-  rows.each_cell(text, is_last, (lane, from, _) => {
+  rows.each_cell(text, is_last, 0, (lane, around, _) => {
     edit slot = @bytes[16 * lane..16 * lane + 16]
-    if from is some(start) { slot.copy_from(text[start..start + 16]) } else { slot.fill(junk) }
+    if around is some(window) { slot.copy_from(window[..16]) } else { slot.fill(junk) }
   })
 }
 
 // Copies the 32 bytes at the start of each cell, and its tail.
 simd fn Cells.copy_long(edit self, text: [u8], edit rows: Rows, is_last: Bool) {
-  rows.each_cell(text, is_last, (lane, from, size) => {
+  rows.each_cell(text, is_last, 4, (lane, around, size) => {
     edit slot = @bytes[32 * lane..32 * lane + 32]
-    if from is some(start) and text.le32(start + size - 4) is some(tail) {
-      slot.copy_from(text[start..start + 32])
-      @tails[lane] = tail
+    if around is some(window) {
+      slot.copy_from(window[4..])
+      @tails[lane] = window.load_le32(size)
     } else {
       slot.fill(junk)
     }
@@ -79,13 +84,9 @@ simd fn Cells.copy_long(edit self, text: [u8], edit rows: Rows, is_last: Bool) {
 
 // Copies the 32 bytes at the end of each cell.
 simd fn Cells.copy_ends(edit self, text: [u8], edit rows: Rows, is_last: Bool) {
-  rows.each_cell(text, is_last, (lane, from, size) => {
+  rows.each_cell(text, is_last, 32, (lane, around, size) => {
     edit slot = @bytes[32 * lane..32 * lane + 32]
-    if from is some(start) and 32 <= start + size <= text.size {
-      slot.copy_from(text[start + size - 32..start + size])
-    } else {
-      slot.fill(junk)
-    }
+    if around is some(window) { slot.copy_from(window[size..size + 32]) } else { slot.fill(junk) }
   })
 }
 
@@ -127,69 +128,91 @@ inline fn unzip(a: Words, b: Words) -> (Words, Words) {
   (even, odd)
 }
 
-// Reads numbers such as -12.345, of up to 15 bytes, and gives NaN for any other cell.
-simd fn Cells.read_short(self, rows: Rows, edit values: Column) {
-  for group in 0..(rows.count + 7) / 8 {
+// Reads numbers such as -12.345, of up to 15 bytes, and gives NaN for any other cell. This and the
+// next are several loops, because the processor can't overlap the passes of a long one.
+simd fn Cells.read_short(edit self, rows: Rows, edit values: Column) {
+  groups = (rows.count + 7) / 8
+  for group in 0..groups {
     (front, back) = @word_pairs(group)
-    var bits = no_words, second = no_words
+    var bits = no_words
     for k in 0..8 { bits[k] = u64(rows.sizes[8 * group + k]) << 3 }
     head = read_head(front, bits)
     for k in 0..8 {
-      second[k] = (back[k] ^ ascii_zeros) & shift_down(ones, 128 -% bits[k])
+      lane = 8 * group + k
+      @digits[0][lane] = head.digits[k]
+      @digits[1][lane] = (back[k] ^ ascii_zeros) & shift_down(ones, 128 -% bits[k])
+      scale = short_scales[Int((head.whole_bits[k] >> 3) & 7)] * head.signs[k]
+      values[lane] = if head.faults[k] | (bits[k] >> 7) == 0 { scale } else { F64.nan() }
     }
+  }
 
-    strays = non_digits(head.digits, second, second)
-    (high, low) = (eight_digits(head.digits), eight_digits(second))
+  for group in 0..groups {
+    (first, second) = (@digit_words(0, group), @digit_words(1, group))
+    strays = non_digits(first, second, second)
+    (high, low) = (eight_digits(first), eight_digits(second))
     for k in 0..8 {
       // Both sides of the division are exact floats, so it gives the nearest one to the decimal.
-      scale = short_scales[Int((head.whole_bits[k] >> 3) & 7)]
-      faults = head.faults[k] | strays[k] | (bits[k] >> 7)
-      value = sixteen_digits(high[k], low[k]) / (scale * head.signs[k])
-      values[8 * group + k] = if faults == 0 { value } else { F64.nan() }
+      scale = if strays[k] == 0 { values[8 * group + k] } else { F64.nan() }
+      values[8 * group + k] = sixteen_digits(high[k], low[k]) / scale
     }
   }
 }
 
 const short_scales: [F64; 8] = [1e15, 1e14, 1e13, 1e12, 1e11, 1e10, 1e9, 1e8]
 
+inline fn Cells.digit_words(self, word: Size, group: Size) -> Words {
+  var row = no_words
+  for k in 0..8 { row[k] = @digits[word][8 * group + k] }
+  row
+}
+
 // Reads numbers such as -1.2345678901234567e-05, with up to 24 bytes before any exponent. It gives
 // NaN for any other cell, and for most that are above 1e15 or below 1e-17.
-simd fn Cells.read_long(self, rows: Rows, edit values: Column) {
-  var exponent_sizes = [u32(0); block_size], exponents = [i32(0); block_size]
-  for lane in 0..block_size {
-    (exponent_sizes[lane], exponents[lane]) = read_exponent(@tails[lane])
+simd fn Cells.read_long(edit self, rows: Rows, edit values: Column) {
+  var exponent_sizes = [u32(0); block_size], exponents = [i32(0); block_size], tail_bits: u32 = 0
+  for lane in 0..block_size { tail_bits |= @tails[lane] }
+  if tail_bits & 0x4040 != 0 {  // Only a letter has this bit.
+    for lane in 0..block_size {
+      (exponent_sizes[lane], exponents[lane]) = read_exponent(@tails[lane])
+    }
   }
 
-  var leading = [0.0; block_size], last = [0.0; block_size], scales = [u64(0); block_size]
-  for group in 0..(rows.count + 7) / 8 {
+  groups = (rows.count + 7) / 8
+  for group in 0..groups {
     quads = @word_quads(group)
-    var bits = no_words, second = no_words, third = no_words
+    var bits = no_words
     for k in 0..8 {
       bits[k] = (u64(rows.sizes[8 * group + k]) -% u64(exponent_sizes[8 * group + k])) <<% 3
     }
 
     head = read_head(quads[0], bits)
     for k in 0..8 {
-      second[k] = (quads[1][k] ^ ascii_zeros) & ~shift_up(ones, max(bits[k], 64) - 64)
-      third[k] = (quads[2][k] ^ ascii_zeros) & shift_down(ones, 192 -% bits[k])
-    }
-
-    strays = non_digits(head.digits, second, third)
-    (high, middle, low) = (eight_digits(head.digits), eight_digits(second), eight_digits(third))
-    for k in 0..8 {
       lane = 8 * group + k
+      @digits[0][lane] = head.digits[k]
+      @digits[1][lane] = (quads[1][k] ^ ascii_zeros) & ~shift_up(ones, max(bits[k], 64) - 64)
+      @digits[2][lane] = (quads[2][k] ^ ascii_zeros) & shift_down(ones, 192 -% bits[k])
       scale = u64(23 - fewest_places) -% (head.whole_bits[k] >> 3) -% u64.wrap(Int(exponents[lane]))
-      faults = head.faults[k] | strays[k] | (scale >> 5) | ((192 -% bits[k]) >> 8) | (bits[k] >> 8)
+      @scales[lane] = scale
+      faults = head.faults[k] | (scale >> 5) | (((192 -% bits[k]) | bits[k]) >> 8)
       values[lane] = if faults == 0 { head.signs[k] } else { F64.nan() }
-      (leading[lane], last[lane]) = (sixteen_digits(high[k], middle[k]), F64(Int.wrap(low[k])))
-      scales[lane] = scale
     }
   }
 
-  for group in 0..(rows.count + 7) / 8 {
+  for group in 0..groups {
+    (first, second, third) =
+      (@digit_words(0, group), @digit_words(1, group), @digit_words(2, group))
+    strays = non_digits(first, second, third)
+    (high, middle, low) = (eight_digits(first), eight_digits(second), eight_digits(third))
+    for k in 0..8 {
+      @leading[8 * group + k] = sixteen_digits(high[k], middle[k])
+      @last[8 * group + k] = if strays[k] == 0 { F64(Int.wrap(low[k])) } else { F64.nan() }
+    }
+  }
+
+  for group in 0..groups {
     for k in 0..8 {
       lane = 8 * group + k
-      values[lane] *= nearest(leading[lane], last[lane], scales[lane])
+      values[lane] *= nearest(@leading[lane], @last[lane], @scales[lane])
     }
   }
 }

@@ -16,7 +16,7 @@ pub type Rows {
   pub readonly line_count: Count = 0,
   pub readonly size: Size = 0,                      // in bytes, without the last newline
   pub readonly lines: [u8; block_size] = in_order,  // each row's line, counting from 0
-  line_ends: [Size; block_size + 64] = [0; block_size + 64],
+  line_ends: [Size; block_size + 128] = [0; block_size + 128],
   starts: [Size; block_size] = [0; block_size],
   pub readonly sizes: [Size; block_size] = [0; block_size],
 }
@@ -36,23 +36,16 @@ pub simd fn Rows.find(edit self, text: [u8], from: Size) {
   require from < text.size
 
   var at = from, count: Size = 0
-  while count < block_size and at + 64 <= text.size {
-    var mask = masks.bitmask_x64(k => text[at + k] == '\n')
-    found = mask.count_ones()
-
-    // Two are written even if there are none, since a branch on that would be unpredictable.
-    for k in 0..2 {
-      @line_ends[count + k] = at + mask.trailing_zeros()
-      mask = masks.clear_first_set_bit(mask)
-    }
-
-    for k in 2..found {
-      @line_ends[count + k] = at + mask.trailing_zeros()
-      mask = masks.clear_first_set_bit(mask)
-    }
-
-    count += found
-    at += 64
+  while count < block_size and at + 128 <= text.size {
+    front = masks.bitmask_x64(k => text[at + k] == '\n')
+    back = masks.bitmask_x64(k => text[at + 64 + k] == '\n')
+    (front_count, back_count) = (front.count_ones(), back.count_ones())
+    @line_ends[count] = at + front.trailing_zeros()
+    if front_count > 1 { @add_ends(count, at, front) }
+    @line_ends[count + front_count] = at + 64 + back.trailing_zeros()
+    if back_count > 1 { @add_ends(count + front_count, at + 64, back) }
+    count += front_count + back_count
+    at += 128
   }
 
   at = if count == 0 { from } else { @line_ends[count - 1] + 1 }
@@ -69,6 +62,14 @@ pub simd fn Rows.find(edit self, text: [u8], from: Size) {
   if LaneSet.of(@count, lane => @line_ends[lane] - @starts[lane] < shortest_row).size() > 0
       or text[@line_ends[0] - 1] == '\r' {
     @trim_lines(text)
+  }
+}
+
+inline fn Rows.add_ends(edit self, first: Size, at: Size, newlines: u64) {
+  var mask = newlines
+  for k in 0..newlines.count_ones() {
+    @line_ends[first + k] = at + mask.trailing_zeros()
+    mask = masks.clear_first_set_bit(mask)
   }
 }
 
@@ -107,35 +108,52 @@ pub inline fn Rows.cell(self, text: [u8], lane: Lane) -> [u8]? {
   text.slice(@starts[lane], @starts[lane] + @sizes[lane])
 }
 
-pub const window_size = 32
-
 // Finds the size of each row's cell, which in the last column is the rest of the row. It passes
-// `visit` the lane, and the cell's start and size. The start is none if the cell may not fit in a
-// window, or a window from there wouldn't fit in the text.
-pub inline fn Rows.each_cell(edit self, text: [u8], is_last: Bool, visit: fn(Lane, Size?, Size)) {
+// `visit` the lane, a window and the size. The window has the `before` bytes in front of the cell,
+// and the 32 from its start on. It's none if it wouldn't fit in the text, or the cell wouldn't fit
+// in it.
+pub inline fn Rows.each_cell(
+  edit self,
+  text: [u8],
+  is_last: Bool,
+  before: Size,
+  visit: fn(Lane, [u8]?, Size),
+) {
+  // Taken as unsigned, a window that starts before the text is past its end too.
+  windows = u64(max(text.size - before - 31, 0))
   if is_last {
     for lane in 0..@count {
-      start = @starts[lane]
-      @sizes[lane] = @line_ends[lane] - start
-      if start + window_size <= text.size {
-        visit(lane, start, @sizes[lane])
+      (from, size) = (@starts[lane] - before, @line_ends[lane] - @starts[lane])
+      @sizes[lane] = size
+      if u64.wrap(from) < windows and size < 32 {
+        visit(lane, text[from..from + before + 32], size)
       } else {
         visit(lane, none, 0)
       }
     }
-  } else {
-    for lane in 0..@count {
-      start = @starts[lane]
-      if start + window_size <= text.size {
-        commas = masks.bitmask_x32(k => text[start + k] == ',')
+
+    return
+  }
+
+  for group in 0..(@count + 3) / 4 {
+    for k in 0..4 {
+      lane = 4 * group + k
+      from = @starts[lane] - before
+      if u64.wrap(from) < windows {
+        window = text[from..from + before + 32]
+        commas = masks.bitmask_x32(i => window[before + i] == ',')
         if commas != 0 {
           @sizes[lane] = commas.trailing_zeros()
-          visit(lane, start, commas.trailing_zeros())
+          visit(lane, window, commas.trailing_zeros())
           continue
         }
       }
 
-      @sizes[lane] = size_before_comma(text, start, @line_ends[lane])
+      hint.cold_path()
+      if lane < @count {
+        @sizes[lane] = size_before_comma(text, @starts[lane], @line_ends[lane])
+      }
+
       visit(lane, none, 0)
     }
   }
