@@ -2,7 +2,7 @@
 import ./digits { Decimals, Pieces, Places, max_decimal, powers_of_ten }
 import ./measure { Measurements, reading_count }
 import ./selection { Fate }
-import ./stars { Lane, LaneSet }
+import ./stars { Lane, LaneSet, block_size, whole_vectors }
 
 pub const header = "id,l,b,parallax,magnitude,pm_l,pm_b,radial_velocity\n"
 
@@ -14,40 +14,35 @@ const column_places: [Places; reading_count] = [9, 9, 6, 4, 6, 6, 4]
 // The most that a row can touch if its cells were spelled in lanes.
 const row_room = 3 * 10 + reading_count * 18 + 1
 
-// Rows of the catalog. The buffer is kept longer than they are, so that they can be written a word
-// at a time.
-pub type Page { buffer: List<u8> = [], pub readonly size: Size = 0 }
-
-pub fn Page.new() -> Page { Page {} }
-
-pub fn Page.text(self) -> [u8] { @buffer[..@size] }
-
-pub fn Page.clear(edit self) { @size = 0 }
-
 // Scratch space, with the text of a block's cells.
 pub type Typesetter {
   ids: [Pieces; 3] = [Pieces {}; 3],
   cells: [Decimals; reading_count] = [Decimals {}; reading_count],
   unusual: LaneSet = LaneSet.first(0),  // These lanes' cells can't be used.
+  // Rows are put together here, where small stores are cheap, and are then copied out.
+  text: [u8; row_room * block_size] = [0; row_room * block_size],
 }
 
 pub fn Typesetter.new() -> Typesetter { Typesetter {} }
 
-pub fn Typesetter.write_rows(edit self, edit page: Page, measured: Measurements, fates: [Fate]) {
+pub fn Typesetter.write_rows(edit self, edit out: List<u8>, measured: Measurements, fates: [Fate]) {
   require fates.size == measured.count
 
   // There's a row for each cataloged star, and for no other.
-  claim write_row.calls.size == fates.count(fate => fate == :cataloged)
-  claim before write_row(_, _, number, _, lane) {
+  claim Typesetter.write_row.calls.size == fates.count(fate => fate == :cataloged)
+  claim before Typesetter.write_row(_, _, _, number, _, lane) {
     fates[lane] == :cataloged and number == measured.numbers[lane]
   }
 
   @spell(measured)
+  var size: Size = 0
   for lane, fate in fates {
     if fate == :cataloged {
-      write_row(edit page, self, measured.numbers[lane], measured, lane)
+      @write_row(edit out, edit size, measured.numbers[lane], measured, lane)
     }
   }
+
+  out.extend(@text[..size])
 }
 
 fn Typesetter.spell(edit self, measured: Measurements) {
@@ -60,47 +55,53 @@ fn Typesetter.spell(edit self, measured: Measurements) {
 }
 
 simd fn unusual_lanes(measured: Measurements) -> LaneSet {
-  var sizes = [0.0; stars.block_size]
-  for lane in 0..stars.block_size {
-    var size = if measured.reading(:longitude, lane) >= full_circle { max_decimal } else { 0.0 }
-    for i in 0..reading_count { size += measured.readings[i][lane].abs() }
-    sizes[lane] = size
-  }
-
-  LaneSet.of(measured.count, lane => not (sizes[lane] < max_decimal))
+  var unusual_count = 0
+  for lane in 0..whole_vectors(measured.count) { unusual_count += Int(is_unusual(measured, lane)) }
+  if unusual_count == 0 { return LaneSet.first(0) }
+  LaneSet.of(measured.count, lane => is_unusual(measured, lane))
 }
 
-inline fn write_row(
-  edit page: Page,
-  spelled: Typesetter,
+inline fn is_unusual(measured: Measurements, lane: Lane) -> Bool {
+  var size = if measured.reading(:longitude, lane) >= full_circle { max_decimal } else { 0.0 }
+  for i in 0..reading_count { size += measured.readings[i][lane].abs() }
+  not (size < max_decimal)
+}
+
+// Adds a row to the `size` bytes that are waiting in `text`, or writes those and the row to `out`.
+inline fn Typesetter.write_row(
+  edit self,
+  edit out: List<u8>,
+  edit size: Size,
   number: u64,
   measured: Measurements,
   lane: Lane,
 ) {
-  if spelled.unusual.has(lane) { return write_any_row(edit page, number, measured, lane) }
-  if page.size + row_room > page.buffer.size { page.buffer.grow_by(16 * row_room, 0) }
-  edit room = page.buffer[page.size..page.size + row_room]
+  if @unusual.has(lane) {
+    out.extend(@text[..size])
+    size = 0
+    return write_any_row(edit out, number, measured, lane)
+  }
+
+  edit room = @text[size..size + row_room]
   var at: Size = 0
   for i in 0..3 {
-    room.store_le64(at, spelled.ids[i].words[lane])
-    at += spelled.ids[i].size(lane)
+    room.store_le64(at, @ids[i].words[lane])
+    at += @ids[i].size(lane)
   }
 
   for i in 0..reading_count {
-    room.store_le64(at, spelled.cells[i].heads.words[lane])
-    at += spelled.cells[i].heads.size(lane)
-    room.store_le64(at, spelled.cells[i].tails[lane])
+    room.store_le64(at, @cells[i].heads.words[lane])
+    at += @cells[i].heads.size(lane)
+    room.store_le64(at, @cells[i].tails[lane])
     at += column_places[i] - 1
   }
 
   room[at] = '\n'
-  page.size += at + 1
+  size += at + 1
 }
 
 // The general way to write a row.
-fn write_any_row(edit page: Page, number: u64, measured: Measurements, lane: Lane) {
-  edit out = page.buffer
-  out.truncate(page.size)
+fn write_any_row(edit out: List<u8>, number: u64, measured: Measurements, lane: Lane) {
   if Int.of(number) is some(small) { out.extend_number(small, 10) } else { out.extend("{number}") }
   longitude = measured.reading(:longitude, lane)
   write_cell(edit out, if longitude >= full_circle { 0.0 } else { longitude }, column_places[0])
@@ -109,7 +110,6 @@ fn write_any_row(edit page: Page, number: u64, measured: Measurements, lane: Lan
   }
 
   out.push('\n')
-  page.size = out.size
 }
 
 // Writes a comma and the number. It's inlined so that its divisions are by constants.

@@ -23,9 +23,9 @@ test "a cell matches the library's formatting" (numerator: i32, places: Places) 
 }
 
 fn rows_of(measured: Measurements, fates: [Fate]) -> Text {
-  var page = Page(), typesetter = Typesetter()
+  var page = List<u8>(), typesetter = Typesetter()
   typesetter.write_rows(edit page, measured, fates)
-  page.text().utf8_lossy()
+  page.utf8_lossy()
 }
 
 test "only cataloged stars get rows, and a longitude never rounds up to 360" {
@@ -64,12 +64,12 @@ fn any_id() -> u64 {
 }
 
 test "rows that are spelled in lanes are those that the general way writes" (count: stars.Count) {
-  var measured = Measurements { count }, expected = Page()
+  var measured = Measurements { count }, expected = List<u8>()
   for lane in 0..count {
     measured.numbers[lane] = any_id()
     for i, places in column_places { measured.readings[i][lane] = any_reading(places) }
     write_any_row(edit expected, measured.numbers[lane], measured, lane)
   }
 
-  expect rows_of(measured, List.filled(count, Fate.cataloged)) == expected.text().utf8_lossy()
+  expect rows_of(measured, List.filled(count, Fate.cataloged)) == expected.utf8_lossy()
 }

@@ -29,14 +29,12 @@ pub simd fn Noise.draw(numbers: [u64; block_size], count: Count, seed: u64) -> N
 
   var starts = [u64(0); block_size]
   for lane in 0..count { starts[lane] = sequence_start(numbers[lane], seed) }
-  Noise {
-    pairs: [
-      draw_pair(starts, count, 0),
-      draw_pair(starts, count, 1),
-      draw_pair(starts, count, 2),
-      draw_pair(starts, count, 3),
-    ],
+  var noise = Noise {
+    pairs: [Pair { first: [0.0; block_size], second: [0.0; block_size] }; pair_count],
   }
+
+  for pair in 0..pair_count { noise.pairs[pair].draw(starts, count, pair) }
+  noise
 }
 
 spec fn is_drawn(
@@ -52,19 +50,16 @@ spec fn is_drawn(
 }
 
 // This is `normal_pair` in three short loops, whose passes the processor can overlap.
-simd fn draw_pair(starts: [u64; block_size], count: Count, pair: Size) -> Pair {
-  var first = [F32(0); block_size], second = [F32(0); block_size]
+simd fn Pair.draw(edit self, starts: [u64; block_size], count: Count, pair: Size) {
   for lane in 0..count {
     bits = sequence_word(starts[lane], pair)
-    (first[lane], second[lane]) = (uniform_of(bits), angle_of(bits))
+    (@first[lane], @second[lane]) = (uniform_of(bits), angle_of(bits))
   }
 
-  for lane in 0..count { first[lane] = radius_of(first[lane]) }
+  for lane in 0..count { @first[lane] = radius_of(@first[lane]) }
   for lane in 0..count {
-    (first[lane], second[lane]) = point_at(first[lane], second[lane])
+    (@first[lane], @second[lane]) = point_at(@first[lane], @second[lane])
   }
-
-  Pair { first, second }
 }
 
 spec fn star_pair(number: u64, seed: u64, pair: Size) -> (F32, F32) {

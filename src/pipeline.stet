@@ -4,7 +4,7 @@ import cores
 import file_changes { Writer }
 import io
 import tasks
-import ./catalog { Page }
+import ./catalog
 import ./census { Census }
 import ./pieces { Layout }
 import ./star_file { BadLine, Header }
@@ -43,7 +43,7 @@ fn sync_failure(edit writer: Writer) -> io.Error? {
 }
 
 fn Output.add(edit self, take findings: Findings) {
-  @write(findings.page.text())
+  @write(findings.page)
   @census.merge(findings.census)
   findings.page.clear()
   Spares.put_page(take findings.page)
@@ -54,15 +54,15 @@ type Bench { text: List<u8> = [], desk: Desk = Desk() }
 
 // Memory that's used again. The last in is the first out, so a core usually gets its own back, and
 // finds it in its cache.
-type Shelf { benches: List<Box<Bench>> = [], pages: List<Page> = [] }
+type Shelf { benches: List<Box<Bench>> = [], pages: List<List<u8>> = [] }
 
 fn Shelf.take_bench(edit self) -> Box<Bench>? { @benches.pop() }
 
 fn Shelf.put_bench(edit self, take bench: Box<Bench>) { @benches.push(bench) }
 
-fn Shelf.take_page(edit self) -> Page? { @pages.pop() }
+fn Shelf.take_page(edit self) -> List<u8>? { @pages.pop() }
 
-fn Shelf.put_page(edit self, take page: Page) { @pages.push(page) }
+fn Shelf.put_page(edit self, take page: List<u8>) { @pages.push(page) }
 
 locked port Spares = Shelf { take_bench, put_bench, take_page, put_page }
 
@@ -123,7 +123,7 @@ type Job { survey: Survey, header: Header, layout: Layout, advanced: tasks.Notif
 
 fn Job.observe(self, stars: io.File?, take piece: Piece) -> Findings {
   var bench = Spares.take_bench() else Box.of(Bench {})
-  var findings = Findings { page: Spares.take_page() else Page() }, from: Size = 0, to: Size = 0
+  var findings = Findings { page: Spares.take_page() else [] }, from: Size = 0, to: Size = 0
   if take piece.text is some(text) {
     to = text.size
     bench.text = text

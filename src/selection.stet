@@ -1,6 +1,6 @@
 // Applies the survey's limits to what was measured, and gives each star its one fate.
 import ./measure { Measurements }
-import ./stars { Lane }
+import ./stars { Lane, block_size, whole_vectors }
 
 // Both ends are included.
 pub data Span { from: F64, to: F64 }
@@ -80,12 +80,11 @@ inline fn Limits.covers(self, longitude: F64, latitude: F64) -> Bool {
 }
 
 // Returns the fate of each star in a block.
-pub simd fn Limits.fates(self, measured: Measurements) -> List<Fate> {
-  claim result.size == measured.count
+pub simd fn Limits.fates(self, measured: Measurements) -> [Fate; block_size] {
   claim every lane in 0..measured.count { result[lane] == @fate(detection(measured, lane)) }
 
-  var fates = List.filled(measured.count, Fate.cataloged)
-  for lane in 0..measured.count { fates[lane] = @fate(detection(measured, lane)) }
+  var fates = [Fate.at_observer; block_size]
+  for lane in 0..whole_vectors(measured.count) { fates[lane] = @fate(detection(measured, lane)) }
   fates
 }
 

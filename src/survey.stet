@@ -1,5 +1,5 @@
 // Surveys pieces of the star file. Pieces share nothing, so any core can take any of them.
-import ./catalog { Page, Typesetter }
+import ./catalog { Typesetter }
 import ./census { Census }
 import ./measure { Measurements, Scene, Sights, Truths }
 import ./screen { Screen }
@@ -13,7 +13,8 @@ pub fn Survey.new(scene: Scene, limits: Limits) -> Survey {
   Survey { scene, limits, screen: Screen(limits, scene.errors) }
 }
 
-pub data Findings { page: Page = Page(), census: Census = Census() }
+// `page` has the catalog's rows.
+pub data Findings { page: List<u8> = [], census: Census = Census() }
 
 // Scratch space for a block.
 pub type Desk { reading: Workspace = Workspace(), work: Sheets = Sheets {} }
@@ -51,8 +52,8 @@ fn Survey.observe_block(self, block: Block, edit sheets: Sheets, edit findings: 
   candidates = @screen.sort(sheets.sights, edit sheets.fates)
   if 4 * candidates.size() > 3 * block.count {
     // Picking them out would cost more than measuring the rest.
-    fates = @record(sheets.sights, edit sheets.measured, edit sheets.typesetter, edit findings.page)
-    sheets.fates[..block.count].copy_from(fates)
+    sheets.fates =
+      @record(sheets.sights, edit sheets.measured, edit sheets.typesetter, edit findings.page)
   } else if candidates.size() > 0 {
     sheets.candidates.pick(sheets.sights, candidates)
     fates =
@@ -73,10 +74,10 @@ fn Survey.record(
   sights: Sights,
   edit measured: Measurements,
   edit typesetter: Typesetter,
-  edit page: Page,
-) -> List<Fate> {
+  edit page: List<u8>,
+) -> [Fate; block_size] {
   @scene.measure(sights, edit measured)
   fates = @limits.fates(measured)
-  typesetter.write_rows(edit page, measured, fates)
+  typesetter.write_rows(edit page, measured, fates[..measured.count])
   fates
 }

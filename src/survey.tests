@@ -10,8 +10,8 @@ import ./stars { Star, Vector }
 fn Survey.observe_all(self, block: Block, edit sheets: Sheets, edit findings: Findings) {
   @scene.view(block, edit sheets.sights, edit sheets.truths)
   fates = @record(sheets.sights, edit sheets.measured, edit sheets.typesetter, edit findings.page)
-  sheets.fates[..block.count].copy_from(fates)
-  findings.census.add(sheets.truths, fates)
+  sheets.fates = fates
+  findings.census.add(sheets.truths, fates[..block.count])
 }
 
 const still = Vector { x: 0.0, y: 0.0, z: 0.0 }
@@ -76,5 +76,5 @@ test "screening changes no star's fate or row, even at the edges of the limits" 
     expect sheets.fates[..count] == plain_sheets.fates[..count]
   }
 
-  expect found.page.text() == expected.page.text() and found.census == expected.census
+  expect found.page == expected.page and found.census == expected.census
 }
