@@ -70,22 +70,24 @@ locked port Spares = Shelf { take_bench, put_bench, take_page, put_page }
 type Tally {
   next_piece: Size = 0,
   next_line: Int,
-  counts: Map<Int, Size> = Map(),  // of the later pieces that were counted early
+  counts: Map<Int, Count> = Map(),  // of the later pieces that were counted early
   first_lines: Map<Int, Int> = Map(),
   advanced: tasks.Notify,
 }
 
-// Returns the piece's first line, if that's known yet.
-fn Tally.add(edit self, piece: Size, line_count: Size) -> Int? {
-  @counts[piece] = line_count
-  while @counts.swap_remove(@next_piece) is some(count) {
-    @first_lines[@next_piece] = @next_line
-    @next_line += count
+type Count { lines: Int, wants_first_line: Bool }
+
+fn Tally.add(edit self, piece: Size, count: Count) {
+  @counts[piece] = count
+  while @counts.swap_remove(@next_piece) is some(next) {
+    if next.wants_first_line {
+      @first_lines[@next_piece] = @next_line
+      if @next_piece != piece { @advanced.wake_all() }
+    }
+
+    @next_line += next.lines
     @next_piece += 1
   }
-
-  if @next_piece > piece + 1 { @advanced.wake_all() }
-  @take_first_line(piece)
 }
 
 fn Tally.take_first_line(edit self, piece: Size) -> Int? { @first_lines.swap_remove(piece) }
@@ -95,7 +97,8 @@ fn Tally.knows(self, piece: Size) -> Bool { piece < @next_piece }
 locked port Lines = Tally { add, knows, take_first_line }
 
 fn first_line_of(piece: Size, text: [u8], advanced: tasks.Notify) -> Int {
-  if Lines.add(piece, pieces.count_newlines(text)) is some(line) { return line }
+  Lines.add(piece, Count { lines: pieces.count_newlines(text), wants_first_line: true })
+  if Lines.take_first_line(piece) is some(line) { return line }
 
   // This is only canceled when another piece has failed, and then that's what is reported.
   _ = advanced.wait_until(() => Lines.knows(piece))
@@ -131,8 +134,24 @@ fn Job.observe(self, stars: io.File?, take piece: Piece) -> Findings {
     (from, to) = pieces.read_stretch(file, @layout, piece.number, edit bench.text)
   }
 
-  first_line = first_line_of(piece.number, bench.text[from..to], @advanced)
-  @survey.observe(@header, bench.text[from..to], first_line, edit bench.desk, edit findings)
+  edit desk = bench.desk
+  text = bench.text[from..to]
+  if @header.has_ids() {
+    // Only an error needs to know its line, so the lines are counted as they're read.
+    stand_in = @header.line + 1
+    lines = @survey.observe(@header, text, stand_in, edit desk, edit findings) catch bad {
+      fail BadLine {
+        ..bad,
+        line: first_line_of(piece.number, text, @advanced) + bad.line - stand_in,
+      }
+    }
+
+    Lines.add(piece.number, Count { lines, wants_first_line: false })
+  } else {
+    first_line = first_line_of(piece.number, text, @advanced)
+    _ = @survey.observe(@header, text, first_line, edit desk, edit findings)
+  }
+
   Spares.put_bench(bench)
   findings
 }

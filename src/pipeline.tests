@@ -34,9 +34,9 @@ fn any_rows(count: Int) -> Text {
   for i in 0..count {
     rows.add(sim.one_of([
       "\n",
-      "{i},2,3,4,5,6,0\n",
-      "{i},2,3,4,5,6,1000\n",
-      "{i},{" ".repeat(150)}2,3,4,5,6,1000\n",
+      "{i},1,2,3,4,5,6,0\n",
+      "{i},1,2,3,4,5,6,1000\n",
+      "{i},1,{" ".repeat(150)}2,3,4,5,6,1000\n",
     ]))
   }
 
@@ -57,13 +57,16 @@ fn survey_in_pieces(survey: Survey) -> Census {
 
 test "cores that share a file give the catalog of one that reads it whole, or its first bad line" {
   survey = all_sky()
-  columns = "x,y,z,vx,vy,vz,luminosity"
+  columns = "{each("age", "id")},x,y,z,vx,vy,vz,luminosity"
   damage = each("", "1,2\n")
   rows = "{any_rows(15)}{damage}{any_rows(5)}{damage}"
   io.save("stars", "# comment\n{columns}\n{rows}")
 
   var desk = Desk(), whole = Findings {}, first_bad: BadLine? = none
-  survey.observe(Header.parse(columns, 2), rows, 3, edit desk, edit whole) catch e { first_bad = e }
+  _ = survey.observe(Header.parse(columns, 2), rows, 3, edit desk, edit whole) catch e {
+    first_bad = e
+  }
+
   simulate(only: [], () => {
     census = survey_in_pieces(survey) catch BadLine(bad) {
       expect bad == first_bad

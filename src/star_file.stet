@@ -39,7 +39,7 @@ BadLine is Shown {
 // What a column holds.
 type Role = property(Property) | id | ignored
 
-pub type Header { line: Int, roles: List<Role> }
+pub type Header { pub readonly line: Int, roles: List<Role> }
 
 // Comments are only allowed above the header, so that no star can be mistaken for one.
 pub fn is_preamble(text: [u8]) -> Bool { text.trim().is_empty() or text.starts_with("#") }
@@ -68,6 +68,8 @@ pub fn Header.parse(text: [u8], line: Int) -> Header {
   Header { line, roles }
 }
 
+pub fn Header.has_ids(self) -> Bool { @roles.has(:id) }
+
 fn role_named(name: Str) -> Role {
   if Property.from_name(name) is some(property) { return :property(property) }
   if name == "id" { :id } else { :ignored }
@@ -78,14 +80,14 @@ pub type Workspace { block: Block = Block {}, rows: Rows = Rows(), cells: Cells 
 
 pub fn Workspace.new() -> Workspace { Workspace {} }
 
-// Passes the stars in some whole lines to `handle`, a block at a time.
+// Passes the stars in some whole lines to `handle`, a block at a time. Returns the number of lines.
 pub fn Header.each_block(
   self,
   text: [u8],
   first_line: Int,
   edit space: Workspace,
   handle: fn(Block),
-) {
+) -> Int {
   require first_line > @line
 
   edit block = space.block
@@ -103,6 +105,8 @@ pub fn Header.each_block(
     from += rows.size + 1
     line += rows.line_count
   }
+
+  line - first_line
 }
 
 simd fn number_by_line(edit block: Block, rows: Rows, first: u64) {

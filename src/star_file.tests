@@ -5,7 +5,7 @@ const plain_header = "x,y,z,vx,vy,vz,luminosity"
 
 fn read_stars(header: Str, rows: [u8]) -> List<Star> {
   var found = List<Star>(), space = Workspace()
-  Header.parse(header, 1).each_block(rows, 2, edit space, block => {
+  _ = Header.parse(header, 1).each_block(rows, 2, edit space, block => {
     for lane in 0..block.count { found.push(block.star(lane)) }
   })
 

@@ -30,7 +30,7 @@ type Sheets {
 
 pub fn Desk.new() -> Desk { Desk {} }
 
-// Adds the stars in some whole lines of the star file to the findings.
+// Adds the stars in some whole lines of the star file to the findings. Returns the number of lines.
 pub fn Survey.observe(
   self,
   header: Header,
@@ -38,7 +38,7 @@ pub fn Survey.observe(
   first_line: Int,
   edit desk: Desk,
   edit findings: Findings,
-) {
+) -> Int {
   header.each_block(
     text,
     first_line,
