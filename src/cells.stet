@@ -32,6 +32,7 @@ pub fn Cells.read_numbers(
   edit values: Column,
 ) -> LaneSet {
   // The first cell is a good guide to the rest.
+  if rows.rest(text, 0)?.first() == ' ' { rows.skip_spaces(text) }
   if looks_short(rows.rest(text, 0) else "") {
     @copy_short(text, edit rows, is_last)
     @read_short(rows, edit values)

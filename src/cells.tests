@@ -13,7 +13,7 @@ fn column_of(cells: [List<u8>], is_last: Bool) -> (List<u8>, Rows) {
 
   size = text.size
   text.extend("\n".repeat(64))
-  rows.find(text[..size], 0)
+  rows.find_among_blanks(text[..size], 0)
   for lane in 0..rows.count { rows.set_size(lane, 33) }
   rows.next_column()
   (text, rows)

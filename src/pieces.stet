@@ -1,70 +1,44 @@
-// Cuts the star file into pieces of whole lines. A piece has the lines that start in one stretch of
-// the file, so each core can read its own, and a pipe is cut in the same places as a file.
+// Cuts a star file into pieces of whole lines without reading them, so that each core can read its
+// own. The cuts are where a `streams.LineReader` makes them, so a file and a pipe give the same
+// sums.
 import io
 import masks
 
-// The part of a file that holds the stars, and the size of each stretch of it.
-pub data Layout { start: Size, end: Size, stretch_size: Size } where stretch_size > 0
+// A line's end is usually within this many bytes.
+const probe_size = 512
 
-// The lines of a stretch usually end within this many bytes past it.
-const overhang = 1024
+// Returns where the piece at `start` ends. It has all the whole lines in the next `piece_size`
+// bytes, or if there are none, one line.
+pub fn find_end(file: io.File, start: Size, file_size: Size, piece_size: Size) -> Size {
+  require start < file_size, piece_size > 0
 
-// Reads the lines that start in this stretch, and returns where they are in the buffer.
-pub fn read_stretch(
-  file: io.File,
-  layout: Layout,
-  stretch: Size,
-  edit buffer: List<u8>,
-) -> (Size, Size) {
-  require layout.start > 0  // The header's newline comes first.
-
-  // The byte before the stretch says whether a line starts right at it.
-  at = layout.start + stretch * layout.stretch_size - 1
-  available = layout.end - at
-  var size = min(layout.stretch_size + overhang, available)
-  var searched = min(layout.stretch_size, size)
-  read_part(file, at, 0, size, edit buffer)
-  newline = buffer[..searched].find('\n') else return (0, 0)
-  loop {
-    decreases available - size
-
-    if buffer[searched..size].find('\n') is some(found) {
-      return (newline + 1, searched + found + 1)
-    }
-
-    if size >= available { return (newline + 1, size) }
-    (searched, size) = (size, min(2 * size + 1, available))
-    read_part(file, at, searched, size, edit buffer)
+  limit = min(start + piece_size, file_size)
+  var probe = List<u8>(), at = limit, step: Size = probe_size
+  while at > start {
+    size = min(step, at - start)
+    at -= size
+    read_part(file, at, size, edit probe)
+    if probe[..size].find_last('\n') is some(found) { return at + found + 1 }
+    step = max(piece_size / 8, probe_size)
   }
+
+  at = limit
+  while at < file_size {
+    size = min(step, file_size - at)
+    read_part(file, at, size, edit probe)
+    if probe[..size].find('\n') is some(found) { return at + found + 1 }
+    at += size
+  }
+
+  file_size
 }
 
-// Fills part of a buffer that stands for the file from `at` on.
-fn read_part(file: io.File, at: Size, from: Size, to: Size, edit buffer: List<u8>) {
-  buffer.grow_to(to, 0)
+// Fills the front of the buffer.
+pub fn read_part(file: io.File, at: Size, size: Size, edit buffer: List<u8>) {
+  buffer.grow_to(size, 0)
 
   // An `io.Reader` fails in the same way if its file gets shorter.
-  if file.read_at(at + from, edit buffer[from..to]) < to - from { fail file.error(:busy) }
-}
-
-// Returns the lines that start in the stretch that the reader has come to, or none at its end.
-pub fn next_lines(edit reader: io.Reader, layout: Layout) -> List<u8>? {
-  left = layout.stretch_size - (reader.position() - layout.start) % layout.stretch_size
-  var searched = left - 1
-  while reader.fill(searched + 1) > searched {
-    if reader.buffered()[searched..].find('\n') is some(found) {
-      return take_bytes(edit reader, searched + found + 1)
-    }
-
-    searched = reader.buffered().size
-  }
-
-  if reader.buffered().is_empty() { none } else { take_bytes(edit reader, reader.buffered().size) }
-}
-
-fn take_bytes(edit reader: io.Reader, size: Size) -> List<u8> {
-  bytes = copy reader.buffered()[..size]
-  reader.skip(size)
-  bytes
+  if file.read_at(at, edit buffer[..size]) < size { fail file.error(:busy) }
 }
 
 pub simd fn count_newlines(text: [u8]) -> Size {

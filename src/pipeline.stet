@@ -3,14 +3,16 @@
 import cores
 import file_changes { Writer }
 import io
+import streams
+import system
 import tasks
 import ./catalog
 import ./census { Census }
-import ./pieces { Layout }
+import ./pieces
 import ./star_file { BadLine, Header }
 import ./survey { Desk, Findings, Survey }
 
-const stretch_size = 1 << 18
+const usual_piece_size = 1 << 18
 
 // With no `file`, the catalog goes to standard output.
 pub data Output {
@@ -105,37 +107,53 @@ fn first_line_of(piece: Size, text: [u8], advanced: tasks.Notify) -> Int {
   Lines.take_first_line(piece) else fail NoAnswer {}
 }
 
-// A pipe is read in turn. A file is only handed out in turn, and is read by the cores side by side.
-type Input { pipe: io.Reader?, layout: Layout, next_piece: Size = 0 }
+// A pipe is read in turn. A file is only cut up in turn, and is read by the cores side by side.
+type Source = pipe(io.Reader, streams.LineReader) | file(Uncut)
 
-type Piece { number: Size, text: List<u8>? }
+// What's left of a file.
+type Uncut { start: Size, end: Size, piece_size: Size }
 
-fn Input.next(edit self) -> Piece? {
-  var piece = Piece { number: @next_piece, text: none }
-  if edit @pipe is some(reader) {
-    piece.text = try pieces.next_lines(edit reader, @layout)
-  } else if @layout.start + @next_piece * @layout.stretch_size >= @layout.end {
-    return none
+type Input { source: Source, next_piece: Size = 0 }
+
+// The text is on the bench, or else is at `offset` in the file.
+type Piece { number: Size, bench: Box<Bench>, offset: Size?, size: Size }
+
+fn Input.next(edit self, stars: io.File?) -> Piece? {
+  var piece = Piece {
+    number: @next_piece,
+    bench: Spares.take_bench() else Box.of(Bench {}),
+    offset: none,
+    size: 0,
+  }
+
+  match edit @source {
+    :pipe(reader, lines) => {
+      if not lines.next(() => reader.next()) { return none }
+      piece.bench.text.clear()
+      piece.bench.text.extend(lines.line_with_ending())
+      piece.size = piece.bench.text.size
+    }
+    :file(rest) => {
+      if rest.start == rest.end { return none }
+      end = pieces.find_end(try stars, rest.start, rest.end, rest.piece_size)
+      (piece.offset, piece.size, rest.start) = (rest.start, end - rest.start, end)
+    }
   }
 
   @next_piece += 1
   piece
 }
 
-type Job { survey: Survey, header: Header, layout: Layout, advanced: tasks.Notify }
+type Job { survey: Survey, header: Header, advanced: tasks.Notify }
 
 fn Job.observe(self, stars: io.File?, take piece: Piece) -> Findings {
-  var bench = Spares.take_bench() else Box.of(Bench {})
-  var findings = Findings { page: Spares.take_page() else [] }, from: Size = 0, to: Size = 0
-  if take piece.text is some(text) {
-    to = text.size
-    bench.text = text
-  } else if stars is some(file) {
-    (from, to) = pieces.read_stretch(file, @layout, piece.number, edit bench.text)
+  var bench = take piece.bench, findings = Findings { page: Spares.take_page() else [] }
+  if stars is some(file) and piece.offset is some(at) {
+    pieces.read_part(file, at, piece.size, edit bench.text)
   }
 
   edit desk = bench.desk
-  text = bench.text[from..to]
+  text = bench.text[..piece.size]
   if @header.has_ids() {
     // Only an error needs to know its line, so the lines are counted as they're read.
     stand_in = @header.line + 1
@@ -172,20 +190,27 @@ pub fn survey_all(
   survey: Survey,
   stars: io.File?,
   take output: Output,
-  stretch: Size = stretch_size,
+  piece_size: Size = usual_piece_size,
 ) -> Output {
   var reader = if stars is some(file) { file.reader() } else { io.stdin() }
   (header, header_line) = read_header(edit reader)
   output.write(catalog.header)
 
   // A small file may be one of the system's, whose size isn't true.
-  layout = Layout { start: reader.position(), end: reader.size() else 0, stretch_size: stretch }
-  is_shared = stars is not none and layout.end > layout.start + stretch
-  job = Job { survey, header, layout, advanced: tasks.Notify.new() }
+  start = reader.position()
+  source: Source = if stars is not none
+      and reader.size() is some(end)
+      and end > start + piece_size {
+    :file(Uncut { start, end, piece_size })
+  } else {
+    :pipe(reader, streams.LineReader.new_batching(system.no_limit, piece_size))
+  }
+
+  job = Job { survey, header, advanced: tasks.Notify.new() }
   with Spares = Shelf {}, Lines = Tally { next_line: header_line + 1, advanced: job.advanced } {
     (finished, _) = cores.fold_stream(
-      Input { pipe: if is_shared { none } else { reader }, layout },
-      Input.next,
+      Input { source },
+      (edit input) => input.next(stars),
       :in_order,
       output,
       piece => job.observe(stars, piece),

@@ -7,32 +7,25 @@ import ./stars { Count, Lane, LaneSet, block_size }
 // A line that's shorter than this is blank or bad.
 const shortest_row = 13
 
-// Up to `block_size` lines, and the current cell in each one that isn't blank.
+// Up to `block_size` rows, and the current cell in each.
 //
 // A cell ends at the next comma, even if that's inside quotes or on a later line. So what was read
 // only counts once `are_inside` is true at the last column.
 pub type Rows {
   pub readonly count: Count = 0,
-  pub readonly line_count: Count = 0,
-  pub readonly size: Size = 0,                      // in bytes, without the last newline
-  pub readonly lines: [u8; block_size] = in_order,  // each row's line, counting from 0
+  pub readonly line_count: Size = 0,                         // with the blank ones
+  pub readonly size: Size = 0,                               // in bytes, without the last newline
+  pub readonly lines: [Size; block_size] = [0; block_size],  // each row's line, counting from 0
   line_ends: [Size; block_size + 128] = [0; block_size + 128],
   starts: [Size; block_size] = [0; block_size],
   pub readonly sizes: [Size; block_size] = [0; block_size],
 }
 
-const in_order: [u8; block_size] = lanes_in_order()
-
-fn lanes_in_order() -> [u8; block_size] {
-  var lanes = [u8(0); block_size]
-  for lane in 0..block_size { lanes[lane] = u8(lane) }
-  lanes
-}
-
 pub fn Rows.new() -> Rows { Rows {} }
 
-// Moves to the first column of the block at `from`, which is the start of a line.
-pub simd fn Rows.find(edit self, text: [u8], from: Size) {
+// Moves to the first column of the block at `from`, which is the start of a line, taking every line
+// for a row. Returns false if it sees one that's too short for that.
+pub simd fn Rows.find(edit self, text: [u8], from: Size) -> Bool {
   require from < text.size
 
   var at = from, count: Size = 0
@@ -55,14 +48,17 @@ pub simd fn Rows.find(edit self, text: [u8], from: Size) {
     count += 1
   }
 
-  @line_count = min(count, block_size)
-  (@count, @lines, @size) = (@line_count, in_order, @line_ends[@line_count - 1] - from)
+  @count = min(count, block_size)
+  (@line_count, @size) = (@count, @line_ends[@count - 1] - from)
   @starts[0] = from
   for lane in 1..block_size { @starts[lane] = @line_ends[lane - 1] + 1 }
-  if LaneSet.of(@count, lane => @line_ends[lane] - @starts[lane] < shortest_row).size() > 0
-      or text[@line_ends[0] - 1] == '\r' {
-    @trim_lines(text)
+  for lane in 0..block_size { @lines[lane] = lane }
+  if LaneSet.of(@count, lane => @line_ends[lane] - @starts[lane] < shortest_row).size() > 0 {
+    return false
   }
+
+  if text[@line_ends[0] - 1] == '\r' { @drop_returns(text) }
+  true
 }
 
 inline fn Rows.add_ends(edit self, first: Size, at: Size, newlines: u64) {
@@ -73,15 +69,38 @@ inline fn Rows.add_ends(edit self, first: Size, at: Size, newlines: u64) {
   }
 }
 
-// Drops the blank lines, and the CR of each CR LF.
-fn Rows.trim_lines(edit self, text: [u8]) {
-  @count = 0
-  for line in 0..@line_count {
-    (start, end) = (@starts[line], @line_ends[line])
-    if end - start < shortest_row and text[start..end].trim().is_empty() { continue }
-    (@starts[@count], @lines[@count]) = (start, u8(line))
-    @line_ends[@count] = end - Int(text[end - 1] == '\r')
-    @count += 1
+// The same as `find`, but it passes over blank lines.
+pub fn Rows.find_among_blanks(edit self, text: [u8], from: Size) {
+  require from < text.size
+
+  var at = from
+  (@count, @line_count) = (0, 0)
+  while @count < block_size and at < text.size {
+    line = text[at..].cut('\n').0
+    if not line.trim().is_empty() {
+      (@starts[@count], @line_ends[@count], @lines[@count]) = (at, at + line.size, @line_count)
+      @count += 1
+    }
+
+    @line_count += 1
+    at += line.size + 1
+  }
+
+  @size = at - 1 - from
+  @drop_returns(text)
+}
+
+// Leaves out the CR of each CR LF.
+fn Rows.drop_returns(edit self, text: [u8]) {
+  for lane in 0..@count { @line_ends[lane] -= Int(text[@line_ends[lane] - 1] == '\r') }
+}
+
+// Moves the start of each cell past any spaces.
+pub fn Rows.skip_spaces(edit self, text: [u8]) {
+  for lane in 0..@count {
+    if @starts[lane] < @line_ends[lane] {
+      @starts[lane] = text[..@line_ends[lane]].skip(@starts[lane], " ")
+    }
   }
 }
 

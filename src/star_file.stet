@@ -90,33 +90,37 @@ pub fn Header.each_block(
 ) -> Int {
   require first_line > @line
 
-  edit block = space.block
-  edit rows = space.rows
   var from: Size = 0, line = first_line
   while from < text.size {
-    rows.find(text, from)
-    block.count = rows.count
-    number_by_line(edit block, rows, u64(line - @line))  // Ids replace these.
-    if rows.count > 0 and not @read_columns(text, edit rows, edit space.cells, edit block) {
-      @read_lines(text[from..from + rows.size], line, edit block)
+    if not (space.rows.find(text, from) and @read_block(text, line, edit space)) {
+      space.rows.find_among_blanks(text, from)
+      if space.rows.count == 0 or not @read_block(text, line, edit space) {
+        @read_lines(text[from..from + space.rows.size], line, edit space.block)
+      }
     }
 
-    if block.count > 0 { handle(block) }
-    from += rows.size + 1
-    line += rows.line_count
+    if space.block.count > 0 { handle(space.block) }
+    from += space.rows.size + 1
+    line += space.rows.line_count
   }
 
   line - first_line
 }
 
+// The fast way to read the rows that were found. If one is bad, it returns false and leaves the
+// block to `read_lines`, which says what's wrong.
+fn Header.read_block(self, text: [u8], first_line: Int, edit space: Workspace) -> Bool {
+  space.block.count = space.rows.count
+  number_by_line(edit space.block, space.rows, u64(first_line - @line))  // Ids replace these.
+  @read_columns(text, edit space.rows, edit space.cells, edit space.block)
+}
+
 simd fn number_by_line(edit block: Block, rows: Rows, first: u64) {
   require first < 1 << 63
 
-  for lane in 0..block_size { block.numbers[lane] = first + rows.lines[lane] }
+  for lane in 0..block_size { block.numbers[lane] = first + u64(rows.lines[lane]) }
 }
 
-// The fast way to read a block. If a row is bad, or is a long run of spaces, it returns false and
-// leaves the block to `read_lines`, which also says what's wrong.
 fn Header.read_columns(
   self,
   text: [u8],

@@ -132,10 +132,11 @@ fn any_cell(name: Str) -> Text {
 test "so it does for generated files of several blocks" (size: u8) {
   header =
     sim.one_of([plain_header, "name,{plain_header},id", "id,x,name,y,z,vx,vy,vz,luminosity,name"])
+  comma = sim.one_of([",", ",", ",  "])
   ending = sim.one_of(["\n", "\r\n"])
   var rows = List<u8>()
   for _ in 0..Int(size) + 20 {
-    rows.extend(header.split(',').map(name => any_cell(name)).join(","))
+    rows.extend(header.split(',').map(name => any_cell(name)).join(comma))
     rows.extend(
       if Sim.below(50) > 0 {
         ending
