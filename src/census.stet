@@ -18,8 +18,8 @@ pub fn Counts.new() -> Counts {
 pub fn Counts.of(self, fate: Fate) -> Int { @by_fate[Int(fate)] }
 
 pub fn Counts.add(edit self, fates: [Fate]) {
-  tested claim @stars == old @stars + fates.size
-  tested claim every fate: Fate {
+  claim @stars == old @stars + fates.size
+  claim every fate: Fate {
     @of(fate) == (old self).of(fate) + fates.count(each => each == fate)
   }
 

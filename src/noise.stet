@@ -23,9 +23,7 @@ pub type Noise { pairs: [Pair; pair_count] }
 
 pub simd fn Noise.draw(numbers: [u64; block_size], count: Count, seed: u64) -> Noise {
   // A lane's noise comes from its own star's number and the seed, and nothing else.
-  tested claim every pair in 0..pair_count {
-    is_drawn(result.pairs[pair], numbers, count, seed, pair)
-  }
+  claim every pair in 0..pair_count { is_drawn(result.pairs[pair], numbers, count, seed, pair) }
 
   var starts = [u64(0); block_size]
   for lane in 0..count { starts[lane] = sequence_start(numbers[lane], seed) }
@@ -33,7 +31,12 @@ pub simd fn Noise.draw(numbers: [u64; block_size], count: Count, seed: u64) -> N
     pairs: [Pair { first: [0.0; block_size], second: [0.0; block_size] }; pair_count],
   }
 
-  for pair in 0..pair_count { noise.pairs[pair].draw(starts, count, pair) }
+  for pair in 0..pair_count {
+    invariant every done in 0..pair { is_drawn(noise.pairs[done], numbers, count, seed, done) }
+
+    noise.pairs[pair].draw(starts, count, pair)
+  }
+
   noise
 }
 
@@ -51,15 +54,42 @@ spec fn is_drawn(
 
 // This is `normal_pair` in three short loops, whose passes the processor can overlap.
 simd fn Pair.draw(edit self, starts: [u64; block_size], count: Count, pair: Size) {
+  claim every lane in 0..count {
+    identical(@at(lane), normal_pair(sequence_word(starts[lane], pair)))
+  }
+
   for lane in 0..count {
+    invariant every done in 0..lane { identical(@at(done), uniform_pair(starts[done], pair)) }
+
     bits = sequence_word(starts[lane], pair)
     (@first[lane], @second[lane]) = (uniform_of(bits), angle_of(bits))
   }
 
-  for lane in 0..count { @first[lane] = radius_of(@first[lane]) }
   for lane in 0..count {
+    invariant every done in 0..lane { identical(@at(done), polar_pair(starts[done], pair)) }
+    invariant every left in lane..count { identical(@at(left), uniform_pair(starts[left], pair)) }
+
+    @first[lane] = radius_of(@first[lane])
+  }
+
+  for lane in 0..count {
+    invariant every done in 0..lane {
+      identical(@at(done), normal_pair(sequence_word(starts[done], pair)))
+    }
+
+    invariant every left in lane..count { identical(@at(left), polar_pair(starts[left], pair)) }
+
     (@first[lane], @second[lane]) = point_at(@first[lane], @second[lane])
   }
+}
+
+// What a lane holds after the first of those loops, and after the second.
+spec fn uniform_pair(start: u64, pair: Size) -> (F32, F32) {
+  (uniform_of(sequence_word(start, pair)), angle_of(sequence_word(start, pair)))
+}
+
+spec fn polar_pair(start: u64, pair: Size) -> (F32, F32) {
+  (radius_of(uniform_pair(start, pair).0), uniform_pair(start, pair).1)
 }
 
 spec fn star_pair(number: u64, seed: u64, pair: Size) -> (F32, F32) {
