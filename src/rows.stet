@@ -1,6 +1,5 @@
 // Walks across a block of CSV rows side by side, a column at a time. Each row has a lane, so no
 // cell has to wait for the one before it.
-import hint
 import masks
 import ./stars { Count, Lane, LaneSet, block_size }
 
@@ -154,6 +153,8 @@ pub inline fn Rows.each_cell(
     return
   }
 
+  // This loop is faster for having four passes in one, and no call.
+  var has_unknown = false
   for group in 0..(@count + 3) / 4 {
     for k in 0..4 {
       lane = 4 * group + k
@@ -168,19 +169,21 @@ pub inline fn Rows.each_cell(
         }
       }
 
-      hint.cold_path()
-      if lane < @count {
-        @sizes[lane] = size_before_comma(text, @starts[lane], @line_ends[lane])
-      }
-
+      (@sizes[lane], has_unknown) = (unknown_size, true)
       visit(lane, none, 0)
     }
   }
+
+  if has_unknown { @find_unknown_sizes(text) }
 }
 
-fn size_before_comma(text: [u8], start: Size, end: Size) -> Size {
-  hint.no_inline()
-  if start < end { text[start..end].find_or_end(',') } else { 0 }
+// A cell that fits in a window is smaller.
+const unknown_size = 32
+
+simd fn Rows.find_unknown_sizes(edit self, text: [u8]) {
+  LaneSet
+    .of(@count, lane => @sizes[lane] == unknown_size)
+    .each(lane => { @sizes[lane] = (@rest(text, lane) else "").find_or_end(',') })
 }
 
 // Finds the sizes of cells that won't be read. It returns the lanes that the caller has to find

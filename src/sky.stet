@@ -36,7 +36,6 @@ pub data View {
   distance: F64,  // kpc
   parallax: F64,  // mas
   direction: Direction,
-  magnitude: F64,        // It's infinite for a star that gives no light.
   motion_l: F64,         // mas/yr toward greater longitude, along a great circle
   motion_b: F64,         // mas/yr toward greater latitude
   proper_motion: F64,    // mas/yr in all
@@ -67,7 +66,6 @@ pub inline fn Observer.view(self, star: Star) -> View {
     distance,
     parallax: per_distance,
     direction: Direction { cos_l, sin_l, cos_b, sin_b },
-    magnitude: apparent_magnitude(star.luminosity, per_distance),
     motion_l: along_l * mas_per_year,
     motion_b: along_b * mas_per_year,
     proper_motion: (along_l * along_l + along_b * along_b).sqrt() * mas_per_year,
@@ -88,6 +86,7 @@ inline fn Observer.relative(self, to: Vector, from: Vector) -> Vector {
 
 // The Sun has its absolute magnitude at 0.01 kpc. Taking the square root of the flux keeps the
 // product within a float's range for every luminosity and distance, so one logarithm is enough.
+// It's infinite for a star that gives no light.
 pub inline fn apparent_magnitude(luminosity: F64, per_distance: F64) -> F64 {
   root_flux = luminosity.sqrt() * 0.01 * per_distance
   sun_absolute_magnitude - 2.0 * magnitudes_per_e_fold * root_flux.ln()

@@ -2,13 +2,8 @@ const still = Vector { x: 0.0, y: 0.0, z: 0.0 }
 
 fn vector(x: F64, y: F64, z: F64) -> Vector { Vector { x, y, z } }
 
-fn view_from(
-  observer: Vector,
-  position: Vector,
-  velocity: Vector = still,
-  luminosity: F64 = 1.0,
-) -> View {
-  Observer(observer, still).view(Star { number: 1, position, velocity, luminosity })
+fn view_from(observer: Vector, position: Vector, velocity: Vector = still) -> View {
+  Observer(observer, still).view(Star { number: 1, position, velocity, luminosity: 1.0 })
 }
 
 fn angles_from(observer: Vector, position: Vector) -> (F64, F64) {
@@ -35,13 +30,16 @@ test "an offset can carry a star over the pole" {
   expect l.is_near(180.0, 1e-9) and b.is_near(90.0 - 0.001.to_degrees(), 1e-6)
 }
 
+fn magnitude_at(position: Vector, luminosity: F64 = 1.0) -> F64 {
+  apparent_magnitude(luminosity, view_from(still, position).parallax)
+}
+
 test "magnitudes follow the inverse square law" {
-  expect view_from(still, vector(0.01, 0.0, 0.0)).magnitude.is_near(4.83, 1e-12)
-  expect view_from(still, vector(0.0, 1.0, 0.0)).magnitude.is_near(14.83, 1e-12)
-  expect view_from(still, vector(0.0, 0.0, 1.0), luminosity: 100.0).magnitude.is_near(9.83, 1e-12)
-  expect view_from(still, vector(1.0, 0.0, 0.0), luminosity: 0.0).magnitude == F64.infinity()
-  expect view_from(still, vector(1e100, 0.0, 0.0), luminosity: 1e-300).magnitude
-    .is_near(1264.83, 1e-9)
+  expect magnitude_at(vector(0.01, 0.0, 0.0)).is_near(4.83, 1e-12)
+  expect magnitude_at(vector(0.0, 1.0, 0.0)).is_near(14.83, 1e-12)
+  expect magnitude_at(vector(0.0, 0.0, 1.0), 100.0).is_near(9.83, 1e-12)
+  expect magnitude_at(vector(1.0, 0.0, 0.0), 0.0) == F64.infinity()
+  expect magnitude_at(vector(1e100, 0.0, 0.0), 1e-300).is_near(1264.83, 1e-9)
 }
 
 test "Barnard's Star, at 1.828 pc and 90 km/s across the sky, moves 10.39 arcseconds a year" {
@@ -52,7 +50,9 @@ test "Barnard's Star, at 1.828 pc and 90 km/s across the sky, moves 10.39 arcsec
 
 test "a star at the observer has no place on the sky" {
   view = view_from(vector(1.0, 2.0, 3.0), vector(1.0, 2.0, 3.0))
-  expect view.distance == 0.0 and view.magnitude.is_nan() and view.radial_velocity.is_nan()
+  expect view.distance == 0.0
+    and apparent_magnitude(1.0, view.parallax).is_nan()
+    and view.radial_velocity.is_nan()
 }
 
 // Moves a star on by `time` kpc for each km/s of its velocity relative to the observer.
