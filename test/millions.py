@@ -99,3 +99,26 @@ for out in ("/dev/null", "catalog.csv"):
     assert (done.returncode, done.stdout) == (0, deep.stderr), done.stderr
 with open("catalog.csv", "rb") as file:
     assert len(deep.stdout) > 100 << 20 and file.read() == deep.stdout
+
+# A simulation's export gives the same catalog and report as it does with every cell in quotes,
+# which has it read by the general code rather than in vector lanes.
+os.remove("catalog.csv")
+exported = [
+    [
+        str(rng.getrandbits(rng.randint(1, 64))),
+        rng.choice(("disk", "bulge", "halo")),
+        *(repr(rng.gauss(0, spread)) for spread in (5, 5, 0.4, 90, 90, 90)),
+        repr(rng.random()),
+        rng.choice(("%r", "%.16e", "%.8E")) % 10 ** rng.gauss(-1, 2),
+    ]
+    for _ in range(DISTINCT)
+]
+results = []
+for quote in ("", '"'):
+    body = "".join(",".join(quote + cell + quote for cell in row) + "\n" for row in exported)
+    with open("stars.csv", "w") as file:
+        file.write("id,part,x,y,z,vx,vy,vz,age,luminosity\n" + body * 4)
+    results.append(run("stars.csv", "--faint-limit=60"))
+    assert results[-1].returncode == 0, results[-1].stderr
+assert results[0].stdout == results[1].stdout and results[0].stderr == results[1].stderr
+assert results[0].stdout.count(b"\n") > 3 * DISTINCT
