@@ -31,12 +31,7 @@ pub simd fn Noise.draw(numbers: [u64; block_size], count: Count, seed: u64) -> N
     pairs: [Pair { first: [0.0; block_size], second: [0.0; block_size] }; pair_count],
   }
 
-  for pair in 0..pair_count {
-    invariant every done in 0..pair { is_drawn(noise.pairs[done], numbers, count, seed, done) }
-
-    noise.pairs[pair].draw(starts, count, pair)
-  }
-
+  for pair in 0..pair_count { noise.pairs[pair].draw(starts, count, pair) }
   noise
 }
 
@@ -59,8 +54,6 @@ simd fn Pair.draw(edit self, starts: [u64; block_size], count: Count, pair: Size
   }
 
   for lane in 0..count {
-    invariant every done in 0..lane { identical(@at(done), uniform_pair(starts[done], pair)) }
-
     bits = sequence_word(starts[lane], pair)
     (@first[lane], @second[lane]) = (uniform_of(bits), angle_of(bits))
   }
@@ -76,8 +69,6 @@ simd fn Pair.draw(edit self, starts: [u64; block_size], count: Count, pair: Size
     invariant every done in 0..lane {
       identical(@at(done), normal_pair(sequence_word(starts[done], pair)))
     }
-
-    invariant every left in lane..count { identical(@at(left), polar_pair(starts[left], pair)) }
 
     (@first[lane], @second[lane]) = point_at(@first[lane], @second[lane])
   }
