@@ -39,7 +39,12 @@ This is a deeper survey toward the bulge, from the other side of the galaxy and 
 
 Without `-o`, the catalog goes to standard output and the report to standard error. `-` reads the stars from standard input. The exit code is 1 for a bad line, which is named, and 2 for a bad option or a file that can't be read or written. A catalog file is replaced only once it's complete.
 
-On four x86-64 cores, ten million stars (600 MB) take about 0.7 s and 35 MB of memory.
+On four x86-64 cores with AVX-512, 40 million stars take about this long, from a file that's in the system's cache to a catalog file. They need 6 to 12 MB of memory.
+
+| Stars | Default limits | Toward the bulge | Nearly every star cataloged |
+|-|-|-|-|
+| The demo's short decimals (2.4 GB) | 0.5 s | 0.5 s | 1.1 s |
+| An export with ids and 17 digits (7 GB) | 0.8 s | 0.8 s | 1.5 s |
 
 ## The stars
 The input is CSV with a header. Columns can come in any order, and others are ignored.
@@ -65,13 +70,16 @@ The dust's density falls off as exp(-|z| / height), and is integrated exactly al
 5. **Hidden by dust:** it would have been bright enough without it.
 
 ## What's proved
+To save time, a star that's missed by more than any noise could make up is given its reason without being measured. That screening is only tested. Every other star is measured, which draws its noise.
+
 - Each measured star gets exactly one fate. It's cataloged exactly when its measurements are within the limits, and it's never given a reason that isn't true of it.
-- Each fate's count is the number of stars that were given it, and the counts add up to the total. In each block of stars, only cataloged ones get a row, and there are as many rows as cataloged stars.
-- Given the same measurements, a fainter `--faint-limit` never removes a star. The code that measures isn't given the limits.
+- Each fate's count is the number of stars that were given it, and the counts add up to the total. In each block of measured stars, rows are made only for cataloged ones, and there are as many rows as cataloged stars.
+- Given the same measurements, a fainter `--faint-limit` never removes a measured star. The limits decide which stars are measured, but the code that measures isn't given them.
 - The random numbers that are drawn for a star depend only on its number and the seed.
 
 ## What's only tested
 - The astronomy: positions, motions, magnitudes and dust, and the scaling of the random numbers into noise. These are compared with known values and with two plain models, one of them in Python and on two million stars.
-- That the noise is Gaussian and independent, and that the catalog is the same on one core or several.
-- Reading the options and the CSV, passing every row through the steps above, the digits of the catalog, and the averages.
+- That screening changes no star's fate or row. It's compared with measuring every star, with many of them at the edges of the limits.
+- That the noise is Gaussian and independent, and that the catalog and the line numbers are the same on one core or several, from a file or a pipe.
+- Reading the options and the CSV, passing every row through the steps above, the text of the catalog's rows, and the averages. The vector code that reads and writes numbers is compared with the general code, which handles the unusual ones.
 - That a kill, a power cut or a failing disk leaves the old catalog file or the whole new one.
