@@ -89,6 +89,16 @@ fn model_fate(seen: model.Seen) -> Str {
 
 test "the catalog and the report match the plain model" (samples: List<Sample>, seed: u64)
     with scenarios {
+  compare_with_model(numbered(samples), seed)
+}
+
+// Noise puts this star at longitude 359.99999999983.
+test "so they do for a star whose longitude rounds to 360" with scenarios {
+  at_center = Sample { place: [0, 0, 0], velocity: [0, 0, 0], brightness: 10 }
+  compare_with_model([at_center.star(367)], 10)
+}
+
+fn compare_with_model(galaxy: [Star], seed: u64) {
   setup = Setup {
     position: Vector { x: -2.03, y: 1.01, z: 0.09 },
     velocity: Vector { x: 10.0, y: 200.0, z: -5.0 },
@@ -104,7 +114,6 @@ test "the catalog and the report match the plain model" (samples: List<Sample>, 
     "--velocity-error 2 --seed {seed} --longitudes 160 100 --latitudes -60 70",
     "--bright-limit 12 --faint-limit 21",
   ]
-  galaxy = numbered(samples)
   everyone = galaxy.map(star => (star.number, model.observe(setup, star)))
   visible = everyone.filter(((_, seen)) => model_fate(seen) == "cataloged")
   with_tool(() => {
@@ -114,9 +123,13 @@ test "the catalog and the report match the plain model" (samples: List<Sample>, 
     for i, (number, seen) in visible {
       cells = rows[i + 1].split(',').list()
       expect cells.size == 8 and cells[0] == "{number}"
+
+      // No star has longitude 360, so one that rounds to it is written as 0.
+      var readings = copy seen.readings
+      if readings[0].to_fixed(9) == "360.000000000" { readings[0] -= 360.0 }
       for k, last_place in [1e-9, 1e-9, 1e-6, 1e-4, 1e-6, 1e-6, 1e-4] {
         expect cells[k + 1].to_float() is some(value)
-          and value.is_near(seen.readings[k], 0.6 * last_place)
+          and value.is_near(readings[k], 0.6 * last_place)
       }
     }
 
