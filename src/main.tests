@@ -64,6 +64,18 @@ test "a star for each fate" with scenarios {
   })
 }
 
+test "the largest noise brings a star of magnitude 14.83 within a limit of 8.2" with scenarios {
+  with_tool(() => {
+    result = run_command(
+      "- --seed 7 --dust 0 --magnitude-error 1 --faint-limit 8.2",
+      input: "id,{columns}\n11407673014801847444,-7.2,0,0.02,0,0,0,1\n",
+    )
+    expect result.stdout.lines() is [_, row] and row.split(',').get(4) == "8.1696"
+    expect words_after(result.stderr, "cataloged") == ["1", "100.00%"]
+    expect words_after(result.stderr, "apparent magnitude") == ["14.8300", "14.8300", "-", "0.0000"]
+  })
+}
+
 fn table_of(galaxy: [Star]) -> Text {
   var text = "id,{columns}\n"
   for star in galaxy {

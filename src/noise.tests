@@ -1,4 +1,5 @@
 import math
+import ./outliers
 
 fn deviates_at(noise: Noise, lane: Lane) -> List<F64> {
   Channel.all.map(channel => noise.get(channel, lane))
@@ -30,6 +31,14 @@ test "the ends of the hash's range give finite deviates" {
   (high, low) = (each(u32(0), u32.max_value()), each(u32(0), 1 << 31, u32.max_value()))
   (first, second) = normal_pair((u64(high) << 32) | u64(low))
   expect first.abs() <= F32(max_deviate) and second.abs() <= F32(max_deviate)
+}
+
+test "the outliers have the largest noise there is" (seed: u64, bearing: u32) {
+  largest = (64.0 * 2.0.ln()).sqrt()
+  expect alone(outliers.in_magnitude(seed, true), seed)[2].is_near(-largest, 1e-5)
+  expect alone(outliers.in_magnitude(seed, false), seed)[2].is_near(largest, 1e-5)
+  moved = alone(outliers.in_position(seed, bearing), seed)
+  expect moved[0].hypot(moved[1]).is_near(largest, 1e-5)
 }
 
 test "the channels are standard normal, and independent of each other and of the next star" {

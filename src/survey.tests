@@ -2,7 +2,8 @@ import sim
 import ./dust { Dust }
 import ./measure { Errors }
 import ./model { block_of }
-import ./selection { Span }
+import ./outliers
+import ./selection { Detection, Span }
 import ./sky { Observer }
 import ./stars { Star, Vector }
 
@@ -27,19 +28,20 @@ fn near(edges: Span, error: F64, anywhere: F64) -> F64 {
     + error * sim.one_of([0.0, between(-2.0, 2.0), between(-30.0, 30.0)])
 }
 
+fn place(longitude: F64, latitude: F64, distance: F64) -> Vector {
+  (l, b) = (longitude.to_radians(), latitude.to_radians())
+  Vector { x: distance * l.cos() * b.cos(), y: distance * l.sin() * b.cos(), z: distance * b.sin() }
+}
+
 fn any_star(limits: Limits, errors: Errors) -> Star {
   degrees = errors.position / 3.6e6
-  l = near(limits.longitudes, degrees, between(0.0, 360.0)).to_radians()
-  b = near(limits.latitudes, degrees, between(-90.0, 90.0)).to_radians()
+  l = near(limits.longitudes, degrees, between(0.0, 360.0))
+  b = near(limits.latitudes, degrees, between(-90.0, 90.0))
   distance = if Sim.below(50) == 0 { 0.0 } else { 1.0 }
   magnitude = near(Span { from: 10.0, to: limits.faint }, errors.magnitude, between(0.0, 40.0))
   Star {
     number: u64(Sim.below(1 << 40)),
-    position: Vector {
-      x: distance * l.cos() * b.cos(),
-      y: distance * l.sin() * b.cos(),
-      z: distance * b.sin(),
-    },
+    position: place(l, b, distance),
     velocity: Vector { x: 10.0, y: -20.0, z: 30.0 },
     luminosity: if Sim.below(50) == 0 { 0.0 } else { 10.0.pow((14.83 - magnitude) / 2.5) },
   }
@@ -77,4 +79,76 @@ test "screening changes no star's fate or row, even at the edges of the limits" 
   }
 
   expect found.page == expected.page and found.census == expected.census
+}
+
+const no_limits = Limits {
+  faint: 100.0,
+  bright: -100.0,
+  longitudes: Span { from: 0.0, to: 360.0 },
+  latitudes: Span { from: -90.0, to: 90.0 },
+}
+
+fn scene_with(position: F64, magnitude: F64, seed: u64) -> Scene {
+  errors = Errors { position, parallax: 0.1, magnitude, motion: 0.1, radial_velocity: 1.0 }
+  Scene { observer: Observer(still, still), dust: Dust(20.0, 0.3, 0.0), errors, seed }
+}
+
+fn lone_star(number: u64, longitude: F64, latitude: F64) -> Block {
+  block_of([
+    Star { number, position: place(longitude, latitude, 1.0), velocity: still, luminosity: 1.0 },
+  ])
+}
+
+fn measured_alone(scene: Scene, star: Block) -> Detection {
+  var sheets = Sheets {}, findings = Findings {}
+  Survey(scene, no_limits).observe_all(star, edit sheets, edit findings)
+  selection.detection(sheets.measured, 0)
+}
+
+// With no other star in its block, it's measured only if the screen leaves it.
+fn fate_alone(scene: Scene, star: Block, limits: Limits) -> Fate {
+  var sheets = Sheets {}, findings = Findings {}
+  Survey(scene, limits).observe_block(star, edit sheets, edit findings)
+  sheets.fates[0]
+}
+
+fn above(value: F64) -> F64 { value.nextafter(1000.0) }
+
+fn below(value: F64) -> F64 { value.nextafter(-1000.0) }
+
+test "the largest noise carries a star over a magnitude limit, in either direction" (seed: u64) {
+  scene = scene_with(0.1, each(0.02, 1.0), seed)
+  star = lone_star(outliers.in_magnitude(seed, each(false, true)), 40.0, 0.0)
+  seen = measured_alone(scene, star)
+  for (limits, fate) in [
+    (Limits { ..no_limits, faint: seen.magnitude }, Fate.cataloged),
+    (Limits { ..no_limits, faint: below(seen.magnitude) }, Fate.hidden_by_dust),
+    (Limits { ..no_limits, faint: seen.dust_free_magnitude }, Fate.hidden_by_dust),
+    (Limits { ..no_limits, faint: below(seen.dust_free_magnitude) }, Fate.too_faint),
+    (Limits { ..no_limits, bright: seen.magnitude }, Fate.cataloged),
+    (Limits { ..no_limits, bright: above(seen.magnitude) }, Fate.too_bright),
+  ] {
+    expect fate_alone(scene, star, limits) == fate
+  }
+}
+
+test "it carries one over any edge of the field, even near a pole or longitude 0" (seed: u64) {
+  scene = scene_with(sim.one_of([0.1, 1e4, 1e6, 1e7]), 0.02, seed)
+  star = lone_star(
+    outliers.in_position(seed, u32(Sim.below(16)) << 28),
+    sim.one_of([0.01, 359.99, between(0.0, 360.0)]),
+    sim.one_of([0.0, 89.9, -87.0, between(-90.0, 90.0)]),
+  )
+  Detection { longitude: l, latitude: b, .. } = measured_alone(scene, star)
+  for (field, is_inside) in [
+    (Limits { ..no_limits, longitudes: Span { from: l, to: l } }, true),
+    (Limits { ..no_limits, longitudes: Span { from: above(l), to: below(l) } }, false),
+    (Limits { ..no_limits, latitudes: Span { from: b, to: b } }, true),
+    (Limits { ..no_limits, latitudes: Span { from: above(b), to: 90.0 } }, false),
+    (Limits { ..no_limits, latitudes: Span { from: -90.0, to: below(b) } }, false),
+  ] {
+    expect fate_alone(scene, star, field) == if is_inside { :cataloged } else { :outside_field }
+    expect fate_alone(scene, star, Limits { ..field, faint: 0.0 })
+      == if is_inside { :too_faint } else { :outside_field }
+  }
 }
