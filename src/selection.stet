@@ -51,15 +51,15 @@ pub spec fn is_within(limits: Limits, star: Detection) -> Bool {
 pub inline fn Limits.fate(self, star: Detection) -> Fate {
   claim (result == :cataloged) == is_within(self, star)
 
-  // No star is counted under a reason that isn't true of it.
-  claim (result == :at_observer) == star.magnitude.is_nan()
-  claim if result == :outside_field { not is_in_field(self, star) }
-  claim if result == :too_bright { not (star.magnitude >= @bright) }
-  claim if result == :too_faint {
-    not (star.magnitude <= @faint or star.dust_free_magnitude <= @faint)
-  }
-
-  claim if result == :hidden_by_dust { star.dust_free_magnitude <= @faint < star.magnitude }
+  // A missed star is counted under the first reason that's true of it.
+  spec is_on_sky = not star.magnitude.is_nan()
+  spec is_in_view = is_on_sky and is_in_field(self, star)
+  spec is_dim = is_in_view and star.magnitude >= @bright and not (star.magnitude <= @faint)
+  claim (result == :at_observer) == not is_on_sky
+  claim (result == :outside_field) == (is_on_sky and not is_in_field(self, star))
+  claim (result == :too_bright) == (is_in_view and not (star.magnitude >= @bright))
+  claim (result == :too_faint) == (is_dim and not (star.dust_free_magnitude <= @faint))
+  claim (result == :hidden_by_dust) == (is_dim and star.dust_free_magnitude <= @faint)
 
   if star.magnitude.is_nan() { return :at_observer }
   if not @covers(star.longitude, star.latitude) { return :outside_field }
