@@ -4,7 +4,7 @@ import math { pi }
 import ./dust { Dust }
 import ./noise { Noise }
 import ./sky { Direction, Observer }
-import ./stars { Block, Column, Count, Lane, LaneSet, block_size, whole_vectors, zeros }
+import ./stars { Block, Column, Count, Lane, LaneSet, Star, block_size, whole_vectors, zeros }
 
 pub const radians_per_mas = pi / 648_000_000.0
 
@@ -66,6 +66,56 @@ inline fn Truths.set(edit self, truth: Truth, lane: Lane, value: F64) {
   @columns[Int(truth)][lane] = value
 }
 
+// It isn't given the errors or the seed, so it can have no noise in it.
+pub spec fn true_value(observer: Observer, dust: Dust, star: Star, truth: Truth) -> F64 {
+  view = observer.view(star)
+  extinction = dust.extinction(star.position.z, view.distance)
+  match truth {
+    :distance => view.distance
+    :height => star.position.z.abs()
+    :luminosity => star.luminosity
+    :magnitude => sky.apparent_magnitude(star.luminosity, view.parallax) + extinction
+    :extinction => extinction
+    :proper_motion => view.proper_motion
+    :radial_velocity => view.radial_velocity
+    :speed => view.speed
+  }
+}
+
+pub spec fn Truths.are_of(self, block: Block, observer: Observer, dust: Dust) -> Bool {
+  @count == block.count and every lane in 0..block.count {
+    every truth: Truth {
+      identical(@get(truth, lane), true_value(observer, dust, block.star(lane), truth))
+    }
+  }
+}
+
+// One lane of `Sights`.
+pub data Sight {
+  number: u64,
+  direction: Direction,
+  parallax: F64,
+  dust_free_magnitude: F64,
+  extinction: F64,
+  motion_l: F64,
+  motion_b: F64,
+  radial_velocity: F64,
+}
+
+pub spec fn sight_of(observer: Observer, dust: Dust, star: Star) -> Sight {
+  view = observer.view(star)
+  Sight {
+    number: star.number,
+    direction: view.direction,
+    parallax: view.parallax,
+    dust_free_magnitude: sky.apparent_magnitude(star.luminosity, view.parallax),
+    extinction: dust.extinction(star.position.z, view.distance),
+    motion_l: view.motion_l,
+    motion_b: view.motion_b,
+    radial_velocity: view.radial_velocity,
+  }
+}
+
 pub data Sights {
   count: Count = 0,
   numbers: [u64; block_size] = [0; block_size],
@@ -86,6 +136,19 @@ pub inline fn Sights.direction(self, lane: Lane) -> Direction {
     sin_l: @get(:sin_l, lane),
     cos_b: @get(:cos_b, lane),
     sin_b: @get(:sin_b, lane),
+  }
+}
+
+pub spec fn Sights.at(self, lane: Lane) -> Sight {
+  Sight {
+    number: @numbers[lane],
+    direction: @direction(lane),
+    parallax: @get(:parallax, lane),
+    dust_free_magnitude: @get(:dust_free_magnitude, lane),
+    extinction: @get(:extinction, lane),
+    motion_l: @get(:motion_l, lane),
+    motion_b: @get(:motion_b, lane),
+    radial_velocity: @get(:radial_velocity, lane),
   }
 }
 
@@ -119,9 +182,17 @@ inline fn Measurements.set(edit self, reading: Reading, lane: Lane, value: F64) 
 // The first step, which has no noise. Both steps are several short loops, because the processor
 // can't overlap the passes of a long one.
 pub simd fn Scene.view(self, block: Block, edit sights: Sights, edit truths: Truths) {
+  claim truths.are_of(block, @observer, @dust)
+  claim sights.count == block.count
+  claim every lane in 0..block.count {
+    identical(sights.at(lane), sight_of(@observer, @dust, block.star(lane)))
+  }
+
   (sights.count, sights.numbers, truths.count) = (block.count, block.numbers, block.count)
   lanes = whole_vectors(block.count)
   for lane in 0..lanes {
+    invariant every i in 0..lane { @has_viewed(block, sights, truths, i, 1) }
+
     star = block.star(lane)
     view = @observer.view(star)
     sights.set(:cos_l, lane, view.direction.cos_l)
@@ -141,15 +212,39 @@ pub simd fn Scene.view(self, block: Block, edit sights: Sights, edit truths: Tru
   }
 
   for lane in 0..lanes {
+    invariant every i in 0..lanes { @has_viewed(block, sights, truths, i, 1 + Int(i < lane)) }
+
     extinction = @dust.extinction(block.star(lane).position.z, truths.get(:distance, lane))
     sights.set(:extinction, lane, extinction)
     truths.set(:extinction, lane, extinction)
   }
 
   for lane in 0..lanes {
+    invariant every i in 0..lanes { @has_viewed(block, sights, truths, i, 2 + Int(i < lane)) }
+
     magnitude = sky.apparent_magnitude(truths.get(:luminosity, lane), sights.get(:parallax, lane))
     sights.set(:dust_free_magnitude, lane, magnitude)
     truths.set(:magnitude, lane, magnitude + sights.get(:extinction, lane))
+  }
+}
+
+// What a lane holds once it has been through this many of those loops.
+spec fn Scene.has_viewed(
+  self,
+  block: Block,
+  sights: Sights,
+  truths: Truths,
+  lane: Lane,
+  loops: Int,
+) -> Bool {
+  star = block.star(lane)
+  (held, sight) = (sights.at(lane), sight_of(@observer, @dust, star))
+  extinction = if loops < 2 { held.extinction } else { sight.extinction }
+  dust_free_magnitude = if loops < 3 { held.dust_free_magnitude } else { sight.dust_free_magnitude }
+  identical(held, Sight { ..sight, extinction, dust_free_magnitude }) and every truth: Truth {
+    (truth == :extinction and loops < 2)
+      or (truth == :magnitude and loops < 3)
+      or identical(truths.get(truth, lane), true_value(@observer, @dust, star, truth))
   }
 }
 

@@ -48,6 +48,9 @@ pub fn Survey.observe(
 }
 
 fn Survey.observe_block(self, block: Block, edit sheets: Sheets, edit findings: Findings) {
+  // What's averaged has no noise in it.
+  claim before Census.add(_, truths, _) { truths.are_of(block, @scene.observer, @scene.dust) }
+
   @scene.view(block, edit sheets.sights, edit sheets.truths)
   candidates = @screen.sort(sheets.sights, edit sheets.fates)
   if 4 * candidates.size() > 3 * block.count {
