@@ -2,7 +2,7 @@
 // noise. The survey's limits aren't known here, so they can't change what's measured.
 import math { pi }
 import ./dust { Dust }
-import ./noise { Noise }
+import ./noise { Noise, deviate }
 import ./sky { Direction, Observer }
 import ./stars { Block, Column, Count, Lane, LaneSet, Star, block_size, whole_vectors, zeros }
 
@@ -164,6 +164,52 @@ pub fn Sights.pick(edit self, all: Sights, chosen: LaneSet) {
   @count = count
 }
 
+// One lane of `Measurements`.
+pub data Measurement {
+  number: u64,
+  longitude: F64,
+  latitude: F64,
+  parallax: F64,
+  magnitude: F64,
+  motion_l: F64,
+  motion_b: F64,
+  radial_velocity: F64,
+  dust_free_magnitude: F64,
+}
+
+// Each reading's noise is its error times a deviate of the star's own number and the seed.
+pub spec fn Scene.with_noise(self, star: Sight) -> Measurement {
+  (number, errors) = (star.number, @errors)
+  along_l = errors.position * radians_per_mas * deviate(number, @seed, :along_l)
+  along_b = errors.position * radians_per_mas * deviate(number, @seed, :along_b)
+  dust_free_magnitude =
+    star.dust_free_magnitude + errors.magnitude * deviate(number, @seed, :magnitude)
+  Measurement {
+    number,
+    longitude: star.direction.angles(along_l, along_b).0,
+    latitude: star.direction.angles(along_l, along_b).1,
+    parallax: star.parallax + errors.parallax * deviate(number, @seed, :parallax),
+    magnitude: dust_free_magnitude + star.extinction,
+    motion_l: star.motion_l + errors.motion * deviate(number, @seed, :motion_l),
+    motion_b: star.motion_b + errors.motion * deviate(number, @seed, :motion_b),
+    radial_velocity: star.radial_velocity
+      + errors.radial_velocity * deviate(number, @seed, :radial_velocity),
+    dust_free_magnitude,
+  }
+}
+
+// What the telescope would read of a star, whether or not the program has to work that out.
+pub spec fn Scene.measurement(self, star: Star) -> Measurement {
+  @with_noise(sight_of(@observer, @dust, star))
+}
+
+pub proof fn dust_never_brightens_a_star(scene: Scene, star: Star) {
+  claim not (true_value(scene.observer, scene.dust, star, :extinction) < 0.0)
+  claim not (true_value(scene.observer, scene.dust, star, :magnitude)
+    < sight_of(scene.observer, scene.dust, star).dust_free_magnitude)
+  claim not (scene.measurement(star).magnitude < scene.measurement(star).dust_free_magnitude)
+}
+
 pub data Measurements {
   count: Count = 0,
   numbers: [u64; block_size] = [0; block_size],
@@ -177,6 +223,20 @@ pub inline fn Measurements.reading(self, reading: Reading, lane: Lane) -> F64 {
 
 inline fn Measurements.set(edit self, reading: Reading, lane: Lane, value: F64) {
   @readings[Int(reading)][lane] = value
+}
+
+pub spec fn Measurements.at(self, lane: Lane) -> Measurement {
+  Measurement {
+    number: @numbers[lane],
+    longitude: @reading(:longitude, lane),
+    latitude: @reading(:latitude, lane),
+    parallax: @reading(:parallax, lane),
+    magnitude: @reading(:magnitude, lane),
+    motion_l: @reading(:motion_l, lane),
+    motion_b: @reading(:motion_b, lane),
+    radial_velocity: @reading(:radial_velocity, lane),
+    dust_free_magnitude: @dust_free_magnitudes[lane],
+  }
 }
 
 // The first step, which has no noise. Both steps are several short loops, because the processor
@@ -250,24 +310,33 @@ spec fn Scene.has_viewed(
 
 // The second step, which adds the noise.
 pub simd fn Scene.measure(self, sights: Sights, edit out: Measurements) {
+  claim out.count == sights.count
+  claim every lane in 0..sights.count { identical(out.at(lane), @with_noise(sights.at(lane))) }
+
   (out.count, out.numbers) = (sights.count, sights.numbers)
   lanes = whole_vectors(sights.count)
   noise = Noise.draw(sights.numbers, lanes, @seed)
   errors = @errors
   position_error = errors.position * radians_per_mas
   for lane in 0..lanes {
+    invariant every i in 0..lane { @has_measured(sights, out, i, 1) }
+
     along_l = position_error * noise.get(:along_l, lane)
     along_b = position_error * noise.get(:along_b, lane)
     out.set(:longitude, lane, sights.direction(lane).angles(along_l, along_b).0)
   }
 
   for lane in 0..lanes {
+    invariant every i in 0..lanes { @has_measured(sights, out, i, 1 + Int(i < lane)) }
+
     along_l = position_error * noise.get(:along_l, lane)
     along_b = position_error * noise.get(:along_b, lane)
     out.set(:latitude, lane, sights.direction(lane).angles(along_l, along_b).1)
   }
 
   for lane in 0..lanes {
+    invariant every i in 0..lanes { @has_measured(sights, out, i, 2 + Int(i < lane)) }
+
     dust_free =
       sights.get(:dust_free_magnitude, lane) + errors.magnitude * noise.get(:magnitude, lane)
     out.dust_free_magnitudes[lane] = dust_free
@@ -290,4 +359,18 @@ pub simd fn Scene.measure(self, sights: Sights, edit out: Measurements) {
     velocity_noise = errors.radial_velocity * noise.get(:radial_velocity, lane)
     out.set(:radial_velocity, lane, sights.get(:radial_velocity, lane) + velocity_noise)
   }
+}
+
+// What a lane holds once it has been through this many of those loops.
+spec fn Scene.has_measured(
+  self,
+  sights: Sights,
+  out: Measurements,
+  lane: Lane,
+  loops: Int,
+) -> Bool {
+  (held, star) = (out.at(lane), @with_noise(sights.at(lane)))
+  identical(held.longitude, star.longitude)
+    and (loops < 2 or identical(held.latitude, star.latitude))
+    and (loops < 3 or identical(held, star))
 }

@@ -24,6 +24,11 @@ pub type Noise { pairs: [Pair; pair_count] }
 pub simd fn Noise.draw(numbers: [u64; block_size], count: Count, seed: u64) -> Noise {
   // A lane's noise comes from its own star's number and the seed, and nothing else.
   claim every pair in 0..pair_count { is_drawn(result.pairs[pair], numbers, count, seed, pair) }
+  claim every lane in 0..count {
+    every channel: Channel {
+      identical(result.get(channel, lane), deviate(numbers[lane], seed, channel))
+    }
+  }
 
   var starts = [u64(0); block_size]
   for lane in 0..count { starts[lane] = sequence_start(numbers[lane], seed) }
@@ -33,6 +38,14 @@ pub simd fn Noise.draw(numbers: [u64; block_size], count: Count, seed: u64) -> N
 
   for pair in 0..pair_count { noise.pairs[pair].draw(starts, count, pair) }
   noise
+}
+
+// A star's deviate in one channel.
+pub spec fn deviate(number: u64, seed: u64, channel: Channel) -> F64 {
+  opaque
+
+  (first, second) = star_pair(number, seed, Int(channel) / 2)
+  F64(if Int(channel) % 2 == 0 { first } else { second })
 }
 
 spec fn is_drawn(
