@@ -153,15 +153,20 @@ pub spec fn Sights.at(self, lane: Lane) -> Sight {
 }
 
 // Replaces these with some of a block's stars, in order.
-pub fn Sights.pick(edit self, all: Sights, chosen: LaneSet) {
-  var count: Count = 0
-  chosen.each(lane => {
-    @numbers[count] = all.numbers[lane]
-    for i in 0..feature_count { @features[i][count] = all.features[i][lane] }
-    count += 1
-  })
+pub fn Sights.pick(edit self, all: Sights, chosen: [Lane]) {
+  require chosen.size <= block_size
 
-  @count = count
+  claim @count == chosen.size
+  claim every to, from in chosen { identical(@at(to), all.at(from)) }
+
+  for to, from in chosen {
+    invariant every done in 0..to { identical(@at(done), all.at(chosen[done])) }
+
+    @numbers[to] = all.numbers[from]
+    for i in 0..feature_count { @features[i][to] = all.features[i][from] }
+  }
+
+  @count = chosen.size
 }
 
 // One lane of `Measurements`.

@@ -1,5 +1,5 @@
 // Applies the survey's limits to what was measured, and gives each star its one fate.
-import ./measure { Measurements }
+import ./measure { Measurement, Measurements }
 import ./stars { Lane, block_size, whole_vectors }
 
 // Both ends are included.
@@ -32,6 +32,11 @@ pub inline fn detection(measured: Measurements, lane: Lane) -> Detection {
     magnitude: measured.reading(:magnitude, lane),
     dust_free_magnitude: measured.dust_free_magnitudes[lane],
   }
+}
+
+pub spec fn detected(star: Measurement) -> Detection {
+  Measurement { longitude, latitude, magnitude, dust_free_magnitude, .. } = star
+  Detection { longitude, latitude, magnitude, dust_free_magnitude }
 }
 
 spec fn is_in_field(limits: Limits, star: Detection) -> Bool {

@@ -82,6 +82,45 @@ pub fn LaneSet.add(edit self, lane: Lane) {
   if lane < 64 { @low |= u64(1) << lane } else { @high |= u64(1) << (lane - 64) }
 }
 
+// The lanes of a set, in order.
+pub data LaneList { count: Count = 0, lanes: [Lane; block_size] = [0; block_size] }
+
+pub spec fn LaneSet.below(self, end: Count) -> [Int] {
+  range_list(0, end).filter(lane => @has(lane))
+}
+
+pub fn LaneSet.list(self, edit list: LaneList) {
+  claim list.lanes[..list.count] == @below(block_size)
+
+  list.count = 0
+  @list_half(0, @low, edit list)
+  @list_half(64, @high, edit list)
+}
+
+inline fn LaneSet.list_half(self, first: Lane, bits: u64, edit list: LaneList) {
+  proved require (first == 0 and bits == @low) or (first == 64 and bits == @high)
+  proved require list.lanes[..list.count] == @below(first)
+
+  claim list.lanes[..list.count] == @below(first + 64)
+
+  var left = bits
+  spec var from = 0
+  while left != 0 {
+    invariant 0 <= from <= 64 and list.lanes[..list.count] == @below(first + from)
+    invariant every k in 0..64 { has_bit(left, k) == (k >= from and @has(first + k)) }
+
+    bit = masks.first_set_bit(left)
+    prove every k in from..bit + 1 { @below(first + k) == @below(first + from) }
+    prove @below(first + bit + 1) == @below(first + bit) + [first + bit]
+    list.lanes[list.count] = first + bit
+    list.count += 1
+    left = masks.clear_first_set_bit(left)
+    spec from = bit + 1
+  }
+
+  prove every k in from..65 { @below(first + k) == @below(first + from) }
+}
+
 // Passes the lanes to `visit` in order.
 pub inline fn LaneSet.each(self, visit: fn(Lane)) {
   each_bit(@low, bit => visit(bit))

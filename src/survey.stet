@@ -1,11 +1,11 @@
 // Surveys pieces of the star file. Pieces share nothing, so any core can take any of them.
 import ./catalog { Typesetter }
 import ./census { Census }
-import ./measure { Measurements, Scene, Sights, Truths }
+import ./measure { Measurements, Scene, Sight, Sights, Truths }
 import ./screen { Screen }
-import ./selection { Fate, Limits }
+import ./selection { Fate, Limits, detected }
 import ./star_file { Header, Workspace }
-import ./stars { Block, block_size }
+import ./stars { Block, LaneList, LaneSet, block_size }
 
 pub type Survey { scene: Scene, limits: Limits, screen: Screen }
 
@@ -23,6 +23,7 @@ type Sheets {
   sights: Sights = Sights {},
   truths: Truths = Truths {},
   fates: [Fate; block_size] = [Fate.cataloged; block_size],
+  picked: LaneList = LaneList {},
   candidates: Sights = Sights {},
   measured: Measurements = Measurements {},
   typesetter: Typesetter = Typesetter(),
@@ -58,17 +59,46 @@ fn Survey.observe_block(self, block: Block, edit sheets: Sheets, edit findings: 
     sheets.fates =
       @record(sheets.sights, edit sheets.measured, edit sheets.typesetter, edit findings.page)
   } else if candidates.size() > 0 {
-    sheets.candidates.pick(sheets.sights, candidates)
-    fates =
-      @record(sheets.candidates, edit sheets.measured, edit sheets.typesetter, edit findings.page)
-    var next: Size = 0
-    candidates.each(lane => {
-      sheets.fates[lane] = fates[next]
-      next += 1
-    })
+    @record_some(candidates, edit sheets, edit findings.page)
   }
 
   findings.census.add(sheets.truths, sheets.fates[..block.count])
+}
+
+// The fate that measuring a star gives it.
+spec fn Survey.measured_fate(self, star: Sight) -> Fate {
+  opaque
+
+  @limits.fate(detected(@scene.with_noise(star)))
+}
+
+// Picks out some of a block's stars, records them, and puts their fates back.
+fn Survey.record_some(self, chosen: LaneSet, edit sheets: Sheets, edit page: List<u8>) {
+  claim every lane in 0..block_size {
+    sheets.fates[lane]
+      == if chosen.has(lane) {
+        @measured_fate(sheets.sights.at(lane))
+      } else {
+        old sheets.fates[lane]
+      }
+  }
+
+  chosen.list(edit sheets.picked)
+  lanes = sheets.picked.lanes[..sheets.picked.count]
+  sheets.candidates.pick(sheets.sights, lanes)
+  fates = @record(sheets.candidates, edit sheets.measured, edit sheets.typesetter, edit page)
+  for i, lane in lanes {
+    invariant every other in 0..block_size {
+      sheets.fates[other]
+        == if lanes[..i].has(other) {
+          @measured_fate(sheets.sights.at(other))
+        } else {
+          old sheets.fates[other]
+        }
+    }
+
+    sheets.fates[lane] = fates[i]
+  }
 }
 
 // Measures the stars, writes the rows of those that are within the limits, and returns the fates.
@@ -79,6 +109,8 @@ fn Survey.record(
   edit typesetter: Typesetter,
   edit page: List<u8>,
 ) -> [Fate; block_size] {
+  claim every lane in 0..sights.count { result[lane] == @measured_fate(sights.at(lane)) }
+
   @scene.measure(sights, edit measured)
   fates = @limits.fates(measured)
   typesetter.write_rows(edit page, measured, fates[..measured.count])
