@@ -44,8 +44,10 @@ pub simd fn Noise.draw(numbers: [u64; block_size], count: Count, seed: u64) -> N
 pub spec fn deviate(number: u64, seed: u64, channel: Channel) -> F64 {
   opaque
 
+  claim -max_deviate <= result <= max_deviate
+
   (first, second) = star_pair(number, seed, Int(channel) / 2)
-  F64(if Int(channel) % 2 == 0 { first } else { second })
+  capped(F64(if Int(channel) % 2 == 0 { first } else { second }))
 }
 
 spec fn is_drawn(
@@ -112,7 +114,14 @@ inline fn sequence_word(start: u64, pair: Size) -> u64 {
 
 pub inline fn Noise.get(self, channel: Channel, lane: Lane) -> F64 {
   (first, second) = @pairs[Int(channel) / 2].at(lane)
-  F64(if Int(channel) % 2 == 0 { first } else { second })
+  capped(F64(if Int(channel) % 2 == 0 { first } else { second }))
+}
+
+// The transform's largest deviate is 6.66, so this changes none. It makes the bound hold without
+// relying on `ln`, `sin` and `cos`, which a proof can't see into.
+inline fn capped(value: F64) -> F64 {
+  raised = if value > -max_deviate { value } else { -max_deviate }
+  if raised < max_deviate { raised } else { max_deviate }
 }
 
 // The Box-Muller transform. Its first uniform number is never 0, which bounds the deviates.

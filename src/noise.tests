@@ -33,6 +33,13 @@ test "the ends of the hash's range give finite deviates" {
   expect first.abs() <= F32(max_deviate) and second.abs() <= F32(max_deviate)
 }
 
+test "the cap changes no deviate" (bits: u64) {
+  for zeros in 0..=32 {
+    (first, second) = normal_pair((bits >> 32 >> zeros << 32) | (bits & 0xffff_ffff))
+    expect capped(first) == first and capped(second) == second
+  }
+}
+
 test "the outliers have the largest noise there is" (seed: u64, bearing: u32) {
   largest = (64.0 * 2.0.ln()).sqrt()
   expect alone(outliers.in_magnitude(seed, true), seed)[2].is_near(-largest, 1e-5)
