@@ -2,11 +2,11 @@
 // noise. The survey's limits aren't known here, so they can't change what's measured.
 import math { pi }
 import ./dust { Dust }
-import ./noise { Noise, deviate }
+import ./noise { Noise, deviate, max_deviate }
 import ./sky { Direction, Observer }
 import ./stars { Block, Column, Count, Lane, LaneSet, Star, block_size, whole_vectors, zeros }
 
-pub const radians_per_mas = pi / 648_000_000.0
+const radians_per_mas = pi / 648_000_000.0
 
 // Standard deviations, which are the same for every star.
 pub data Errors {
@@ -16,6 +16,9 @@ pub data Errors {
   motion: F64,           // mas/yr, along each axis
   radial_velocity: F64,  // km/s
 }
+
+// The most that noise can move a star along each axis, in radians.
+pub inline fn Errors.reach(self) -> F64 { @position * radians_per_mas * max_deviate }
 
 pub data Scene { observer: Observer, dust: Dust, errors: Errors, seed: u64 }
 
@@ -189,10 +192,11 @@ pub spec fn Scene.with_noise(self, star: Sight) -> Measurement {
   along_b = errors.position * radians_per_mas * deviate(number, @seed, :along_b)
   dust_free_magnitude =
     star.dust_free_magnitude + errors.magnitude * deviate(number, @seed, :magnitude)
+  (longitude, latitude) = star.direction.held_angles(along_l, along_b, errors.reach())
   Measurement {
     number,
-    longitude: star.direction.angles(along_l, along_b).0,
-    latitude: star.direction.angles(along_l, along_b).1,
+    longitude,
+    latitude,
     parallax: star.parallax + errors.parallax * deviate(number, @seed, :parallax),
     magnitude: dust_free_magnitude + star.extinction,
     motion_l: star.motion_l + errors.motion * deviate(number, @seed, :motion_l),
@@ -328,7 +332,11 @@ pub simd fn Scene.measure(self, sights: Sights, edit out: Measurements) {
 
     along_l = position_error * noise.get(:along_l, lane)
     along_b = position_error * noise.get(:along_b, lane)
-    out.set(:longitude, lane, sights.direction(lane).angles(along_l, along_b).0)
+    out.set(
+      :longitude,
+      lane,
+      sights.direction(lane).held_angles(along_l, along_b, errors.reach()).0,
+    )
   }
 
   for lane in 0..lanes {
@@ -336,7 +344,7 @@ pub simd fn Scene.measure(self, sights: Sights, edit out: Measurements) {
 
     along_l = position_error * noise.get(:along_l, lane)
     along_b = position_error * noise.get(:along_b, lane)
-    out.set(:latitude, lane, sights.direction(lane).angles(along_l, along_b).1)
+    out.set(:latitude, lane, sights.direction(lane).held_angles(along_l, along_b, errors.reach()).1)
   }
 
   for lane in 0..lanes {

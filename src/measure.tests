@@ -1,4 +1,5 @@
 import ./model { Sample, Setup, block_of }
+import ./outliers
 import ./stars { Star, Vector }
 
 fn scene_of(setup: Setup) -> Scene {
@@ -46,6 +47,19 @@ test "every measurement matches the plain model's" (samples: List<Sample>, first
     for i, value in seen.readings { expect measured.readings[i][lane].is_near(value, 1e-10) }
     for i, value in seen.truths { expect truths.columns[i][lane].is_near(value, 1e-10) }
   }
+}
+
+test "the largest noise moves a star all the way" (sample: Sample, seed: u64, bearing: u8) {
+  error = each(0.1, 1e5, 1e7)
+  star = sample.star(outliers.in_position(seed, u32(bearing) << 24))
+  setup = Setup { ..setup_with(seed), errors: [error; 5] }
+  (measured, _) = measure_all(setup, [star])
+  drawn = Noise.draw([star.number; block_size], 1, seed)
+  step = error * radians_per_mas
+  expect (measured.reading(:longitude, 0), measured.reading(:latitude, 0))
+    == scene_of(setup).observer
+      .view(star).direction
+      .angles(step * drawn.get(:along_l, 0), step * drawn.get(:along_b, 0))
 }
 
 test "the most extreme numbers that are allowed give finite measurements" {

@@ -2,8 +2,8 @@
 import cli
 import ./dust { Dust }
 import ./measure { Errors, Scene }
-import ./selection { Limits, Span }
-import ./sky { Observer }
+import ./selection { Limits }
+import ./sky { Observer, Span }
 import ./stars { Vector, max_number }
 import ./survey { Survey }
 

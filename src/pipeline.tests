@@ -2,8 +2,8 @@ import sim
 import system { FakeDisk }
 import ./dust { Dust }
 import ./measure { Errors, Scene }
-import ./selection { Limits, Span }
-import ./sky { Observer }
+import ./selection { Limits }
+import ./sky { Observer, Span }
 import ./stars { Vector }
 
 with Fs, Disk, FileInfo, FileControl = FakeDisk.new()

@@ -1,9 +1,7 @@
 // Applies the survey's limits to what was measured, and gives each star its one fate.
 import ./measure { Measurement, Measurements }
+import ./sky { Span }
 import ./stars { Lane, block_size, whole_vectors }
-
-// Both ends are included.
-pub data Span { from: F64, to: F64 }
 
 pub data Limits {
   faint: F64,        // the greatest magnitude that's detected

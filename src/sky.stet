@@ -105,3 +105,71 @@ pub inline fn Direction.angles(self, along_l: F64, along_b: F64) -> (F64, F64) {
   latitude = up.atan2((outward * outward + along_l * along_l).sqrt()).to_degrees()
   (if longitude == 360.0 { 0.0 } else { longitude }, latitude)
 }
+
+// In degrees. Both ends are included.
+pub data Span { from: F64, to: F64 }
+
+// Returns the angle, or the nearer end if it's outside the span.
+inline fn Span.hold(self, angle: F64) -> F64 {
+  raised = if angle > @from { angle } else { @from }
+  if raised < @to { raised } else { @to }
+}
+
+// The part of this span that's within `margin` of an angle.
+inline fn Span.around(self, angle: F64, margin: F64) -> Span {
+  from = @hold(angle - margin)
+  Span { from, to: Span { from, to: @to }.hold(angle + margin) }
+}
+
+// A part of the sky that doesn't run through longitude 360.
+pub data Patch { longitudes: Span, latitudes: Span }
+
+pub spec fn Patch.has(self, longitude: F64, latitude: F64) -> Bool {
+  @longitudes.from <= longitude <= @longitudes.to and @latitudes.from <= latitude <= @latitudes.to
+}
+
+pub const whole_sky = Patch {
+  longitudes: Span { from: 0.0, to: 360.0 },
+  latitudes: Span { from: -90.0, to: 90.0 },
+}
+
+// Returns a patch that has the `angles` for all offsets of up to `reach` radians along each axis.
+// It's much quicker than working those out.
+pub inline fn Direction.patch(self, reach: F64) -> Patch {
+  (acute_l, acute_b) = (rough_angle(@cos_l, @sin_l), rough_angle(@cos_b, @sin_b))
+  from_zero = if @cos_l < 0.0 { 180.0 - acute_l } else { acute_l }
+  longitude = if @sin_l < 0.0 { 360.0 - from_zero } else { from_zero }
+  latitude = if @sin_b < 0.0 { -acute_b } else { acute_b }
+
+  // An offset turns the longitude by at most reach / (cos b - reach), which is below `turn` except
+  // near a pole. A star that's there, or could be carried through 0, may have any longitude.
+  turn = reach.sqrt()
+  usual = turn.to_degrees() + rough_error
+  unless_polar = if @cos_b > reach + turn { usual } else { 360.0 }
+  Patch {
+    longitudes: whole_sky.longitudes.around(
+      longitude,
+      if from_zero > usual { unless_polar } else { 360.0 },
+    ),
+    latitudes: whole_sky.latitudes.around(latitude, (1.5 * reach).to_degrees() + rough_error),
+  }
+}
+
+// The angle from 0 to 90 degrees whose cosine and sine have these sizes, to within half of
+// `rough_error`. The polynomial is a fit to asin(u / sqrt 2).
+inline fn rough_angle(cos: F64, sin: F64) -> F64 {
+  u = sin.abs() - cos.abs()
+  (u * u).mul_add(1.472, 2.943).mul_add(u * u, 40.576).mul_add(u, 45.0)
+}
+
+const rough_error = 0.02
+
+// The `angles`, for offsets of up to `reach`. Holding them to the patch changes none. It makes the
+// patch a bound without relying on `atan2`, which a proof can't see into.
+pub inline fn Direction.held_angles(self, along_l: F64, along_b: F64, reach: F64) -> (F64, F64) {
+  claim @patch(reach).has(result.0, result.1)
+
+  (longitude, latitude) = @angles(along_l, along_b)
+  patch = @patch(reach)
+  (patch.longitudes.hold(longitude), patch.latitudes.hold(latitude))
+}

@@ -30,6 +30,52 @@ test "an offset can carry a star over the pole" {
   expect l.is_near(180.0, 1e-9) and b.is_near(90.0 - 0.001.to_degrees(), 1e-6)
 }
 
+fn direction_to(longitude: F64, latitude: F64) -> Direction {
+  (l, b) = (longitude.to_radians(), latitude.to_radians())
+  view_from(still, vector(l.cos() * b.cos(), l.sin() * b.cos(), b.sin())).direction
+}
+
+test "a rough angle is within half of its error" {
+  for step in 0..=9000 {
+    angle = F64(step) / 100.0
+    expect rough_angle(angle.to_radians().cos(), angle.to_radians().sin())
+      .is_near(angle, rough_error / 2.0)
+  }
+}
+
+// Tries no offset, and the largest ones, for position errors from none to many degrees.
+fn expect_unheld(direction: Direction) {
+  for reach in [0.0, 3e-9, 1e-6, 1e-4, 0.003, 0.05, 0.3, 2.0, 1e90] {
+    for along_l in [-reach, 0.0, reach] {
+      for along_b in [-reach, 0.0, reach] {
+        expect direction.held_angles(along_l, along_b, reach) == direction.angles(along_l, along_b)
+      }
+    }
+  }
+}
+
+test "holding a star to its patch changes no angle" (l: u32, b: i32) {
+  expect_unheld(direction_to(360.0 * F64(l) / 4_294_967_296.0, 90.0 * F64(b) / 2_147_483_648.0))
+}
+
+test "nor does it on a grid that closes in on the poles and on longitude 0" {
+  (l_sign, b_sign) = (each(1.0, -1.0), each(1.0, -1.0))
+  for i in 0..40 {
+    for k in 0..80 {
+      expect_unheld(
+        direction_to(l_sign * 180.0 * 0.75.powi(i), b_sign * (90.0 - 90.0 * 0.85.powi(k)))
+      )
+    }
+  }
+}
+
+test "nor on an axis, or at the most extreme distances" {
+  sizes = [0.0, -0.0, 1e-200, -1e-150, 2e-100, 1.0, -1.0, 1e100]
+  position = vector(each(sizes), each(sizes), each(sizes))
+  view = view_from(still, position)
+  if not view.parallax.is_nan() { expect_unheld(view.direction) }
+}
+
 fn magnitude_at(position: Vector, luminosity: F64 = 1.0) -> F64 {
   apparent_magnitude(luminosity, view_from(still, position).parallax)
 }

@@ -2,16 +2,14 @@
 import ./catalog { Typesetter }
 import ./census { Census }
 import ./measure { Measurements, Scene, Sight, Sights, Truths }
-import ./screen { Screen }
+import ./screen
 import ./selection { Fate, Limits, detected }
 import ./star_file { Header, Workspace }
 import ./stars { Block, LaneList, LaneSet, block_size }
 
-pub type Survey { scene: Scene, limits: Limits, screen: Screen }
+pub type Survey { scene: Scene, limits: Limits }
 
-pub fn Survey.new(scene: Scene, limits: Limits) -> Survey {
-  Survey { scene, limits, screen: Screen(limits, scene.errors) }
-}
+pub fn Survey.new(scene: Scene, limits: Limits) -> Survey { Survey { scene, limits } }
 
 // `page` has the catalog's rows.
 pub data Findings { page: List<u8> = [], census: Census = Census() }
@@ -53,7 +51,7 @@ fn Survey.observe_block(self, block: Block, edit sheets: Sheets, edit findings: 
   claim before Census.add(_, truths, _) { truths.are_of(block, @scene.observer, @scene.dust) }
 
   @scene.view(block, edit sheets.sights, edit sheets.truths)
-  candidates = @screen.sort(sheets.sights, edit sheets.fates)
+  candidates = screen.sort(@limits, @scene.errors, sheets.sights, edit sheets.fates)
   if 4 * candidates.size() > 3 * block.count {
     // Picking them out would cost more than measuring the rest.
     sheets.fates =

@@ -3,8 +3,8 @@ import ./dust { Dust }
 import ./measure { Errors }
 import ./model { block_of }
 import ./outliers
-import ./selection { Detection, Span }
-import ./sky { Observer }
+import ./selection { Detection }
+import ./sky { Observer, Span }
 import ./stars { Star, Vector }
 
 // The plain way, which measures every star.
