@@ -16,6 +16,7 @@ pub data Errors {
   motion: F64,           // mas/yr, along each axis
   radial_velocity: F64,  // km/s
 }
+  where 0.0 <= magnitude <= stars.max_number  // Screening relies on this.
 
 // The most that noise can move a star along each axis, in radians.
 pub inline fn Errors.reach(self) -> F64 { @position * radians_per_mas * max_deviate }

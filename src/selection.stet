@@ -1,5 +1,5 @@
 // Applies the survey's limits to what was measured, and gives each star its one fate.
-import ./measure { Measurement, Measurements }
+import ./measure { Measurement, Measurements, Scene, Sight }
 import ./sky { Span }
 import ./stars { Lane, block_size, whole_vectors }
 
@@ -80,6 +80,13 @@ inline fn Limits.covers(self, longitude: F64, latitude: F64) -> Bool {
   }
 
   has_longitude & (latitude >= @latitudes.from) & (latitude <= @latitudes.to)
+}
+
+// The fate that measuring a star would give it.
+pub spec fn Limits.measured_fate(self, scene: Scene, star: Sight) -> Fate {
+  opaque
+
+  @fate(detected(scene.with_noise(star)))
 }
 
 // Returns the fate of each star in a block.

@@ -167,7 +167,7 @@ const rough_error = 0.02
 // The `angles`, for offsets of up to `reach`. Holding them to the patch changes none. It makes the
 // patch a bound without relying on `atan2`, which a proof can't see into.
 pub inline fn Direction.held_angles(self, along_l: F64, along_b: F64, reach: F64) -> (F64, F64) {
-  claim @patch(reach).has(result.0, result.1)
+  claim @patch(reach).has(result.0, result.1) and whole_sky.has(result.0, result.1)
 
   (longitude, latitude) = @angles(along_l, along_b)
   patch = @patch(reach)

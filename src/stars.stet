@@ -65,6 +65,8 @@ inline fn first_bits(count: Int) -> u64 {
 
 // Those of the first `count` lanes that pass the test, which is made on every lane.
 pub inline fn LaneSet.of(count: Count, passes: fn(Lane) -> Bool) -> LaneSet {
+  claim every lane in 0..block_size { result.has(lane) == (lane < count and passes(lane)) }
+
   used = LaneSet.first(count)
   LaneSet {
     low: masks.bitmask_x64(k => passes(k)) & used.low,

@@ -51,7 +51,7 @@ fn Survey.observe_block(self, block: Block, edit sheets: Sheets, edit findings: 
   claim before Census.add(_, truths, _) { truths.are_of(block, @scene.observer, @scene.dust) }
 
   @scene.view(block, edit sheets.sights, edit sheets.truths)
-  candidates = screen.sort(@limits, @scene.errors, sheets.sights, edit sheets.fates)
+  candidates = screen.sort(@limits, @scene, sheets.sights, edit sheets.fates)
   if 4 * candidates.size() > 3 * block.count {
     // Picking them out would cost more than measuring the rest.
     sheets.fates =
@@ -63,19 +63,12 @@ fn Survey.observe_block(self, block: Block, edit sheets: Sheets, edit findings: 
   findings.census.add(sheets.truths, sheets.fates[..block.count])
 }
 
-// The fate that measuring a star gives it.
-spec fn Survey.measured_fate(self, star: Sight) -> Fate {
-  opaque
-
-  @limits.fate(detected(@scene.with_noise(star)))
-}
-
 // Picks out some of a block's stars, records them, and puts their fates back.
 fn Survey.record_some(self, chosen: LaneSet, edit sheets: Sheets, edit page: List<u8>) {
   claim every lane in 0..block_size {
     sheets.fates[lane]
       == if chosen.has(lane) {
-        @measured_fate(sheets.sights.at(lane))
+        @limits.measured_fate(@scene, sheets.sights.at(lane))
       } else {
         old sheets.fates[lane]
       }
@@ -89,7 +82,7 @@ fn Survey.record_some(self, chosen: LaneSet, edit sheets: Sheets, edit page: Lis
     invariant every other in 0..block_size {
       sheets.fates[other]
         == if lanes[..i].has(other) {
-          @measured_fate(sheets.sights.at(other))
+          @limits.measured_fate(@scene, sheets.sights.at(other))
         } else {
           old sheets.fates[other]
         }
@@ -107,7 +100,9 @@ fn Survey.record(
   edit typesetter: Typesetter,
   edit page: List<u8>,
 ) -> [Fate; block_size] {
-  claim every lane in 0..sights.count { result[lane] == @measured_fate(sights.at(lane)) }
+  claim every lane in 0..sights.count {
+    result[lane] == @limits.measured_fate(@scene, sights.at(lane))
+  }
 
   @scene.measure(sights, edit measured)
   fates = @limits.fates(measured)
