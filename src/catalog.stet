@@ -1,6 +1,6 @@
 // Writes the catalog as CSV.
 import ./digits { Decimals, Pieces, Places, max_decimal, powers_of_ten }
-import ./measure { Measurements, reading_count }
+import ./measure { Measurement, Measurements, reading_count }
 import ./selection { Fate }
 import ./stars { Lane, LaneSet, block_size, whole_vectors }
 
@@ -25,13 +25,23 @@ pub type Typesetter {
 
 pub fn Typesetter.new() -> Typesetter { Typesetter {} }
 
+// The stars that `write_rows` makes rows for.
+pub spec fn entries(measured: Measurements, fates: [Fate]) -> [Measurement] {
+  range_list(0, measured.count)
+    .filter(lane => fates.get(lane) == :cataloged)
+    .map(lane => measured.at(lane))
+}
+
 pub fn Typesetter.write_rows(edit self, edit out: List<u8>, measured: Measurements, fates: [Fate]) {
   require fates.size == measured.count
 
-  // There's a row for each cataloged star, and for no other.
+  // There's one row for each cataloged star, in order, and none for any other.
   claim Typesetter.write_row.calls.size == fates.count(fate => fate == :cataloged)
-  claim before Typesetter.write_row(_, _, _, number, _, lane) {
-    fates[lane] == :cataloged and number == measured.numbers[lane]
+  claim before Typesetter.write_row(_, _, _, number, from, lane) {
+    fates[lane] == :cataloged
+      and number == measured.numbers[lane]
+      and identical(from, measured)
+      and Typesetter.write_row.calls.size == fates[..lane].count(fate => fate == :cataloged)
   }
 
   @spell(measured)

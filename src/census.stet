@@ -63,6 +63,11 @@ pub fn Census.missed(self, truth: Truth) -> Mean { @missed_means[Int(truth)] }
 pub fn Census.add(edit self, truths: Truths, fates: [Fate]) {
   require fates.size == truths.count
 
+  claim @counts.stars == old @counts.stars + fates.size
+  claim every fate: Fate {
+    @counts.of(fate) == (old @counts).of(fate) + fates.count(each => each == fate)
+  }
+
   before = @counts.of(:cataloged)
   @counts.add(fates)
   cataloged_count = @counts.of(:cataloged) - before
@@ -79,6 +84,11 @@ pub fn Census.add(edit self, truths: Truths, fates: [Fate]) {
 }
 
 pub fn Census.merge(edit self, other: Census) {
+  claim @counts.stars == old @counts.stars + other.counts.stars
+  claim every fate: Fate {
+    @counts.of(fate) == (old @counts).of(fate) + other.counts.of(fate)
+  }
+
   @counts.merge(other.counts)
   for i in 0..truth_count {
     @cataloged_means[i] = @cataloged_means[i].plus(other.cataloged_means[i])

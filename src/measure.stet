@@ -107,6 +107,8 @@ pub data Sight {
 }
 
 pub spec fn sight_of(observer: Observer, dust: Dust, star: Star) -> Sight {
+  opaque
+
   view = observer.view(star)
   Sight {
     number: star.number,
@@ -188,6 +190,8 @@ pub data Measurement {
 
 // Each reading's noise is its error times a deviate of the star's own number and the seed.
 pub spec fn Scene.with_noise(self, star: Sight) -> Measurement {
+  opaque
+
   (number, errors) = (star.number, @errors)
   along_l = errors.position * radians_per_mas * deviate(number, @seed, :along_l)
   along_b = errors.position * radians_per_mas * deviate(number, @seed, :along_b)

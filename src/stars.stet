@@ -46,6 +46,8 @@ pub inline fn Block.star(self, lane: Lane) -> Star {
   }
 }
 
+pub spec fn Block.stars(self) -> [Star] { range_list(0, @count).map(lane => @star(lane)) }
+
 inline fn Block.get(self, property: Property, lane: Lane) -> F64 {
   @properties[Int(property)][lane]
 }

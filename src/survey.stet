@@ -1,15 +1,33 @@
 // Surveys pieces of the star file. Pieces share nothing, so any core can take any of them.
-import ./catalog { Typesetter }
+part proofs/survey
+
+import ./catalog { Typesetter, entries }
 import ./census { Census }
-import ./measure { Measurements, Scene, Sight, Sights, Truths }
+import ./measure { Measurement, Measurements, Scene, Sight, Sights, Truths, sight_of }
 import ./screen
-import ./selection { Fate, Limits, detected }
+import ./selection { Fate, Limits, detected, is_within }
 import ./star_file { Header, Workspace }
-import ./stars { Block, LaneList, LaneSet, block_size }
+import ./stars { Block, LaneList, LaneSet, Star, block_size }
 
 pub type Survey { scene: Scene, limits: Limits }
 
 pub fn Survey.new(scene: Scene, limits: Limits) -> Survey { Survey { scene, limits } }
+
+// A star's fate, if every star were measured. `observe_block` is proved to give each this one.
+pub spec fn Survey.fate(self, star: Star) -> Fate {
+  @limits.measured_fate(@scene, sight_of(@scene.observer, @scene.dust, star))
+}
+
+// What the catalog should have of these stars.
+spec fn Survey.catalog_of(self, galaxy: [Star]) -> [Measurement] {
+  galaxy.filter(star => @fate(star) == :cataloged).map(star => @scene.measurement(star))
+}
+
+pub proof fn a_fate_follows_from_the_measurements(survey: Survey, star: Star) {
+  spec seen = detected(survey.scene.measurement(star))
+  claim (survey.fate(star) == :cataloged) == is_within(survey.limits, seen)
+  claim survey.fate(star) == survey.limits.fate(seen)
+}
 
 // `page` has the catalog's rows.
 pub data Findings { page: List<u8> = [], census: Census = Census() }
@@ -47,11 +65,34 @@ pub fn Survey.observe(
 }
 
 fn Survey.observe_block(self, block: Block, edit sheets: Sheets, edit findings: Findings) {
-  // What's averaged has no noise in it.
-  claim before Census.add(_, truths, _) { truths.are_of(block, @scene.observer, @scene.dust) }
+  // Each star is counted once, under its fate, whether it's screened or measured.
+  claim findings.census.counts.stars == old findings.census.counts.stars + block.count
+  claim every fate: Fate {
+    findings.census.counts.of(fate)
+      == (old findings.census.counts).of(fate) + block.stars().count(star => @fate(star) == fate)
+  }
+
+  // It's averaged once, under that fate, and what's averaged has no noise in it.
+  claim Census.add.calls.size == 1
+  claim before Census.add(_, truths, fates) {
+    truths.are_of(block, @scene.observer, @scene.dust)
+      and fates == block.stars().map(star => @fate(star))
+  }
+
+  // The block's rows are written once, and are those of its cataloged stars.
+  claim Typesetter.write_rows.calls.size <= 1
+  claim Typesetter.write_rows called or @catalog_of(block.stars()).is_empty()
+  claim before Typesetter.write_rows(_, _, measured, fates) {
+    identical(entries(measured, fates), @catalog_of(block.stars()))
+  }
 
   @scene.view(block, edit sheets.sights, edit sheets.truths)
   candidates = screen.sort(@limits, @scene, sheets.sights, edit sheets.fates)
+  proof viewing_keeps_the_catalog(self, block, sheets.sights, block.count)
+  prove if candidates.size() == 0 {
+    every lane in 0..block_size { not candidates.has(lane) }
+  }
+
   if 4 * candidates.size() > 3 * block.count {
     // Picking them out would cost more than measuring the rest.
     sheets.fates =
@@ -60,11 +101,21 @@ fn Survey.observe_block(self, block: Block, edit sheets: Sheets, edit findings: 
     @record_some(candidates, edit sheets, edit findings.page)
   }
 
+  prove every lane in 0..block.count { sheets.fates[lane] == @fate(block.star(lane)) }
+  prove sheets.fates[..block.count] == block.stars().map(star => @fate(star))
   findings.census.add(sheets.truths, sheets.fates[..block.count])
 }
 
 // Picks out some of a block's stars, records them, and puts their fates back.
 fn Survey.record_some(self, chosen: LaneSet, edit sheets: Sheets, edit page: List<u8>) {
+  proved require @could_catalog_only(sheets.sights, chosen)
+
+  claim identical(sheets.truths, old sheets.truths)
+  claim Typesetter.write_rows.calls.size == 1
+  claim before Typesetter.write_rows(_, _, seen, fates) {
+    identical(entries(seen, fates), @rows_of(old sheets.sights, old sheets.sights.count))
+  }
+
   claim every lane in 0..block_size {
     sheets.fates[lane]
       == if chosen.has(lane) {
@@ -77,6 +128,7 @@ fn Survey.record_some(self, chosen: LaneSet, edit sheets: Sheets, edit page: Lis
   chosen.list(edit sheets.picked)
   lanes = sheets.picked.lanes[..sheets.picked.count]
   sheets.candidates.pick(sheets.sights, lanes)
+  proof picking_keeps_the_catalog(self, sheets.sights, chosen, sheets.candidates, block_size)
   fates = @record(sheets.candidates, edit sheets.measured, edit sheets.typesetter, edit page)
   for i, lane in lanes {
     invariant every other in 0..block_size {
@@ -104,8 +156,14 @@ fn Survey.record(
     result[lane] == @limits.measured_fate(@scene, sights.at(lane))
   }
 
+  claim Typesetter.write_rows.calls.size == 1
+  claim before Typesetter.write_rows(_, _, seen, fates) {
+    identical(entries(seen, fates), @rows_of(sights, sights.count))
+  }
+
   @scene.measure(sights, edit measured)
   fates = @limits.fates(measured)
+  proof measuring_gives_the_catalog(self, sights, measured, fates[..measured.count], sights.count)
   typesetter.write_rows(edit page, measured, fates[..measured.count])
   fates
 }
