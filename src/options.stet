@@ -4,7 +4,7 @@ import ./dust { Dust }
 import ./measure { Errors, Scene }
 import ./selection { Limits }
 import ./sky { Observer, Span }
-import ./stars { Vector, max_number }
+import ./stars { Star, Vector, max_number }
 import ./survey { Survey }
 
 type Number = F64 where -max_number <= it <= max_number, "has to be from -1e100 to 1e100"
@@ -71,4 +71,16 @@ pub fn Options.survey(self) -> Survey {
   }
 
   Survey(scene, limits)
+}
+
+// It's stated on the options, so that it fails if the limit ever comes to change the noise.
+pub proof fn a_fainter_limit_keeps_every_row(options: Options, fainter: Number, star: Star) {
+  require fainter >= options.faint_limit
+
+  spec before = options.survey()
+  spec deeper = Options { ..options, faint_limit: fainter }.survey()
+  claim if before.fate(star) == :cataloged { deeper.fate(star) == :cataloged }
+  claim identical(deeper.scene.measurement(star), before.scene.measurement(star))
+
+  survey.a_fainter_limit_loses_no_star(before, deeper, star)
 }

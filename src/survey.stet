@@ -9,7 +9,7 @@ import ./selection { Fate, Limits, detected, is_within }
 import ./star_file { Header, Workspace }
 import ./stars { Block, LaneList, LaneSet, Star, block_size }
 
-pub type Survey { scene: Scene, limits: Limits }
+pub type Survey { pub readonly scene: Scene, limits: Limits }
 
 pub fn Survey.new(scene: Scene, limits: Limits) -> Survey { Survey { scene, limits } }
 
@@ -27,6 +27,16 @@ pub proof fn a_fate_follows_from_the_measurements(survey: Survey, star: Star) {
   spec seen = detected(survey.scene.measurement(star))
   claim (survey.fate(star) == :cataloged) == is_within(survey.limits, seen)
   claim survey.fate(star) == survey.limits.fate(seen)
+}
+
+pub proof fn a_fainter_limit_loses_no_star(survey: Survey, deeper: Survey, star: Star) {
+  require deeper.limits.faint >= survey.limits.faint
+  require identical(deeper, Survey {
+    ..survey,
+    limits: Limits { ..survey.limits, faint: deeper.limits.faint },
+  })
+
+  claim if survey.fate(star) == :cataloged { deeper.fate(star) == :cataloged }
 }
 
 // `page` has the catalog's rows.
