@@ -1,6 +1,11 @@
 // Walks across a block of CSV rows side by side, a column at a time. Each row has a lane, so no
 // cell has to wait for the one before it.
+part proofs/rows
+
 import masks
+import ./lines {
+  a_line_is_one_row_or_none, is_line_end, is_one_line, is_row, is_unbroken, rows_from,
+}
 import ./stars { Count, Lane, LaneSet, block_size }
 
 // A line that's shorter than this is blank or bad.
@@ -22,26 +27,33 @@ pub type Rows {
 
 pub fn Rows.new() -> Rows { Rows {} }
 
+// Whether these are whole lines from `from` on, with a lane for each of their rows.
+pub spec fn Rows.are_next(self, text: [u8], from: Size) -> Bool {
+  is_line_end(text, from + @size)
+    and rows_from(text, from) == @count + rows_from(text, from + @size + 1)
+}
+
 // Moves to the first column of the block at `from`, which is the start of a line, taking every line
-// for a row. Returns false if it sees one that's too short for that.
+// for a row. Returns false if it sees one that's blank or too short for that.
 pub simd fn Rows.find(edit self, text: [u8], from: Size) -> Bool {
   require from < text.size
 
+  claim if result { @are_next(text, from) }
+
   var at = from, count: Size = 0
   while count < block_size and at + 128 <= text.size {
-    front = masks.bitmask_x64(k => text[at + k] == '\n')
-    back = masks.bitmask_x64(k => text[at + 64 + k] == '\n')
-    (front_count, back_count) = (front.count_ones(), back.count_ones())
-    @line_ends[count] = at + front.trailing_zeros()
-    if front_count > 1 { @add_ends(count, at, front) }
-    @line_ends[count + front_count] = at + 64 + back.trailing_zeros()
-    if back_count > 1 { @add_ends(count + front_count, at + 64, back) }
-    count += front_count + back_count
+    invariant are_ends_before(text, from, @line_ends, count, at)
+
+    count = @add_ends(text, from, count, at)
+    count = @add_ends(text, from, count, at + 64)
     at += 128
   }
 
   at = if count == 0 { from } else { @line_ends[count - 1] + 1 }
   while count < block_size and at < text.size {
+    invariant are_line_ends(text, from, @line_ends, count)
+      and at == start_after(from, @line_ends, count)
+
     @line_ends[count] = at + text[at..].find_or_end('\n')
     at = @line_ends[count] + 1
     count += 1
@@ -52,30 +64,79 @@ pub simd fn Rows.find(edit self, text: [u8], from: Size) -> Bool {
   @starts[0] = from
   for lane in 1..block_size { @starts[lane] = @line_ends[lane - 1] + 1 }
   for lane in 0..block_size { @lines[lane] = lane }
-  if LaneSet.of(@count, lane => @line_ends[lane] - @starts[lane] < shortest_row).size() > 0 {
-    return false
+  short = LaneSet.of(@count, lane => @line_ends[lane] - @starts[lane] < shortest_row)
+  if short.size() > 0 { return false }
+
+  prove every lane in 0..@count { @starts[lane] == start_after(from, @line_ends, lane) }
+  prove every lane in 0..@count {
+    not short.has(lane) and @line_ends[lane] - @starts[lane] >= shortest_row
   }
 
+  if @has_blank(text) { return false }
+  proof each_line_is_a_row(text, from, @line_ends, @count)
   if text[@line_ends[0] - 1] == '\r' { @drop_returns(text) }
   true
 }
 
-inline fn Rows.add_ends(edit self, first: Size, at: Size, newlines: u64) {
-  var mask = newlines
-  for k in 0..newlines.count_ones() {
-    @line_ends[first + k] = at + mask.trailing_zeros()
-    mask = masks.clear_first_set_bit(mask)
+// Adds the line ends in the 64 bytes at `at` to the `count` that were found, and returns the total.
+inline fn Rows.add_ends(edit self, text: [u8], _from: Size, count: Size, at: Size) -> Size {
+  proved require at + 64 <= text.size, are_ends_before(text, _from, @line_ends, count, at)
+
+  claim are_ends_before(text, _from, @line_ends, result, at + 64)
+
+  newlines = masks.bitmask_x64(k => text[at + k] == '\n')
+  found = newlines.count_ones()
+  @line_ends[count] = at + masks.first_set_bit(newlines)
+  proof clearing_a_bit_leaves_one_fewer(newlines)
+  proof clearing_a_bit_leaves_one_fewer(masks.clear_first_set_bit(newlines))
+  prove every i in at..at + 64 { has_bit(newlines, i - at) == (text[i] == '\n') }
+  if found > 1 {
+    var mask = newlines
+    spec var done = at
+    for k in 0..found {
+      invariant at <= done <= at + 64 and mask.count_ones() == found - k
+      invariant are_ends_before(text, _from, @line_ends, count + k, done)
+      invariant every i in at..at + 64 { has_bit(mask, i - at) == (i >= done and text[i] == '\n') }
+
+      proof clearing_a_bit_leaves_one_fewer(mask)
+      @line_ends[count + k] = at + masks.first_set_bit(mask)
+      spec done = @line_ends[count + k] + 1
+      mask = masks.clear_first_set_bit(mask)
+    }
   }
+
+  count + found
+}
+
+// One byte nearly always shows that a line isn't blank. Its first may be padding, and its last a
+// CR.
+inline fn Rows.has_blank(self, text: [u8]) -> Bool {
+  proved require every lane in 0..@count { @starts[lane] + 2 <= @line_ends[lane] <= text.size }
+
+  claim result or every lane in 0..@count { is_row(text[@starts[lane]..@line_ends[lane]]) }
+
+  for lane in 0..@count {
+    end = @line_ends[lane]
+    if text[end - 2] <= ' ' and text[@starts[lane]..end].trim().is_empty() { return true }
+  }
+
+  false
 }
 
 // The same as `find`, but it passes over blank lines.
 pub fn Rows.find_among_blanks(edit self, text: [u8], from: Size) {
   require from < text.size
 
+  claim @are_next(text, from)
+
   var at = from
   (@count, @line_count) = (0, 0)
   while @count < block_size and at < text.size {
+    invariant rows_from(text, from) == @count + rows_from(text, at)
+    invariant at == from or is_line_end(text, at - 1)
+
     line = text[at..].cut('\n').0
+    proof a_line_is_one_row_or_none(text, at, at + line.size)
     if not line.trim().is_empty() {
       (@starts[@count], @line_ends[@count], @lines[@count]) = (at, at + line.size, @line_count)
       @count += 1

@@ -1,5 +1,6 @@
 // Reads stars from CSV. A row is one line, so a file can be cut at any line for another core.
 import ./cells { Cells }
+import ./lines { a_cut_loses_no_row, is_row, row_count, rows_from }
 import ./rows { Rows }
 import ./stars { Block, Lane, Property, block_size, max_number }
 
@@ -76,40 +77,56 @@ fn role_named(name: Str) -> Role {
 }
 
 // Scratch space for reading a block.
-pub type Workspace { block: Block = Block {}, rows: Rows = Rows(), cells: Cells = Cells() }
+pub type Workspace {
+  pub readonly block: Block = Block {},
+  rows: Rows = Rows(),
+  cells: Cells = Cells(),
+}
 
 pub fn Workspace.new() -> Workspace { Workspace {} }
 
-// Passes the stars in some whole lines to `handle`, a block at a time. Returns the number of lines.
-pub fn Header.each_block(
-  self,
-  text: [u8],
-  first_line: Int,
-  edit space: Workspace,
-  handle: fn(Block),
-) -> Int {
-  require first_line > @line
+// The start of a line in some text, and that line's number in the file.
+pub data Cursor { at: Size = 0, line: Int }
 
-  var from: Size = 0, line = first_line
-  while from < text.size {
+// Reads the stars that come next in some whole lines into `space.block`, and moves past them.
+// Returns false if there are none left.
+pub fn Header.next_block(self, text: [u8], edit cursor: Cursor, edit space: Workspace) -> Bool {
+  require cursor.line > @line
+
+  // The block has a star for each row that the cursor has passed.
+  claim if succeeds and result {
+    cursor.at > old cursor.at
+      and rows_from(text, old cursor.at) == space.block.count + rows_from(text, cursor.at)
+  }
+
+  claim if succeeds { result == (rows_from(text, old cursor.at) > 0) }
+
+  while cursor.at < text.size {
+    invariant cursor.at >= old cursor.at
+      and rows_from(text, cursor.at) == rows_from(text, old cursor.at)
+
+    (from, line) = (cursor.at, cursor.line)
     if not (space.rows.find(text, from) and @read_block(text, line, edit space)) {
       space.rows.find_among_blanks(text, from)
       if space.rows.count == 0 or not @read_block(text, line, edit space) {
+        proof a_cut_loses_no_row(text, from, from + space.rows.size)
         @read_lines(text[from..from + space.rows.size], line, edit space.block)
       }
     }
 
-    if space.block.count > 0 { handle(space.block) }
-    from += space.rows.size + 1
-    line += space.rows.line_count
+    cursor = Cursor { at: from + space.rows.size + 1, line: line + space.rows.line_count }
+    if space.block.count > 0 { return true }
   }
 
-  line - first_line
+  false
 }
 
 // The fast way to read the rows that were found. If one is bad, it returns false and leaves the
 // block to `read_lines`, which says what's wrong.
 fn Header.read_block(self, text: [u8], first_line: Int, edit space: Workspace) -> Bool {
+  claim space.block.count == space.rows.count
+  claim space.rows.count == old space.rows.count and space.rows.size == old space.rows.size
+
   space.block.count = space.rows.count
   number_by_line(edit space.block, space.rows, u64(first_line - @line))  // Ids replace these.
   @read_columns(text, edit space.rows, edit space.cells, edit space.block)
@@ -161,9 +178,13 @@ fn Header.read_columns(
 
 // The general way to read a block.
 fn Header.read_lines(self, text: [u8], first_line: Int, edit block: Block) {
+  claim if succeeds { block.count == row_count(text) }
+
   var line = first_line
   block.count = 0
   for row in text.split('\n') {
+    invariant block.count + _rest.remaining().count(each => is_row(each)) == row_count(text)
+
     if not row.trim().is_empty() {
       block.numbers[block.count] = u64(line - @line)  // An id replaces this.
       @read_row(row, edit block, block.count) catch problem { fail BadLine { line, problem } }

@@ -4,10 +4,11 @@ import ./stars { Star, Vector }
 const plain_header = "x,y,z,vx,vy,vz,luminosity"
 
 fn read_stars(header: Str, rows: [u8]) -> List<Star> {
-  var found = List<Star>(), space = Workspace()
-  _ = Header.parse(header, 1).each_block(rows, 2, edit space, block => {
-    for lane in 0..block.count { found.push(block.star(lane)) }
-  })
+  parsed = Header.parse(header, 1)
+  var found = List<Star>(), space = Workspace(), cursor = Cursor { line: 2 }
+  while parsed.next_block(rows, edit cursor, edit space) {
+    for lane in 0..space.block.count { found.push(space.block.star(lane)) }
+  }
 
   found
 }

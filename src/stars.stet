@@ -76,7 +76,13 @@ pub inline fn LaneSet.of(count: Count, passes: fn(Lane) -> Bool) -> LaneSet {
   }
 }
 
-pub inline fn LaneSet.size(self) -> Count { @low.count_ones() + @high.count_ones() }
+pub inline fn LaneSet.size(self) -> Count {
+  claim if result == 0 {
+    every lane in 0..block_size { not @has(lane) }
+  }
+
+  @low.count_ones() + @high.count_ones()
+}
 
 pub inline fn LaneSet.has(self, lane: Lane) -> Bool {
   ((if lane < 64 { @low } else { @high }) >> (lane % 64)) & 1 == 1

@@ -3,10 +3,11 @@ part proofs/survey
 
 import ./catalog { Typesetter, entries }
 import ./census { Census }
+import ./lines { row_count, rows_from }
 import ./measure { Measurement, Measurements, Scene, Sight, Sights, Truths, sight_of }
 import ./screen
 import ./selection { Fate, Limits, detected, is_within }
-import ./star_file { Header, Workspace }
+import ./star_file { Cursor, Header, Workspace }
 import ./stars { Block, LaneList, LaneSet, Star, block_size }
 
 pub type Survey { pub readonly scene: Scene, limits: Limits }
@@ -66,12 +67,28 @@ pub fn Survey.observe(
   edit desk: Desk,
   edit findings: Findings,
 ) -> Int {
-  header.each_block(
-    text,
-    first_line,
-    edit desk.reading,
-    block => @observe_block(block, edit desk.work, edit findings),
-  )
+  // There's a star in the census for each row.
+  claim if succeeds {
+    findings.census.counts.stars == old findings.census.counts.stars + row_count(text)
+  }
+
+  // Each block that's read is surveyed once.
+  claim before Survey.observe_block(_, block, _, _) {
+    last Header.next_block(_, _, _, space) returned true
+      and identical(block, space.block)
+      and Survey.observe_block.calls.size + 1 == Header.next_block.calls.size
+  }
+
+  var cursor = Cursor { line: first_line }
+  while header.next_block(text, edit cursor, edit desk.reading) {
+    invariant findings.census.counts.stars + rows_from(text, cursor.at)
+      == old findings.census.counts.stars + row_count(text)
+    invariant Survey.observe_block.calls.size == Header.next_block.calls.size
+
+    @observe_block(desk.reading.block, edit desk.work, edit findings)
+  }
+
+  cursor.line - first_line
 }
 
 fn Survey.observe_block(self, block: Block, edit sheets: Sheets, edit findings: Findings) {
