@@ -46,3 +46,14 @@ pub proof fn a_line_is_one_row_or_none(text: [u8], start: Int, end: Int) {
   a_cut_loses_no_row(text, start, end)
   parts_one(text[start..end], '\n')
 }
+
+pub proof fn a_cut_after_a_newline_loses_no_row(text: [u8], start: Int, end: Int) {
+  require 0 <= start < end <= text.size, end == text.size or text[end - 1] == '\n'
+
+  claim rows_from(text, start) == row_count(text[start..end]) + rows_from(text, end)
+
+  if end < text.size {
+    a_cut_loses_no_row(text, start, end - 1)
+    a_cut_loses_no_row(text[..end], start, end - 1)
+  }
+}

@@ -12,6 +12,14 @@ const probe_size = 512
 pub fn find_end(file: io.File, start: Size, file_size: Size, piece_size: Size) -> Size {
   require start < file_size, piece_size > 0
 
+  claim never uses files except [files.read]
+  claim if succeeds { start < result <= file_size }
+  claim every contents: List<u8> {
+    if succeeds and io.holds(file.name, contents) {
+      result == file_size or contents.get(result - 1) == '\n'
+    }
+  }
+
   limit = min(start + piece_size, file_size)
   var probe = List<u8>(), at = limit, step: Size = probe_size
   while at > start {
@@ -35,6 +43,15 @@ pub fn find_end(file: io.File, start: Size, file_size: Size, piece_size: Size) -
 
 // Fills the front of the buffer.
 pub fn read_part(file: io.File, at: Size, size: Size, edit buffer: List<u8>) {
+  claim never uses files except [files.read]
+  claim every contents: List<u8> {
+    if succeeds and size > 0 and io.holds(file.name, contents) {
+      at + size <= contents.size
+        and size <= buffer.size
+        and buffer[..size] == contents[at..at + size]
+    }
+  }
+
   buffer.grow_to(size, 0)
 
   // An `io.Reader` fails in the same way if its file gets shorter.

@@ -8,7 +8,9 @@ import system
 import tasks
 import ./catalog
 import ./census { Census }
+import ./lines { a_cut_after_a_newline_loses_no_row, row_count, rows_from }
 import ./pieces
+import ./selection { Fate }
 import ./star_file { BadLine, Header }
 import ./survey { Desk, Findings, Survey }
 
@@ -45,9 +47,22 @@ fn sync_failure(edit writer: Writer) -> io.Error? {
 }
 
 fn Output.add(edit self, take findings: Findings) {
+  // A piece's rows are written once, and its stars are counted once.
+  claim Output.write.calls.size == 1
+  claim before Output.write(_, bytes) { bytes == old findings.page }
+  claim if succeeds {
+    @census.counts.stars == old @census.counts.stars + old findings.census.counts.stars
+  }
+
+  claim if succeeds {
+    every fate: Fate {
+      @census.counts.of(fate)
+        == (old @census.counts).of(fate) + (old findings.census.counts).of(fate)
+    }
+  }
+
   @write(findings.page)
   @census.merge(findings.census)
-  findings.page.clear()
   Spares.put_page(take findings.page)
 }
 
@@ -119,6 +134,31 @@ type Input { source: Source, next_piece: Size = 0 }
 type Piece { number: Size, bench: Box<Bench>, offset: Size?, size: Size }
 
 fn Input.next(edit self, stars: io.File?) -> Piece? {
+  // A file's pieces follow on from each other, up to its end.
+  claim if succeeds and old @source is :file(before) {
+    @source is :file(after) and after.end == before.end and match result {
+      some(piece) => piece.offset == before.start and after.start == before.start + piece.size
+      none => before.start == before.end
+    }
+  }
+
+  // No cut splits a row.
+  claim every contents: List<u8> {
+    if succeeds
+        and result is some(piece)
+        and stars is some(file)
+        and io.holds(file.name, contents)
+        and old @source is :file(Uncut { start, end, .. })
+        and end == contents.size {
+      start + piece.size <= end
+        and rows_from(contents, start)
+          == row_count(contents[start..start + piece.size])
+            + rows_from(contents, start + piece.size)
+    }
+  }
+
+  claim never uses files except [files.read]
+
   var piece = Piece {
     number: @next_piece,
     bench: Spares.take_bench() else Box.of(Bench {}),
@@ -135,7 +175,17 @@ fn Input.next(edit self, stars: io.File?) -> Piece? {
     }
     :file(rest) => {
       if rest.start == rest.end { return none }
-      end = pieces.find_end(try stars, rest.start, rest.end, rest.piece_size)
+      file = stars else panic("only a file is cut up")
+      end = pieces.find_end(file, rest.start, rest.end, rest.piece_size)
+      prove every contents: List<u8> {
+        if io.holds(file.name, contents) and rest.end == contents.size {
+          rows_from(contents, rest.start)
+            == row_count(contents[rest.start..end]) + rows_from(contents, end)
+        }
+      } by {
+        a_cut_after_a_newline_loses_no_row(contents, rest.start, end)
+      }
+
       (piece.offset, piece.size, rest.start) = (rest.start, end - rest.start, end)
     }
   }
@@ -147,7 +197,30 @@ fn Input.next(edit self, stars: io.File?) -> Piece? {
 type Job { survey: Survey, header: Header, advanced: tasks.Notify }
 
 fn Job.observe(self, stars: io.File?, take piece: Piece) -> Findings {
+  // The piece is surveyed once, and nothing is left over from an earlier one.
+  claim if succeeds { Survey.observe.calls.size == 1 }
+  claim before Survey.observe(_, _, _, _, _, findings) { findings.page.is_empty() }
+
+  // It has a star for each row, whether it's in a file or came from a pipe.
+  spec size = old piece.size
+  claim never uses files except [files.read]
+  claim every contents: List<u8> {
+    if succeeds
+        and size > 0
+        and stars is some(file)
+        and old piece.offset is some(at)
+        and io.holds(file.name, contents) {
+      at + size <= contents.size
+        and result.census.counts.stars == row_count(contents[at..at + size])
+    }
+  }
+
+  claim if succeeds and old piece.offset is none {
+    result.census.counts.stars == row_count((old piece.bench.text).first_items(size))
+  }
+
   var bench = take piece.bench, findings = Findings { page: Spares.take_page() else [] }
+  findings.page.clear()
   if stars is some(file) and piece.offset is some(at) {
     pieces.read_part(file, at, piece.size, edit bench.text)
   }
@@ -192,6 +265,10 @@ pub fn survey_all(
   take output: Output,
   piece_size: Size = usual_piece_size,
 ) -> Output {
+  // As many pieces are surveyed and added to the output as are cut. The last `next` finds none.
+  claim if succeeds { Job.observe.calls.size + 1 == Input.next.calls.size }
+  claim if succeeds { Output.add.calls.size == Job.observe.calls.size }
+
   var reader = if stars is some(file) { file.reader() } else { io.stdin() }
   (header, header_line) = read_header(edit reader)
   output.write(catalog.header)
