@@ -17,7 +17,22 @@ import ./survey { Survey }
 const sync_interval = 16 << 20
 const closed_pipe_code = 141  // As after SIGPIPE, so that `| head` prints no error.
 
+// The catalog is the only file that's written.
+claim never uses files except [files.read, with_writer, Writer.add, Writer.sync]
+
 fn write_catalog(survey: Survey, from: Path?, to: Path?) -> Census {
+  // It's only written in place if it's been seen not to be a regular file.
+  claim before with_writer(written, is_saved) {
+    to == written
+      and (is_saved
+        or any io.stat(asked) returned some(stat) { asked == written and stat.kind != :file })
+  }
+
+  // No survey starts until `open_stars` has seen that it won't overwrite them.
+  claim before survey_all {
+    any open_stars(stars, out) returned _ { stars == from and out == to }
+  }
+
   path = to else return survey_all(survey, open_stars(from, none), Output { file: none }).census
   var census = Census()
 
@@ -38,6 +53,8 @@ fn write_catalog(survey: Survey, from: Path?, to: Path?) -> Census {
 }
 
 fn with_writer<E>(path: Path, is_saved: Bool, fill: fn(edit Writer) fails E | io.Error) {
+  claim before file_changes.create { not is_saved }
+
   if is_saved {
     file_changes.save_by_writer(path, fill)
   } else {
@@ -48,6 +65,10 @@ fn with_writer<E>(path: Path, is_saved: Bool, fill: fn(edit Writer) fails E | io
 // Opens the named file or the one behind standard input, unless saving the catalog would replace
 // it. Returns none if standard input has to be read in order.
 fn open_stars(from: Path?, to: Path?) -> io.File? {
+  claim if succeeds and from is some(named) and to is some(catalog) {
+    any io.is_same_file(a, b) returned false { a == named and b == catalog }
+  }
+
   clash = cli.invalid("mock-survey", "--out would overwrite the stars")
   if from is some(stars) {
     if to is some(out) and io.is_same_file(stars, out) { fail clash }
