@@ -51,3 +51,15 @@ test "a star that lacks a property is counted, but left out of that average" {
   expect census.missed(:distance).value() == 3.0
   expect census.cataloged(:distance).value() is none
 }
+
+test "it changes no other star's part in the average" (others: List<(Fate, i16)>, at: u8) {
+  galaxy = others.first_items(block_size - 1).map(((fate, value)) => (fate, F64(value)))
+  var with_it = copy galaxy, census = Census(), expected = Census()
+  with_it.insert(Int(at) % (galaxy.size + 1), (:too_faint, each(F64.nan(), F64.infinity())))
+  add_stars(edit census, with_it)
+  add_stars(edit expected, galaxy)
+  for truth in Truth.all {
+    expect census.cataloged(truth) == expected.cataloged(truth)
+    expect census.missed(truth) == expected.missed(truth)
+  }
+}

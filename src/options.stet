@@ -48,6 +48,12 @@ pub Options is cli.Cli {
 }
 
 pub fn Options.survey(self) -> Survey {
+  // The limits are the ones that were asked for. With no --bright-limit, no star is too bright.
+  claim result.limits.faint == @faint_limit
+  claim result.limits.bright == (@bright_limit else -F64.infinity())
+  claim (result.limits.longitudes.from, result.limits.longitudes.to) == @longitudes
+  claim (result.limits.latitudes.from, result.limits.latitudes.to) == @latitudes
+
   (x, y, z) = @observer
   (vx, vy, vz) = @observer_velocity
   scene = Scene {

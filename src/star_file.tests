@@ -171,3 +171,9 @@ test "a block of blank lines still counts toward the numbers" {
   expect read_stars(plain_header, "{"\n".repeat(300)}1,-2.5,0.003,40,0.5,-6,7\n")
     == [star_numbered(301)]
 }
+
+test "a blank line as long as a row is skipped, and a row that ends in spaces isn't" {
+  row = "1,-2.5,0.003,40,0.5,-6,7   \n"
+  rows = "{row}{each(" ", "\t", " \r").repeat(30)}\n{row.repeat(9)}"
+  expect read_stars(plain_header, rows).map(star => star.number) == [1, 3, 4, 5, 6, 7, 8, 9, 10, 11]
+}

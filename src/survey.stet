@@ -10,7 +10,7 @@ import ./selection { Fate, Limits, detected, is_within }
 import ./star_file { Cursor, Header, Workspace }
 import ./stars { Block, LaneList, LaneSet, Star, block_size }
 
-pub type Survey { pub readonly scene: Scene, limits: Limits }
+pub type Survey { pub readonly scene: Scene, pub readonly limits: Limits }
 
 pub fn Survey.new(scene: Scene, limits: Limits) -> Survey { Survey { scene, limits } }
 

@@ -152,3 +152,21 @@ test "it carries one over any edge of the field, even near a pole or longitude 0
       == if is_inside { :too_faint } else { :outside_field }
   }
 }
+
+// A screen that left every star would satisfy its claims, and only be slow.
+test "the screen leaves only the stars that could be cataloged" {
+  scene = scene_with(0.1, 0.02, 0)
+  var sights = Sights {}, truths = Truths {}, fates = [Fate.cataloged; block_size]
+  scene.view(lone_star(1, 40.0, 0.0), edit sights, edit truths)
+  expect screen.sort(no_limits, scene, sights, edit fates).size() == 1
+  for limits in [
+    Limits { ..no_limits, faint: 14.6 },
+    Limits { ..no_limits, faint: 34.6 },
+    Limits { ..no_limits, bright: 35.0 },
+    Limits { ..no_limits, longitudes: Span { from: 40.1, to: 39.9 } },
+    Limits { ..no_limits, longitudes: Span { from: 39.9, to: 40.1 }, faint: 14.6 },
+    Limits { ..no_limits, latitudes: Span { from: 0.1, to: 90.0 } },
+  ] {
+    expect screen.sort(limits, scene, sights, edit fates).size() == 0
+  }
+}
