@@ -34,7 +34,6 @@ pub proof fn a_cut_loses_no_row(text: [u8], start: Int, end: Int) {
 
   if end < text.size {
     prove text[start..] == text[start..end] + ['\n'] + text[end + 1..]
-    parts_join(text[start..end], '\n', text[end + 1..])
   }
 }
 
@@ -42,9 +41,6 @@ pub proof fn a_line_is_one_row_or_none(text: [u8], start: Int, end: Int) {
   require is_one_line(text, start, end)
 
   claim rows_from(text, start) == Int(is_row(text[start..end])) + rows_from(text, end + 1)
-
-  a_cut_loses_no_row(text, start, end)
-  parts_one(text[start..end], '\n')
 }
 
 pub proof fn a_cut_after_a_newline_loses_no_row(text: [u8], start: Int, end: Int) {

@@ -166,8 +166,6 @@ pub fn Sights.pick(edit self, all: Sights, chosen: [Lane]) {
   claim every to, from in chosen { identical(@at(to), all.at(from)) }
 
   for to, from in chosen {
-    invariant every done in 0..to { identical(@at(done), all.at(chosen[done])) }
-
     @numbers[to] = all.numbers[from]
     for i in 0..feature_count { @features[i][to] = all.features[i][from] }
   }
@@ -222,6 +220,10 @@ pub proof fn dust_never_brightens_a_star(scene: Scene, star: Star) {
   claim not (true_value(scene.observer, scene.dust, star, :magnitude)
     < sight_of(scene.observer, scene.dust, star).dust_free_magnitude)
   claim not (scene.measurement(star).magnitude < scene.measurement(star).dust_free_magnitude)
+
+  (sight, seen) = (sight_of(scene.observer, scene.dust, star), scene.measurement(star))
+  prove not (sight.extinction < 0.0)
+  prove identical(seen.magnitude, seen.dust_free_magnitude + sight.extinction)
 }
 
 pub data Measurements {

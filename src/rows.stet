@@ -42,6 +42,7 @@ pub simd fn Rows.find(edit self, text: [u8], from: Size) -> Bool {
 
   var at = from, count: Size = 0
   while count < block_size and at + 128 <= text.size {
+    // No newline so far has been missed.
     invariant are_ends_before(text, from, @line_ends, count, at)
 
     count = @add_ends(text, from, count, at)
@@ -66,12 +67,6 @@ pub simd fn Rows.find(edit self, text: [u8], from: Size) -> Bool {
   for lane in 0..block_size { @lines[lane] = lane }
   short = LaneSet.of(@count, lane => @line_ends[lane] - @starts[lane] < shortest_row)
   if short.size() > 0 { return false }
-
-  prove every lane in 0..@count { @starts[lane] == start_after(from, @line_ends, lane) }
-  prove every lane in 0..@count {
-    not short.has(lane) and @line_ends[lane] - @starts[lane] >= shortest_row
-  }
-
   if @has_blank(text) { return false }
   proof each_line_is_a_row(text, from, @line_ends, @count)
   if text[@line_ends[0] - 1] == '\r' { @drop_returns(text) }
@@ -132,7 +127,6 @@ pub fn Rows.find_among_blanks(edit self, text: [u8], from: Size) {
   var at = from
   (@count, @line_count) = (0, 0)
   while @count < block_size and at < text.size {
-    invariant rows_from(text, from) == @count + rows_from(text, at)
     invariant at == from or is_line_end(text, at - 1)
 
     line = text[at..].cut('\n').0

@@ -44,8 +44,6 @@ pub simd fn sort(
         )
       }
 
-      invariant every i in lane..lanes { fates[i] == by_light[i] }
-
       patch = sights.direction(lane).patch(reach)
       fates[lane] = fate_by_place(limits, patch, sights.get(:extinction, lane), fates[lane])
     }

@@ -81,9 +81,9 @@ pub fn Survey.observe(
 
   var cursor = Cursor { line: first_line }
   while header.next_block(text, edit cursor, edit desk.reading) {
+    // Each row has been counted, or is still to come.
     invariant findings.census.counts.stars + rows_from(text, cursor.at)
       == old findings.census.counts.stars + row_count(text)
-    invariant Survey.observe_block.calls.size == Header.next_block.calls.size
 
     @observe_block(desk.reading.block, edit desk.work, edit findings)
   }
@@ -116,10 +116,6 @@ fn Survey.observe_block(self, block: Block, edit sheets: Sheets, edit findings: 
   @scene.view(block, edit sheets.sights, edit sheets.truths)
   candidates = screen.sort(@limits, @scene, sheets.sights, edit sheets.fates)
   proof viewing_keeps_the_catalog(self, block, sheets.sights, block.count)
-  prove if candidates.size() == 0 {
-    every lane in 0..block_size { not candidates.has(lane) }
-  }
-
   if 4 * candidates.size() > 3 * block.count {
     // Picking them out would cost more than measuring the rest.
     sheets.fates =

@@ -22,8 +22,15 @@ proof fn measuring_changes_no_reason(limits: Limits, scene: Scene, star: Sight) 
     unfold limits.measured_fate(scene, star)
   }
 
-  prove -margin <= noise <= margin <= stars.max_number * max_deviate
+  noise_is_within_the_margin(scene.errors.magnitude, deviate(star.number, scene.seed, :magnitude))
   bounded_noise_changes_no_reason(limits, star, seen, noise, margin, patch)
+}
+
+proof fn noise_is_within_the_margin(error: F64, drawn: F64) {
+  require 0.0 <= error <= stars.max_number, -max_deviate <= drawn <= max_deviate
+
+  spec margin = error * max_deviate
+  claim -margin <= error * drawn <= margin <= stars.max_number * max_deviate
 }
 
 proof fn bounded_noise_changes_no_reason(
@@ -43,7 +50,6 @@ proof fn bounded_noise_changes_no_reason(
   claim fate == :cataloged or fate == limits.fate(seen)
 
   (truth, measured) = (star.dust_free_magnitude, seen.dust_free_magnitude)
-  prove noise.is_finite()
   prove measured.is_nan() == truth.is_nan()
   if not truth.is_nan() {
     prove identical(truth - margin, truth + -margin)
@@ -52,6 +58,4 @@ proof fn bounded_noise_changes_no_reason(
       prove truth - margin + star.extinction <= seen.magnitude <= truth + margin + star.extinction
     }
   }
-
-  unfold screened_fate(limits, star, margin, patch)
 }

@@ -31,11 +31,7 @@ proof fn viewing_keeps_the_catalog(survey: Survey, block: Block, sights: Sights,
 
   claim identical(survey.rows_of(sights, n), survey.catalog_of(block.stars()[..n]))
 
-  if n > 0 {
-    viewing_keeps_the_catalog(survey, block, sights, n - 1)
-    prove identical(block.stars()[..n], block.stars()[..n - 1] + [block.star(n - 1)])
-    prove identical(survey.catalog_of([block.star(n - 1)]), survey.row_of(sights.at(n - 1)))
-  }
+  if n > 0 { viewing_keeps_the_catalog(survey, block, sights, n - 1) }
 }
 
 proof fn picking_keeps_the_catalog(
