@@ -222,8 +222,16 @@ pub proof fn dust_never_brightens_a_star(scene: Scene, star: Star) {
   claim not (scene.measurement(star).magnitude < scene.measurement(star).dust_free_magnitude)
 
   (sight, seen) = (sight_of(scene.observer, scene.dust, star), scene.measurement(star))
-  prove not (sight.extinction < 0.0)
-  prove identical(seen.magnitude, seen.dust_free_magnitude + sight.extinction)
+  unfold sight_of(scene.observer, scene.dust, star)
+  unfold scene.with_noise(sight)
+  adding_never_lessens(sight.dust_free_magnitude, sight.extinction)
+  adding_never_lessens(seen.dust_free_magnitude, sight.extinction)
+}
+
+proof fn adding_never_lessens(magnitude: F64, extinction: F64) {
+  require not (extinction < 0.0)
+
+  claim not (magnitude + extinction < magnitude)
 }
 
 pub data Measurements {
