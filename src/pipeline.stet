@@ -25,6 +25,10 @@ pub data Output {
 }
 
 fn Output.write(edit self, bytes: [u8]) {
+  claim Writer.add.calls.size + io.write_stdout.calls.size == 1
+  claim before Writer.add(_, added) { added == bytes }
+  claim before io.write_stdout(printed) { printed == bytes }
+
   edit writer = @file else return io.write_stdout(bytes)
   writer.add(bytes)
   @unsynced += bytes.size
