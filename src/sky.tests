@@ -43,9 +43,9 @@ test "a rough angle is within half of its error" {
   }
 }
 
-// Tries no offset, and the largest ones, for position errors from none to many degrees.
+// Tries no offset, and the largest ones, for position errors from none to the most allowed.
 fn expect_unheld(direction: Direction) {
-  for reach in [0.0, 3e-9, 1e-6, 1e-4, 0.003, 0.05, 0.3, 2.0, 1e90] {
+  for reach in [0.0, 3e-9, 1e-6, 1e-4, 0.003, 0.05, 0.3, 2.0, 1e93] {
     for along_l in [-reach, 0.0, reach] {
       for along_b in [-reach, 0.0, reach] {
         expect direction.held_angles(along_l, along_b, reach) == direction.angles(along_l, along_b)
