@@ -9,7 +9,7 @@
 1. Every star that I supply is either in the catalog or counted under exactly one reason for being missed.
 2. A star's noise depends only on its number and the seed: not on the other stars, their order, the telescope's limits or the number of cores.
 3. Making the telescope more sensitive never removes a star from my catalog.
-4. A star is cataloged exactly when what was measured of it is within the survey's limits.
+4. A star is cataloged exactly when what was measured of it is within the survey's limits. Otherwise it counts under the first reason that's true of it.
 5. Positions, brightnesses and motions are what the observer would really see, and dust never brightens a star.
 6. The bias that I'm shown comes from the missing stars alone.
 7. A run that fails never leaves a catalog file that looks complete, and no run overwrites my stars.

@@ -70,16 +70,30 @@ The dust's density falls off as exp(-|z| / height), and is integrated exactly al
 5. **Hidden by dust:** it would have been bright enough without it.
 
 ## What's proved
-To save time, a star that's missed by more than any noise could make up is given its reason without being measured. That screening is only tested. Every other star is measured, which draws its noise.
+To save time, a star that's missed by more than any noise could make up is given its reason without being measured. That screening is proved to give it the reason that measuring would, so these hold for every star.
 
-- Each measured star gets exactly one fate. It's cataloged exactly when its measurements are within the limits, and it's never given a reason that isn't true of it.
-- Each fate's count is the number of stars that were given it, and the counts add up to the total. In each block of measured stars, rows are made only for cataloged ones, and there are as many rows as cataloged stars.
-- Given the same measurements, a fainter `--faint-limit` never removes a measured star. The limits decide which stars are measured, but the code that measures isn't given them.
-- The random numbers that are drawn for a star depend only on its number and the seed.
+- A star is cataloged exactly when its measurements are within the limits. Otherwise it's given the first reason that's true of it.
+- A fainter `--faint-limit` never removes a star, or changes what's measured of it.
+- Each reading's noise comes from the random numbers of the star's own number and the seed, whichever stars it's measured with.
+- Dust never brightens a star, in truth or as it's measured.
+- The values that go into the averages are each star's true ones, with no noise.
+
+Stars are read in pieces of the input, and those in blocks of up to 128. In a run that succeeds:
+
+- A file's pieces follow on from each other, and no cut splits a row, as long as nothing changes the file. A pipe or a small file is cut by Stet's library, and that's only tested here.
+- A piece's blocks follow on from each other too. Each has as many stars as its lines have rows, and is surveyed once.
+- Each of a block's stars is counted once, under its fate, and the counts add up to the total. A row is made for each cataloged star, in order and from its own readings, and for no other.
+- As many pieces are added to the output as were cut. Adding one writes its rows once, and adds its counts once.
+
+Those four are proved one by one. No single claim joins them, from the whole input to the report, so handing each step's result to the next is only tested.
+
+The catalog is the only file that's written. It's written in place only if it isn't a regular file, and a named star file is never surveyed into itself.
+
+**Where the proofs stop.** The prover can't see into `exp`, `ln`, `sin`, `cos` or `atan2`, so the code enforces three facts about their results on every call. Noise is capped at 6.7 errors, a measured position is held to a patch of sky around the true one that allows for that much noise, and the dust's density and column can't be negative. The rules above hold whatever those functions return. That enforcing these never changes a value is only tested.
 
 ## What's only tested
-- The astronomy: positions, motions, magnitudes and dust, and the scaling of the random numbers into noise. These are compared with known values and with two plain models, one of them in Python and on two million stars.
-- That screening changes no star's fate or row. It's compared with measuring every star, with many of them at the edges of the limits.
+- The astronomy: the formulas for positions, motions, magnitudes and dust, which the claims share with the code. These are compared with known values and with two plain models, one of them in Python and on two million stars.
+- That the cap and the patch change nothing. The tests use stars with the largest noise there is, 6.66 errors, and put each limit exactly where they land. They also close in on the poles and on longitude 0.
 - That the noise is Gaussian and independent, and that the catalog and the line numbers are the same on one core or several, from a file or a pipe.
-- Reading the options and the CSV, passing every row through the steps above, the text of the catalog's rows, and the averages. The vector code that reads and writes numbers is compared with the general code, which handles the unusual ones.
-- That a kill, a power cut or a failing disk leaves the old catalog file or the whole new one.
+- Reading the options, the header, and each row's cells and number into its star. The text of the catalog's rows, adding up the averages, and the report. The vector code that reads and writes numbers is compared with the general code, which handles the unusual ones.
+- That a kill, a power cut or a failing disk leaves the old catalog file or the whole new one, and that stars on standard input aren't overwritten.
