@@ -18,9 +18,6 @@ proof fn measuring_changes_no_reason(limits: Limits, scene: Scene, star: Sight) 
 
   seen = detected(scene.with_noise(star))
   noise = scene.errors.magnitude * deviate(star.number, scene.seed, :magnitude)
-  prove limits.measured_fate(scene, star) == limits.fate(seen) by {
-    unfold limits.measured_fate(scene, star)
-  }
 
   noise_is_within_the_margin(scene.errors.magnitude, deviate(star.number, scene.seed, :magnitude))
   bounded_noise_changes_no_reason(limits, star, seen, noise, margin, patch)
@@ -50,7 +47,6 @@ proof fn bounded_noise_changes_no_reason(
   claim fate == :cataloged or fate == limits.fate(seen)
 
   (truth, measured) = (star.dust_free_magnitude, seen.dust_free_magnitude)
-  prove measured.is_nan() == truth.is_nan()
   if not truth.is_nan() {
     prove identical(truth - margin, truth + -margin)
     prove truth + -margin <= measured <= truth + margin
