@@ -87,7 +87,7 @@ Stars are read in pieces of the input, and those in blocks of up to 128. In a ru
 
 Those four are proved one by one. No single claim joins them, from the whole input to the report, so handing each step's result to the next is only tested.
 
-The catalog is the only file that's written. It's written in place only if it isn't a regular file, and a named star file is never surveyed into itself.
+The catalog is the only file that's written. It's written in place only if it isn't a regular file, and no survey starts if it's the star file that was named.
 
 **Where the proofs stop.** The prover can't see into `exp`, `ln`, `sin`, `cos` or `atan2`, so the code enforces three facts about their results on every call. Noise is capped at 6.7 errors, a measured position is held to a patch of sky around the true one that allows for that much noise, and the dust's density and column can't be negative. The rules above hold whatever those functions return. That enforcing these never changes a value is only tested.
 

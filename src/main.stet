@@ -19,6 +19,7 @@ const closed_pipe_code = 141  // As after SIGPIPE, so that `| head` prints no er
 
 // The catalog is the only file that's written.
 claim never uses files except [files.read, with_writer, Writer.add, Writer.sync]
+claim never uses with_writer except [write_catalog]
 
 fn write_catalog(survey: Survey, from: Path?, to: Path?) -> Census {
   // It's only written in place if it's been seen not to be a regular file.
