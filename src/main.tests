@@ -202,6 +202,15 @@ test "bad options and files are refused" with scenarios {
   })
 }
 
+// As in `cat stars.csv | mock-survey - -o stars.csv`.
+test "stars that come through a pipe aren't replaced by their catalog" with scenarios {
+  with_tool(() => {
+    result = run_command("- -o stars.csv", input: six_stars)
+    expect read_file("stars.csv") == six_stars
+    expect result.exit_code == 2 and result.stdout == ""
+  })
+}
+
 test "a bad line leaves the old catalog alone" with scenarios {
   with_tool(() => {
     write_file("catalog.csv", "old")
