@@ -3,6 +3,7 @@ import math
 import server/scenarios {
   CommandResult, check_all_or_nothing, read_file, run_command, start_command, write_file,
 }
+import sim
 import ./model { Sample, Setup }
 import ./selection
 import ./stars { Star, Vector }
@@ -207,6 +208,23 @@ test "stars that come through a pipe aren't replaced by their catalog" with scen
   with_tool(() => {
     result = run_command("- -o stars.csv", input: six_stars)
     expect read_file("stars.csv") == six_stars
+    expect result.exit_code == 2 and result.stdout == ""
+  })
+}
+
+test "no file that can be surveyed is ever replaced, whichever stars the run reads" (
+  samples: List<Sample>,
+  has_ids: Bool,
+) with scenarios {
+  front = sim.one_of(["", "\u{feff}"]) + sim.one_of(["", "\n", "# a comment\n".repeat(1000)])
+  galaxy = table_of(numbered(samples.first_items(3)))
+    .replace("id", if has_ids { `"ID"` } else { "age" })
+    .replace("\n", sim.one_of(["\n", "\r\n"]))
+  with_tool(() => {
+    write_file("mine.csv", front + galaxy)
+    expect run_command("mine.csv -o catalog.csv").exit_code == 0
+    result = run_command("{sim.one_of(["mine.csv", "-", "stars.csv"])} -o mine.csv", input: galaxy)
+    expect read_file("mine.csv") == front + galaxy
     expect result.exit_code == 2 and result.stdout == ""
   })
 }

@@ -1,0 +1,45 @@
+#!/bin/sh
+# However the stars come in and the output goes out, a run never changes the star file.
+set -eu
+
+header='x,y,z,vx,vy,vz,luminosity'
+printf '%s\n1,2,3,4,5,6,7\n' "$header" > plain
+printf 'A title that the caller skips\n' | cat - plain > titled
+touch stars.csv
+ln -s stars.csv soft
+ln stars.csv hard
+
+status=0
+refuses() {
+  cat "$1" > stars.csv
+  code=0
+  (eval "$2") 2> error || code=$?
+  if [ "$code" -ne 2 ] || ! cmp -s stars.csv "$1"; then
+    echo "not refused: $2"
+    status=1
+  fi
+}
+
+for name in stars.csv soft hard; do
+  for out in "-o $name" ">> $name" "1<> $name" "-o catalog.csv >> $name"; do
+    for in in 'stars.csv' '- < stars.csv' '- <> stars.csv' '/dev/stdin < stars.csv'; do
+      refuses plain "\"\$PROGRAM\" $in $out"
+    done
+    refuses titled "{ read -r title; \"\$PROGRAM\" - $out; } < stars.csv"
+  done
+  refuses plain "cat stars.csv | \"\$PROGRAM\" - -o $name"
+  refuses plain "cat stars.csv | \"\$PROGRAM\" /dev/stdin -o $name"
+done
+test "$status" -eq 0
+
+# Any other file can be replaced, and a device can be both the input and the output.
+for old in '' 'some notes' 'x,y,z'; do
+  printf '%s' "$old" > catalog.csv
+  "$PROGRAM" plain -o catalog.csv > report
+  "$PROGRAM" - -o catalog.csv < plain > report
+  "$PROGRAM" plain 2> report | cmp - catalog.csv
+done
+code=0
+"$PROGRAM" - -o /dev/null < /dev/null > /dev/null 2> error || code=$?
+test "$code" -eq 1
+grep -q 'expected a header' error
