@@ -37,7 +37,7 @@ This is a deeper survey toward the bulge, from the other side of the galaxy and 
     tmp/mock-survey tmp/stars.csv -o tmp/bulge.csv --observer 8 0 0.1 --observer-velocity 0 -230 0 \
       --dust 1.8 --faint-limit 24 --longitudes 350 10 --latitudes -10 10 --seed 7
 
-Without `-o`, the catalog goes to standard output and the report to standard error. `-` reads the stars from standard input. The exit code is 1 for a bad line, which is named, and 2 for a bad option or a file that can't be read or written. A catalog file is replaced only once it's complete.
+Without `-o`, the catalog goes to standard output and the report to standard error. `-` reads the stars from standard input. The exit code is 1 for a bad line, which is named, and 2 for a bad option or a file that can't be read or written. A catalog file is replaced only once it's complete, and `-o` never replaces a star file.
 
 On four x86-64 cores with AVX-512, 40 million stars take about this long, from a file that's in the system's cache to a catalog file. They need 6 to 12 MB of memory.
 
@@ -87,7 +87,7 @@ Stars are read in pieces of the input, and those in blocks of up to 128. In a ru
 
 Those four are proved one by one. No single claim joins them, from the whole input to the report, so handing each step's result to the next is only tested.
 
-The catalog is the only file that's written. It's written in place only if it isn't a regular file, and no survey starts if it's the star file that was named.
+The catalog is the only file that's written. It's written in place only if it isn't a regular file, and no survey starts if it's the star file that was named, or before it's been searched for a star file's header.
 
 **Where the proofs stop.** The prover can't see into `exp`, `ln`, `sin`, `cos` or `atan2`, so the code enforces three facts about their results on every call. Noise is capped at 6.7 errors, a measured position is held to a patch of sky around the true one that allows for that much noise, and the dust's density and column can't be negative. The rules above hold whatever those functions return. That enforcing these never changes a value is only tested.
 
@@ -96,4 +96,5 @@ The catalog is the only file that's written. It's written in place only if it is
 - That the cap and the patch change nothing. The tests use stars with the largest noise there is, 6.66 errors, and put each limit exactly where they land. They also close in on the poles and on longitude 0.
 - That the noise is Gaussian and independent, and that the catalog and the line numbers are the same on one core or several, from a file or a pipe.
 - Reading the options, the header, and each row's cells and number into its star. The text of the catalog's rows, adding up the averages, and the report. The vector code that reads and writes numbers is compared with the general code, which handles the unusual ones.
-- That a kill, a power cut or a failing disk leaves the old catalog file or the whole new one, and that stars on standard input aren't overwritten.
+- That a kill, a power cut or a failing disk leaves the old catalog file or the whole new one.
+- That the search finds a star file's header, and that a run is refused if a standard stream would lead its output to the stars.

@@ -9,13 +9,14 @@ import io
 import system
 import ./census { Census }
 import ./options { Options }
-import ./pipeline { Output, survey_all }
+import ./pipeline { Output, read_header, survey_all }
 import ./report
 import ./star_file { BadLine }
 import ./survey { Survey }
 
 const sync_interval = 16 << 20
-const closed_pipe_code = 141  // As after SIGPIPE, so that `| head` prints no error.
+const header_search_size = 16 << 20  // A file that isn't text may be one huge line.
+const closed_pipe_code = 141         // As after SIGPIPE, so that `| head` prints no error.
 
 // The catalog is the only file that's written.
 claim never uses files except [files.read, with_writer, Writer.add, Writer.sync]
@@ -63,25 +64,50 @@ fn with_writer<E>(path: Path, is_saved: Bool, fill: fn(edit Writer) fails E | io
   }
 }
 
-// Opens the named file or the one behind standard input, unless saving the catalog would replace
-// it. Returns none if standard input has to be read in order.
+// Opens the named file or the one behind standard input, unless the run would write to a star file.
+// Returns none if standard input has to be read in order.
 fn open_stars(from: Path?, to: Path?) -> io.File? {
   claim if succeeds and from is some(named) and to is some(catalog) {
     any io.is_same_file(a, b) returned false { a == named and b == catalog }
   }
 
-  clash = cli.invalid("mock-survey", "--out would overwrite the stars")
-  if from is some(stars) {
-    if to is some(out) and io.is_same_file(stars, out) { fail clash }
-    return io.open(stars)
+  claim if succeeds and to is some(catalog) {
+    any has_star_header(path) returned false { path == catalog }
   }
 
-  redirected = try io.open_stdin()
-  if to is some(out) and io.stat(out) is some(stat) and stat.is_same_file(redirected.stat()) {
-    fail clash
+  if is_behind("/dev/stdout", from else "/dev/stdin") {
+    fail cli.invalid("mock-survey", "standard output is the star file")
   }
 
-  redirected
+  if to is some(out) {
+    is_input = if from is some(stars) {
+      io.is_same_file(stars, out)
+    } else {
+      is_behind("/dev/stdin", out)
+    }
+
+    // A pipe doesn't say which file its stars came from, so no star file is replaced.
+    if is_input or has_star_header(out) {
+      fail cli.invalid("mock-survey", "--out would overwrite a star file")
+    }
+  }
+
+  if from is some(stars) { io.open(stars) } else { io.open_stdin() }
+}
+
+// Whether a standard stream is redirected to or from this regular file.
+fn is_behind(stream: Path, path: Path) -> Bool {
+  io.stat(stream)?.kind == :file and io.is_same_file(stream, path)
+}
+
+fn has_star_header(path: Path) -> Bool {
+  if io.stat(path)?.kind != :file { return false }
+
+  // The stars can't have come from a file that we may not read.
+  file = io.open(path) catch io.Error { reason: :denied, .. } { return false }
+  var reader = file.reader(max_bytes: header_search_size)
+  _ = read_header(edit reader) catch BadLine(_) { return false }
+  true
 }
 
 fn run(options: Options) -> u8 {

@@ -252,7 +252,7 @@ fn Job.observe(self, stars: io.File?, take piece: Piece) -> Findings {
 }
 
 // Returns the header and its line.
-fn read_header(edit reader: io.Reader) -> (Header, Int) {
+pub fn read_header(edit reader: io.Reader) -> (Header, Int) {
   var line = 1
   while reader.read_line() is some(text) {
     if not star_file.is_preamble(text) { return (Header.parse(text, line), line) }
