@@ -28,3 +28,11 @@ code=0
 "$PROGRAM" - -o stars.csv < stars.csv 2> error || code=$?
 test "$code" -eq 2
 cmp stars.csv original
+
+# A report that can't be written is a failure, on either stream.
+code=0
+"$PROGRAM" stars.csv > printed 2> /dev/full || code=$?
+test "$code" -eq 2
+code=0
+"$PROGRAM" stars.csv -o catalog.csv > /dev/full 2> error || code=$?
+test "$code" -eq 2
