@@ -7,6 +7,7 @@ import cli
 import file_changes { Writer }
 import io
 import system
+import unix { Stderr }
 import ./census { Census }
 import ./options { Options }
 import ./pipeline { Output, read_header, survey_all }
@@ -111,10 +112,24 @@ fn has_star_header(path: Path) -> Bool {
 }
 
 fn run(options: Options) -> u8 {
+  // A run succeeds only once its report has been written.
+  claim if succeeds {
+    any report.describe returned described {
+      io.write_stdout(described) returned _ or write_stderr(described) returned _
+    }
+  }
+
   (from, to) = (options.stars.path(), options.out?.path())
   text = report.describe(write_catalog(options.survey(), from, to))
-  if to is none { io.print_error(text.trim_end()) } else { io.write_stdout(text) }
+  if to is none { write_stderr(text) } else { io.write_stdout(text) }
   0
+}
+
+// Unlike `io.print_error`, this fails if the text is lost.
+fn write_stderr(text: Str) {
+  claim if succeeds { Stderr.write(text) returned :done }
+
+  if Stderr.write(text) is :failed(reason) { fail io.Error { path: "standard error", reason } }
 }
 
 fn main() -> u8 {
