@@ -7,9 +7,35 @@ galaxy() {
   yes "$1,2,3,4,5,6,7" | head -n "$2"
 }
 
-# The catalog doesn't fit in the pipe, so the survey is still under way when the file changes.
-galaxy 1 500000 > stars.csv
-touch -t 202001010000 stars.csv
-{ "$PROGRAM" stars.csv --faint-limit 99 2> error && echo 0 > code || echo $? > code; } |
-  { read -r header; read -r row; galaxy 9 500000 1<> stars.csv; cat > /dev/null; }
-test "$(cat code)" -eq 2
+# Surveys this many stars, and runs a command meanwhile. The catalog doesn't fit in the pipe, so the
+# survey can't end before the command does.
+survey_during() {
+  galaxy 1 "$count" > stars.csv
+  touch -t 202001010000 stars.csv
+  { "$PROGRAM" "$from" --faint-limit 99 < stars.csv 2> report && echo 0 > code || echo $? > code; } |
+    { read -r header; read -r row; eval "$1"; cat > rest; }
+}
+
+status=0
+for count in 5000 500000; do  # A small file is read in order, and a large one is cut up.
+  for from in stars.csv -; do
+    for change in \
+      'galaxy 9 "$count" 1<> stars.csv' \
+      'galaxy 9 1 1<> stars.csv' \
+      'echo 9,2,3,4,5,6,7 >> stars.csv' \
+      ': > stars.csv'
+    do
+      survey_during "$change"
+      if [ "$(cat code)" -ne 2 ] || grep -q cataloged report; then
+        echo "not noticed, with $count stars from $from: $change"
+        status=1
+      fi
+    done
+
+    # These leave the file that's being read as it was.
+    survey_during 'chmod 600 stars.csv; galaxy 9 1 > new; mv new stars.csv'
+    test "$(cat code)" -eq 0
+    test "$(wc -l < rest)" -eq $((count - 1))
+  done
+done
+exit "$status"
