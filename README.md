@@ -80,7 +80,7 @@ To save time, a star that's missed by more than any noise could make up is given
 
 Stars are read in pieces of the input, and those in blocks of up to 128. In a run that succeeds:
 
-- A file's pieces follow on from each other, and no cut splits a row, as long as nothing changes the file. A pipe or a small file is cut by Stet's library, and that's only tested here.
+- A file's pieces follow on from each other, and no cut splits a row, as long as nothing changes the file. That a change fails the run is only tested, and so is cutting a pipe or a small file, which Stet's library does.
 - A piece's blocks follow on from each other too. Each has as many stars as its lines have rows, and is surveyed once.
 - Each of a block's stars is counted once, under its fate, and the counts add up to the total. A row is made for each cataloged star, in order and from its own readings, and for no other.
 - As many pieces are added to the output as were cut. Adding one writes its rows once, and adds its counts once.

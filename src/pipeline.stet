@@ -273,6 +273,7 @@ pub fn survey_all(
   claim if succeeds { Job.observe.calls.size + 1 == Input.next.calls.size }
   claim if succeeds { Output.add.calls.size == Job.observe.calls.size }
 
+  at_start = stars?.stat()
   var reader = if stars is some(file) { file.reader() } else { io.stdin() }
   (header, header_line) = read_header(edit reader)
   output.write(catalog.header)
@@ -297,6 +298,11 @@ pub fn survey_all(
       piece => job.observe(stars, piece),
       Output.add,
     )
+
+    // Otherwise the report could be of part of a galaxy, or of parts of two.
+    if stars is some(file) and at_start?.kind == :file and file.stat() != at_start {
+      fail file.error(:changed)
+    }
 
     finished
   }

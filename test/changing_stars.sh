@@ -7,8 +7,8 @@ galaxy() {
   yes "$1,2,3,4,5,6,7" | head -n "$2"
 }
 
-# Surveys this many stars, and runs a command meanwhile. The catalog doesn't fit in the pipe, so the
-# survey can't end before the command does.
+# Surveys this many stars, and runs a command meanwhile. The catalog is over 1 MB, more than a pipe
+# holds, so the survey can't end before the command does.
 survey_during() {
   galaxy 1 "$count" > stars.csv
   touch -t 202001010000 stars.csv
@@ -17,7 +17,7 @@ survey_during() {
 }
 
 status=0
-for count in 5000 500000; do  # A small file is read in order, and a large one is cut up.
+for count in 18000 500000; do  # A small file is read in order, and a large one is cut up.
   for from in stars.csv -; do
     for change in \
       'galaxy 9 "$count" 1<> stars.csv' \
