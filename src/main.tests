@@ -77,6 +77,16 @@ test "the largest noise brings a star of magnitude 14.83 within a limit of 8.2" 
   })
 }
 
+test "a field that ends at longitude 360 has a star at longitude 0" with scenarios {
+  with_tool(() => {
+    result = run_command(
+      "- --position-error 0 --longitudes {each("350 0", "360 10", "350 360", "360 360")}",
+      input: "{columns}\n-7.2,0,0.02,0,0,0,1\n",
+    )
+    expect words_after(result.stderr, "cataloged") == ["1", "100.00%"]
+  })
+}
+
 fn table_of(galaxy: [Star]) -> Text {
   var text = "id,{columns}\n"
   for star in galaxy {
