@@ -2,7 +2,7 @@
 import cli
 import ./dust { Dust }
 import ./measure { Errors, Scene }
-import ./selection { Limits }
+import ./selection { Limits, has_longitude }
 import ./sky { Observer, Span }
 import ./stars { Star, Vector, max_number }
 import ./survey { Survey }
@@ -53,6 +53,13 @@ pub fn Options.survey(self) -> Survey {
   claim result.limits.bright == (@bright_limit else -F64.infinity())
   claim (result.limits.longitudes.from, result.limits.longitudes.to) == @longitudes
   claim (result.limits.latitudes.from, result.limits.latitudes.to) == @latitudes
+
+  // The field has the longitudes that were asked for, of which 360 is another name for 0.
+  spec asked = Span { from: @longitudes.0, to: @longitudes.1 }
+  claim every longitude: Longitude {
+    has_longitude(result.limits.longitudes, longitude)
+      == (has_longitude(asked, longitude) or (longitude == 0.0 and has_longitude(asked, 360.0)))
+  }
 
   (x, y, z) = @observer
   (vx, vy, vz) = @observer_velocity

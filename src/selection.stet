@@ -37,14 +37,14 @@ pub spec fn detected(star: Measurement) -> Detection {
   Detection { longitude, latitude, magnitude, dust_free_magnitude }
 }
 
+pub spec fn has_longitude(field: Span, longitude: F64) -> Bool {
+  Span { from, to } = field
+  if from > to { longitude >= from or longitude <= to } else { from <= longitude <= to }
+}
+
 spec fn is_in_field(limits: Limits, star: Detection) -> Bool {
-  Span { from, to } = limits.longitudes
   limits.latitudes.from <= star.latitude <= limits.latitudes.to
-    and if from > to {
-      star.longitude >= from or star.longitude <= to
-    } else {
-      from <= star.longitude <= to
-    }
+    and has_longitude(limits.longitudes, star.longitude)
 }
 
 pub spec fn is_within(limits: Limits, star: Detection) -> Bool {
