@@ -21,7 +21,7 @@
 - Numbers have to be finite and at most 1e100 in size, and the dust's height at least 1e-100, so that no result overflows. A star within 1e-100 kpc of the observer is at the observer.
 - A luminosity can't be negative. A star with none is too faint for any telescope.
 - A star that lacks a property is left out of that average alone. One with no light has no magnitude, and one at the observer has no magnitude, proper motion or radial velocity. An average of no stars is shown as `-`.
-- An observer on the galaxy's axis has longitude 0 along +x. A star exactly at a pole has longitude 0, and no star has 360.
+- An observer on the galaxy's axis has longitude 0 along +x. A star exactly at a pole has longitude 0, and no star has 360. A field that ends at 360 includes longitude 0.
 - Noise can make a parallax negative, as in a real catalog.
 - A run fails if the star file's size or time changes while it's being surveyed.
 - A run is refused if `-o` names the file that the stars are read from, or any file with a star file's header in its first 16 MB, or if standard output is the file that the stars are read from. It can't stop the shell's own `> stars.csv`, or recognize a file that was unpacked or converted on its way down a pipe.

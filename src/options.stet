@@ -51,7 +51,6 @@ pub fn Options.survey(self) -> Survey {
   // The limits are the ones that were asked for. With no --bright-limit, no star is too bright.
   claim result.limits.faint == @faint_limit
   claim result.limits.bright == (@bright_limit else -F64.infinity())
-  claim (result.limits.longitudes.from, result.limits.longitudes.to) == @longitudes
   claim (result.limits.latitudes.from, result.limits.latitudes.to) == @latitudes
 
   // The field has the longitudes that were asked for, of which 360 is another name for 0.
@@ -76,10 +75,12 @@ pub fn Options.survey(self) -> Survey {
     seed: @seed,
   }
 
+  // No star is measured at 360, so a field that ends there has to run on to 0.
+  (from, to) = @longitudes
   limits = Limits {
     faint: @faint_limit,
     bright: @bright_limit else -F64.infinity(),
-    longitudes: Span { from: @longitudes.0, to: @longitudes.1 },
+    longitudes: Span { from, to: if to == 360.0 and from > 0.0 { 0.0 } else { to } },
     latitudes: Span { from: @latitudes.0, to: @latitudes.1 },
   }
 
