@@ -74,7 +74,7 @@ To save time, a star that's missed by more than any noise could make up is given
 
 - A star is cataloged exactly when its measurements are within the limits. Otherwise it's given the first reason that's true of it.
 - A fainter `--faint-limit` never removes a star, or changes what's measured of it.
-- Each reading's noise comes from the random numbers of the star's own number and the seed, whichever stars it's measured with.
+- Each reading's noise comes from the random numbers of the star's own number and the seed, whichever stars it's measured with. The seed and the errors' sizes are those of the options, whatever the limits are.
 - Dust never brightens a star, in truth or as it's measured.
 - The values that go into the averages are each star's true ones, with no noise.
 

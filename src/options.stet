@@ -60,6 +60,16 @@ pub fn Options.survey(self) -> Survey {
       == (has_longitude(asked, longitude) or (longitude == 0.0 and has_longitude(asked, 360.0)))
   }
 
+  // The noise has the seed and the sizes that were asked for, whatever the limits are.
+  claim result.scene.seed == @seed
+  claim result.scene.errors == Errors {
+    position: @position_error,
+    parallax: @parallax_error,
+    magnitude: @magnitude_error,
+    motion: @motion_error,
+    radial_velocity: @velocity_error,
+  }
+
   (x, y, z) = @observer
   (vx, vy, vz) = @observer_velocity
   scene = Scene {
