@@ -56,7 +56,16 @@ fn write_catalog(survey: Survey, from: Path?, to: Path?) -> Census {
 }
 
 fn with_writer<E>(path: Path, is_saved: Bool, fill: fn(edit Writer) fails E | io.Error) {
-  claim before file_changes.create { not is_saved }
+  // Only this path is written, and a save is all or nothing.
+  claim never uses files except [
+    file_changes.save_by_writer,
+    file_changes.create,
+    file_changes.write_from,
+    fill,
+  ]
+  claim before file_changes.save_by_writer(saved, _, _) { saved == path }
+  claim before file_changes.create(created) { created == path and not is_saved }
+  claim before file_changes.write_from { not is_saved }
 
   if is_saved {
     file_changes.save_by_writer(path, fill)

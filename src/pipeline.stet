@@ -27,7 +27,7 @@ pub data Output {
 fn Output.write(edit self, bytes: [u8]) {
   claim Writer.add.calls.size + io.write_stdout.calls.size == 1
   claim before Writer.add(_, added) { added == bytes }
-  claim before io.write_stdout(printed) { printed == bytes }
+  claim before io.write_stdout(printed) { printed == bytes and old @file is none }
 
   edit writer = @file else return io.write_stdout(bytes)
   writer.add(bytes)
