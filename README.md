@@ -72,7 +72,7 @@ The dust's density falls off as exp(-|z| / height), and is integrated exactly al
 ## What's proved
 To save time, a star that's missed by more than any noise could make up is given its reason without being measured. That screening is proved to give it the reason that measuring would, so these hold for every star.
 
-- A star is cataloged exactly when its measurements are within the limits. Otherwise it's given the first reason that's true of it.
+- A star is cataloged exactly when its measurements are within the limits. Otherwise it's given the first reason that's true of those measurements, where "at the observer" means that its magnitude isn't a number. That no other star's can be like that is only tested.
 - A fainter `--faint-limit` never removes a star, or changes what's measured of it.
 - Each reading's noise comes from the random numbers of the star's own number and the seed, whichever stars it's measured with. The seed and the errors' sizes are those of the options, whatever the limits are.
 - Dust never brightens a star, in truth or as it's measured.

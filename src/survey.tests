@@ -170,3 +170,36 @@ test "the screen leaves only the stars that could be cataloged" {
     expect screen.sort(limits, scene, sights, edit fates).size() == 0
   }
 }
+
+fn any_size() -> F64 {
+  sim.one_of([0.0, 5e-324, 1e-100, 10.0.pow(between(-100.0, 100.0)), 1e100])
+}
+
+fn any_vector() -> Vector {
+  [x, y, z] = [0, 1, 2].map(_ => any_size() * sim.one_of([-1.0, 1.0])) else panic("it has three")
+  Vector { x, y, z }
+}
+
+// The claims take any star whose magnitude isn't a number to be at the observer.
+test "a star is counted as at the observer only if it is, whatever its light and the dust" (
+  seed: u64,
+) {
+  here = any_vector()
+  scene = Scene {
+    ..scene_with(any_size(), any_size(), seed),
+    observer: Observer(here, any_vector()),
+    dust: Dust(any_size(), max(any_size(), 1e-100), here.z),
+  }
+
+  for _ in 0..8 {
+    other = any_vector()
+    position =
+      sim.one_of([here, other, Vector { ..other, z: here.z }, Vector { ..here, z: other.z }])
+    star = Star { number: 1, position, velocity: any_vector(), luminosity: any_size() }
+    distance = (position.x - here.x).hypot(position.y - here.y).hypot(position.z - here.z)
+    is_at_observer = fate_alone(scene, block_of([star]), no_limits) == :at_observer
+
+    // Rounding decides for a star that's just 1e-100 away.
+    expect is_at_observer == (distance < 1e-100) or distance.is_near(1e-100, 1e-115)
+  }
+}
