@@ -25,7 +25,7 @@
 - An observer on the galaxy's axis has longitude 0 along +x. A star exactly at a pole has longitude 0, and no star has 360. A field that ends at 360 includes longitude 0.
 - Noise can make a parallax negative, as in a real catalog.
 - A run fails if the star file's size or time changes while it's being surveyed.
-- A run is refused if `-o` names the file that the stars are read from, or any file with a star file's header in its first 16 MB, or if standard output is the file that the stars are read from. It can't stop the shell's own `> stars.csv`, or recognize a file that was unpacked or converted on its way down a pipe.
+- A run is refused if `-o` names the file that the stars are read from, or any readable file with a star file's header in its first 16 MB, or if standard output is the file that the stars are read from. It can't stop the shell's own `> stars.csv`, or recognize a file that was unpacked or converted on its way down a pipe.
 - The report is written after the catalog file is saved. If it can't be, the run fails and the whole new catalog stays.
 - Ctrl-C or a kill leaves a hidden, unfinished copy beside the catalog file, which the next run to that file removes.
 - `-o /dev/stdout` and the like are refused when the stream is redirected to a regular file. Leave out `-o` for that.

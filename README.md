@@ -37,7 +37,7 @@ This is a deeper survey toward the bulge, from the other side of the galaxy and 
     tmp/mock-survey tmp/stars.csv -o tmp/bulge.csv --observer 8 0 0.1 --observer-velocity 0 -230 0 \
       --dust 1.8 --faint-limit 24 --longitudes 350 10 --latitudes -10 10 --seed 7
 
-Without `-o`, the catalog goes to standard output and the report to standard error. `-` reads the stars from standard input. The exit code is 1 for a bad line, which is named, and 2 for a bad option or a file that can't be read or written. A catalog file is replaced only once it's complete, and `-o` never replaces a star file.
+Without `-o`, the catalog goes to standard output and the report to standard error. `-` reads the stars from standard input. The exit code is 1 for a bad line, which is named, and 2 for a bad option or a file that can't be read or written. A catalog file is replaced only once it's complete, and `-o` refuses a file that has a star file's header.
 
 On four x86-64 cores with AVX-512, 40 million stars take about this long, from a file that's in the system's cache to a catalog file. They need 6 to 12 MB of memory.
 
