@@ -1,8 +1,9 @@
 // Reads stars from CSV. A row is one line, so a file can be cut at any line for another core.
+import unicode
 import ./cells { Cells }
 import ./lines { a_cut_loses_no_row, is_row, row_count, rows_from }
 import ./rows { Rows }
-import ./stars { Block, Lane, Property, block_size, max_number }
+import ./stars { Block, Lane, Property, block_size, max_number, zeros }
 
 pub type Problem =
   | no_header
@@ -12,8 +13,8 @@ pub type Problem =
   | bad_quotes
   | wrong_cell_count(found: Int, expected: Int)
   | bad_id
-  | bad_number(Property)
-  | too_large(Property)
+  | bad_number(Text)
+  | too_large(Text)
   | negative_luminosity
 
 pub data BadLine { line: Int, problem: Problem }
@@ -28,8 +29,8 @@ BadLine is Shown {
       :bad_quotes => "a quoted cell has to end with its quote, on the same line"
       :wrong_cell_count(found, expected) => "expected {expected} cells, but found {found}"
       :bad_id => "id has to be a whole number from 0 to {u64.max_value()}"
-      :bad_number(property) => "{property.name} isn't a finite number"
-      :too_large(property) => "{property.name} is more than 1e100 in size"
+      :bad_number(name) => "{name} isn't a finite number"
+      :too_large(name) => "{name} is more than 1e100 in size"
       :negative_luminosity => "luminosity is negative"
     }
 
@@ -37,10 +38,24 @@ BadLine is Shown {
   }
 }
 
-// What a column holds.
-type Role = property(Property) | id | ignored
+pub data UnknownName { name: Text }
 
-pub type Header { pub readonly line: Int, roles: List<Role> }
+UnknownName is Shown {
+  fn text(self) -> Text { "no true value or column of the star file is named {@name}" }
+}
+
+// What a column holds. A `named` one is only read into that column of `Block.named`.
+type Role = property(Property) | id | named(Size) | ignored
+
+pub type Header {
+  pub readonly line: Int,
+  titles: List<Text>,
+  roles: List<Role>,
+  named: List<NamedColumn> = [],
+}
+
+// A column that was asked for, which the survey itself may read too.
+type NamedColumn { name: Text, role: Role }
 
 // Comments are only allowed above the header, so that no star can be mistaken for one.
 pub fn is_preamble(text: [u8]) -> Bool { text.trim().is_empty() or text.starts_with("#") }
@@ -49,7 +64,7 @@ pub fn Header.parse(text: [u8], line: Int) -> Header {
   // A file whose lines end with CR alone would otherwise be one long header, and have no stars.
   if text.has('\r') { fail BadLine { line, problem: :stray_return } }
 
-  var roles = List<Role>()
+  var titles = List<Text>(), roles = List<Role>()
   for cell in split_cells(text) else fail BadLine { line, problem: :bad_quotes } {
     name = cell.lower_ascii().utf8_lossy()
     role = role_named(name)
@@ -57,6 +72,7 @@ pub fn Header.parse(text: [u8], line: Int) -> Header {
       fail BadLine { line, problem: :repeated_column(name) }
     }
 
+    titles.push(name.replace(`""`, `"`))
     roles.push(role)
   }
 
@@ -66,7 +82,19 @@ pub fn Header.parse(text: [u8], line: Int) -> Header {
     }
   }
 
-  Header { line, roles }
+  Header { line, titles, roles }
+}
+
+// Has each block hold this column too, as the next of its `named` ones.
+pub fn Header.ask_for(edit self, name: Str) {
+  at = @titles.find_where(title => unicode.equals_no_case(title, name))
+    else fail UnknownName { name }
+  if @titles[at + 1..].any(title => unicode.equals_no_case(title, name)) {
+    fail BadLine { line: @line, problem: :repeated_column(name) }
+  }
+
+  if @roles[at] == :ignored { @roles[at] = :named(@named.size) }
+  @named.push(NamedColumn { name, role: @roles[at] })
 }
 
 pub fn Header.has_ids(self) -> Bool { @roles.has(:id) }
@@ -101,6 +129,7 @@ pub fn Header.next_block(self, text: [u8], edit cursor: Cursor, edit space: Work
 
   claim if succeeds { result == (rows_from(text, old cursor.at) > 0) }
 
+  space.block.named.grow_to(@named.size, zeros)
   while cursor.at < text.size {
     invariant cursor.at >= old cursor.at
       and rows_from(text, cursor.at) == rows_from(text, old cursor.at)
@@ -115,10 +144,24 @@ pub fn Header.next_block(self, text: [u8], edit cursor: Cursor, edit space: Work
     }
 
     cursor = Cursor { at: from + space.rows.size + 1, line: line + space.rows.line_count }
-    if space.block.count > 0 { return true }
+    if space.block.count > 0 {
+      @copy_named(edit space.block)
+      return true
+    }
   }
 
   false
+}
+
+// Fills in the named columns that were read for the survey itself.
+fn Header.copy_named(self, edit block: Block) {
+  for i, column in @named {
+    match column.role {
+      :property(property) => block.named[i] = block.properties[Int(property)]
+      :id => for lane in 0..block.count { block.named[i][lane] = F64(block.numbers[lane]) }
+      :named(_) | :ignored => {}
+    }
+  }
 }
 
 // The fast way to read the rows that were found. If one is bad, it returns false and leaves the
@@ -162,6 +205,14 @@ fn Header.read_columns(
         block.numbers[lane] = only_cell(rows.cell(text, lane))?.to_u64() else return false
         true
       })
+      :named(i) => {
+        edit values = block.named[i]
+        cells.read_numbers(text, edit rows, is_last, -max_number, edit values).all(lane => {
+          values[lane] =
+            named_value(only_cell(rows.cell(text, lane)) else return false) else return false
+          not (values[lane].abs() > max_number)
+        })
+      }
       :ignored => rows.skip_cells(text, is_last).all(lane => {
         rest = rows.rest(text, lane) else return false
         (_, more) = first_cell(rest) else return false
@@ -196,8 +247,13 @@ fn Header.read_lines(self, text: [u8], first_line: Int, edit block: Block) {
 }
 
 inline fn range_problem(property: Property, value: F64) -> Problem? {
-  if value.abs() > max_number { return :too_large(property) }
+  if value.abs() > max_number { return :too_large(property.name) }
   if (property == :luminosity) & (value < 0.0) { :negative_luminosity } else { none }
+}
+
+// Returns NaN if the star lacks the value, and none if the cell is bad.
+fn named_value(cell: [u8]) -> F64? {
+  if cell.is_empty() or cell.equals_no_case_ascii("nan") { F64.nan() } else { cell.to_float() }
 }
 
 fn Header.read_row(self, row: [u8], edit block: Block, lane: Lane) {
@@ -206,11 +262,16 @@ fn Header.read_row(self, row: [u8], edit block: Block, lane: Lane) {
   for i, role in @roles {
     match role {
       :property(property) => {
-        value = texts[i].to_float() else fail Problem.bad_number(property)
+        value = texts[i].to_float() else fail Problem.bad_number(property.name)
         if range_problem(property, value) is some(problem) { fail problem }
         block.properties[Int(property)][lane] = value
       }
       :id => block.numbers[lane] = texts[i].to_u64() else fail Problem.bad_id
+      :named(at) => {
+        value = named_value(texts[i]) else fail Problem.bad_number(@named[at].name)
+        if value.abs() > max_number { fail Problem.too_large(@named[at].name) }
+        block.named[at][lane] = value
+      }
       :ignored => {}
     }
   }
@@ -227,7 +288,7 @@ fn split_cells(row: [u8]) -> List<[u8]>? {
 }
 
 // Returns the first cell without the spaces or quotes around it, and what follows its comma.
-// Doubled quotes stay doubled, since no cell that we use can have one.
+// Doubled quotes stay doubled, since no number can have one.
 inline fn first_cell(row: [u8]) -> ([u8], [u8]?)? {
   rest = row.trim_start()
   quoted_size = if rest.starts_with("\"") { 1 + try closing_quote(rest) } else { 0 }

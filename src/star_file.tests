@@ -177,3 +177,87 @@ test "a blank line as long as a row is skipped, and a row that ends in spaces is
   rows = "{row}{each(" ", "\t", " \r").repeat(30)}\n{row.repeat(9)}"
   expect read_stars(plain_header, rows).map(star => star.number) == [1, 3, 4, 5, 6, 7, 8, 9, 10, 11]
 }
+
+fn header_with(header: Str, names: [Str]) -> Header {
+  var parsed = Header.parse(header, 1)
+  for name in names { parsed.ask_for(name) }
+  parsed
+}
+
+fn Block.named_values(self, lane: Lane) -> List<F64?> {
+  @named.map(column => if column[lane].is_nan() { none } else { column[lane] })
+}
+
+fn read_named(header: Header, rows: [u8]) -> List<(Star, List<F64?>)> {
+  var found = List<(Star, List<F64?>)>(), space = Workspace(), cursor = Cursor { line: 2 }
+  while header.next_block(rows, edit cursor, edit space) {
+    block = space.block
+    for lane in 0..block.count { found.push((block.star(lane), block.named_values(lane))) }
+  }
+
+  found
+}
+
+test "any column can be asked for, in any case, even one that the survey reads" {
+  header =
+    header_with("Âge,{plain_header}" + `,"a, ""b""",id,note,note`, ["ID", `A, "b"`, "âge", "Vx"])
+  expect read_named(header, "4.5,1,-2.5,0.003,40,0.5,-6,7,-1e100,12,any,thing\n")
+    == [(star_numbered(12), [12.0, -1e100, 4.5, 40.0])]
+}
+
+test "an empty cell or nan means that the star lacks the value" {
+  cell = each("", " ", `""`, "nan", "NaN", ` "NAN" `)
+  rows = "{cell},1,-2.5,0.003,40,0.5,-6,7,{cell}{each("\n", "\r\n")}".repeat(200)
+  found = read_named(header_with("age,{plain_header},feh", ["age", "feh"]), rows)
+  expect found.size == 200 and found.all(star => star.1 == [none, none])
+}
+
+fn named_problem(columns: Str, name: Str, rows: Str) -> Text {
+  _ = read_named(header_with("{plain_header},{columns}", [name]), rows) catch e { return "{e}" }
+  "none"
+}
+
+test named_problem {
+  "age", "mass", ""                     => "no true value or column of the star file is named mass"
+  "age", "id", ""                       => "no true value or column of the star file is named id"
+  "age,AGE", "Age", ""                  => "line 1: the header has two columns named Age"
+  "age", "Age", "\n1,2,3,4,5,6,7,old"   => "line 3: Age isn't a finite number"
+  "age", "age", "1,2,3,4,5,6,7,inf"     => "line 2: age isn't a finite number"
+  "age", "age", "1,2,3,4,5,6,7,-nan"    => "line 2: age isn't a finite number"
+  "age", "age", "1,2,3,4,5,6,7,2e100"   => "line 2: age is more than 1e100 in size"
+  "age", "age", "1,2,3,4,5,6,7"         => "line 2: expected 8 cells, but found 7"
+  "age", "age", "1,2,3,4,5,6,7,,"       => "line 2: expected 8 cells, but found 9"
+  "age", "x", "nan,2,3,4,5,6,7,8"       => "line 2: x isn't a finite number"
+  "age,note", "age", "1,2,3,4,5,6,7,,?" => "none"
+}
+
+test "the fast way reads named columns as the general way does" (size: u8) {
+  columns = sim.one_of(["age,{plain_header},feh", "id,x,feh,age,y,z,vx,vy,vz,luminosity,name"])
+  header = header_with(columns, ["feh", "age"])
+  rarity = sim.one_of([1, 2, 40])
+  var rows = List<u8>()
+  for _ in 0..Int(size) + 20 {
+    cells = columns.split(',').map(name => {
+      is_lacking = name is "age" | "feh" and Sim.below(rarity) == 0
+      if is_lacking { sim.one_of(["", "", " ", "nan", "NaN"]) } else { any_cell(name) }
+    })
+
+    rows.extend(cells.join(",") + sim.one_of(["\n", "\n", "\r\n"]))
+  }
+
+  if Sim.below(2) == 0 { rows.pop() }
+  for _ in 0..3 {
+    var expected = List<(Star, List<F64?>)>(), block = Block { named: [zeros, zeros] }
+    for i, row in rows.split('\n').list() {
+      header.read_lines(row, i + 2, edit block) catch e {
+        expect read_named(header, rows) fails BadLine(same) and same == e
+        return
+      }
+
+      if block.count == 1 { expected.push((block.star(0), block.named_values(0))) }
+    }
+
+    expect read_named(header, rows) == expected
+    rows[Sim.below(rows.size)] = "09,\n\"-. \re"[Sim.below(10)]
+  }
+}

@@ -35,6 +35,7 @@ pub data Block {
   count: Count = 0,
   numbers: [u64; block_size] = [0; block_size],
   properties: [Column; property_count] = [zeros; property_count],
+  named: List<Column> = [],  // The columns that were asked for by name. A star may lack these.
 }
 
 pub inline fn Block.star(self, lane: Lane) -> Star {
