@@ -48,6 +48,19 @@ pub fn Mean.plus(self, other: Mean) -> Mean {
   Mean { sum: @sum + other.sum, count: @count + other.count }
 }
 
+// A quantity's mean over the cataloged stars, and over the missed ones.
+pub data Means { cataloged: Mean = Mean {}, missed: Mean = Mean {} }
+
+// It leaves out the stars that lack the value.
+pub fn Means.of(values: Column, fates: [Fate]) -> Means {
+  (cataloged, missed) = finite_means(values, fates)
+  Means { cataloged, missed }
+}
+
+pub fn Means.plus(self, other: Means) -> Means {
+  Means { cataloged: @cataloged.plus(other.cataloged), missed: @missed.plus(other.missed) }
+}
+
 pub type Census {
   pub readonly counts: Counts = Counts(),
   cataloged_means: [Mean; truth_count] = [Mean {}; truth_count],

@@ -13,6 +13,7 @@ import ./options { Options }
 import ./pipeline { Output, read_header, survey_all }
 import ./report
 import ./star_file { BadLine }
+import ./study { Answers, Study }
 import ./survey { Survey }
 
 const sync_interval = 16 << 20
@@ -23,7 +24,7 @@ const closed_pipe_code = 141         // As after SIGPIPE, so that `| head` print
 claim never uses files except [files.read, with_writer, Writer.add, Writer.sync]
 claim never uses with_writer except [write_catalog]
 
-fn write_catalog(survey: Survey, from: Path?, to: Path?) -> Census {
+fn write_catalog(survey: Survey, study: Study, from: Path?, to: Path?) -> (Census, Answers) {
   // It's only written in place if it's been seen not to be a regular file.
   claim before with_writer(written, is_saved) {
     to == written
@@ -36,23 +37,27 @@ fn write_catalog(survey: Survey, from: Path?, to: Path?) -> Census {
     any open_stars(stars, out) returned _ { stars == from and out == to }
   }
 
-  path = to else return survey_all(survey, open_stars(from, none), Output { file: none }).census
-  var census = Census()
+  var census = Census(), answers = Answers(study)
+  path = to else {
+    output = survey_all(survey, study, open_stars(from, none), Output { file: none, answers })
+    return (output.census, output.answers)
+  }
 
   // A file is replaced only once it's complete. A pipe or a device can only be written as we go.
   is_saved = not (io.stat(path) is some(stat) and stat.kind != :file)
   with_writer(path, is_saved, (edit writer) => {
     start = Output {
       file: writer.take(),
+      answers,
       sync_interval: if is_saved { sync_interval } else { none },
     }
 
-    output = survey_all(survey, open_stars(from, path), start)
-    census = output.census
+    output = survey_all(survey, study, open_stars(from, path), start)
+    (census, answers) = (output.census, output.answers)
     writer = take output.file else panic("the output keeps its file")
   })
 
-  census
+  (census, answers)
 }
 
 fn with_writer<E>(path: Path, is_saved: Bool, fill: fn(edit Writer) fails E | io.Error) {
@@ -129,7 +134,9 @@ fn run(options: Options) -> u8 {
   }
 
   (from, to) = (options.stars.path(), options.out?.path())
-  text = report.describe(write_catalog(options.survey(), from, to))
+  study = options.study()
+  (census, answers) = write_catalog(options.survey(), study, from, to)
+  text = report.describe(census, study, answers)
   if to is none { write_stderr(text) } else { io.write_stdout(text) }
   0
 }

@@ -2,9 +2,11 @@
 import cli
 import ./dust { Dust }
 import ./measure { Errors, Scene }
+import ./names { Name }
 import ./selection { Limits, has_longitude }
 import ./sky { Observer, Span }
 import ./stars { Star, Vector, max_number }
+import ./study { Study }
 import ./survey { Survey }
 
 type Number = F64 where -max_number <= it <= max_number, "has to be from -1e100 to 1e100"
@@ -34,6 +36,9 @@ pub data Options {
   motion_error: Amount = 0.1,                       // in mas/yr
   velocity_error: Amount = 1.0,                     // of the radial velocity, in km/s
   seed: u64 = 0,                                    // chooses the noise
+  // also average a column of STARS, or distance, height, luminosity, magnitude, extinction,
+  // proper_motion, radial_velocity, speed, l, b or galactic_radius
+  average: List<Text>,
 }
   where latitudes.0 <= latitudes.1, "--latitudes needs the lower one first",
     (bright_limit else faint_limit) <= faint_limit, "--bright-limit is fainter than --faint-limit"
@@ -44,7 +49,28 @@ pub Options is cli.Cli {
   observer as "--observer X Y Z",
   observer_velocity as "--observer-velocity VX VY VZ",
   longitudes as "--longitudes FROM TO",
-  latitudes as "--latitudes FROM TO"
+  latitudes as "--latitudes FROM TO",
+  average as "--average NAME"
+}
+
+pub fn Options.study(self) -> Study {
+  var columns = List<Text>()
+  averages = distinct_names("--average", @average, edit columns)
+  Study { averages, columns }
+}
+
+fn distinct_names(option: Literal, texts: [Text], edit columns: List<Text>) -> List<Name> {
+  var found = List<Name>()
+  for text in texts {
+    name = Name(text, edit columns)
+    if found.any(other => other.quantity == name.quantity) {
+      fail cli.invalid("mock-survey", "{option} names {text} twice")
+    }
+
+    found.push(name)
+  }
+
+  found
 }
 
 pub fn Options.survey(self) -> Survey {

@@ -12,6 +12,7 @@ import ./lines { a_cut_after_a_newline_loses_no_row, row_count, rows_from }
 import ./pieces
 import ./selection { Fate }
 import ./star_file { BadLine, Header }
+import ./study { Answers, Study }
 import ./survey { Desk, Findings, Survey }
 
 const usual_piece_size = 1 << 18
@@ -20,6 +21,7 @@ const usual_piece_size = 1 << 18
 pub data Output {
   file: Writer?,
   census: Census = Census(),
+  answers: Answers,
   sync_interval: Size? = none,  // in bytes, for a file that will be synced in the end
   unsynced: Size = 0,
 }
@@ -67,6 +69,7 @@ fn Output.add(edit self, take findings: Findings) {
 
   @write(findings.page)
   @census.merge(findings.census)
+  @answers.add(findings.notes)
   Spares.put_page(take findings.page)
 }
 
@@ -198,12 +201,12 @@ fn Input.next(edit self, stars: io.File?) -> Piece? {
   piece
 }
 
-type Job { survey: Survey, header: Header, advanced: tasks.Notify }
+type Job { survey: Survey, study: Study, header: Header, advanced: tasks.Notify }
 
 fn Job.observe(self, stars: io.File?, take piece: Piece) -> Findings {
   // The piece is surveyed once, and nothing is left over from an earlier one.
   claim if succeeds { Survey.observe.calls.size == 1 }
-  claim before Survey.observe(_, _, _, _, _, findings) { findings.page.is_empty() }
+  claim before Survey.observe(_, _, _, _, _, _, findings) { findings.page.is_empty() }
 
   // It has a star for each row, whether it's in a file or came from a pipe.
   spec size = old piece.size
@@ -234,7 +237,7 @@ fn Job.observe(self, stars: io.File?, take piece: Piece) -> Findings {
   if @header.has_ids() {
     // Only an error needs to know its line, so the lines are counted as they're read.
     stand_in = @header.line + 1
-    lines = @survey.observe(@header, text, stand_in, edit desk, edit findings) catch bad {
+    lines = @survey.observe(@study, @header, text, stand_in, edit desk, edit findings) catch bad {
       fail BadLine {
         ..bad,
         line: first_line_of(piece.number, text, @advanced) + bad.line - stand_in,
@@ -244,7 +247,7 @@ fn Job.observe(self, stars: io.File?, take piece: Piece) -> Findings {
     Lines.add(piece.number, Count { lines, wants_first_line: false })
   } else {
     first_line = first_line_of(piece.number, text, @advanced)
-    _ = @survey.observe(@header, text, first_line, edit desk, edit findings)
+    _ = @survey.observe(@study, @header, text, first_line, edit desk, edit findings)
   }
 
   Spares.put_bench(bench)
@@ -265,6 +268,7 @@ pub fn read_header(edit reader: io.Reader) -> (Header, Int) {
 // With no `stars`, they come from standard input.
 pub fn survey_all(
   survey: Survey,
+  study: Study,
   stars: io.File?,
   take output: Output,
   piece_size: Size = usual_piece_size,
@@ -275,7 +279,8 @@ pub fn survey_all(
 
   at_start = stars?.stat()
   var reader = if stars is some(file) { file.reader() } else { io.stdin() }
-  (header, header_line) = read_header(edit reader)
+  var (header, header_line) = read_header(edit reader)
+  for name in study.columns { header.ask_for(name) }
   output.write(catalog.header)
 
   // A small file may be one of the system's, whose size isn't true.
@@ -288,7 +293,7 @@ pub fn survey_all(
     :pipe(reader, streams.LineReader.new_batching(system.no_limit, piece_size))
   }
 
-  job = Job { survey, header, advanced: tasks.Notify.new() }
+  job = Job { survey, study, header, advanced: tasks.Notify.new() }
   with Spares = Shelf {}, Lines = Tally { next_line: header_line + 1, advanced: job.advanced } {
     (finished, _) = cores.fold_stream(
       Input { source },

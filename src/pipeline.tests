@@ -46,8 +46,8 @@ fn any_rows(count: Int) -> Text {
 fn survey_in_pieces(survey: Survey) -> Census {
   var census = Census()
   file_changes.save_by_writer("catalog", (edit writer) => {
-    output =
-      survey_all(survey, io.open("stars"), Output { file: writer.take(), sync_interval: 200 }, 64)
+    start = Output { file: writer.take(), answers: Answers(Study {}), sync_interval: 200 }
+    output = survey_all(survey, Study {}, io.open("stars"), start, 64)
     census = output.census
     writer = take output.file else panic("the output keeps its file")
   })
@@ -63,7 +63,7 @@ test "cores that share a file give the catalog of one that reads it whole, or it
   io.save("stars", "# comment\n{columns}\n{rows}")
 
   var desk = Desk(), whole = Findings {}, first_bad: BadLine? = none
-  _ = survey.observe(Header.parse(columns, 2), rows, 3, edit desk, edit whole) catch e {
+  _ = survey.observe(Study {}, Header.parse(columns, 2), rows, 3, edit desk, edit whole) catch e {
     first_bad = e
   }
 

@@ -1,8 +1,9 @@
 // Shows where the stars went, and how the missing ones bias the catalog's averages.
 import unicode
-import ./census { Census, Counts }
+import ./census { Census, Counts, Mean }
 import ./measure { Truth }
 import ./selection { Fate }
+import ./study { Answers, Study }
 
 // A star can be coming or going and a magnitude is a logarithm, so a percentage of their means
 // would say nothing.
@@ -19,8 +20,8 @@ table row_for(truth: Truth) -> (Str, Bool) {
 
 const nothing = "-"
 
-pub fn describe(census: Census) -> Text {
-  "{counts_table(census.counts)}\n{averages_table(census)}"
+pub fn describe(census: Census, study: Study, answers: Answers) -> Text {
+  "{counts_table(census.counts)}\n{averages_table(census, study, answers)}"
 }
 
 fn counts_table(counts: Counts) -> Text {
@@ -39,29 +40,38 @@ fn counts_table(counts: Counts) -> Text {
   unicode.format_table(rows, [:left, :right, :right])
 }
 
-fn averages_table(census: Census) -> Text {
+fn averages_table(census: Census, study: Study, answers: Answers) -> Text {
   var rows: List<List<Text>> = [["True averages", "all stars", "cataloged", "missed", "bias"]]
   for truth in Truth.all {
     (label, has_percentage) = row_for(truth)
-    (cataloged, missed) = (census.cataloged(truth), census.missed(truth))
-    everyone = cataloged.plus(missed).value()
-    var row: List<Text> = [
-      "  {label}",
-      mean_text(everyone),
-      mean_text(cataloged.value()),
-      mean_text(missed.value()),
-    ]
-    if everyone is some(whole) and cataloged.value() is some(seen) {
-      row.push(signed(seen - whole, 4))
-      if has_percentage and whole > 0.0 { row.push("{signed(100.0 * (seen - whole) / whole, 1)}%") }
-    } else {
-      row.push(nothing)
-    }
+    rows.push(averages_row(label, census.cataloged(truth), census.missed(truth), has_percentage))
+  }
 
-    rows.push(row)
+  for i, name in study.averages {
+    if name.quantity is :truth(_) { continue }  // It has a row already.
+    means = answers.means[i]
+    rows.push(averages_row(name.text, means.cataloged, means.missed, has_percentage: false))
   }
 
   unicode.format_table(rows, [:left, :right, :right, :right, :right, :right])
+}
+
+fn averages_row(label: Str, cataloged: Mean, missed: Mean, has_percentage: Bool) -> List<Text> {
+  everyone = cataloged.plus(missed).value()
+  var row: List<Text> = [
+    "  {label}",
+    mean_text(everyone),
+    mean_text(cataloged.value()),
+    mean_text(missed.value()),
+  ]
+  if everyone is some(whole) and cataloged.value() is some(seen) {
+    row.push(signed(seen - whole, 4))
+    if has_percentage and whole > 0.0 { row.push("{signed(100.0 * (seen - whole) / whole, 1)}%") }
+  } else {
+    row.push(nothing)
+  }
+
+  row
 }
 
 fn mean_text(mean: F64?) -> Text {

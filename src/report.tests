@@ -1,5 +1,7 @@
 import ./measure { Truths }
 
+fn describe_plain(census: Census) -> Text { describe(census, Study {}, Answers(Study {})) }
+
 test "the bias is the catalog's average minus that of all the stars" {
   var truths = Truths { count: 4 }, census = Census()
   for lane, distance in [1.0, 2.0, 4.0, 9.0] {
@@ -10,7 +12,7 @@ test "the bias is the catalog's average minus that of all the stars" {
   }
 
   census.add(truths, [:cataloged, :cataloged, :hidden_by_dust, :too_faint])
-  expect describe(census) == """
+  expect describe_plain(census) == """
     Stars                        4
       cataloged                  2  50.00%
       missed: at the observer    0   0.00%
@@ -33,7 +35,7 @@ test "the bias is the catalog's average minus that of all the stars" {
 }
 
 test "an empty galaxy has no averages and no bias" {
-  lines = describe(Census()).lines().map(line => line.words().list().join(" "))
+  lines = describe_plain(Census()).lines().map(line => line.words().list().join(" "))
   expect lines[1] == "cataloged 0 -"
   expect lines[9] == "distance (kpc) - - - -"
 }

@@ -9,6 +9,7 @@ import ./screen
 import ./selection { Fate, Limits, detected, is_within }
 import ./star_file { Cursor, Header, Workspace }
 import ./stars { Block, LaneList, LaneSet, Star, block_size }
+import ./study { Notes, Study }
 
 pub type Survey { pub readonly scene: Scene, pub readonly limits: Limits }
 
@@ -41,7 +42,7 @@ pub proof fn a_fainter_limit_loses_no_star(survey: Survey, deeper: Survey, star:
 }
 
 // `page` has the catalog's rows.
-pub data Findings { page: List<u8> = [], census: Census = Census() }
+pub data Findings { page: List<u8> = [], census: Census = Census(), notes: Notes = Notes() }
 
 // Scratch space for a block.
 pub type Desk { reading: Workspace = Workspace(), work: Sheets = Sheets {} }
@@ -61,6 +62,7 @@ pub fn Desk.new() -> Desk { Desk {} }
 // Adds the stars in some whole lines of the star file to the findings. Returns the number of lines.
 pub fn Survey.observe(
   self,
+  study: Study,
   header: Header,
   text: [u8],
   first_line: Int,
@@ -73,9 +75,9 @@ pub fn Survey.observe(
   }
 
   // Each block that's read is surveyed once.
-  claim before Survey.observe_block(_, block, _, _) {
+  claim before Survey.observe_block(_, surveyed, _, _) {
     last Header.next_block(_, _, _, space) returned true
-      and identical(block, space.block)
+      and identical(surveyed, space.block)
       and Survey.observe_block.calls.size + 1 == Header.next_block.calls.size
   }
 
@@ -85,7 +87,10 @@ pub fn Survey.observe(
     invariant findings.census.counts.stars + rows_from(text, cursor.at)
       == old findings.census.counts.stars + row_count(text)
 
-    @observe_block(desk.reading.block, edit desk.work, edit findings)
+    block = desk.reading.block
+    edit sheets = desk.work
+    @observe_block(block, edit sheets, edit findings)
+    findings.notes.add(study, block, sheets.sights, sheets.truths, sheets.fates[..block.count])
   }
 
   cursor.line - first_line

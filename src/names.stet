@@ -1,0 +1,49 @@
+// What a NAME on the command line stands for, and its value for each star.
+import unicode
+import ./measure { Sights, Truth, Truths }
+import ./stars { Block, Column, whole_vectors, zeros }
+
+// A `column` is that one of `Block.named`.
+pub type Quantity = truth(Truth) | longitude | latitude | galactic_radius | column(Size)
+
+// The text is as it was typed.
+pub data Name { text: Text, quantity: Quantity }
+
+// Any name but a true value's is a column of the star file, which is added to `columns` if it's
+// new.
+pub fn Name.new(text: Str, edit columns: List<Text>) -> Name {
+  if true_value_named(unicode.fold_simple(text)) is some(quantity) {
+    return Name { text, quantity }
+  }
+
+  at = columns.find_where(column => unicode.equals_no_case(column, text)) else columns.size
+  if at == columns.size { columns.push(text) }
+  Name { text, quantity: :column(at) }
+}
+
+fn true_value_named(name: Str) -> Quantity? {
+  match name {
+    "l" => :longitude
+    "b" => :latitude
+    "galactic_radius" => :galactic_radius
+    else => :truth(try Truth.from_name(name))
+  }
+}
+
+// The value isn't finite for a star that lacks it.
+pub simd fn Quantity.values(self, block: Block, sights: Sights, truths: Truths) -> Column {
+  var values = zeros
+  lanes = whole_vectors(block.count)
+  match self {
+    :truth(truth) => values = truths.columns[Int(truth)]
+    :longitude => for lane in 0..lanes { values[lane] = sights.direction(lane).angles(0.0, 0.0).0 }
+    :latitude => for lane in 0..lanes { values[lane] = sights.direction(lane).angles(0.0, 0.0).1 }
+    :galactic_radius => for lane in 0..lanes {
+      position = block.star(lane).position
+      values[lane] = position.x.hypot(position.y)
+    }
+    :column(at) => values = block.named[at]
+  }
+
+  values
+}
