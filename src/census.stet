@@ -27,6 +27,11 @@ pub fn Counts.add(edit self, fates: [Fate]) {
   @stars += fates.size
 }
 
+pub inline fn Counts.add_one(edit self, fate: Fate) {
+  @by_fate[Int(fate)] += 1
+  @stars += 1
+}
+
 simd fn count_of(fate: Fate, fates: [Fate]) -> Size { fates.count(each => each == fate) }
 
 pub fn Counts.merge(edit self, other: Counts) {
