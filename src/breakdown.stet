@@ -8,11 +8,15 @@ import ./selection { Fate }
 pub data Entry { row: u16, fate: Fate }
 
 // The stars that an average is over. Each group is a part of the one before it.
-pub type Group = all | field | cataloged
+pub table Group | suffix: Str {
+  everyone      | "all"
+  field         | "field"
+  cataloged     | "cataloged"
+}
 
 // The smallest group that has a star with this fate.
 table group_of(fate: Fate) -> Group {
-  :at_observer or :outside_field               => :all
+  :at_observer or :outside_field               => :everyone
   :too_bright or :too_faint or :hidden_by_dust => :field
   :cataloged                                   => :cataloged
 }

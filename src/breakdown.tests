@@ -27,8 +27,8 @@ test "a breakdown in parts matches plain counts and averages" (
 
     expect breakdown.completeness(row)
       == if in_field.is_empty() { none } else { F64(cataloged.size) / F64(in_field.size) }
-    expect breakdown.mean(row, 0, :all) == if stars.is_empty() { none } else { 1.0 }
-    expect breakdown.mean(row, 1, :all) == plain_mean(stars)
+    expect breakdown.mean(row, 0, :everyone) == if stars.is_empty() { none } else { 1.0 }
+    expect breakdown.mean(row, 1, :everyone) == plain_mean(stars)
     expect breakdown.mean(row, 1, :field) == plain_mean(in_field)
     expect breakdown.mean(row, 1, :cataloged) == plain_mean(cataloged)
   }
@@ -39,5 +39,5 @@ test "rounding doesn't build up over many stars" {
   var breakdown = Breakdown(1, 1)
   entries = [Entry { row: 0, fate: :cataloged }; 1000]
   for _ in 0..200 { breakdown.add(entries, [4600000.1; 1000]) }
-  expect breakdown.mean(0, 0, :all)?.to_fixed(6) == "4600000.100000"
+  expect breakdown.mean(0, 0, :everyone)?.to_fixed(6) == "4600000.100000"
 }

@@ -1,12 +1,13 @@
 // The command line, and the survey that it describes.
 import cli
+import ./bins { Edges }
 import ./dust { Dust }
 import ./measure { Errors, Scene }
 import ./names { Name }
 import ./selection { Limits, has_longitude }
 import ./sky { Observer, Span }
 import ./stars { Star, Vector, max_number }
-import ./study { Study }
+import ./study { Axis, Study }
 import ./survey { Survey }
 
 type Number = F64 where -max_number <= it <= max_number, "has to be from -1e100 to 1e100"
@@ -39,9 +40,12 @@ pub data Options {
   // also average a column of STARS, or distance, height, luminosity, magnitude, extinction,
   // proper_motion, radial_velocity, speed, l, b or galactic_radius
   average: List<Text>,
+  // break the survey down by NAME, with edges such as -1,-0.5,0. Once or twice
+  by: List<(Text, Text)>,
 }
   where latitudes.0 <= latitudes.1, "--latitudes needs the lower one first",
-    (bright_limit else faint_limit) <= faint_limit, "--bright-limit is fainter than --faint-limit"
+    (bright_limit else faint_limit) <= faint_limit, "--bright-limit is fainter than --faint-limit",
+    by.size <= 2, "--by can only be given twice"
 
 pub Options is cli.Cli {
   stars as "STARS",
@@ -50,13 +54,23 @@ pub Options is cli.Cli {
   observer_velocity as "--observer-velocity VX VY VZ",
   longitudes as "--longitudes FROM TO",
   latitudes as "--latitudes FROM TO",
-  average as "--average NAME"
+  average as "--average NAME",
+  by as "--by NAME EDGES"
 }
 
 pub fn Options.study(self) -> Study {
   var columns = List<Text>()
   averages = distinct_names("--average", @average, edit columns)
-  Study { averages, columns }
+  var axes = List<Axis>()
+  for i, name in distinct_names("--by", @by.map(by => by.0), edit columns) {
+    edges = Edges.parse(@by[i].1) else fail cli.invalid(
+      "mock-survey",
+      "--by {name.text} needs 1 to 200 rising numbers from -1e100 to 1e100, such as -1,-0.5,0",
+    )
+    axes.push(Axis { name, edges })
+  }
+
+  Study { averages, axes, columns }
 }
 
 fn distinct_names(option: Literal, texts: [Text], edit columns: List<Text>) -> List<Name> {

@@ -1,5 +1,7 @@
 // Shows where the stars went, and how the missing ones bias the catalog's averages.
+import csv
 import unicode
+import ./breakdown { Group }
 import ./census { Census, Counts, Mean }
 import ./measure { Truth }
 import ./selection { Fate }
@@ -21,7 +23,9 @@ table row_for(truth: Truth) -> (Str, Bool) {
 const nothing = "-"
 
 pub fn describe(census: Census, study: Study, answers: Answers) -> Text {
-  "{counts_table(census.counts)}\n{averages_table(census, study, answers)}"
+  var text = "{counts_table(census.counts)}\n{averages_table(census, study, answers)}"
+  if not study.axes.is_empty() { text.add("\n{breakdown_table(study, answers)}") }
+  text
 }
 
 fn counts_table(counts: Counts) -> Text {
@@ -72,6 +76,36 @@ fn averages_row(label: Str, cataloged: Mean, missed: Mean, has_percentage: Bool)
   }
 
   row
+}
+
+// The breakdown, as CSV.
+pub fn breakdown_table(study: Study, answers: Answers) -> Text {
+  var text = ""
+  var header = study.axes.flat_map(axis => ["{axis.name.text}_from", "{axis.name.text}_to"])
+  header += ["stars"] + Fate.all.map(fate => "{fate.name}") + ["completeness"]
+  for name in study.averages {
+    header += Group.all.map(group => "{name.text}_{group.suffix}")
+  }
+
+  csv.add_exact_row(edit text, header, ',', :lf)
+
+  breakdown = answers.breakdown
+  for row, bounds in study.row_bounds() {
+    counts = breakdown.counts[row]
+    var cells = bounds + ["{counts.stars}"] + Fate.all.map(fate => "{counts.of(fate)}")
+    cells.push(cell_text(breakdown.completeness(row)))
+    for average in 0..study.averages.size {
+      cells += Group.all.map(group => cell_text(breakdown.mean(row, average, group)))
+    }
+
+    csv.add_exact_row(edit text, cells, ',', :lf)
+  }
+
+  text
+}
+
+fn cell_text(ratio: F64?) -> Text {
+  if ratio is some(value) { fixed(value, 6) } else { "" }
 }
 
 fn mean_text(mean: F64?) -> Text {

@@ -39,8 +39,27 @@ const narrow_report = """
 
   """
 
+// Its column of distances isn't what the name `distance` means.
+const five_stars = """
+  id,x,y,z,vx,vy,vz,luminosity,distance
+  10,-7,1,0.5,20,230,10,2,99
+  11,-6,-2,-0.5,-15,210,-20,0,99
+  12,2,3,0.25,5,-150,0,400,99
+  13,-12,1,-1,30,200,15,0.002,99
+  14,3,-4,0,60,-120,-5,1,99
+
+  """
+
+const count_columns =
+  "stars,cataloged,at_observer,outside_field,too_bright,too_faint,hidden_by_dust,completeness"
+
 fn with_tool(scene: fn()) {
-  scenarios.run(main.main, autostart: false, files: [("stars.csv", eight_stars)], scene)
+  scenarios.run(
+    main.main,
+    autostart: false,
+    files: [("stars.csv", eight_stars), ("five.csv", five_stars)],
+    scene,
+  )
 }
 
 test "averages end the report's table, apart from those that it has already" with scenarios {
@@ -87,5 +106,124 @@ test "a name that's unknown or repeated is refused" with scenarios {
     expect_refusal("--average mass", "no true value or column of the star file is named mass")
     expect_refusal("--average age --average feh --average AGE", "--average names AGE twice")
     expect_refusal("--average speed --average Speed", "--average names Speed twice")
+  })
+}
+
+test "a breakdown ends the report, and has a row for every bin" with scenarios {
+  with_tool(() => {
+    table = """
+      distance_from,distance_to,{count_columns}
+      -inf,0,0,0,0,0,0,0,0,
+      0,1,4,2,1,0,1,0,0,0.666667
+      1,5,2,0,0,1,0,1,0,0.000000
+      5,inf,2,1,0,0,0,0,1,0.500000
+      ,,0,0,0,0,0,0,0,
+
+      """
+    expect run_command("stars.csv {narrow} --by distance 0,1,5")
+      == CommandResult { stdout: "{narrow_report}\n{table}" }
+  })
+}
+
+test "it shows names and edges as they were typed, and averages each group of stars"
+    with scenarios {
+  with_tool(() => {
+    added = """
+        age                         5.6250     5.3333      5.8000      -0.2917
+
+      FeH_from,FeH_to,{count_columns},age_all,age_field,age_cataloged,distance_all,distance_field,distance_cataloged
+      -inf,-1,1,1,0,0,0,0,0,1.000000,12.000000,12.000000,12.000000,5.408327,5.408327,5.408327
+      -1,-0.50,1,0,0,1,0,0,0,,7.000000,,,1.456880,,
+      -0.50,0,1,1,0,0,0,0,0,1.000000,3.000000,3.000000,3.000000,0.787401,0.787401,0.787401
+      0,inf,3,1,1,0,0,0,1,0.500000,3.833333,3.500000,1.000000,2.186339,3.279508,0.559017
+      ,,2,0,0,0,1,1,0,0.000000,5.750000,5.750000,,1.742412,1.742412,
+
+      """
+    options = "--by FeH -1,-0.50,0 --average age --average distance"
+    expect run_command("- {narrow} {options}", input: eight_stars)
+      == CommandResult { stdout: narrow_report + added }
+  })
+}
+
+test "two --by give every pair of bins" with scenarios {
+  with_tool(() => {
+    stdout = """
+      Stars                        5
+        cataloged                  2  40.00%
+        missed: at the observer    0   0.00%
+        missed: outside the field  0   0.00%
+        missed: too bright         0   0.00%
+        missed: too faint          3  60.00%
+        missed: hidden by dust     0   0.00%
+
+      True averages             all stars  cataloged    missed       bias
+        distance (kpc)             6.2479     6.1343    6.3236    -0.1136    -1.8%
+        height |z| (kpc)           0.4500     0.3750    0.5000    -0.0750   -16.7%
+        luminosity (Suns)         80.6004   201.0000    0.3340  +120.3996  +149.4%
+        apparent magnitude        22.0901    16.1424   28.0377    -5.9477
+        extinction (mag)           3.1227     1.8412    3.9770    -1.2814   -41.0%
+        proper motion (mas/yr)     4.2226     4.8823    3.7828    +0.6597   +15.6%
+        radial velocity (km/s)     5.5831   -59.5124   48.9802   -65.0956
+        relative speed (km/s)    176.4213   206.4279  156.4169   +30.0066   +17.0%
+
+      magnitude_from,magnitude_to,height_from,height_to,{count_columns},distance_all,distance_field,distance_cataloged
+      -inf,20,-inf,0.5,1,1,0,0,0,0,0,1.000000,10.634515,10.634515,10.634515
+      -inf,20,0.5,inf,1,1,0,0,0,0,0,1.000000,1.634136,1.634136,1.634136
+      -inf,20,,,0,0,0,0,0,0,0,,,,
+      20,inf,-inf,0.5,1,0,0,0,0,1,0,0.000000,11.892872,11.892872,
+      20,inf,0.5,inf,1,0,0,0,0,1,0,0.000000,4.059606,4.059606,
+      20,inf,,,0,0,0,0,0,0,0,,,,
+      ,,-inf,0.5,0,0,0,0,0,0,0,,,,
+      ,,0.5,inf,1,0,0,0,0,1,0,0.000000,3.018344,3.018344,
+      ,,,,0,0,0,0,0,0,0,,,,
+
+      """
+    expect run_command(
+      "five.csv -o catalog.csv --by magnitude 20 --by height 0.5 --average distance"
+    ) == CommandResult { stdout }
+  })
+}
+
+test "a star that's exactly on an edge of the sky is in the bin that starts there" with scenarios {
+  (place, l, b) = each(
+    ("3,0,0", 0, 0),
+    ("7,7,0", 45, 0),
+    ("0,49,49", 90, 45),
+    ("-3,0,-3", 180, -45),
+    ("0,-0.1,0", 270, 0),
+    ("0,0,49", 0, 90),
+    ("0,0,-1", 0, -90),
+  )
+  with_tool(() => {
+    result = run_command(
+      "- --observer 0 0 0 --by l {l} --by b {b}",
+      input: "x,y,z,vx,vy,vz,luminosity\n{place},0,0,0,1\n",
+    )
+    expect result.stderr.contains("\n{l},inf,{b},inf,1,")
+  })
+}
+
+test "an odd name is quoted, and a tiny average has no minus sign" with scenarios {
+  with_tool(() => {
+    result = run_command(
+      `- --by "a,b" 0 --average "a,b"`,
+      input: "x,y,z,vx,vy,vz,luminosity,\"A,B\"\n1,2,3,4,5,6,0,-1e-9\n",
+    )
+    expect result.stderr.lines()[19..21] == [
+      `"a,b_from","a,b_to",` + count_columns + `,"a,b_all","a,b_field","a,b_cataloged"`,
+      "-inf,0,1,0,0,0,0,1,0,0.000000,0.000000,0.000000,",
+    ]
+  })
+}
+
+test "a bad --by is refused" with scenarios {
+  with_tool(() => {
+    expect_refusal("-o catalog.csv --by mass 1,2", "named mass")
+    expect_refusal("--by age 1 --by Age 2", "--by names Age twice")
+    expect_refusal("--by age 2,1", "--by age needs 1 to 200 rising numbers")
+    expect_refusal("--by age ''", "--by age needs")
+    expect_refusal("--by age", "--by")
+    expect_refusal("--by age 1 --by l 1 --by b 1", "--by can only be given twice")
+    expect read_file("catalog.csv") is none
   })
 }
