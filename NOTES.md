@@ -34,5 +34,5 @@
 - The breakdown can't go where the catalog does, by any name or through standard output.
 - Both files are opened before the survey starts, and a bad line leaves both as they were. The catalog is saved first, then the breakdown, and then the report is written. If one of those fails, the run fails and the earlier ones stay, new and whole.
 - Ctrl-C or a kill leaves a hidden, unfinished copy beside the catalog or breakdown file, which the next run to that file removes.
-- `-o /dev/stdout`, `--breakdown /dev/stdout` and the like are refused when the stream is redirected to a regular file. Leave out the option for that.
+- `-o /dev/stdout` and the like are refused when the stream is redirected to a regular file. Leave out `-o` for that.
 - A catalog that goes to standard output or a pipe is written as it's made, so a failed run leaves part of it there, with no report and a nonzero exit code.

@@ -1,10 +1,11 @@
 // mock-survey STARS [-o CATALOG] [OPTIONS]
 //
 // Reads the stars a piece at a time, surveys the pieces on all cores, and writes the catalog in the
-// order of the input. It exits with 1 for a bad line, and with 2 for a bad option or a file that
-// can't be read or written.
+// order of the input, and then any breakdown and the report. It exits with 1 for a bad line, and
+// with 2 for a bad option or a file that can't be read or written.
 import cli
 import file_changes { Writer }
+import file_details
 import io
 import system
 import unix { Stderr }
@@ -20,9 +21,33 @@ const sync_interval = 16 << 20
 const header_search_size = 16 << 20  // A file that isn't text may be one huge line.
 const closed_pipe_code = 141         // As after SIGPIPE, so that `| head` prints no error.
 
-// The catalog is the only file that's written.
-claim never uses files except [files.read, with_writer, Writer.add, Writer.sync]
+// The catalog and the breakdown are the only files that are written.
+claim never uses files except [files.read, with_writer, Writer.add, Writer.sync, io.save_or_print]
 claim never uses with_writer except [write_catalog]
+claim never uses io.save_or_print except [write_both]
+
+// The breakdown's file is opened first, so that a bad name is found before a long survey.
+fn write_both(
+  survey: Survey,
+  study: Study,
+  from: Path?,
+  to: Path?,
+  path: Path,
+) -> (Census, Answers) {
+  spare_stars(from, path, "--breakdown")
+  spare_catalog(to, path)
+
+  var found = (Census(), Answers(Study {}))
+  io.save_or_print(path, add => {
+    found = write_catalog(survey, study, from, to)
+
+    // On a disk that ignores case, this only shows once the catalog exists.
+    spare_catalog(to, path)
+    add(report.breakdown_table(study, found.1))
+  })
+
+  found
+}
 
 fn write_catalog(survey: Survey, study: Study, from: Path?, to: Path?) -> (Census, Answers) {
   // It's only written in place if it's been seen not to be a regular file.
@@ -94,20 +119,39 @@ fn open_stars(from: Path?, to: Path?) -> io.File? {
     fail cli.invalid("mock-survey", "standard output is the star file")
   }
 
-  if to is some(out) {
-    is_input = if from is some(stars) {
-      io.is_same_file(stars, out)
-    } else {
-      is_behind("/dev/stdin", out)
-    }
+  if to is some(out) { spare_stars(from, out, "--out") }
+  if from is some(stars) { io.open(stars) } else { io.open_stdin() }
+}
 
-    // A pipe doesn't say which file its stars came from, so no star file is replaced.
-    if is_input or has_star_header(out) {
-      fail cli.invalid("mock-survey", "--out would overwrite a star file")
-    }
+// Fails if the file that an option would write is a star file.
+fn spare_stars(from: Path?, out: Path, option: Literal) {
+  is_input = if from is some(stars) {
+    io.is_same_file(stars, out)
+  } else {
+    is_behind("/dev/stdin", out)
   }
 
-  if from is some(stars) { io.open(stars) } else { io.open_stdin() }
+  // A pipe doesn't say which file its stars came from, so no star file is replaced.
+  if is_input or has_star_header(out) {
+    fail cli.invalid("mock-survey", "{option} would overwrite a star file")
+  }
+}
+
+fn spare_catalog(to: Path?, breakdown: Path) {
+  if is_catalog(breakdown, to) {
+    fail cli.invalid("mock-survey", "--breakdown is also the catalog's file")
+  }
+}
+
+// Whether the catalog goes to this file, which needn't exist yet.
+fn is_catalog(path: Path, to: Path?) -> Bool {
+  // A terminal or /dev/null behind standard output isn't the catalog's alone.
+  out = to else return io.stat(path)?.kind != :char_device and io.is_same_file("/dev/stdout", path)
+  if io.stat(out) is not none or io.stat(path) is not none { return io.is_same_file(out, path) }
+
+  // A save follows a link even if it leads to nothing.
+  (first, second) = (file_details.resolve_link(out), file_details.resolve_link(path))
+  io.is_within(first, second) and io.is_within(second, first)
 }
 
 // Whether a standard stream is redirected to or from this regular file.
@@ -134,9 +178,15 @@ fn run(options: Options) -> u8 {
   }
 
   (from, to) = (options.stars.path(), options.out?.path())
-  study = options.study()
-  (census, answers) = write_catalog(options.survey(), study, from, to)
-  text = report.describe(census, study, answers)
+  (survey, study) = (options.survey(), options.study())
+  (census, answers) = if options.breakdown?.path() is some(path) {
+    write_both(survey, study, from, to, path)
+  } else {
+    write_catalog(survey, study, from, to)
+  }
+
+  has_breakdown = not study.axes.is_empty() and options.breakdown is none
+  text = report.describe(census, study, answers, has_breakdown)
   if to is none { write_stderr(text) } else { io.write_stdout(text) }
   0
 }

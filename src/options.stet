@@ -42,10 +42,12 @@ pub data Options {
   average: List<Text>,
   // break the survey down by NAME, with edges such as -1,-0.5,0. Once or twice
   by: List<(Text, Text)>,
+  breakdown: cli.File?,  // save the breakdown here, as CSV. Without this it ends the report
 }
   where latitudes.0 <= latitudes.1, "--latitudes needs the lower one first",
     (bright_limit else faint_limit) <= faint_limit, "--bright-limit is fainter than --faint-limit",
-    by.size <= 2, "--by can only be given twice"
+    by.size <= 2, "--by can only be given twice",
+    breakdown is none or by.size > 0, "--breakdown needs --by"
 
 pub Options is cli.Cli {
   stars as "STARS",
@@ -55,7 +57,8 @@ pub Options is cli.Cli {
   longitudes as "--longitudes FROM TO",
   latitudes as "--latitudes FROM TO",
   average as "--average NAME",
-  by as "--by NAME EDGES"
+  by as "--by NAME EDGES",
+  breakdown as "--breakdown FILE"
 }
 
 pub fn Options.study(self) -> Study {

@@ -1,6 +1,8 @@
 import ./measure { Truths }
 
-fn describe_plain(census: Census) -> Text { describe(census, Study {}, Answers(Study {})) }
+fn describe_plain(census: Census) -> Text {
+  describe(census, Study {}, Answers(Study {}), has_breakdown: false)
+}
 
 test "the bias is the catalog's average minus that of all the stars" {
   var truths = Truths { count: 4 }, census = Census()

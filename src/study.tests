@@ -1,5 +1,5 @@
 // These tests run the real main on a simulated machine.
-import server/scenarios { CommandResult, read_file, run_command, write_file }
+import server/scenarios { CommandResult, check_all_or_nothing, read_file, run_command, write_file }
 import ./main
 
 const eight_stars = """
@@ -225,5 +225,54 @@ test "a bad --by is refused" with scenarios {
     expect_refusal("--by age", "--by")
     expect_refusal("--by age 1 --by l 1 --by b 1", "--by can only be given twice")
     expect read_file("catalog.csv") is none
+  })
+}
+
+test "--breakdown saves the table, which the report then leaves out" with scenarios {
+  with_tool(() => {
+    options = "--by l 90,180,270 --by b 0"
+    result = run_command("five.csv {options} --breakdown bins.csv")
+    catalog = """
+      id,l,b,parallax,magnitude,pm_l,pm_b,radial_velocity
+      10,39.805571097,17.081591737,0.682170,15.3900,-2.224329,0.363287,-2.9536
+      12,16.389540354,1.239272095,0.001291,16.8837,-7.274099,-0.281360,-116.3821
+
+      """
+    expect result == CommandResult { stdout: catalog, stderr: run_command("five.csv").stderr }
+    expect read_file("bins.csv") is some(table)
+      and table.lines().size == 1 + 5 * 3
+      and run_command("five.csv {options}").stderr == "{result.stderr}\n{table}"
+  })
+}
+
+test "a breakdown file needs --by, and can't be the catalog or any star file" with scenarios {
+  with_tool(() => {
+    expect_refusal("--breakdown bins.csv", "--breakdown needs --by")
+    expect_refusal("-o catalog.csv --by age 5 --breakdown ./catalog.csv", "--breakdown is also")
+    expect_refusal("--by age 5 --breakdown ./stars.csv", "--breakdown would overwrite")
+    expect_refusal("--by age 5 --breakdown five.csv", "--breakdown would overwrite")
+    expect read_file("catalog.csv") is none and read_file("bins.csv") is none
+    expect read_file("stars.csv") == eight_stars and read_file("five.csv") == five_stars
+  })
+}
+
+test "a bad line, or a file that can't be made, leaves both files as they were" with scenarios {
+  (options, exit_code) = each(
+    ("-o catalog.csv --breakdown bins.csv --by note 1", 1),
+    ("-o catalog.csv --breakdown bins.csv --by mass 1", 2),
+    ("-o catalog.csv --breakdown gone/bins.csv --by age 1", 2),
+    ("-o gone/catalog.csv --breakdown bins.csv --by age 1", 2),
+  )
+  with_tool(() => {
+    for name in ["catalog.csv", "bins.csv"] { write_file(name, "old") }
+    expect Int(run_command("stars.csv {options}").exit_code) == exit_code
+    expect read_file("catalog.csv") == "old" and read_file("bins.csv") == "old"
+  })
+}
+
+test "whatever fails, the breakdown is the old one or the new one" with scenarios {
+  with_tool(() => {
+    write_file("bins.csv", "old")
+    check_all_or_nothing("stars.csv --by age 5 --breakdown bins.csv")
   })
 }

@@ -21,7 +21,9 @@ refuses() {
 }
 
 for name in stars.csv soft hard; do
-  for out in "-o $name" ">> $name" "1<> $name" "-o catalog.csv >> $name"; do
+  for out in "-o $name" ">> $name" "1<> $name" "-o catalog.csv >> $name" \
+    "--by l 1 --breakdown $name" "--by l 1 --breakdown /dev/stdout -o catalog.csv >> $name"
+  do
     for in in 'stars.csv' '- < stars.csv' '- <> stars.csv' '/dev/stdin < stars.csv'; do
       refuses plain "\"\$PROGRAM\" $in $out"
     done
@@ -29,6 +31,7 @@ for name in stars.csv soft hard; do
   done
   refuses plain "cat stars.csv | \"\$PROGRAM\" - -o $name"
   refuses plain "cat stars.csv | \"\$PROGRAM\" /dev/stdin -o $name"
+  refuses plain "cat stars.csv | \"\$PROGRAM\" - --by l 1 --breakdown $name"
 done
 test "$status" -eq 0
 
