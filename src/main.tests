@@ -121,8 +121,8 @@ test "so they do for a star whose longitude rounds to 360" with scenarios {
   compare_with_model([at_center.star(367)], 10)
 }
 
-fn compare_with_model(galaxy: [Star], seed: u64) {
-  setup = Setup {
+fn model_setup(seed: u64) -> Setup {
+  Setup {
     position: Vector { x: -2.03, y: 1.01, z: 0.09 },
     velocity: Vector { x: 10.0, y: 200.0, z: -5.0 },
     dust: 1.3,
@@ -130,17 +130,27 @@ fn compare_with_model(galaxy: [Star], seed: u64) {
     errors: [0.5, 0.2, 0.05, 0.3, 2.0],
     seed,
   }
+}
 
-  arguments = [
-    "- --observer -2.03 1.01 0.09 --observer-velocity 10 200 -5 --dust 1.3 --dust-height 0.9",
+const model_scene =
+  "- --observer -2.03 1.01 0.09 --observer-velocity 10 200 -5 --dust 1.3 --dust-height 0.9"
+
+fn model_arguments(seed: u64) -> Text {
+  options = [
+    model_scene,
     "--position-error 0.5 --parallax-error 0.2 --magnitude-error 0.05 --motion-error 0.3",
     "--velocity-error 2 --seed {seed} --longitudes 160 100 --latitudes -60 70",
     "--bright-limit 12 --faint-limit 21",
   ]
+  options.join(" ")
+}
+
+fn compare_with_model(galaxy: [Star], seed: u64) {
+  setup = model_setup(seed)
   everyone = galaxy.map(star => (star.number, model.observe(setup, star)))
   visible = everyone.filter(((_, seen)) => model_fate(seen) == "cataloged")
   with_tool(() => {
-    result = run_command(arguments.join(" "), input: table_of(galaxy))
+    result = run_command(model_arguments(seed), input: table_of(galaxy))
     rows = result.stdout.lines()
     expect result.exit_code == 0 and rows.size == visible.size + 1
     for i, (number, seen) in visible {
@@ -169,6 +179,82 @@ fn compare_with_model(galaxy: [Star], seed: u64) {
       expect shown[0].is_near(whole, 6e-5) and shown[1].is_near(part, 6e-5)
       expect shown[shown.size - 1].is_near(part - whole, 6e-5)
     }
+  })
+}
+
+// In the order of the model's truths and place, and then two of the star file's columns.
+const model_names: List<Text> = [
+  "distance", "height", "luminosity", "magnitude", "extinction", "proper_motion", "radial_velocity",
+  "speed", "l", "b", "galactic_radius", "vy", "id",
+]
+
+data ModelStar { fate: Text, values: List<F64> }
+
+fn model_star(star: Star, seed: u64) -> ModelStar {
+  seen = model.observe(model_setup(seed), star)
+  values = seen.truths[..] + seen.place[..] + [star.velocity.y, F64(star.number)]
+  ModelStar { fate: model_fate(seen), values }
+}
+
+const model_edges = "-20,0.5,3,9,18,100,200"
+
+// Whether a row with these bounds has the value. The model's stars lack none.
+fn is_between(from: Str, to: Str, value: F64) -> Bool {
+  (from == "-inf" or (from.to_float() is some(low) and low <= value))
+    and (to == "inf" or (to.to_float() is some(high) and value < high))
+}
+
+fn shows_ratio(cell: Str, sum: F64, count: Int) -> Bool {
+  if count == 0 { return cell == "" }
+  cell.to_float() is some(value) and value.is_near(sum / F64(count), 6e-7)
+}
+
+test "the breakdown matches the plain model, and asking for it changes nothing else" (
+  samples: List<Sample>,
+  seed: u64,
+) with scenarios {
+  galaxy = numbered(samples)
+  everyone = galaxy.map(star => model_star(star, seed))
+  (first, averaged) = (Sim.below(model_names.size), Sim.below(model_names.size))
+  second = (first + 1 + Sim.below(model_names.size - 1)) % model_names.size
+  by = "--by {model_names[first]} {model_edges} --by {model_names[second]} {model_edges}"
+  with_tool(() => {
+    plain = run_command(model_arguments(seed), input: table_of(galaxy))
+    result = run_command(
+      "{model_arguments(seed)} {by} --average {model_names[averaged]}",
+      input: table_of(galaxy),
+    )
+    expect result.exit_code == 0 and result.stdout == plain.stdout
+    expect result.stderr.words().list().join(" ").starts_with(plain.stderr.words().list().join(" "))
+
+    rows = result.stderr.lines().last_items(9 * 9).map(row => row.split(',').list())
+    for cells in rows {
+      inside = everyone.filter(star => {
+        is_between(cells[0], cells[1], star.values[first])
+          and is_between(cells[2], cells[3], star.values[second])
+      })
+
+      expect cells[4] == "{inside.size}"
+      for i, fate in selection.Fate.all {
+        expect cells[5 + i] == "{inside.count(star => star.fate == fate.label)}"
+      }
+
+      in_field = inside.filter(star => star.fate != "missed: outside the field")
+      visible = inside.filter(star => star.fate == "cataloged")
+      expect shows_ratio(cells[11], F64(visible.size), in_field.size)
+      for i, group in [inside, in_field, visible] {
+        sum = math.sum_of(group, star => star.values[averaged])
+        expect shows_ratio(cells[12 + i], sum, group.size)
+      }
+    }
+
+    // Other noise and other limits leave as many stars in each bin.
+    other = run_command(
+      "{model_scene} {by} --position-error 1e9 --magnitude-error 9 --faint-limit 5",
+      input: table_of(galaxy),
+    )
+    expect other.stderr.lines().last_items(9 * 9).map(row => row.split(',').list()[4])
+      == rows.map(cells => cells[4])
   })
 }
 

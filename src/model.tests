@@ -16,6 +16,7 @@ pub data Seen {
   readings: [F64; 7],  // in the order of the catalog's columns
   dust_free_magnitude: F64,
   truths: [F64; 8],  // in the order of the report's rows
+  place: [F64; 3],   // the true l, b and galactic radius
 }
 
 // A star on a coarse grid, which the tests generate.
@@ -92,5 +93,6 @@ pub fn observe(setup: Setup, star: Star) -> Seen {
       radial,
       vx.hypot(vy).hypot(vz),
     ],
+    place: [l.to_degrees().floor_mod(360.0), b.to_degrees(), (p.x * p.x + p.y * p.y).sqrt()],
   }
 }
