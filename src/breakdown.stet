@@ -37,6 +37,8 @@ inline fn Total.add(edit self, value: F64) {
 pub type Breakdown { pub readonly counts: List<Counts>, width: Size, totals: List<[Total; 3]> }
 
 pub fn Breakdown.new(row_count: Size, width: Size) -> Breakdown {
+  claim every fate: Fate { result.count(fate) == 0 }
+
   Breakdown {
     counts: List.filled(row_count, Counts()),
     width,
@@ -44,9 +46,26 @@ pub fn Breakdown.new(row_count: Size, width: Size) -> Breakdown {
   }
 }
 
+// The sum of a count column.
+pub spec fn Breakdown.count(self, fate: Fate) -> Int { @counts.sum(row => row.of(fate)) }
+
 // Each star has `width` values in turn, of which it lacks those that aren't finite.
 pub fn Breakdown.add(edit self, entries: [Entry], values: [F64]) {
   require values.size == entries.size * @width
+
+  // Each star is counted once, in its own row and under its own fate.
+  claim @counts.size == (old @counts).size
+  claim every row in 0..@counts.size {
+    every fate: Fate {
+      @counts[row].of(fate)
+        == (old @counts)[row].of(fate)
+          + entries.count(entry => Int(entry.row) == row and entry.fate == fate)
+    }
+  }
+
+  claim every fate: Fate {
+    @count(fate) == (old self).count(fate) + entries.count(entry => entry.fate == fate)
+  }
 
   for entry in entries { @counts[Int(entry.row)].add_one(entry.fate) }
   for star, entry in entries {

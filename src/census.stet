@@ -28,6 +28,8 @@ pub fn Counts.add(edit self, fates: [Fate]) {
 }
 
 pub inline fn Counts.add_one(edit self, fate: Fate) {
+  claim every each: Fate { @of(each) == (old self).of(each) + Int(each == fate) }
+
   @by_fate[Int(fate)] += 1
   @stars += 1
 }

@@ -34,6 +34,19 @@ fn write_both(
   to: Path?,
   path: Path,
 ) -> (Census, Answers) {
+  // Only this path is written, once it's been seen to be neither the stars nor the catalog.
+  claim before io.save_or_print(written, _) {
+    written == path
+      and any spare_stars(stars, out, _) returned _ { stars == from and out == path }
+      and any is_catalog(asked, catalog) returned false { asked == path and catalog == to }
+  }
+
+  // What's saved adds up to the census that's returned.
+  claim if succeeds { result.1.add_up(study, result.0) }
+  claim if succeeds {
+    any report.breakdown_table(_, saved) returned _ { identical(saved, result.1) }
+  }
+
   spare_stars(from, path, "--breakdown")
   spare_catalog(to, path)
 
@@ -56,6 +69,8 @@ fn write_catalog(survey: Survey, study: Study, from: Path?, to: Path?) -> (Censu
       and (is_saved
         or any io.stat(asked) returned some(stat) { asked == written and stat.kind != :file })
   }
+
+  claim if succeeds { result.1.add_up(study, result.0) }
 
   // No survey starts until `open_stars` has seen that it won't overwrite them.
   claim before survey_all {
@@ -125,6 +140,14 @@ fn open_stars(from: Path?, to: Path?) -> io.File? {
 
 // Fails if the file that an option would write is a star file.
 fn spare_stars(from: Path?, out: Path, option: Literal) {
+  claim if succeeds and from is some(named) {
+    any io.is_same_file(a, b) returned false { a == named and b == out }
+  }
+
+  claim if succeeds {
+    any has_star_header(path) returned false { path == out }
+  }
+
   is_input = if from is some(stars) {
     io.is_same_file(stars, out)
   } else {
@@ -176,6 +199,9 @@ fn run(options: Options) -> u8 {
       io.write_stdout(described) returned _ or write_stderr(described) returned _
     }
   }
+
+  // The breakdown that's shown or saved adds up to the counts that are reported.
+  claim before report.describe(counted, asked, found, _) { found.add_up(asked, counted) }
 
   (from, to) = (options.stars.path(), options.out?.path())
   (survey, study) = (options.survey(), options.study())

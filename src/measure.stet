@@ -312,6 +312,13 @@ pub simd fn Scene.view(self, block: Block, edit sights: Sights, edit truths: Tru
   }
 }
 
+// Whether these are what `view` makes of the block.
+pub spec fn Scene.shows(self, block: Block, sights: Sights, truths: Truths) -> Bool {
+  truths.are_of(block, @observer, @dust) and every lane in 0..block.count {
+    identical(sights.at(lane), sight_of(@observer, @dust, block.star(lane)))
+  }
+}
+
 // What a lane holds once it has been through this many of those loops.
 spec fn Scene.has_viewed(
   self,

@@ -1,7 +1,9 @@
 // What a NAME on the command line stands for, and its value for each star.
 import unicode
-import ./measure { Sights, Truth, Truths }
-import ./stars { Block, Column, whole_vectors, zeros }
+import ./dust { Dust }
+import ./measure { Scene, Sights, Truth, Truths, true_value }
+import ./sky { Observer }
+import ./stars { Block, Column, Lane, whole_vectors, zeros }
 
 // A `column` is that one of `Block.named`.
 pub type Quantity = truth(Truth) | longitude | latitude | galactic_radius | column(Size)
@@ -30,8 +32,33 @@ fn true_value_named(name: Str) -> Quantity? {
   }
 }
 
+// It isn't given the errors, the seed or the limits, so none of those can change it.
+pub spec fn Quantity.value(self, observer: Observer, dust: Dust, block: Block, lane: Lane) -> F64 {
+  star = block.star(lane)
+  direction = measure.sight_of(observer, dust, star).direction
+  match self {
+    :truth(truth) => true_value(observer, dust, star, truth)
+    :longitude => direction.angles(0.0, 0.0).0
+    :latitude => direction.angles(0.0, 0.0).1
+    :galactic_radius => star.position.x.hypot(star.position.y)
+    :column(at) => if at < block.named.size { block.named[at][lane] } else { F64.nan() }
+  }
+}
+
 // The value isn't finite for a star that lacks it.
-pub simd fn Quantity.values(self, block: Block, sights: Sights, truths: Truths) -> Column {
+pub simd fn Quantity.values(
+  self,
+  _scene: Scene,
+  block: Block,
+  sights: Sights,
+  truths: Truths,
+) -> Column {
+  proved require _scene.shows(block, sights, truths)
+
+  claim every lane in 0..block.count {
+    identical(result[lane], @value(_scene.observer, _scene.dust, block, lane))
+  }
+
   var values = zeros
   lanes = whole_vectors(block.count)
   match self {

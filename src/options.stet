@@ -6,8 +6,8 @@ import ./measure { Errors, Scene }
 import ./names { Name }
 import ./selection { Limits, has_longitude }
 import ./sky { Observer, Span }
-import ./stars { Star, Vector, max_number }
-import ./study { Axis, Study }
+import ./stars { Block, Lane, Star, Vector, max_number }
+import ./study { Axis, Study, row_of }
 import ./survey { Survey }
 
 type Number = F64 where -max_number <= it <= max_number, "has to be from -1e100 to 1e100"
@@ -150,4 +150,22 @@ pub proof fn a_fainter_limit_keeps_every_row(options: Options, fainter: Number, 
   claim identical(deeper.scene.measurement(star), before.scene.measurement(star))
 
   survey.a_fainter_limit_loses_no_star(before, deeper, star)
+}
+
+// The other options may have any seed, errors and limits.
+pub proof fn no_noise_or_limit_changes_a_bin(
+  options: Options,
+  other: Options,
+  axes: [Axis],
+  block: Block,
+  lane: Lane,
+) {
+  require identical(other.observer, options.observer)
+  require identical(other.observer_velocity, options.observer_velocity)
+  require identical((other.dust, other.dust_height), (options.dust, options.dust_height))
+
+  spec a = options.survey().scene
+  spec b = other.survey().scene
+  claim row_of(axes, a.observer, a.dust, block, lane)
+    == row_of(axes, b.observer, b.dust, block, lane)
 }

@@ -67,6 +67,13 @@ fn Output.add(edit self, take findings: Findings) {
     }
   }
 
+  claim if succeeds {
+    every fate: Fate {
+      @answers.breakdown.count(fate)
+        == (old @answers.breakdown).count(fate) + (old findings.notes).count(fate)
+    }
+  }
+
   @write(findings.page)
   @census.merge(findings.census)
   @answers.add(findings.notes)
@@ -208,6 +215,8 @@ fn Job.observe(self, stars: io.File?, take piece: Piece) -> Findings {
   claim if succeeds { Survey.observe.calls.size == 1 }
   claim before Survey.observe(_, _, _, _, _, _, findings) { findings.page.is_empty() }
 
+  claim if succeeds { result.agree(@study) }
+
   // It has a star for each row, whether it's in a file or came from a pipe.
   spec size = old piece.size
   claim never uses files except [files.read]
@@ -276,6 +285,10 @@ pub fn survey_all(
   // As many pieces are surveyed and added to the output as are cut. The last `next` finds none.
   claim if succeeds { Job.observe.calls.size + 1 == Input.next.calls.size }
   claim if succeeds { Output.add.calls.size == Job.observe.calls.size }
+
+  claim if succeeds and (old output).answers.add_up(study, (old output).census) {
+    result.answers.add_up(study, result.census)
+  }
 
   at_start = stars?.stat()
   var reader = if stars is some(file) { file.reader() } else { io.stdin() }

@@ -44,6 +44,11 @@ pub proof fn a_fainter_limit_loses_no_star(survey: Survey, deeper: Survey, star:
 // `page` has the catalog's rows.
 pub data Findings { page: List<u8> = [], census: Census = Census(), notes: Notes = Notes() }
 
+// Whether as many stars of each fate are listed for the breakdown as are in the census.
+pub spec fn Findings.agree(self, study: Study) -> Bool {
+  study.axes.is_empty() or every fate: Fate { @notes.count(fate) == @census.counts.of(fate) }
+}
+
 // Scratch space for a block.
 pub type Desk { reading: Workspace = Workspace(), work: Sheets = Sheets {} }
 
@@ -81,16 +86,35 @@ pub fn Survey.observe(
       and Survey.observe_block.calls.size + 1 == Header.next_block.calls.size
   }
 
+  // The study is shown each of those blocks once, with the fates that the census has.
+  claim before Notes.add(_, _, scene, shown, _, _, fates) {
+    last Survey.observe_block(_, surveyed, _, _) returned _
+      and identical(shown, surveyed)
+      and identical(scene, @scene)
+      and fates == shown.stars().map(star => @fate(star))
+  }
+
+  claim if succeeds { Notes.add.calls.size == Survey.observe_block.calls.size }
+  claim if succeeds and (old findings).agree(study) { findings.agree(study) }
+
   var cursor = Cursor { line: first_line }
   while header.next_block(text, edit cursor, edit desk.reading) {
     // Each row has been counted, or is still to come.
     invariant findings.census.counts.stars + rows_from(text, cursor.at)
       == old findings.census.counts.stars + row_count(text)
+    invariant if (old findings).agree(study) { findings.agree(study) }
 
     block = desk.reading.block
     edit sheets = desk.work
     @observe_block(block, edit sheets, edit findings)
-    findings.notes.add(study, block, sheets.sights, sheets.truths, sheets.fates[..block.count])
+    findings.notes.add(
+      study,
+      @scene,
+      block,
+      sheets.sights,
+      sheets.truths,
+      sheets.fates[..block.count],
+    )
   }
 
   cursor.line - first_line
@@ -117,6 +141,11 @@ fn Survey.observe_block(self, block: Block, edit sheets: Sheets, edit findings: 
   claim before Typesetter.write_rows(_, _, measured, fates) {
     identical(entries(measured, fates), @catalog_of(block.stars()))
   }
+
+  // It leaves what a study needs.
+  claim @scene.shows(block, sheets.sights, sheets.truths)
+  claim sheets.fates[..block.count] == block.stars().map(star => @fate(star))
+  claim identical(findings.notes, old findings.notes)
 
   @scene.view(block, edit sheets.sights, edit sheets.truths)
   candidates = screen.sort(@limits, @scene, sheets.sights, edit sheets.fates)
