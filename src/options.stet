@@ -149,6 +149,7 @@ pub proof fn a_fainter_limit_keeps_every_row(options: Options, fainter: Number, 
   claim if before.fate(star) == :cataloged { deeper.fate(star) == :cataloged }
   claim identical(deeper.scene.measurement(star), before.scene.measurement(star))
 
+  // The two surveys differ in that limit alone.
   survey.a_fainter_limit_loses_no_star(before, deeper, star)
 }
 
