@@ -23,15 +23,14 @@
 - Numbers have to be finite and at most 1e100 in size, and the dust's height at least 1e-100, so that no result overflows. A star within 1e-100 kpc of the observer is at the observer.
 - A luminosity can't be negative. A star with none is too faint for any telescope.
 - A star that lacks a property is left out of that average alone. One with no light has no magnitude, and one at the observer has no magnitude, proper motion, radial velocity, `l` or `b`. The report shows an average of no stars as `-`.
-- A NAME is a true value if there's one of that name, and otherwise a column of the star file. Names ignore case, and are printed as typed. In a named column, an empty cell or `nan` means that the star lacks the value, and anything else has to be a number.
-- `--average NAME` adds a row to the report, unless it has that one already, and three columns to the breakdown.
-- `--by NAME EDGES`, once or twice, adds a CSV with a row for every bin. A star on an edge is in the bin that starts there, and the stars that lack the value have the last bin. `--breakdown FILE` saves it in place of printing it.
-- A named column can't be in the header twice. A name with a comma or a quote is quoted in the breakdown's header. EDGES has no spaces.
+- A true value's name hides a column of the same name. A named column can't be in the header twice, which is a bad line. A name with a comma or a quote is quoted in the breakdown's header.
+- EDGES has no spaces. Edges and values are compared as 64-bit floats, so ids above 2^53 are rounded when they're binned or averaged.
+- The breakdown's completeness and averages have six decimals and no plus sign, and are never `-0.000000`. A row that `--average` adds to the report has no percentage.
 - An observer on the galaxy's axis has longitude 0 along +x. A star exactly at a pole has longitude 0, and no star has 360. A field that ends at 360 includes longitude 0.
 - Noise can make a parallax negative, as in a real catalog.
 - A run fails if the star file's size or time changes while it's being surveyed.
 - A run is refused if `-o` or `--breakdown` names the file that the stars are read from, or any readable file with a star file's header in its first 16 MB, or if standard output is the file that the stars are read from. It can't stop the shell's own `> stars.csv`, or recognize a file that was unpacked or converted on its way down a pipe.
-- The breakdown can't go where the catalog does, by any name or through standard output.
+- `--breakdown` needs `--by`, and can't go where the catalog does, by any name or through standard output, unless that's a device such as a terminal. Two new names that differ only in case, on a disk that ignores it, are refused only once the catalog has been saved.
 - Both files are opened before the survey starts, and a bad line leaves both as they were. The catalog is saved first, then the breakdown, and then the report is written. If one of those fails, the run fails and the earlier ones stay, new and whole.
 - Ctrl-C or a kill leaves a hidden, unfinished copy beside the catalog or breakdown file, which the next run to that file removes.
 - `-o /dev/stdout` and the like are refused when the stream is redirected to a regular file. Leave out `-o` for that.

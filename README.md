@@ -1,6 +1,6 @@
 # Mock Galaxy Survey
 
-`mock-survey` shows how a simulated galaxy's stars would appear to an observer inside it. It turns each star into a sky position, a magnitude and a motion, dims it by a layer of dust, adds repeatable noise and applies a survey's limits. It writes the catalog, and reports why the other stars were missed and how that biases the catalog's averages.
+`mock-survey` shows how a simulated galaxy's stars would appear to an observer inside it. It turns each star into a sky position, a magnitude and a motion, dims it by a layer of dust, adds repeatable noise and applies a survey's limits. It writes the catalog, and reports why the other stars were missed and how that biases the catalog's averages. It can also break the survey down into bins, and average your own columns.
 
 ## Try it
 
@@ -37,7 +37,7 @@ This is a deeper survey toward the bulge, from the other side of the galaxy and 
     tmp/mock-survey tmp/stars.csv -o tmp/bulge.csv --observer 8 0 0.1 --observer-velocity 0 -230 0 \
       --dust 1.8 --faint-limit 24 --longitudes 350 10 --latitudes -10 10 --seed 7
 
-Without `-o`, the catalog goes to standard output and the report to standard error. `-` reads the stars from standard input. The exit code is 1 for a bad line, which is named, and 2 for a bad option or a file that can't be read or written. A catalog file is replaced only once it's complete, and `-o` refuses a file that has a star file's header.
+Without `-o`, the catalog goes to standard output and the report to standard error. `-` reads the stars from standard input. The exit code is 1 for a bad line, which is named, and 2 for a bad option or a file that can't be read or written. A catalog or breakdown file is replaced only once it's complete, and never if it has a star file's header.
 
 On four x86-64 cores with AVX-512, 40 million stars take about this long, from a file that's in the system's cache to a catalog file. They need 6 to 12 MB of memory.
 
@@ -47,7 +47,7 @@ On four x86-64 cores with AVX-512, 40 million stars take about this long, from a
 | An export with ids and 17 digits (7 GB) | 0.8 s | 0.8 s | 1.5 s |
 
 ## The stars
-The input is CSV with a header. Columns can come in any order, and others are ignored.
+The input is CSV with a header. Columns can come in any order, and others are ignored unless you name them.
 
 | Column | Meaning |
 |-|-|
@@ -69,6 +69,28 @@ The dust's density falls off as exp(-|z| / height), and is integrated exactly al
 4. **Too faint** for `--faint-limit`, even without the dust.
 5. **Hidden by dust:** it would have been bright enough without it.
 
+## Bins and averages
+    tmp/mock-survey tmp/stars.csv -o tmp/catalog.csv --by distance 2,5,10 --average luminosity
+
+The report now ends with a blank line and this breakdown. With `--breakdown FILE`, it goes to that file instead.
+
+```text
+distance_from,distance_to,stars,cataloged,at_observer,outside_field,too_bright,too_faint,hidden_by_dust,completeness,luminosity_all,luminosity_field,luminosity_cataloged
+-inf,2,10109,8946,0,0,0,710,453,0.884954,8.252917,8.252917,9.322815
+2,5,73687,35307,0,0,0,20061,18319,0.479148,6.803210,6.803210,13.832931
+5,10,579573,96790,0,0,0,293598,189185,0.167002,7.069642,7.069642,33.009260
+10,inf,336631,15736,0,0,0,228810,92085,0.046746,7.206995,7.206995,67.118353
+,,0,0,0,0,0,0,0,,,,
+```
+
+A NAME is one of a star's true values: `distance`, `height` (|z|), `luminosity`, `magnitude` (apparent, with dust), `extinction`, `proper_motion`, `radial_velocity`, `speed` (relative), `l`, `b` or `galactic_radius` (from the galaxy's axis). Any other NAME is a column of the star file, such as `age`. There, an empty cell or `nan` means that the star lacks the value, and anything else has to be a number. Names ignore case, are printed as typed, and can't be given to one option twice.
+
+- **`--by NAME EDGES`** takes 1 to 200 strictly rising numbers. The bins are below the first edge, from each edge up to the next, from the last on, and then the stars that lack the value. A star on an edge is in the bin that starts there. Give it twice for every pair of bins, with the first changing slowest.
+- **`--average NAME`** may be repeated. It adds a row to the report's averages, unless they have that one already. In the breakdown, it's averaged over each bin's stars, those in the field and those cataloged, leaving out any that lack the value.
+- **Completeness** is the cataloged stars divided by those in the field, which are the ones counted neither at the observer nor outside it. Like an average, it's empty if there's nothing to divide by.
+
+On the machine above, 40 million stars with ages and metallicities take 0.7 s in a few bins, and 1.4 s and 30 MB in 200 by 200 bins of the sky with two averages. Spread over all 40,804 bins with 13 averages, they take 5 s and 95 MB.
+
 ## What's proved
 To save time, a star that's missed by more than any noise could make up is given its reason without being measured. That screening is proved to give it the reason that measuring would, so these hold for every star.
 
@@ -76,7 +98,7 @@ To save time, a star that's missed by more than any noise could make up is given
 - A fainter `--faint-limit` never removes a star, or changes what's measured of it.
 - Each reading's noise comes from the random numbers of the star's own number and the seed, whichever stars it's measured with. The seed and the errors' sizes are those of the options, whatever the limits are.
 - Dust never brightens a star, in truth or as it's measured.
-- The values that go into the averages are each star's true ones, with no noise.
+- The values that go into the report's eight usual averages are each star's true ones, with no noise.
 
 Stars are read in pieces of the input, and those in blocks of up to 128. In a run that succeeds:
 
@@ -87,7 +109,13 @@ Stars are read in pieces of the input, and those in blocks of up to 128. In a ru
 
 Those four are proved one by one. No single claim joins them, from the whole input to the report, so handing each step's result to the next is only tested.
 
-The catalog is the only file that's written. It's written in place only if it isn't a regular file, and no survey starts if it's the star file that was named, or before it's been searched for a star file's header.
+In a breakdown:
+
+- A value belongs in exactly one of the bins that some edges make, and that's the one that's found for it.
+- Each of a block's stars is listed once, with the fate that the report counts it under, and in the row of its true values. No seed, error or limit changes that row. A listed star is counted once, in that row and under that fate.
+- Each fate's column adds up to the report's count, and each row's fates add up to its stars. This one is proved of the whole run, up to the figures that are handed over to be printed.
+
+The catalog and the breakdown are the only files that are written. The catalog is written in place only if it isn't a regular file. No survey starts if either is the star file that was named, or before each has been searched for a star file's header.
 
 **Where the proofs stop.** The prover can't see into `exp`, `ln`, `sin`, `cos` or `atan2`, so the code enforces three facts about their results on every call. Noise is capped at 6.7 errors, a measured position is held to a patch of sky around the true one that allows for that much noise, and the dust's density and column can't be negative. The rules above hold whatever those functions return. That enforcing these never changes a value is only tested.
 
@@ -96,5 +124,8 @@ The catalog is the only file that's written. It's written in place only if it is
 - That the cap and the patch change nothing. The tests use stars with the largest noise there is, 6.66 errors, and put each limit exactly where they land. They also close in on the poles and on longitude 0.
 - That the noise is Gaussian and independent, and that the catalog and the line numbers are the same on one core or several, from a file or a pipe.
 - Reading the options, the header, and each row's cells and number into its star. The text of the catalog's rows, adding up the averages, and the report. The vector code that reads and writes numbers is compared with the general code, which handles the unusual ones.
-- That a kill, a power cut or a failing disk leaves the old catalog file or the whole new one.
+- Reading names, edges and named columns, and the breakdown's labels, completeness, averages and text. These are compared with the two plain models too, with up to 40,804 bins.
+- That asking for bins or averages changes neither the catalog nor the report's other figures. The claims about each star's fate and row hold whatever is asked, but they start after its cells have been read.
+- That a kill, a power cut or a failing disk leaves the old catalog or breakdown file, or the whole new one.
+- That a breakdown file is recognized as the catalog's under another name.
 - That the search finds a star file's header, and that a run is refused if a standard stream would lead its output to the stars.
