@@ -1,7 +1,7 @@
 # Notes
 
 ## Open questions about the spec
-- **May a star lack `x`, a velocity or its `id`, once `--average` or `--by` names that column?** Here it may not. An empty cell or `nan` there still stops the run, since the survey needs the value, and naming a column mustn't change the catalog.
+- **Is a catalog that keeps all of `x`, `y`, `z`, `vx`, `vy`, `vz` and `luminosity` an earlier catalog, or my stars?** It can be surveyed, so it's both. Here `-o` replaces it, unless this run's stars may be coming from it. A file that was joined by hand, and has a catalog's exact form, can't be told from one.
 
 ## Rules that must always hold
 1. Every star that I supply is either in the catalog or counted under exactly one reason for being missed.
@@ -14,6 +14,8 @@
 8. Every star is in exactly one row of the breakdown, and each count column adds up to the report's count.
 9. No noise or limit changes which bin a star is in.
 10. Asking for bins or averages never changes the catalog or the report's other figures.
+11. Each kept cell belongs to the star in whose row it stands, and has no noise in it.
+12. Keeping columns never changes which stars are cataloged, their first eight cells, the report or the breakdown.
 
 ## Other rules
 - A damaged row stops the run, and isn't a missed star. A last line needs no newline, so input that was cut off in its last cell is surveyed as if it were whole.
@@ -24,12 +26,15 @@
 - A luminosity can't be negative. A star with none is too faint for any telescope.
 - A star that lacks a property is left out of that average alone. One with no light has no magnitude, and one at the observer has no magnitude, proper motion, radial velocity, `l` or `b`. The report shows an average of no stars as `-`.
 - A true value's name hides a column of the same name. A named column can't be in the header twice, which is a bad line. A name with a comma or a quote is quoted in the breakdown's header.
+- Naming a column that the survey needs, such as `x` or `id`, never lets a star lack it. A bad cell in a named column stops the run, even if its star is missed.
+- A kept cell that says `nan` is left empty. A kept `l` that would round to 360 is `0.000000`. `--keep id` needs an `id` column, and copies it as it's written.
 - EDGES has no spaces. Edges and values are compared as 64-bit floats, so ids above 2^53 are rounded when they're binned or averaged.
 - The breakdown's completeness and averages have six decimals and no plus sign, and are never `-0.000000`. A row that `--average` adds to the report has no percentage.
 - An observer on the galaxy's axis has longitude 0 along +x. A star exactly at a pole has longitude 0, and no star has 360. A field that ends at 360 includes longitude 0.
 - Noise can make a parallax negative, as in a real catalog.
 - A run fails if the star file's size or time changes while it's being surveyed.
 - A run is refused if `-o` or `--breakdown` names the file that the stars are read from, or any readable file with a star file's header in its first 16 MB, or if standard output is the file that the stars are read from. It can't stop the shell's own `> stars.csv`, or recognize a file that was unpacked or converted on its way down a pipe.
+- The one exception is that `-o` replaces an earlier catalog, whichever columns it kept. That's a file whose first line starts with exactly the eight usual headings, and whose first row, if it has one, has their usual decimals and then only numbers or empty cells. It's still refused if it's the file that the stars are read from, or if they come down a pipe with its headings and their first row, if any, is one of its rows.
 - `--breakdown` needs `--by`, and can't go where the catalog does, by any name or through standard output, unless that's a device such as a terminal. Two new names that differ only in case, on a disk that ignores it, are refused only once the catalog has been saved.
 - Both files are opened before the survey starts, and a bad line leaves both as they were. The catalog is saved first, then the breakdown, and then the report is written. If one of those fails, the run fails and the earlier ones stay, new and whole.
 - Ctrl-C or a kill leaves a hidden, unfinished copy beside the catalog or breakdown file, which the next run to that file removes.
