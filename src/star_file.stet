@@ -4,6 +4,7 @@ import ./cells { Cells }
 import ./lines { a_cut_loses_no_row, is_row, row_count, rows_from }
 import ./rows { Rows }
 import ./stars { Block, Lane, Property, block_size, max_number, zeros }
+import ./texts { Texts }
 
 pub type Problem =
   | no_header
@@ -55,7 +56,7 @@ pub type Header {
 }
 
 // A column that was asked for, which the survey itself may read too.
-type NamedColumn { name: Text, role: Role }
+type NamedColumn { name: Text, role: Role, wants_text: Bool }
 
 // Comments are only allowed above the header, so that no star can be mistaken for one.
 pub fn is_preamble(text: [u8]) -> Bool { text.trim().is_empty() or text.starts_with("#") }
@@ -86,7 +87,7 @@ pub fn Header.parse(text: [u8], line: Int) -> Header {
 }
 
 // Has each block hold this column too, as the next of its `named` ones.
-pub fn Header.ask_for(edit self, name: Str) {
+pub fn Header.ask_for(edit self, name: Str, wants_text: Bool = false) {
   at = @titles.find_where(title => unicode.equals_no_case(title, name))
     else fail UnknownName { name }
   if @titles[at + 1..].any(title => unicode.equals_no_case(title, name)) {
@@ -94,7 +95,12 @@ pub fn Header.ask_for(edit self, name: Str) {
   }
 
   if @roles[at] == :ignored { @roles[at] = :named(@named.size) }
-  @named.push(NamedColumn { name, role: @roles[at] })
+  @named.push(NamedColumn { name, role: @roles[at], wants_text })
+}
+
+// Which of `Block.texts` a column is copied to, if any.
+fn Header.text_column(self, role: Role) -> Size? {
+  @named.find_where(column => column.wants_text and column.role == role)
 }
 
 pub fn Header.has_ids(self) -> Bool { @roles.has(:id) }
@@ -130,6 +136,7 @@ pub fn Header.next_block(self, text: [u8], edit cursor: Cursor, edit space: Work
   claim if succeeds { result == (rows_from(text, old cursor.at) > 0) }
 
   space.block.named.grow_to(@named.size, zeros)
+  while space.block.texts.size < @named.size { space.block.texts.push(Texts()) }
   while cursor.at < text.size {
     invariant cursor.at >= old cursor.at
       and rows_from(text, cursor.at) == rows_from(text, old cursor.at)
@@ -222,6 +229,25 @@ fn Header.read_columns(
     }
 
     if not is_read { return false }
+    if @text_column(role) is some(i) and not copy_texts(text, rows, edit block.texts[i]) {
+      return false
+    }
+  }
+
+  true
+}
+
+// Copies the cells that have just been read. Returns false if one is bad.
+fn copy_texts(text: [u8], rows: Rows, edit texts: Texts) -> Bool {
+  for lane in 0..rows.count {
+    cell = rows.cell(text, lane) else return false
+
+    // These have been read as numbers, so a cell's ends show whether it's bare.
+    if cell.size > 0 and cell[0] > '"' and cell[cell.size - 1].is_digit() {
+      texts.set(lane, cell)
+    } else {
+      texts.set(lane, named_text(only_cell(cell) else return false))
+    }
   }
 
   true
@@ -251,9 +277,15 @@ inline fn range_problem(property: Property, value: F64) -> Problem? {
   if (property == :luminosity) & (value < 0.0) { :negative_luminosity } else { none }
 }
 
+fn is_lacking(cell: [u8]) -> Bool { cell.is_empty() or cell.equals_no_case_ascii("nan") }
+
 // Returns NaN if the star lacks the value, and none if the cell is bad.
 fn named_value(cell: [u8]) -> F64? {
-  if cell.is_empty() or cell.equals_no_case_ascii("nan") { F64.nan() } else { cell.to_float() }
+  if is_lacking(cell) { F64.nan() } else { cell.to_float() }
+}
+
+fn named_text(cell: [u8]) -> [u8] {
+  if is_lacking(cell) { "" } else { cell }
 }
 
 fn Header.read_row(self, row: [u8], edit block: Block, lane: Lane) {
@@ -274,6 +306,8 @@ fn Header.read_row(self, row: [u8], edit block: Block, lane: Lane) {
       }
       :ignored => {}
     }
+
+    if @text_column(role) is some(at) { block.texts[at].set(lane, named_text(texts[i])) }
   }
 }
 

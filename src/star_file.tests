@@ -261,3 +261,47 @@ test "the fast way reads named columns as the general way does" (size: u8) {
     rows[Sim.below(rows.size)] = "09,\n\"-. \re"[Sim.below(10)]
   }
 }
+
+fn Block.text_rows(self) -> List<Text> {
+  List.filled_by(@count, lane => @texts.map(column => column.get(lane).utf8_lossy()).join(","))
+}
+
+test "either way, a cell's text is as it's written, without its spaces and quotes" (size: u8) {
+  columns = sim.one_of([
+    "age,{plain_header},name,id",
+    "id,name,{plain_header},age",
+    "x,id,age,name,y,z,vx,vy,vz,luminosity",
+  ])
+  names = ["luminosity", "age", "id", "x"]
+  var header = Header.parse(columns, 1)
+  for name in names { header.ask_for(name, wants_text: true) }
+
+  (comma, rarity) = (sim.one_of([",", ", "]), sim.one_of([1, 3, 200]))
+  var rows = List<Text>(), expected = List<Text>()
+  for _ in 0..Int(size) + 20 {
+    bare = names.map(name => any_bare_cell(name))
+    cells = columns.split(',').map(name => {
+      cell = bare[names.find(name) else return any_cell(name)]
+      if Sim.below(rarity) > 0 { return cell }
+      sim.one_of([" {cell}", "\t{cell}", "{cell} ", "\"{cell}\"", " \" {cell} \" "])
+    })
+
+    rows.push(cells.join(comma) + sim.one_of(["", "", "\r", "\n"]))
+    expected.push(bare.join(",").replace("NaN", ""))
+  }
+
+  text = rows.join("\n")
+  var found = List<Text>(), space = Workspace(), cursor = Cursor { line: 2 }
+  while header.next_block(text, edit cursor, edit space) { found += space.block.text_rows() }
+  expect found == expected
+
+  var block = copy space.block
+  header.read_lines(rows[..20].join("\n"), 2, edit block)
+  expect block.text_rows() == expected[..20]
+}
+
+fn any_bare_cell(name: Str) -> Text {
+  if name == "id" { return sim.one_of(["007", any_cell(name)]) }
+  if name == "age" and Sim.below(3) == 0 { return sim.one_of(["", "NaN", "-0.0", "-1.5E-08"]) }
+  sim.one_of(["2.50", "6.", ".5", "9007199254740993", any_number().trim().replace("\"", "")])
+}

@@ -1,6 +1,7 @@
 // The simulation's stars. They travel in blocks, with an array for each quantity, so that a loop
 // over a block compiles to vector instructions and its data stays in the first-level cache.
 import masks
+import ./texts { Texts }
 
 pub const block_size = 128
 
@@ -36,6 +37,7 @@ pub data Block {
   numbers: [u64; block_size] = [0; block_size],
   properties: [Column; property_count] = [zeros; property_count],
   named: List<Column> = [],  // The columns that were asked for by name. A star may lack these.
+  texts: List<Texts> = [],   // The same columns as they're written, if that was asked for too.
 }
 
 pub inline fn Block.star(self, lane: Lane) -> Star {
