@@ -1,10 +1,19 @@
 // Writes the catalog as CSV.
+import csv
 import ./digits { Decimals, Pieces, Places, max_decimal, powers_of_ten }
 import ./measure { Measurement, Measurements, reading_count }
 import ./selection { Fate }
 import ./stars { Lane, LaneSet, block_size, whole_vectors }
+import ./texts { Texts }
 
 pub const header = "id,l,b,parallax,magnitude,pm_l,pm_b,radial_velocity\n"
+pub const usual_headings: List<Text> = header.trim().split(',').map(heading => "{heading}")
+
+pub fn header_with(kept: [Text]) -> Text {
+  var line = ""
+  csv.add_exact_row(edit line, usual_headings + kept, ',', :lf)
+  line
+}
 
 // Angles are written to 9 places, and any from here up would round to 360.
 const full_circle = 359.9999999995
@@ -32,8 +41,16 @@ pub spec fn entries(measured: Measurements, fates: [Fate]) -> [Measurement] {
     .map(lane => measured.at(lane))
 }
 
-pub fn Typesetter.write_rows(edit self, edit out: List<u8>, measured: Measurements, fates: [Fate]) {
-  require fates.size == measured.count
+// `origins` gives each measured star's lane in the `kept` columns.
+pub fn Typesetter.write_rows(
+  edit self,
+  edit out: List<u8>,
+  measured: Measurements,
+  fates: [Fate],
+  kept: [Texts],
+  origins: [Lane],
+) {
+  require fates.size == measured.count, origins.size == measured.count
 
   // There's one row for each cataloged star, in order, and none for any other.
   claim Typesetter.write_row.calls.size == fates.count(fate => fate == :cataloged)
@@ -49,6 +66,7 @@ pub fn Typesetter.write_rows(edit self, edit out: List<u8>, measured: Measuremen
   for lane, fate in fates {
     if fate == :cataloged {
       @write_row(edit out, edit size, measured.numbers[lane], measured, lane)
+      for column in kept { @add_cell(edit out, edit size, column.get(origins[lane])) }
     }
   }
 
@@ -110,6 +128,15 @@ inline fn Typesetter.write_row(
   size += at + 1
 }
 
+// Adds a cell to the row that was written last.
+inline fn Typesetter.add_cell(edit self, edit out: List<u8>, edit size: Size, cell: [u8]) {
+  out.extend(@text[..size])
+  size = 0
+  out[out.size - 1] = ','
+  out.extend(cell)
+  out.push('\n')
+}
+
 // The general way to write a row.
 fn write_any_row(edit out: List<u8>, number: u64, measured: Measurements, lane: Lane) {
   if Int.of(number) is some(small) { out.extend_number(small, 10) } else { out.extend("{number}") }
@@ -123,7 +150,7 @@ fn write_any_row(edit out: List<u8>, number: u64, measured: Measurements, lane: 
 }
 
 // Writes a comma and the number. It's inlined so that its divisions are by constants.
-inline fn write_cell(edit out: List<u8>, value: F64, places: Places) {
+pub inline fn write_cell(edit out: List<u8>, value: F64, places: Places) {
   out.push(',')
   scale = powers_of_ten[places]
   scaled = value.abs() * F64(scale)

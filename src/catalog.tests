@@ -24,7 +24,7 @@ test "a cell matches the library's formatting" (numerator: i32, places: Places) 
 
 fn rows_of(measured: Measurements, fates: [Fate]) -> Text {
   var page = List<u8>(), typesetter = Typesetter()
-  typesetter.write_rows(edit page, measured, fates)
+  typesetter.write_rows(edit page, measured, fates, [], stars.all_lanes[..fates.size])
   page.utf8_lossy()
 }
 

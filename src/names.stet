@@ -14,13 +14,14 @@ pub data Name { text: Text, quantity: Quantity }
 // Any name but a true value's is a column of the star file, which is added to `columns` if it's
 // new.
 pub fn Name.new(text: Str, edit columns: List<Text>) -> Name {
-  if true_value_named(unicode.fold_simple(text)) is some(quantity) {
-    return Name { text, quantity }
-  }
+  quantity = true_value_named(unicode.fold_simple(text)) else column_named(text, edit columns)
+  Name { text, quantity }
+}
 
+pub fn column_named(text: Str, edit columns: List<Text>) -> Quantity {
   at = columns.find_where(column => unicode.equals_no_case(column, text)) else columns.size
   if at == columns.size { columns.push(text) }
-  Name { text, quantity: :column(at) }
+  :column(at)
 }
 
 fn true_value_named(name: Str) -> Quantity? {

@@ -1,7 +1,9 @@
 // The command line, and the survey that it describes.
 import cli
+import unicode
 import ./bins { Edges }
 import ./dust { Dust }
+import ./kept { Kept }
 import ./measure { Errors, Scene }
 import ./names { Name }
 import ./selection { Limits, has_longitude }
@@ -43,6 +45,7 @@ pub data Options {
   // break the survey down by NAME, with edges such as -1,-0.5,0. Once or twice
   by: List<(Text, Text)>,
   breakdown: cli.File?,  // save the breakdown here, as CSV. Without this it ends the report
+  keep: List<Text>,      // add a column to the catalog, for any NAME that --average takes
 }
   where latitudes.0 <= latitudes.1, "--latitudes needs the lower one first",
     (bright_limit else faint_limit) <= faint_limit, "--bright-limit is fainter than --faint-limit",
@@ -58,7 +61,8 @@ pub Options is cli.Cli {
   latitudes as "--latitudes FROM TO",
   average as "--average NAME",
   by as "--by NAME EDGES",
-  breakdown as "--breakdown FILE"
+  breakdown as "--breakdown FILE",
+  keep as "--keep NAME"
 }
 
 pub fn Options.study(self) -> Study {
@@ -73,7 +77,25 @@ pub fn Options.study(self) -> Study {
     axes.push(Axis { name, edges })
   }
 
-  Study { averages, axes, columns }
+  Study { averages, axes, kept: kept_columns(@keep, edit columns), columns }
+}
+
+fn kept_columns(texts: [Text], edit columns: List<Text>) -> List<Kept> {
+  var found = List<Kept>()
+  for name in distinct_names("--keep", texts, edit columns) {
+    column = Kept(name, edit columns)
+    if found.first_where(other => unicode.equals_no_case(other.heading, column.heading))
+        is some(other) {
+      fail cli.invalid(
+        "mock-survey",
+        "--keep {other.name.text} and --keep {name.text} would have the same heading",
+      )
+    }
+
+    found.push(column)
+  }
+
+  found
 }
 
 fn distinct_names(option: Literal, texts: [Text], edit columns: List<Text>) -> List<Name> {

@@ -293,8 +293,8 @@ pub fn survey_all(
   at_start = stars?.stat()
   var reader = if stars is some(file) { file.reader() } else { io.stdin() }
   var (header, header_line) = read_header(edit reader)
-  for name in study.columns { header.ask_for(name) }
-  output.write(catalog.header)
+  for at, name in study.columns { header.ask_for(name, wants_text: study.keeps_column(at)) }
+  output.write(catalog.header_with(study.kept.map(column => column.heading)))
 
   // A small file may be one of the system's, whose size isn't true.
   start = reader.position()

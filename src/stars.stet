@@ -14,6 +14,8 @@ pub type Column = [F64; block_size]
 
 pub const zeros: Column = [0.0; block_size]
 
+pub const all_lanes: List<Lane> = List.filled_by(block_size, lane => lane)
+
 // A loop over this many lanes has none left to do one at a time. The extra ones hold leftovers.
 pub inline fn whole_vectors(count: Count) -> Count { (count + 7) / 8 * 8 }
 

@@ -1,9 +1,10 @@
-// What --average and --by ask about the stars. A study only looks at stars whose fates are settled,
-// and keeps its own figures, so it can't change the catalog or the census.
+// What --average, --by and --keep ask about the stars. Bins and averages only look at stars whose
+// fates are settled, and have their own figures, so they can't change the catalog or the census.
 import ./bins { Edges }
 import ./breakdown { Breakdown, Entry }
 import ./census { Census, Means }
 import ./dust { Dust }
+import ./kept { Kept }
 import ./measure { Scene, Sights, Truths }
 import ./names { Name }
 import ./selection { Fate }
@@ -14,8 +15,16 @@ import ./stars { Block, Lane, block_size }
 pub data Axis { name: Name, edges: Edges }
 
 // `columns` are the ones that have to be read from the star file.
-pub data Study { averages: List<Name> = [], axes: List<Axis> = [], columns: List<Text> = [] }
-  where axes.size <= 2
+pub data Study {
+  averages: List<Name> = [],
+  axes: List<Axis> = [],
+  kept: List<Kept> = [],
+  columns: List<Text> = [],
+} where axes.size <= 2
+
+pub fn Study.keeps_column(self, at: Size) -> Bool {
+  @kept.any(column => column.name.quantity == :column(at))
+}
 
 // Returns each row's bounds on every axis, with the first axis changing slowest.
 pub fn Study.row_bounds(self) -> List<List<Text>> {

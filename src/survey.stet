@@ -3,13 +3,15 @@ part proofs/survey
 
 import ./catalog { Typesetter, entries }
 import ./census { Census }
+import ./kept { Kept }
 import ./lines { row_count, rows_from }
 import ./measure { Measurement, Measurements, Scene, Sight, Sights, Truths, sight_of }
 import ./screen
 import ./selection { Fate, Limits, detected, is_within }
 import ./star_file { Cursor, Header, Workspace }
-import ./stars { Block, LaneList, LaneSet, Star, block_size }
+import ./stars { Block, Lane, LaneList, LaneSet, Star, all_lanes, block_size }
 import ./study { Notes, Study }
+import ./texts { Texts }
 
 pub type Survey { pub readonly scene: Scene, pub readonly limits: Limits }
 
@@ -59,6 +61,7 @@ type Sheets {
   picked: LaneList = LaneList {},
   candidates: Sights = Sights {},
   measured: Measurements = Measurements {},
+  kept: List<Texts> = [],
   typesetter: Typesetter = Typesetter(),
 }
 
@@ -80,7 +83,7 @@ pub fn Survey.observe(
   }
 
   // Each block that's read is surveyed once.
-  claim before Survey.observe_block(_, surveyed, _, _) {
+  claim before Survey.observe_block(_, surveyed, _, _, _) {
     last Header.next_block(_, _, _, space) returned true
       and identical(surveyed, space.block)
       and Survey.observe_block.calls.size + 1 == Header.next_block.calls.size
@@ -88,7 +91,7 @@ pub fn Survey.observe(
 
   // The study is shown each of those blocks once, with the fates that the census has.
   claim before Notes.add(_, _, scene, shown, _, _, fates) {
-    last Survey.observe_block(_, surveyed, _, _) returned _
+    last Survey.observe_block(_, surveyed, _, _, _) returned _
       and identical(shown, surveyed)
       and identical(scene, @scene)
       and fates == shown.stars().map(star => @fate(star))
@@ -106,7 +109,7 @@ pub fn Survey.observe(
 
     block = desk.reading.block
     edit sheets = desk.work
-    @observe_block(block, edit sheets, edit findings)
+    @observe_block(block, study.kept, edit sheets, edit findings)
     findings.notes.add(
       study,
       @scene,
@@ -120,7 +123,13 @@ pub fn Survey.observe(
   cursor.line - first_line
 }
 
-fn Survey.observe_block(self, block: Block, edit sheets: Sheets, edit findings: Findings) {
+fn Survey.observe_block(
+  self,
+  block: Block,
+  columns: [Kept],
+  edit sheets: Sheets,
+  edit findings: Findings,
+) {
   // Each star is counted once, under its fate, whether it's screened or measured.
   claim findings.census.counts.stars == old findings.census.counts.stars + block.count
   claim every fate: Fate {
@@ -138,7 +147,7 @@ fn Survey.observe_block(self, block: Block, edit sheets: Sheets, edit findings: 
   // The block's rows are written once, and are those of its cataloged stars.
   claim Typesetter.write_rows.calls.size <= 1
   claim Typesetter.write_rows called or @catalog_of(block.stars()).is_empty()
-  claim before Typesetter.write_rows(_, _, measured, fates) {
+  claim before Typesetter.write_rows(_, _, measured, fates, _, _) {
     identical(entries(measured, fates), @catalog_of(block.stars()))
   }
 
@@ -150,10 +159,20 @@ fn Survey.observe_block(self, block: Block, edit sheets: Sheets, edit findings: 
   @scene.view(block, edit sheets.sights, edit sheets.truths)
   candidates = screen.sort(@limits, @scene, sheets.sights, edit sheets.fates)
   proof viewing_keeps_the_catalog(self, block, sheets.sights, block.count)
+  if candidates.size() > 0 {
+    sheets.kept = columns.map(column => column.cells(@scene, block, sheets.sights, sheets.truths))
+  }
+
   if 4 * candidates.size() > 3 * block.count {
     // Picking them out would cost more than measuring the rest.
-    sheets.fates =
-      @record(sheets.sights, edit sheets.measured, edit sheets.typesetter, edit findings.page)
+    sheets.fates = @record(
+      sheets.sights,
+      sheets.kept,
+      all_lanes[..block.count],
+      edit sheets.measured,
+      edit sheets.typesetter,
+      edit findings.page,
+    )
   } else if candidates.size() > 0 {
     @record_some(candidates, edit sheets, edit findings.page)
   }
@@ -169,7 +188,7 @@ fn Survey.record_some(self, chosen: LaneSet, edit sheets: Sheets, edit page: Lis
 
   claim identical(sheets.truths, old sheets.truths)
   claim Typesetter.write_rows.calls.size == 1
-  claim before Typesetter.write_rows(_, _, seen, fates) {
+  claim before Typesetter.write_rows(_, _, seen, fates, _, _) {
     identical(entries(seen, fates), @rows_of(old sheets.sights, old sheets.sights.count))
   }
 
@@ -186,7 +205,14 @@ fn Survey.record_some(self, chosen: LaneSet, edit sheets: Sheets, edit page: Lis
   lanes = sheets.picked.lanes[..sheets.picked.count]
   sheets.candidates.pick(sheets.sights, lanes)
   proof picking_keeps_the_catalog(self, sheets.sights, chosen, sheets.candidates, block_size)
-  fates = @record(sheets.candidates, edit sheets.measured, edit sheets.typesetter, edit page)
+  fates = @record(
+    sheets.candidates,
+    sheets.kept,
+    lanes,
+    edit sheets.measured,
+    edit sheets.typesetter,
+    edit page,
+  )
   for i, lane in lanes {
     invariant every other in 0..block_size {
       sheets.fates[other]
@@ -205,6 +231,8 @@ fn Survey.record_some(self, chosen: LaneSet, edit sheets: Sheets, edit page: Lis
 fn Survey.record(
   self,
   sights: Sights,
+  cells: [Texts],
+  origins: [Lane],
   edit measured: Measurements,
   edit typesetter: Typesetter,
   edit page: List<u8>,
@@ -214,13 +242,13 @@ fn Survey.record(
   }
 
   claim Typesetter.write_rows.calls.size == 1
-  claim before Typesetter.write_rows(_, _, seen, fates) {
+  claim before Typesetter.write_rows(_, _, seen, fates, _, _) {
     identical(entries(seen, fates), @rows_of(sights, sights.count))
   }
 
   @scene.measure(sights, edit measured)
   fates = @limits.fates(measured)
   proof measuring_gives_the_catalog(self, sights, measured, fates[..measured.count], sights.count)
-  typesetter.write_rows(edit page, measured, fates[..measured.count])
+  typesetter.write_rows(edit page, measured, fates[..measured.count], cells, origins)
   fates
 }

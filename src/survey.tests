@@ -10,7 +10,14 @@ import ./stars { Star, Vector }
 // The plain way, which measures every star.
 fn Survey.observe_all(self, block: Block, edit sheets: Sheets, edit findings: Findings) {
   @scene.view(block, edit sheets.sights, edit sheets.truths)
-  fates = @record(sheets.sights, edit sheets.measured, edit sheets.typesetter, edit findings.page)
+  fates = @record(
+    sheets.sights,
+    [],
+    all_lanes[..block.count],
+    edit sheets.measured,
+    edit sheets.typesetter,
+    edit findings.page,
+  )
   sheets.fates = fates
   findings.census.add(sheets.truths, fates[..block.count])
 }
@@ -73,7 +80,7 @@ test "screening changes no star's fate or row, even at the edges of the limits" 
   var sheets = Sheets {}, found = Findings {}, plain_sheets = Sheets {}, expected = Findings {}
   for count in [block_size, Sim.below(block_size)] {
     block = block_of(List.filled_by(count, _ => any_star(limits, errors)))
-    survey.observe_block(block, edit sheets, edit found)
+    survey.observe_block(block, [], edit sheets, edit found)
     survey.observe_all(block, edit plain_sheets, edit expected)
     expect sheets.fates[..count] == plain_sheets.fates[..count]
   }
@@ -108,7 +115,7 @@ fn measured_alone(scene: Scene, star: Block) -> Detection {
 // With no other star in its block, it's measured only if the screen leaves it.
 fn fate_alone(scene: Scene, star: Block, limits: Limits) -> Fate {
   var sheets = Sheets {}, findings = Findings {}
-  Survey(scene, limits).observe_block(star, edit sheets, edit findings)
+  Survey(scene, limits).observe_block(star, [], edit sheets, edit findings)
   sheets.fates[0]
 }
 

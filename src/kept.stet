@@ -1,0 +1,44 @@
+// The columns that --keep adds to the catalog.
+import unicode
+import ./catalog { usual_headings, write_cell }
+import ./measure { Scene, Sights, Truths }
+import ./names { Name, Quantity, column_named }
+import ./stars { Block, Column, Count }
+import ./texts { Texts }
+
+const places = 6
+
+// Any longitude from here up would round to 360.
+const full_circle = 359.9999995
+
+pub data Kept { name: Name, heading: Text }
+
+// Adds any column that it needs to those that are read from the star file.
+pub fn Kept.new(take name: Name, edit columns: List<Text>) -> Kept {
+  // Its column has digits that the true value would lose.
+  if name.quantity == :truth(:luminosity) { name.quantity = column_named(name.text, edit columns) }
+
+  is_usual = usual_headings.any(usual => unicode.equals_no_case(usual, name.text))
+  Kept { name, heading: if is_usual { "true_{name.text}" } else { name.text } }
+}
+
+// Returns each star's cell.
+pub fn Kept.cells(self, scene: Scene, block: Block, sights: Sights, truths: Truths) -> Texts {
+  proved require scene.shows(block, sights, truths)
+
+  quantity = @name.quantity
+  if quantity is :column(at) { return block.texts[at] }
+  spell(quantity, quantity.values(scene, block, sights, truths), block.count)
+}
+
+fn spell(quantity: Quantity, values: Column, count: Count) -> Texts {
+  var cells = Texts(), cell = List<u8>()
+  for lane in 0..count {
+    value = if quantity == :longitude and values[lane] >= full_circle { 0.0 } else { values[lane] }
+    cell.clear()
+    write_cell(edit cell, value, places)
+    cells.set(lane, if value.is_finite() { cell[1..] } else { "" })
+  }
+
+  cells
+}
