@@ -20,6 +20,17 @@ const full_circle = 359.9999999995
 
 const column_places: [Places; reading_count] = [9, 9, 6, 4, 6, 6, 4]
 
+// Whether a line has the form of a catalog's row.
+pub fn could_write(row: [u8]) -> Bool {
+  cells = row.split(',').list()
+  if cells.size < usual_headings.size or cells[0].to_u64() is none { return false }
+  for i, places in column_places {
+    if cells[i + 1].cut('.').1?.size != places { return false }
+  }
+
+  cells.all(cell => cell.is_empty() or cell.to_float() is not none)
+}
+
 // The most that a row can touch if its cells were spelled in lanes.
 const row_room = 3 * 10 + reading_count * 18 + 1
 

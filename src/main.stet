@@ -10,6 +10,7 @@ import io
 import system
 import unix { Stderr }
 import ./census { Census }
+import ./earlier
 import ./options { Options }
 import ./pipeline { Output, read_header, survey_all }
 import ./report
@@ -37,7 +38,9 @@ fn write_both(
   // Only this path is written, once it's been seen to be neither the stars nor the catalog.
   claim before io.save_or_print(written, _) {
     written == path
-      and any spare_stars(stars, out, _) returned _ { stars == from and out == path }
+      and any spare_stars(stars, out, option) returned _ {
+        stars == from and out == path and option == "--breakdown"
+      }
       and any is_catalog(asked, catalog) returned false { asked == path and catalog == to }
   }
 
@@ -73,8 +76,8 @@ fn write_catalog(survey: Survey, study: Study, from: Path?, to: Path?) -> (Censu
   claim if succeeds { result.1.add_up(study, result.0) }
 
   // No survey starts until `open_stars` has seen that it won't overwrite them.
-  claim before survey_all {
-    any open_stars(stars, out) returned _ { stars == from and out == to }
+  claim before survey_all(_, _, _, started, _) {
+    started.path == to and any open_stars(stars, out) returned _ { stars == from and out == to }
   }
 
   var census = Census(), answers = Answers(study)
@@ -88,6 +91,7 @@ fn write_catalog(survey: Survey, study: Study, from: Path?, to: Path?) -> (Censu
   with_writer(path, is_saved, (edit writer) => {
     start = Output {
       file: writer.take(),
+      path,
       answers,
       sync_interval: if is_saved { sync_interval } else { none },
     }
@@ -128,6 +132,7 @@ fn open_stars(from: Path?, to: Path?) -> io.File? {
 
   claim if succeeds and to is some(catalog) {
     any has_star_header(path) returned false { path == catalog }
+      or any earlier.is_catalog(path) returned true { path == catalog }
   }
 
   if is_behind("/dev/stdout", from else "/dev/stdin") {
@@ -138,7 +143,8 @@ fn open_stars(from: Path?, to: Path?) -> io.File? {
   if from is some(stars) { io.open(stars) } else { io.open_stdin() }
 }
 
-// Fails if the file that an option would write is a star file.
+// Fails if the file that an option would write is a star file, unless `--out` finds an earlier
+// catalog there that isn't the input.
 fn spare_stars(from: Path?, out: Path, option: Literal) {
   claim if succeeds and from is some(named) {
     any io.is_same_file(a, b) returned false { a == named and b == out }
@@ -146,6 +152,7 @@ fn spare_stars(from: Path?, out: Path, option: Literal) {
 
   claim if succeeds {
     any has_star_header(path) returned false { path == out }
+      or (option == "--out" and any earlier.is_catalog(path) returned true { path == out })
   }
 
   is_input = if from is some(stars) {
@@ -155,7 +162,7 @@ fn spare_stars(from: Path?, out: Path, option: Literal) {
   }
 
   // A pipe doesn't say which file its stars came from, so no star file is replaced.
-  if is_input or has_star_header(out) {
+  if is_input or (has_star_header(out) and not (option == "--out" and earlier.is_catalog(out))) {
     fail cli.invalid("mock-survey", "{option} would overwrite a star file")
   }
 }

@@ -308,7 +308,7 @@ test "stars that come through a pipe aren't replaced by their catalog" with scen
   })
 }
 
-test "no file that can be surveyed is ever replaced, whichever stars the run reads" (
+test "no star file is ever replaced, whichever stars the run reads" (
   samples: List<Sample>,
   has_ids: Bool,
 ) with scenarios {

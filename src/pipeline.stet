@@ -1,5 +1,6 @@
 // Reads, surveys and writes the pieces on all cores. The catalog comes out in the order of the
 // input.
+import cli
 import cores
 import file_changes { Writer }
 import io
@@ -8,6 +9,7 @@ import system
 import tasks
 import ./catalog
 import ./census { Census }
+import ./earlier
 import ./lines { a_cut_after_a_newline_loses_no_row, row_count, rows_from }
 import ./pieces
 import ./selection { Fate }
@@ -20,6 +22,7 @@ const usual_piece_size = 1 << 18
 // With no `file`, the catalog goes to standard output.
 pub data Output {
   file: Writer?,
+  path: Path? = none,  // where that file will be
   census: Census = Census(),
   answers: Answers,
   sync_interval: Size? = none,  // in bytes, for a file that will be synced in the end
@@ -290,9 +293,25 @@ pub fn survey_all(
     result.answers.add_up(study, result.census)
   }
 
+  // Standard input isn't surveyed if it may be coming from the catalog that would be replaced.
+  claim before Output.write {
+    if stars is none and old output.path is some(path) {
+      any earlier.may_feed(asked, _, _) returned false { asked == path }
+    }
+  }
+
   at_start = stars?.stat()
   var reader = if stars is some(file) { file.reader() } else { io.stdin() }
   var (header, header_line) = read_header(edit reader)
+  if at_start?.kind != :file
+      and output.path is some(path)
+      and earlier.may_feed(path, header, edit reader) {
+    fail cli.invalid(
+      "mock-survey",
+      "--out would overwrite a catalog that the piped stars may be from",
+    )
+  }
+
   for at, name in study.columns { header.ask_for(name, wants_text: study.keeps_column(at)) }
   output.write(catalog.header_with(study.kept.map(column => column.heading)))
 

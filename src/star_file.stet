@@ -50,7 +50,7 @@ type Role = property(Property) | id | named(Size) | ignored
 
 pub type Header {
   pub readonly line: Int,
-  titles: List<Text>,
+  pub readonly titles: List<Text>,
   roles: List<Role>,
   named: List<NamedColumn> = [],
 }

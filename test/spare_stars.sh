@@ -5,6 +5,8 @@ set -eu
 header='x,y,z,vx,vy,vz,luminosity'
 printf '%s\n1,2,3,4,5,6,7\n' "$header" > plain
 printf 'A title that the caller skips\n' | cat - plain > titled
+keep=$(echo ",$header" | sed 's/,/ --keep /g')
+"$PROGRAM" plain --faint-limit 60 $keep -o kept > report
 touch stars.csv
 ln -s stars.csv soft
 ln stars.csv hard
@@ -26,17 +28,20 @@ for name in stars.csv soft hard; do
   do
     for in in 'stars.csv' '- < stars.csv' '- <> stars.csv' '/dev/stdin < stars.csv'; do
       refuses plain "\"\$PROGRAM\" $in $out"
+      refuses kept "\"\$PROGRAM\" $in $out"
     done
     refuses titled "{ read -r title; \"\$PROGRAM\" - $out; } < stars.csv"
   done
-  refuses plain "cat stars.csv | \"\$PROGRAM\" - -o $name"
-  refuses plain "cat stars.csv | \"\$PROGRAM\" /dev/stdin -o $name"
-  refuses plain "cat stars.csv | \"\$PROGRAM\" - --by l 1 --breakdown $name"
+  for stars in plain kept; do
+    refuses $stars "cat stars.csv | \"\$PROGRAM\" - -o $name"
+    refuses $stars "cat stars.csv | \"\$PROGRAM\" /dev/stdin -o $name"
+    refuses $stars "cat stars.csv | \"\$PROGRAM\" - --by l 1 --breakdown $name"
+  done
 done
 test "$status" -eq 0
 
 # Any other file can be replaced, and a device can be both the input and the output.
-for old in '' 'some notes' 'x,y,z'; do
+for old in '' 'some notes' 'x,y,z' "$(cat kept)"; do
   printf '%s' "$old" > catalog.csv
   "$PROGRAM" plain -o catalog.csv > report
   "$PROGRAM" - -o catalog.csv < plain > report

@@ -1,0 +1,44 @@
+// A catalog that keeps every column that a survey needs has a star file's header. The next catalog
+// may still replace it, unless it's where that one's stars come from.
+import io
+import ./catalog
+import ./star_file { BadLine, Header }
+
+// Returns the file's first line, if it starts in a way that only a catalog with kept columns does.
+fn catalog_header(path: Path) -> List<u8>? {
+  if io.stat(path)?.kind != :file { return none }
+
+  file = io.open(path) catch io.Error { reason: :denied, .. } { return none }
+  var reader = file.reader()
+  start = "{catalog.header.trim()},"
+  _ = reader.fill(start.size)
+  if not reader.buffered().starts_with(start) { return none }
+  headings = try reader.read_line()
+  if reader.read_line() is some(row) and not catalog.could_write(row) { none } else { headings }
+}
+
+pub fn is_catalog(path: Path) -> Bool { catalog_header(path) is not none }
+
+// Whether a pipe, which has been read as far as its header, may be giving some or all of this
+// catalog's rows, in any order. It leaves the pipe's rows unread.
+pub fn may_feed(path: Path, header: Header, edit pipe: io.Reader) -> Bool {
+  headings = catalog_header(path) else return false
+  own = Header.parse(headings, 1) catch BadLine(_) { return false }
+  if own.titles != header.titles { return false }
+
+  first = peek_row(edit pipe) else return true
+  var is_found = false
+  io.open(path).each_line(row => { is_found = is_found or row == first })
+  is_found
+}
+
+fn peek_row(edit pipe: io.Reader) -> List<u8>? {
+  var wanted = 256
+  loop {
+    has_ended = pipe.fill(wanted) < wanted
+    (row, rest) = pipe.buffered().trim_start().cut('\n')
+    if has_ended and row.is_empty() { return none }
+    if has_ended or rest is not none { return copy row.trim_end() }
+    wanted *= 2
+  }
+}
