@@ -1,6 +1,7 @@
 // The columns that --keep adds to the catalog.
 import unicode
 import ./catalog { usual_headings, write_cell }
+import ./digits { Decimals, max_decimal }
 import ./measure { Scene, Sights, Truths }
 import ./names { Name, Quantity, column_named }
 import ./stars { Block, Column, Count }
@@ -27,18 +28,36 @@ pub fn Kept.cells(self, scene: Scene, block: Block, sights: Sights, truths: Trut
   proved require scene.shows(block, sights, truths)
 
   quantity = @name.quantity
-  if quantity is :column(at) { return block.texts[at] }
+  if quantity is :column(at) { return block.texts[at].first(block.count) }
   spell(quantity, quantity.values(scene, block, sights, truths), block.count)
 }
 
 fn spell(quantity: Quantity, values: Column, count: Count) -> Texts {
-  var cells = Texts(), cell = List<u8>()
+  var decimals = Decimals {}, cells = Texts()
+  decimals.spell(values, count, places)
+  limit = if quantity == :longitude { full_circle } else { max_decimal }
   for lane in 0..count {
-    value = if quantity == :longitude and values[lane] >= full_circle { 0.0 } else { values[lane] }
-    cell.clear()
-    write_cell(edit cell, value, places)
-    cells.set(lane, if value.is_finite() { cell[1..] } else { "" })
+    if values[lane].abs() < limit {
+      // This leaves out the head's comma.
+      (head, head_size) = (decimals.heads.words[lane] >> 8, decimals.heads.size(lane) - 1)
+      cells.set_words(lane, head, head_size, decimals.tails[lane], places - 1)
+    } else {
+      cells.set(lane, any_cell(quantity, values[lane]))
+    }
   }
 
   cells
+}
+
+// The general way to spell a value.
+fn any_cell(quantity: Quantity, value: F64) -> List<u8> {
+  if not value.is_finite() { return [] }
+
+  var cell = List<u8>()
+  write_cell(
+    edit cell,
+    if quantity == :longitude and value >= full_circle { 0.0 } else { value },
+    places,
+  )
+  cell[1..]
 }

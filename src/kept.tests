@@ -1,4 +1,5 @@
 // Most of these tests run the real main on a simulated machine.
+import sim
 import server/scenarios { CommandResult, read_file, run_command, write_file }
 import ./main
 
@@ -185,4 +186,24 @@ test spelled {
   :truth(:speed), 359.9999995            => "360.000000"
   :truth(:speed), 9999.9999999           => "10000.000000"
   :truth(:radial_velocity), -1e20        => "-100000000000000000000.000000"
+}
+
+test "values that are spelled in lanes are those that the general way spells" (count: Count) {
+  quantity = sim.one_of([Quantity.longitude, Quantity.latitude])
+  var values = stars.zeros
+  for lane in 0..count {
+    size = sim.one_of([
+      0.0,
+      360.0,
+      9999.0,
+      1e100,
+      F64.nan(),
+      10.0.powi(Sim.below(14) - 7),
+      F64(Sim.below(1 << 40)) * 1e-8,
+    ])
+    values[lane] = (size + F64(Sim.below(9) - 4) * 2.5e-7) * sim.one_of([1.0, -1.0])
+  }
+
+  cells = spell(quantity, values, count)
+  for lane in 0..count { expect cells.get(lane) == any_cell(quantity, values[lane]) }
 }

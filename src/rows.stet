@@ -174,6 +174,13 @@ pub inline fn Rows.rest(self, text: [u8], lane: Lane) -> [u8]? {
   text.slice(@starts[lane], @line_ends[lane])
 }
 
+// All the text from the start of a cell that's in it.
+pub inline fn Rows.onward(self, text: [u8], lane: Lane) -> [u8] {
+  from text
+
+  text[@starts[lane]..]
+}
+
 // The current cell, once its size has been found.
 pub inline fn Rows.cell(self, text: [u8], lane: Lane) -> [u8]? {
   from text

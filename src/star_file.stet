@@ -244,7 +244,7 @@ fn copy_texts(text: [u8], rows: Rows, edit texts: Texts) -> Bool {
 
     // These have been read as numbers, so a cell's ends show whether it's bare.
     if cell.size > 0 and cell[0] > '"' and cell[cell.size - 1].is_digit() {
-      texts.set(lane, cell)
+      texts.set_start_of(lane, rows.onward(text, lane), cell.size)
     } else {
       texts.set(lane, named_text(only_cell(cell) else return false))
     }
