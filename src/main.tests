@@ -258,6 +258,33 @@ test "the breakdown matches the plain model, and asking for it changes nothing e
   })
 }
 
+test "kept columns match the plain model, and keeping them changes nothing else" (
+  samples: List<Sample>,
+  seed: u64,
+) with scenarios {
+  galaxy = numbered(samples)
+  var chosen = List<Int>()
+  for _ in 0..=Sim.below(20) { chosen.push_unique(Sim.below(model_names.size)) }
+  keep = chosen.map(at => "--keep {model_names[at]}").join(" ")
+  noisy = "{model_scene} --position-error 1e9 --magnitude-error 9 --faint-limit 25"
+  arguments = "{sim.one_of([model_arguments(seed), noisy])} --by vy 0 --average id"
+  with_tool(() => {
+    plain = run_command(arguments, input: table_of(galaxy))
+    result = run_command("{arguments} {keep}", input: table_of(galaxy))
+    rows = result.stdout.lines().map(row => row.split(',').list())
+    expect result.exit_code == 0 and result.stderr == plain.stderr
+    expect rows.map(cells => cells[..8].join(",") + "\n").join("") == plain.stdout
+    for cells in rows[1..] {
+      star = galaxy.first_where(each => "{each.number}" == cells[0]) else panic("it has no star")
+      values = model_star(star, seed).values
+      expect cells.size == 8 + chosen.size
+      for i, at in chosen {
+        expect cells[8 + i].to_float() is some(value) and value.is_near(values[at], 6e-7)
+      }
+    }
+  })
+}
+
 test "a deeper survey of the stars in another order keeps every row" (
   samples: List<Sample>,
   limit: u8,
