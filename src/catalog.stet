@@ -72,12 +72,28 @@ pub fn Typesetter.write_rows(
       and Typesetter.write_row.calls.size == fates[..lane].count(fate => fate == :cataloged)
   }
 
+  // Each row gets its own star's kept cells, once.
+  claim add_cells.calls.size == if kept.is_empty() { 0 } else { Typesetter.write_row.calls.size }
+  claim before add_cells(_, columns, origin) {
+    last Typesetter.write_row(_, _, _, _, _, lane) returned _
+      and origin == origins[lane]
+      and identical(columns, kept)
+      and add_cells.calls.size + 1 == Typesetter.write_row.calls.size
+  }
+
   @spell(measured)
   var size: Size = 0
   for lane, fate in fates {
+    invariant add_cells.calls.size
+      == if kept.is_empty() { 0 } else { Typesetter.write_row.calls.size }
+
     if fate == :cataloged {
       @write_row(edit out, edit size, measured.numbers[lane], measured, lane)
-      for column in kept { @add_cell(edit out, edit size, column.get(origins[lane])) }
+      if not kept.is_empty() {
+        out.extend(@text[..size])
+        size = 0
+        add_cells(edit out, kept, origins[lane])
+      }
     }
   }
 
@@ -139,13 +155,28 @@ inline fn Typesetter.write_row(
   size += at + 1
 }
 
-// Adds a cell to the row that was written last.
-inline fn Typesetter.add_cell(edit self, edit out: List<u8>, edit size: Size, cell: [u8]) {
-  out.extend(@text[..size])
-  size = 0
-  out[out.size - 1] = ','
-  out.extend(cell)
+// Adds a star's kept cells to the last row.
+fn add_cells(edit out: List<u8>, kept: [Texts], origin: Lane) {
+  require out.size > 0
+
+  // All that's been written stays as it is, up to that row's newline.
+  claim out == (old out)[..(old out).size - 1] + cells_of(kept, origin) + ['\n']
+
+  out.pop()
+  spec start = out
+  for done, column in kept {
+    invariant out == start + cells_of(kept[..done], origin)
+
+    out.push(',')
+    out.extend(column.get(origin))
+  }
+
   out.push('\n')
+}
+
+spec fn cells_of(kept: [Texts], origin: Lane) -> [u8] {
+  last = kept.last() else return []
+  cells_of(kept[..kept.size - 1], origin) + [','] + last.at(origin)
 }
 
 // The general way to write a row.

@@ -23,9 +23,40 @@ pub fn Kept.new(take name: Name, edit columns: List<Text>) -> Kept {
   Kept { name, heading: if is_usual { "true_{name.text}" } else { name.text } }
 }
 
-// Returns each star's cell.
-pub fn Kept.cells(self, scene: Scene, block: Block, sights: Sights, truths: Truths) -> Texts {
+// Returns each column's cells for a block.
+pub fn cells_for(
+  columns: [Kept],
+  scene: Scene,
+  block: Block,
+  sights: Sights,
+  truths: Truths,
+) -> List<Texts> {
   proved require scene.shows(block, sights, truths)
+
+  claim result.size == columns.size
+  claim every i, column in columns {
+    identical(result[i], column.cells(scene, block, sights, truths))
+  }
+
+  columns.map(column => column.cells(scene, block, sights, truths))
+}
+
+fn Kept.cells(self, scene: Scene, block: Block, sights: Sights, truths: Truths) -> Texts {
+  proved require scene.shows(block, sights, truths)
+
+  // The cells are copied from the star file, or else spelled from values that have no noise in
+  // them.
+  claim if @name.quantity is :column(at) {
+    identical(result, block.texts[at].first(block.count))
+  } else {
+    any spell returned spelled { identical(result, spelled) }
+  }
+
+  claim before spell(_, values, count) {
+    count == block.count and every lane in 0..count {
+      identical(values[lane], @name.quantity.value(scene.observer, scene.dust, block, lane))
+    }
+  }
 
   quantity = @name.quantity
   if quantity is :column(at) { return block.texts[at].first(block.count) }

@@ -3,7 +3,7 @@ part proofs/survey
 
 import ./catalog { Typesetter, entries }
 import ./census { Census }
-import ./kept { Kept }
+import ./kept { Kept, cells_for }
 import ./lines { row_count, rows_from }
 import ./measure { Measurement, Measurements, Scene, Sight, Sights, Truths, sight_of }
 import ./screen
@@ -83,9 +83,10 @@ pub fn Survey.observe(
   }
 
   // Each block that's read is surveyed once.
-  claim before Survey.observe_block(_, surveyed, _, _, _) {
+  claim before Survey.observe_block(_, surveyed, columns, _, _) {
     last Header.next_block(_, _, _, space) returned true
       and identical(surveyed, space.block)
+      and identical(columns, study.kept[..])
       and Survey.observe_block.calls.size + 1 == Header.next_block.calls.size
   }
 
@@ -151,6 +152,19 @@ fn Survey.observe_block(
     identical(entries(measured, fates), @catalog_of(block.stars()))
   }
 
+  // A row's kept cells are taken from the lane of the star that was measured for it.
+  claim before Typesetter.write_rows(_, _, measured, _, cells, origins) {
+    last cells_for(asked, scene, shown, _, _) returned made
+      and identical(cells, made[..])
+      and identical(asked, columns)
+      and identical(scene, @scene)
+      and identical(shown, block)
+      and every lane, origin in origins {
+        origin < block.count
+          and identical(measured.at(lane), @scene.measurement(block.star(origin)))
+      }
+  }
+
   // It leaves what a study needs.
   claim @scene.shows(block, sheets.sights, sheets.truths)
   claim sheets.fates[..block.count] == block.stars().map(star => @fate(star))
@@ -160,11 +174,12 @@ fn Survey.observe_block(
   candidates = screen.sort(@limits, @scene, sheets.sights, edit sheets.fates)
   proof viewing_keeps_the_catalog(self, block, sheets.sights, block.count)
   if candidates.size() > 0 {
-    sheets.kept = columns.map(column => column.cells(@scene, block, sheets.sights, sheets.truths))
+    sheets.kept = cells_for(columns, @scene, block, sheets.sights, sheets.truths)
   }
 
   if 4 * candidates.size() > 3 * block.count {
     // Picking them out would cost more than measuring the rest.
+    prove every lane in 0..block_size { all_lanes[lane] == lane }
     sheets.fates = @record(
       sheets.sights,
       sheets.kept,
@@ -190,6 +205,13 @@ fn Survey.record_some(self, chosen: LaneSet, edit sheets: Sheets, edit page: Lis
   claim Typesetter.write_rows.calls.size == 1
   claim before Typesetter.write_rows(_, _, seen, fates, _, _) {
     identical(entries(seen, fates), @rows_of(old sheets.sights, old sheets.sights.count))
+  }
+
+  claim before Typesetter.write_rows(_, _, seen, _, cells, origins) {
+    identical(cells, (old sheets.kept)[..]) and every lane, origin in origins {
+      chosen.has(origin)
+        and identical(seen.at(lane), @scene.with_noise((old sheets.sights).at(origin)))
+    }
   }
 
   claim every lane in 0..block_size {
@@ -244,6 +266,12 @@ fn Survey.record(
   claim Typesetter.write_rows.calls.size == 1
   claim before Typesetter.write_rows(_, _, seen, fates, _, _) {
     identical(entries(seen, fates), @rows_of(sights, sights.count))
+  }
+
+  claim before Typesetter.write_rows(_, _, seen, _, columns, lanes) {
+    identical(columns, cells) and lanes == origins and every lane in 0..sights.count {
+      identical(seen.at(lane), @scene.with_noise(sights.at(lane)))
+    }
   }
 
   @scene.measure(sights, edit measured)

@@ -8,6 +8,12 @@ pub type Texts { bytes: List<u8> = [], starts: [Size; block_size + 1] = [0; bloc
 
 pub fn Texts.new() -> Texts { Texts {} }
 
+// The same as `get`, for claims.
+pub spec fn Texts.at(self, lane: Lane) -> [u8] {
+  (from, to) = (@starts[lane], @starts[lane + 1])
+  if from <= to <= @bytes.size { @bytes[from..to] } else { [] }
+}
+
 pub inline fn Texts.get(self, lane: Lane) -> [u8] { @bytes[@starts[lane]..@starts[lane + 1]] }
 
 // A copy of the first lanes, without any room that an earlier block's long cell left behind.
