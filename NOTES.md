@@ -34,7 +34,7 @@
 - Noise can make a parallax negative, as in a real catalog.
 - A run fails if the star file's size or time changes while it's being surveyed.
 - A run is refused if `-o` or `--breakdown` names the file that the stars are read from, or any readable file with a star file's header in its first 16 MB, or if standard output is the file that the stars are read from. It can't stop the shell's own `> stars.csv`, or recognize a file that was unpacked or converted on its way down a pipe.
-- The one exception is that `-o` replaces an earlier catalog, whichever columns it kept. That's a file whose first line starts with exactly the eight usual headings, and whose first row, if it has one, has their usual decimals and then only numbers or empty cells. It's still refused if it's the file that the stars are read from, or if they come down a pipe with its headings and their first row, if any, is one of its rows.
+- The one exception is that `-o` replaces an earlier catalog, whichever columns it kept. That's a file whose first line starts with the eight usual headings, exactly as they're written, and whose first row, if it has one, has their usual decimals and then only numbers or empty cells. It's still refused if it's the file that the stars are read from, or if they come down a pipe with its headings and their first row, if any, is one of its rows.
 - `--breakdown` needs `--by`, and can't go where the catalog does, by any name or through standard output, unless that's a device such as a terminal. Two new names that differ only in case, on a disk that ignores it, are refused only once the catalog has been saved.
 - Both files are opened before the survey starts, and a bad line leaves both as they were. The catalog is saved first, then the breakdown, and then the report is written. If one of those fails, the run fails and the earlier ones stay, new and whole.
 - Ctrl-C or a kill leaves a hidden, unfinished copy beside the catalog or breakdown file, which the next run to that file removes.

@@ -1,6 +1,6 @@
 # Mock Galaxy Survey
 
-`mock-survey` shows how a simulated galaxy's stars would appear to an observer inside it. It turns each star into a sky position, a magnitude and a motion, dims it by a layer of dust, adds repeatable noise and applies a survey's limits. It writes the catalog, and reports why the other stars were missed and how that biases the catalog's averages. It can also break the survey down into bins, and average your own columns.
+`mock-survey` shows how a simulated galaxy's stars would appear to an observer inside it. It turns each star into a sky position, a magnitude and a motion, dims it by a layer of dust, adds repeatable noise and applies a survey's limits. It writes the catalog, and reports why the other stars were missed and how that biases the catalog's averages. It can also break the survey down into bins, average your own columns, and keep them and the true values in the catalog.
 
 ## Try it
 
@@ -37,7 +37,7 @@ This is a deeper survey toward the bulge, from the other side of the galaxy and 
     tmp/mock-survey tmp/stars.csv -o tmp/bulge.csv --observer 8 0 0.1 --observer-velocity 0 -230 0 \
       --dust 1.8 --faint-limit 24 --longitudes 350 10 --latitudes -10 10 --seed 7
 
-Without `-o`, the catalog goes to standard output and the report to standard error. `-` reads the stars from standard input. The exit code is 1 for a bad line, which is named, and 2 for a bad option or a file that can't be read or written. A catalog or breakdown file is replaced only once it's complete, and never if it has a star file's header.
+Without `-o`, the catalog goes to standard output and the report to standard error. `-` reads the stars from standard input. The exit code is 1 for a bad line, which is named, and 2 for a bad option or a file that can't be read or written. A catalog or breakdown file is replaced only once it's complete, and never if it has a star file's header, unless `-o` finds an earlier catalog that kept those columns.
 
 On four x86-64 cores with AVX-512, 40 million stars take about this long, from a file that's in the system's cache to a catalog file. They need 6 to 12 MB of memory.
 
@@ -91,6 +91,22 @@ A NAME is one of a star's true values: `distance`, `height` (|z|), `luminosity`,
 
 On the machine above, 40 million stars with ages and metallicities take 0.7 s in a few bins, and 1.4 s and 30 MB in 200 by 200 bins of the sky with two averages. Spread over all 40,804 bins with 13 averages, they take 5 s and 95 MB.
 
+## Keeping columns
+    tmp/mock-survey tmp/stars.csv -o tmp/catalog.csv --keep distance --keep magnitude --keep z
+
+Each `--keep NAME` adds a column to the end of the catalog, for any NAME that `--average` takes.
+
+```text
+id,l,b,parallax,magnitude,pm_l,pm_b,radial_velocity,distance,true_magnitude,z
+4,351.546749378,3.052776444,0.104108,18.9224,-7.375597,-6.354155,284.4919,8.387726,18.919220,0.466695
+```
+
+- The heading is NAME as you typed it, with `true_` in front if it's one of the usual eight. Two names can't get the same heading, ignoring case.
+- A column of the star file, including `luminosity`, is copied as it's written, without the spaces or quotes around it. Any other true value has six decimals. A star that lacks the value has an empty cell.
+- A new catalog replaces the earlier one, whichever columns either kept. But one that keeps the positions, velocities and luminosity can itself be surveyed, and a run won't replace it if its stars may be coming from it, even down a pipe.
+
+On the machine above, keeping two columns of 40 million stars adds about 0.2 s, and twelve add 1.3 s. With twelve and nearly every star cataloged, the 7.5 GB catalog takes 12 s and 22 MB, from a file or a pipe.
+
 ## What's proved
 To save time, a star that's missed by more than any noise could make up is given its reason without being measured. That screening is proved to give it the reason that measuring would, so these hold for every star.
 
@@ -115,7 +131,13 @@ In a breakdown:
 - Each of a block's stars is listed once, with the fate that the report counts it under, and in the row of its true values. No seed, error or limit changes that row. A listed star is counted once, in that row and under that fate.
 - Each fate's column adds up to the report's count, and each row's fates add up to its stars. This one is proved of the whole run, up to the figures that are handed over to be printed.
 
-The catalog and the breakdown are the only files that are written. The catalog is written in place only if it isn't a regular file. No survey starts if either is the star file that was named, or before each has been searched for a star file's header.
+With `--keep`:
+
+- Each row is given kept cells once, and they're taken from the place in the block of the star that was measured for that row.
+- The true values that are handed over to be written have no noise in them.
+- Which stars get rows, and the readings that those are made from, don't depend on what's kept. Adding the cells leaves all that's been written as it is, apart from moving the row's newline.
+
+The catalog and the breakdown are the only files that are written. The catalog is written in place only if it isn't a regular file. No survey starts if either is the star file that was named, or before each has been searched for a star file's header. If one is found, it starts only if that's the catalog's file, and was recognized as an earlier catalog.
 
 **Where the proofs stop.** The prover can't see into `exp`, `ln`, `sin`, `cos` or `atan2`, so the code enforces three facts about their results on every call. Noise is capped at 6.7 errors, a measured position is held to a patch of sky around the true one that allows for that much noise, and the dust's density and column can't be negative. The rules above hold whatever those functions return. That enforcing these never changes a value is only tested.
 
@@ -126,6 +148,7 @@ The catalog and the breakdown are the only files that are written. The catalog i
 - Reading the options, the header, and each row's cells and number into its star. The text of the catalog's rows, adding up the averages, and the report. The vector code that reads and writes numbers is compared with the general code, which handles the unusual ones.
 - Reading names, edges and named columns, and the breakdown's labels, completeness, averages and text. These are compared with the two plain models too, with up to 40,804 bins.
 - That asking for bins or averages changes neither the catalog nor the report's other figures. The claims about each star's fate and row hold whatever is asked, but they start after its cells have been read.
+- Copying a kept cell's text to its star's place in the block, writing a true value with six decimals, and the kept headings. The cells are compared with the two plain models. The first eight cells, the report and the breakdown are compared with those of a run that keeps nothing.
 - That a kill, a power cut or a failing disk leaves the old catalog or breakdown file, or the whole new one.
 - That a breakdown file is recognized as the catalog's under another name.
-- That the search finds a star file's header, and that a run is refused if a standard stream would lead its output to the stars.
+- That the search finds a star file's header, that an earlier catalog and a pipe that comes from it are recognized, and that a run is refused if a standard stream would lead its output to the stars.
