@@ -163,10 +163,7 @@ fn add_cells(edit out: List<u8>, kept: [Texts], origin: Lane) {
   claim out == (old out)[..(old out).size - 1] + cells_of(kept, origin) + ['\n']
 
   out.pop()
-  spec start = out
-  for done, column in kept {
-    invariant out == start + cells_of(kept[..done], origin)
-
+  for column in kept {
     out.push(',')
     out.extend(column.get(origin))
   }
