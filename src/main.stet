@@ -161,7 +161,8 @@ fn spare_stars(from: Path?, out: Path, option: Literal) {
     is_behind("/dev/stdin", out)
   }
 
-  // A pipe doesn't say which file its stars came from, so no star file is replaced.
+  // A pipe doesn't say which file its stars came from, so no star file is replaced. An earlier
+  // catalog is compared with the pipe's stars by `survey_all`, once they start to arrive.
   if is_input or (has_star_header(out) and not (option == "--out" and earlier.is_catalog(out))) {
     fail cli.invalid("mock-survey", "{option} would overwrite a star file")
   }
