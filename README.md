@@ -103,41 +103,48 @@ id,l,b,parallax,magnitude,pm_l,pm_b,radial_velocity,distance,true_magnitude,z
 
 - The heading is NAME as you typed it, with `true_` in front if it's one of the usual eight. Two names can't get the same heading, ignoring case.
 - A column of the star file, including `luminosity`, is copied as it's written, without the spaces or quotes around it. Any other true value has six decimals. A star that lacks the value has an empty cell.
-- A new catalog replaces the earlier one, whichever columns either kept. But one that keeps the positions, velocities and luminosity can itself be surveyed, and a run won't replace it if its stars may be coming from it, even down a pipe.
+- A new catalog replaces the earlier one, whichever columns either kept. But one that keeps the positions, velocities and luminosity can itself be surveyed, and a run that reads it won't replace it. Down a pipe, it's only recognized if the headings are the same and the first row is one of its own, unchanged.
 
 On the machine above, keeping two columns of 40 million stars adds about 0.2 s, and twelve add 1.3 s. With twelve and nearly every star cataloged, the 7.5 GB catalog takes 12 s and 22 MB, from a file or a pipe.
 
 ## What's proved
-To save time, a star that's missed by more than any noise could make up is given its reason without being measured. That screening is proved to give it the reason that measuring would, so these hold for every star.
+The proofs are about numbers that have been read, and not yet written. Turning text into numbers and back is only tested, and so is the astronomy: a "true value" here is whatever the program's formulas give, rounding included.
 
-- A star is cataloged exactly when its measurements are within the limits. Otherwise it's given the first reason that's true of those measurements, where "at the observer" means that its magnitude isn't a number. That no other star's can be like that is only tested.
+These hold for every star, even one that's so clearly missed that the program saves time by not measuring it:
+
+- A star is cataloged exactly when its measurements are within the limits. Otherwise it's given the first reason that's true of them. A star counts as "at the observer" when its magnitude can't be worked out, and it's only tested that this happens nowhere else.
 - A fainter `--faint-limit` never removes a star, or changes what's measured of it.
-- Each reading's noise comes from the random numbers of the star's own number and the seed, whichever stars it's measured with. The seed and the errors' sizes are those of the options, whatever the limits are.
+- A star's noise depends only on its number, the seed and the errors' sizes that you asked for. Neither the other stars nor the limits change it.
 - Dust never brightens a star, in truth or as it's measured.
 - The values that go into the report's eight usual averages are each star's true ones, with no noise.
 
-Stars are read in pieces of the input, and those in blocks of up to 128. In a run that succeeds:
+The input is cut into pieces, and each piece into blocks of up to 128 stars. In a run that succeeds:
 
 - A file's pieces follow on from each other, and no cut splits a row, as long as nothing changes the file. That a change fails the run is only tested, and so is cutting a pipe or a small file, which Stet's library does.
 - A piece's blocks follow on from each other too. Each has as many stars as its lines have rows, and is surveyed once.
-- Each of a block's stars is counted once, under its fate, and the counts add up to the total. A row is made for each cataloged star, in order and from its own readings, and for no other.
+- Each of a block's stars is counted once, under its fate (cataloged, or the reason it was missed), and the counts add up to the total. A row is made for each cataloged star, in order and from its own readings, and for no other.
 - As many pieces are added to the output as were cut. Adding one writes its rows once, and adds its counts once.
 
-Those four are proved one by one. No single claim joins them, from the whole input to the report, so handing each step's result to the next is only tested.
+These steps are proved one by one, as are those for a block below. Handing each one's result to the next is only tested. That includes gathering the rows that were made, and writing the pieces in the input's order.
 
 In a breakdown:
 
-- A value belongs in exactly one of the bins that some edges make, and that's the one that's found for it.
-- Each of a block's stars is listed once, with the fate that the report counts it under, and in the row of its true values. No seed, error or limit changes that row. A listed star is counted once, in that row and under that fate.
-- Each fate's column adds up to the report's count, and each row's fates add up to its stars. This one is proved of the whole run, up to the figures that are handed over to be printed.
+- Every value belongs in exactly one bin, and is put in that one. A true value that's been rounded to just below an edge goes in the bin below.
+- Each of a block's stars is counted once, in the row of its true values and under the same fate as in the report. No seed, error or limit changes its row.
+- Over the whole run, each fate's column adds up to the report's count, and each row's fates add up to its stars.
 
 With `--keep`:
 
-- Each row is given kept cells once, and they're taken from the place in the block of the star that was measured for that row.
-- The true values that are handed over to be written have no noise in them.
-- Which stars get rows, and the readings that those are made from, don't depend on what's kept. Adding the cells leaves all that's been written as it is, apart from moving the row's newline.
+- Each row gets kept cells once, from its own star's place in the block. That the right text was put in that place is only tested.
+- Kept true values have no noise in them.
+- What's kept doesn't change which of a block's stars get rows, or what's measured of them. Adding a row's kept cells changes none of its other cells, and no earlier row.
 
-The catalog and the breakdown are the only files that are written. The catalog is written in place only if it isn't a regular file. No survey starts if either is the star file that was named, or before each has been searched for a star file's header. If one is found, it starts only if that's the catalog's file, and was recognized as an earlier catalog.
+For your files:
+
+- The catalog and the breakdown are the only files that are written.
+- If `-o` names a regular file, it's replaced by a new copy, and never written in place.
+- The survey doesn't start if `-o` is the star file that you named, and the breakdown isn't written if `--breakdown` is.
+- The same goes for any file in which a star file's header was found, unless it's `-o`'s and was recognized as an earlier catalog. Finding and recognizing those is only tested, and REVIEWS.md lists cases where they don't save your stars.
 
 **Where the proofs stop.** The prover can't see into `exp`, `ln`, `sin`, `cos` or `atan2`, so the code enforces three facts about their results on every call. Noise is capped at 6.7 errors, a measured position is held to a patch of sky around the true one that allows for that much noise, and the dust's density and column can't be negative. The rules above hold whatever those functions return. That enforcing these never changes a value is only tested.
 
@@ -151,4 +158,4 @@ The catalog and the breakdown are the only files that are written. The catalog i
 - Copying a kept cell's text to its star's place in the block, writing a true value with six decimals, and the kept headings. The cells are compared with the two plain models. The first eight cells, the report and the breakdown are compared with those of a run that keeps nothing.
 - That a kill, a power cut or a failing disk leaves the old catalog or breakdown file, or the whole new one.
 - That a breakdown file is recognized as the catalog's under another name.
-- That the search finds a star file's header, that an earlier catalog and a pipe that comes from it are recognized, and that a run is refused if a standard stream would lead its output to the stars.
+- That the search finds a star file's header, that an earlier catalog and a pipe that comes from it are recognized, and that a run is refused if it would write to the file behind standard input, or if standard output is the star file.
