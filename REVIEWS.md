@@ -37,3 +37,46 @@ I saw each of these. All but the last are in NOTES.md. Here `$K` keeps `x`, `y`,
 4. **Repeating a piped survey can be refused,** though the ticket says that each new catalog replaces the earlier one. `mock-survey stars.csv $K | mock-survey - $K -o d.csv` works once, and then exits with 2, though its stars never came from d.csv.
 5. **A true value hides your column of the same name, with no warning.** If the file has a `height` column, `--keep height` gives |z|, and nothing can name the file's own. That goes for `magnitude`, `distance`, `l` and the rest.
 6. **`-o c.csv > c.csv` loses the report,** with exit 0. So does sending standard output to the `--breakdown` file.
+
+## 2027-01-08, a second review, of cd9284c
+Two more bugs, each of which takes an unusual command. The code is the same as in the review above, so that one's findings still stand.
+
+### What I tried
+These all gave the right answers:
+- 20,000 stars built backward from known sky positions, motions and magnitudes, for 100 observers, with the dust integrated numerically.
+- The noise's mean, spread and kurtosis, and its correlation between readings, neighboring ids and two seeds, with ids in order, 2^35 apart and next to 2^64.
+- 40 noisy surveys of shuffled stars with random limits, on one core and four, against an unlimited catalog that I cut down afterward.
+- 20,000 numbers with a character or two changed, each among good ones, for the exact value or a refusal.
+- A pipe that arrives in odd pieces, closed streams, odd paths and options, signals, and grid stars on `l` and `galactic_radius` edges.
+- A 400 MB cell, 200 million blank lines, and 10 million rows that are quoted or have `nan`. None took over 2 s.
+
+### Bugs
+**1. A star file is replaced if it's written after the run starts.** This takes giving the stars and the output the same name, which is the slip that the refusal is there to catch.
+
+    python3 demo/galaxy.py 20000 | tee n.csv | mock-survey - -o n.csv
+
+- Right: exit 2, with the stars left in n.csv. Rule 7 says that no run overwrites your stars, and README.md says that a file is replaced "never if it has a star file's header". These stars aren't unpacked or converted, so none of the exceptions in NOTES.md fits.
+- Seen: exit 0, and n.csv is a catalog of 3,163 rows, in three tries out of three. The 20,000 stars are gone.
+- `--breakdown n.csv` does the same. An unrelated star file that's copied to `-o`'s name during a survey is lost too.
+
+**2. A star file can change during the survey without failing it, if it's on standard input and a line has been read from it first.** That's one way to skip a title above the header.
+
+    mk() { { echo Title; echo x,y,z,vx,vy,vz,luminosity; yes -- -8,0.5,0,1,2,3,$1 | head -1000000; } > g.csv; }
+    mk 1
+    { read -r title; mock-survey -; } < g.csv | { sleep 1; mk 3; wc -l; }
+
+- Right: exit 2, as with a plain `mock-survey - < FILE`. NOTES.md says "A run fails if the star file's size or time changes while it's being surveyed."
+- Seen: exit 0, and a mix of the two galaxies. The average luminosity is 2.5041, though every star has 1 in the first and 3 in the second.
+- With `-o`, a file of 30 million stars that was cut to 20 million during the run gave exit 0 and replaced the catalog. `mock-survey - <> FILE` misses changes too.
+
+### For the owner to decide
+I saw each of these. stars.csv is the demo's first 300,000 stars.
+
+1. **A stretch of zero bytes, as a crash or an unfinished download can leave, may pass as one cell of an ignored column.** The stars that it covers are lost with exit 0. NOTES.md says that a damaged row stops the run, but unnamed columns are meant to be ignored.
+   - With the columns `id,population,x,…`, zeroing 1 MB passed at 3 of 200 places. At 33 × 64 KB, the report had 286,369 stars, and id 28264 was cataloged with another star's position.
+   - With an ignored last column, zeroing the rest of the file passed at 20 of 100 places.
+2. **Stars that share an id share their noise, with no warning.** NOTES.md says so, but any column named `id` is taken, even one that numbers a galaxy or a parent particle. With every id 0, the noise is one offset for the whole catalog. Its mean parallax is 0.37, 0.08, 0.34 and 0.20 mas for seeds 0 to 3, and is 0.21 for each of them without that column.
+3. **Commenting a star out with `#` doesn't remove it if the first column is ignored.** Under `name,x,y,z,vx,vy,vz,luminosity`, the row `#Sun,-8,0,0,1,2,3,1` is cataloged.
+4. **A Sun that was saved in single precision isn't at the observer, and swamps the averages.** Adding `-8.19999981,0,0.02,0,230,0,1` to stars.csv turns the proper motion's bias from -6.8% to +486.2%.
+5. **`--average l` doesn't wrap around.** With `--longitudes 350 10`, the cataloged stars average 180.0970, which is opposite the field.
+6. **`-o /dev/null --by l 1 --breakdown /dev/null` is refused.** NOTES.md reads as if any device may take both, but that's only so through standard output.
