@@ -1,0 +1,99 @@
+// The files that a run reads and writes, and the checks that keep it from writing over the wrong
+// one.
+import cli
+import file_details
+import io
+import ./earlier
+import ./pipeline { read_header }
+import ./star_file { BadLine }
+
+const header_search_size = 16 << 20  // A file that isn't text may be one huge line.
+
+// What's written to a file that an option names.
+pub table Product | option: Literal {
+  catalog         | "--out"
+  breakdown       | "--breakdown"
+}
+
+// With no path, the stars come from standard input, and the catalog goes to standard output.
+pub type Files { pub readonly stars: Path?, pub readonly catalog: Path? }
+
+pub fn Files.new(stars: Path?, catalog: Path?) -> Files { Files { stars, catalog } }
+
+// Fails unless the product may be written to this file.
+pub fn Files.check(self, out: Path, product: Product) {
+  claim if succeeds and @stars is some(named) {
+    any io.is_same_file(a, b) returned false { a == named and b == out }
+  }
+
+  claim if succeeds {
+    any has_star_header(path) returned false { path == out }
+      or (product == :catalog and any earlier.is_catalog(path) returned true { path == out })
+  }
+
+  claim if succeeds and product == :breakdown {
+    any takes_catalog(path, to) returned false { path == out and to == @catalog }
+  }
+
+  // A pipe doesn't say which file its stars came from, so no star file is replaced. An earlier
+  // catalog is compared with the pipe's stars by `survey_all`, once they start to arrive.
+  if @is_input(out)
+      or (has_star_header(out) and not (product == :catalog and earlier.is_catalog(out))) {
+    fail cli.invalid("mock-survey", "{product.option} would overwrite a star file")
+  }
+
+  if product == :breakdown { @spare_catalog(out) }
+}
+
+pub fn Files.spare_catalog(self, breakdown: Path) {
+  if takes_catalog(breakdown, @catalog) {
+    fail cli.invalid("mock-survey", "--breakdown is also the catalog's file")
+  }
+}
+
+// Opens the named file or the one behind standard input, unless the run would write to a star file.
+// Returns none if standard input has to be read in order.
+pub fn Files.open_stars(self) -> io.File? {
+  claim if succeeds and @catalog is some(catalog) {
+    any Files.check(files, out, product) returned _ {
+      identical(files, self) and out == catalog and product == :catalog
+    }
+  }
+
+  if is_behind("/dev/stdout", @stars else "/dev/stdin") {
+    fail cli.invalid("mock-survey", "standard output is the star file")
+  }
+
+  if @catalog is some(out) { @check(out, :catalog) }
+  if @stars is some(named) { io.open(named) } else { io.open_stdin() }
+}
+
+fn Files.is_input(self, path: Path) -> Bool {
+  if @stars is some(named) { io.is_same_file(named, path) } else { is_behind("/dev/stdin", path) }
+}
+
+// Whether the catalog goes to this file, which needn't exist yet.
+fn takes_catalog(path: Path, to: Path?) -> Bool {
+  // A terminal or /dev/null behind standard output isn't the catalog's alone.
+  out = to else return io.stat(path)?.kind != :char_device and io.is_same_file("/dev/stdout", path)
+  if io.stat(out) is not none or io.stat(path) is not none { return io.is_same_file(out, path) }
+
+  // A save follows a link even if it leads to nothing.
+  (first, second) = (file_details.resolve_link(out), file_details.resolve_link(path))
+  io.is_within(first, second) and io.is_within(second, first)
+}
+
+// Whether a standard stream is redirected to or from this regular file.
+fn is_behind(stream: Path, path: Path) -> Bool {
+  io.stat(stream)?.kind == :file and io.is_same_file(stream, path)
+}
+
+fn has_star_header(path: Path) -> Bool {
+  if io.stat(path)?.kind != :file { return false }
+
+  // The stars can't have come from a file that we may not read.
+  file = io.open(path) catch io.Error { reason: :denied, .. } { return false }
+  var reader = file.reader(max_bytes: header_search_size)
+  _ = read_header(edit reader) catch BadLine(_) { return false }
+  true
+}
