@@ -1,0 +1,88 @@
+// These tests run the real main on a simulated machine.
+import server/scenarios { CommandResult, read_file, read_file_bytes, run_command, write_file }
+import ./main
+
+const three_stars = """
+  x,y,z,vx,vy,vz,luminosity
+  -7,1,0.5,20,230,10,2
+  -6,-2,-0.5,-15,210,-20,0.001
+  2,3,0.25,5,-150,0,400
+
+  """
+
+const their_report = """
+  Stars                        3
+    cataloged                  2  66.67%
+    missed: at the observer    0   0.00%
+    missed: outside the field  0   0.00%
+    missed: too bright         0   0.00%
+    missed: too faint          1  33.33%
+    missed: hidden by dust     0   0.00%
+
+  True averages             all stars  cataloged   missed      bias
+    distance (kpc)             5.0957     6.1343   3.0183   +1.0387  +20.4%
+    height |z| (kpc)           0.4167     0.3750   0.5000   -0.0417  -10.0%
+    luminosity (Suns)        134.0003   201.0000   0.0010  +66.9997  +50.0%
+    apparent magnitude        19.2318    16.1424  25.4106   -3.0894
+    extinction (mag)           1.4547     1.8412   0.6818   +0.3865  +26.6%
+    proper motion (mas/yr)     4.4315     4.8823   3.5299   +0.4508  +10.2%
+    radial velocity (km/s)   -36.7108   -59.5124   8.8923  -22.8016
+    relative speed (km/s)    154.7131   206.4279  51.2835  +51.7148  +33.4%
+
+  """
+
+const old_catalog = """
+  id,l,b,parallax,magnitude,pm_l,pm_b,radial_velocity,x,y,z,vx,vy,vz,luminosity
+  1,4.085616780,18.145854814,1.354074,13.4135,-4.456891,0.110779,8.4494,-7.5,0.05,0.25,20,230,10,2.5
+
+  """
+
+const old_breakdown = """
+  l_from,l_to,b_from,b_to,stars,cataloged,at_observer,outside_field,too_bright,too_faint,hidden_by_dust,completeness,speed_all,speed_field,speed_cataloged
+  -inf,180,-inf,0,0,0,0,0,0,0,0,,,,
+  -inf,180,0,inf,1,1,0,0,0,0,0,1.000000,17.748239,17.748239,17.748239
+  -inf,180,,,0,0,0,0,0,0,0,,,,
+  180,inf,-inf,0,0,0,0,0,0,0,0,,,,
+  180,inf,0,inf,0,0,0,0,0,0,0,,,,
+  180,inf,,,0,0,0,0,0,0,0,,,,
+  ,,-inf,0,0,0,0,0,0,0,0,,,,
+  ,,0,inf,0,0,0,0,0,0,0,,,,
+  ,,,,0,0,0,0,0,0,0,,,,
+
+  """
+
+fn with_tool(scene: fn()) {
+  scenarios.run(main.main, autostart: false, files: [("stars.csv", three_stars)], scene)
+}
+
+fn is_refusal(result: CommandResult, product: Product) -> Bool {
+  option = if product == :catalog { "--out" } else { "--breakdown" }
+  result.exit_code == 2 and result.stdout == "" and result.stderr.contains("{option} would")
+}
+
+// The options that write a product to the file `mine`.
+table writing(product: Product) -> Str {
+  :catalog   => "-o mine"
+  :breakdown => "-o catalog.csv --by distance 5 --breakdown mine"
+}
+
+test "stars that were converted on their way down a pipe aren't replaced" with scenarios {
+  product = each(Product.all)
+  with_tool(() => {
+    write_file("mine", three_stars.replace(",", "\t"))
+    expect is_refusal(run_command("- {writing(product)}", input: three_stars), product)
+    expect read_file("mine") == three_stars.replace(",", "\t")
+  })
+}
+
+test "piped stars replace an earlier catalog and breakdown, or empty files" with scenarios {
+  (catalog, bins) = each((old_catalog, old_breakdown), ("", ""))
+  with_tool(() => {
+    write_file("catalog.csv", catalog)
+    write_file("bins.csv", bins)
+    expect run_command("- -o catalog.csv --by distance 5 --breakdown bins.csv", input: three_stars)
+      == CommandResult { stdout: their_report }
+    expect read_file("catalog.csv") == run_command("stars.csv").stdout
+    expect read_file("bins.csv") is some(saved) and saved.starts_with("distance_from,")
+  })
+}
