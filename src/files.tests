@@ -1,4 +1,5 @@
 // These tests run the real main on a simulated machine.
+import sim
 import server/scenarios { CommandResult, read_file, read_file_bytes, run_command, write_file }
 import ./main
 
@@ -84,5 +85,53 @@ test "piped stars replace an earlier catalog and breakdown, or empty files" with
       == CommandResult { stdout: their_report }
     expect read_file("catalog.csv") == run_command("stars.csv").stdout
     expect read_file("bins.csv") is some(saved) and saved.starts_with("distance_from,")
+  })
+}
+
+test "piped stars replace no file but one of the product's own kind" (first: u8, rest: List<u8>)
+    with scenarios {
+  product = sim.one_of(Product.all)
+  (own, other) = if product == :catalog {
+    (old_catalog, old_breakdown)
+  } else {
+    (old_breakdown, old_catalog)
+  }
+
+  near_misses: List<Text> = [
+    other,
+    "\n",
+    "# mine\n{own}",
+    "packed\0,{own}",
+    own.replace(",", "\t"),
+    own.replace("id,", "my_id,").replace("stars", "my_stars"),
+    own.replace("radial_velocity", "radial_velocity2").replace("completeness", "completeness2"),
+    "{old_catalog.lines()[0].replace("luminosity", "mass")}\n1,2,3,4,5,6,7,8,1,2,3,4,5,6,7\n",
+  ]
+  with_tool(() => {
+    for contents in [[first] + rest, copy sim.one_of(near_misses).bytes] {
+      write_file("mine", contents)
+      expect is_refusal(run_command("- {writing(product)}", input: three_stars), product)
+      expect read_file_bytes("mine") == contents
+
+      // Stars that are named can't be coming from it.
+      expect run_command("stars.csv {writing(product)}").exit_code == 0
+    }
+  })
+}
+
+test "piped stars replace whatever an earlier run wrote" (seed: u64) with scenarios {
+  with_tool(() => {
+    for _ in 0..3 {
+      options = [
+        sim.one_of(["", "--keep x", "--keep l --keep luminosity"]),
+        sim.one_of(["", "--faint-limit -50", "--parallax-error 1e100 --position-error 1e100"]),
+        sim.one_of(["--by l 1", "--by x 0,1 --by speed 9 --average z", "--by a,b 1 --average a,b"]),
+      ]
+      result = run_command(
+        "- -o catalog.csv --breakdown bins.csv --seed {seed} {options.join(" ")}",
+        input: three_stars.replace("\n", ",1\n").replace("luminosity,1", `luminosity,"a,b"`),
+      )
+      expect result.exit_code == 0
+    }
   })
 }
