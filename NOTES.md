@@ -1,7 +1,7 @@
 # Notes
 
 ## Open questions about the spec
-- **Is a catalog that keeps all of `x`, `y`, `z`, `vx`, `vy`, `vz` and `luminosity` an earlier catalog, or my stars?** It can be surveyed, so it's both. Here `-o` replaces it, unless this run's stars may be coming from it. A file that was joined by hand, and has a catalog's exact form, can't be told from one.
+None.
 
 ## Rules that must always hold
 1. Every star that I supply is either in the catalog or counted under exactly one reason for being missed.
@@ -33,10 +33,11 @@
 - An observer on the galaxy's axis has longitude 0 along +x. A star exactly at a pole has longitude 0, and no star has 360. A field that ends at 360 includes longitude 0.
 - Noise can make a parallax negative, as in a real catalog.
 - A run fails if the star file's size or time changes while it's being surveyed.
-- A run is refused if `-o` or `--breakdown` names the file that the stars are read from, or any readable file with a star file's header in its first 16 MB, or if standard output is the file that the stars are read from. It can't stop the shell's own `> stars.csv`, or recognize a file that was unpacked or converted on its way down a pipe.
-- The one exception is that `-o` replaces an earlier catalog, whichever columns it kept. That's a file whose first line starts with the eight usual headings, exactly as they're written, and whose first row, if it has one, has their usual decimals and then only numbers or empty cells. It's still refused if it's the file that the stars are read from, or if they come down a pipe with its headings and their first row, if any, is one of its rows.
+- A run is refused if `-o` or `--breakdown` names the file that the stars are read from, or any readable file with a star file's header in its first 16 MB, or if standard output is the file that the stars are read from. It can't stop the shell's own `> stars.csv`.
+- The one exception is that `-o` replaces an earlier catalog, whichever columns it kept. That's a file whose first line starts with the eight usual headings, exactly as they're written, and whose first row, if it has one, has their usual decimals and then only numbers or empty cells. A file in that form that was joined by hand is one too. It's still refused if it's the file that the stars are read from, or if they come down a pipe with its headings and their first row, if any, is one of its rows.
+- When the stars come from standard input, by any name, or from any pipe or device, a regular file that isn't empty is replaced only if it's an earlier catalog, for `-o`, or an earlier breakdown, for `--breakdown`. That's a file whose first line has the headings from `stars` to `completeness`, as whole cells, and no zero byte. A file that can't be read is neither.
 - `--breakdown` needs `--by`, and can't go where the catalog does, by any name or through standard output, unless that's a device such as a terminal. Two new names that differ only in case, on a disk that ignores it, are refused only once the catalog has been saved.
 - Both files are opened before the survey starts, and a bad line leaves both as they were. The catalog is saved first, then the breakdown, and then the report is written. If one of those fails, the run fails and the earlier ones stay, new and whole.
 - Ctrl-C or a kill leaves a hidden, unfinished copy beside the catalog or breakdown file, which the next run to that file removes.
-- `-o /dev/stdout` and the like are refused when the stream is redirected to a regular file. Leave out `-o` for that.
+- `-o /dev/stdout` and the like are refused when the stream is redirected to a regular file. Leave out `-o` for that. `--breakdown /dev/stdout` writes to the stream, and so replaces nothing.
 - A catalog that goes to standard output or a pipe is written as it's made, so a failed run leaves part of it there, with no report and a nonzero exit code.

@@ -1,23 +1,42 @@
-// A catalog that keeps every column that a survey needs has a star file's header. The next catalog
-// may still replace it, unless it's where that one's stars come from.
+// Recognizes what an earlier run wrote. A catalog that keeps every column that a survey needs has a
+// star file's header. The next catalog may still replace it, unless it's where that one's stars
+// come from.
 import io
 import ./catalog
+import ./report
 import ./star_file { BadLine, Header }
 
-// Returns the file's first line, if it starts in a way that only a catalog with kept columns does.
-fn catalog_header(path: Path) -> List<u8>? {
-  if io.stat(path)?.kind != :file { return none }
+pub const header_search_size = 16 << 20  // A file that isn't text may be one huge line.
 
-  file = io.open(path) catch io.Error { reason: :denied, .. } { return none }
+// Returns the file's first line, if it starts in a way that only a catalog does.
+fn catalog_header(path: Path) -> List<u8>? {
+  file = try open_readable(path)
   var reader = file.reader()
-  start = "{catalog.header.trim()},"
+  start = catalog.header.trim()
   _ = reader.fill(start.size)
   if not reader.buffered().starts_with(start) { return none }
   headings = try reader.read_line()
+  if headings.get(start.size) is some(next) and next != ',' { return none }
   if reader.read_line() is some(row) and not catalog.could_write(row) { none } else { headings }
 }
 
 pub fn is_catalog(path: Path) -> Bool { catalog_header(path) is not none }
+
+pub fn is_breakdown(path: Path) -> Bool {
+  file = open_readable(path) else return false
+  var reader = file.reader(max_bytes: header_search_size)
+  headings = reader.read_line() else return false
+
+  // An archive may have a breakdown in its first line, but it has zero bytes there too.
+  not headings.has(0)
+    and concat([",", headings, ","]).contains(",{report.count_headings.join(",")},")
+}
+
+// Returns none unless it's a regular file that we may read.
+pub fn open_readable(path: Path) -> io.File? {
+  if io.stat(path)?.kind != :file { return none }
+  io.open(path) catch io.Error { reason: :denied, .. } { return none }
+}
 
 // Whether a pipe, which has been read as far as its header, may be giving some or all of this
 // catalog's rows, in any order. It leaves the pipe's rows unread.

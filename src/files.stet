@@ -7,18 +7,39 @@ import ./earlier
 import ./pipeline { read_header }
 import ./star_file { BadLine }
 
-const header_search_size = 16 << 20  // A file that isn't text may be one huge line.
-
 // What's written to a file that an option names.
 pub table Product | option: Literal {
   catalog         | "--out"
   breakdown       | "--breakdown"
 }
 
-// With no path, the stars come from standard input, and the catalog goes to standard output.
-pub type Files { pub readonly stars: Path?, pub readonly catalog: Path? }
+fn Product.is_in(self, path: Path) -> Bool {
+  match self {
+    :catalog => earlier.is_catalog(path)
+    :breakdown => earlier.is_breakdown(path)
+  }
+}
 
-pub fn Files.new(stars: Path?, catalog: Path?) -> Files { Files { stars, catalog } }
+// With no path, the stars come from standard input, and the catalog goes to standard output.
+pub type Files {
+  pub readonly stars: Path?,
+  pub readonly catalog: Path?,
+  pub readonly is_piped: Bool,  // Standard input counts as a pipe, even if a file is behind it.
+}
+  claim @stars is not none or @is_piped
+
+pub fn Files.new(stars: Path?, catalog: Path?) -> Files {
+  Files { stars, catalog, is_piped: if stars is some(named) { is_pipe(named) } else { true } }
+}
+
+// Whether this is a pipe, a device, or a name for standard input such as /dev/fd/0.
+fn is_pipe(path: Path) -> Bool {
+  match io.stat(path)?.kind {
+    none | some(:folder) => false
+    some(:file) => is_behind("/dev/stdin", path) and io.stat_no_follow(path)?.kind == :link
+    else => true
+  }
+}
 
 // Fails unless the product may be written to this file.
 pub fn Files.check(self, out: Path, product: Product) {
@@ -31,18 +52,32 @@ pub fn Files.check(self, out: Path, product: Product) {
       or (product == :catalog and any earlier.is_catalog(path) returned true { path == out })
   }
 
+  // If the stars are piped, all that can be lost is an earlier product of the same kind.
+  claim if succeeds and @is_piped {
+    any would_lose_data(path) returned false { path == out }
+      or (product == :catalog and any earlier.is_catalog(path) returned true { path == out })
+      or (product == :breakdown and any earlier.is_breakdown(path) returned true { path == out })
+  }
+
   claim if succeeds and product == :breakdown {
     any takes_catalog(path, to) returned false { path == out and to == @catalog }
   }
 
-  // A pipe doesn't say which file its stars came from, so no star file is replaced. An earlier
-  // catalog is compared with the pipe's stars by `survey_all`, once they start to arrive.
+  // An earlier catalog is compared with piped stars by `survey_all`, once they start to arrive.
   if @is_input(out)
       or (has_star_header(out) and not (product == :catalog and earlier.is_catalog(out))) {
     fail cli.invalid("mock-survey", "{product.option} would overwrite a star file")
   }
 
   if product == :breakdown { @spare_catalog(out) }
+
+  // A pipe doesn't say which file its stars came from, or what was done to them on the way.
+  if @is_piped and would_lose_data(out) and not product.is_in(out) {
+    fail cli.invalid(
+      "mock-survey",
+      "{product.option} would overwrite a file that the piped stars may be from",
+    )
+  }
 }
 
 pub fn Files.spare_catalog(self, breakdown: Path) {
@@ -83,17 +118,26 @@ fn takes_catalog(path: Path, to: Path?) -> Bool {
   io.is_within(first, second) and io.is_within(second, first)
 }
 
+fn would_lose_data(out: Path) -> Bool { io.stat(out)?.size != 0 and is_replaced(out) }
+
+// Whether writing here replaces a regular file. A name for an open stream, such as /dev/stdout or a
+// link to it, doesn't, even if a file is behind that.
+fn is_replaced(out: Path) -> Bool {
+  if io.stat(out)?.kind != :file { return false }
+
+  // A save wouldn't follow this link either.
+  target = file_details.resolve_link(out) catch io.Error { reason: :denied, .. } { return false }
+  io.stat_no_follow(target)?.kind == :file
+}
+
 // Whether a standard stream is redirected to or from this regular file.
 fn is_behind(stream: Path, path: Path) -> Bool {
   io.stat(stream)?.kind == :file and io.is_same_file(stream, path)
 }
 
 fn has_star_header(path: Path) -> Bool {
-  if io.stat(path)?.kind != :file { return false }
-
-  // The stars can't have come from a file that we may not read.
-  file = io.open(path) catch io.Error { reason: :denied, .. } { return false }
-  var reader = file.reader(max_bytes: header_search_size)
+  file = earlier.open_readable(path) else return false
+  var reader = file.reader(max_bytes: earlier.header_search_size)
   _ = read_header(edit reader) catch BadLine(_) { return false }
   true
 }

@@ -91,10 +91,11 @@ test "piped stars replace an earlier catalog and breakdown, or empty files" with
 test "piped stars replace no file but one of the product's own kind" (first: u8, rest: List<u8>)
     with scenarios {
   product = sim.one_of(Product.all)
+  catalog = old_catalog.replace("luminosity", "mass")  // Now it has no star file's header.
   (own, other) = if product == :catalog {
-    (old_catalog, old_breakdown)
+    (catalog, old_breakdown)
   } else {
-    (old_breakdown, old_catalog)
+    (old_breakdown, catalog)
   }
 
   near_misses: List<Text> = [
@@ -105,7 +106,7 @@ test "piped stars replace no file but one of the product's own kind" (first: u8,
     own.replace(",", "\t"),
     own.replace("id,", "my_id,").replace("stars", "my_stars"),
     own.replace("radial_velocity", "radial_velocity2").replace("completeness", "completeness2"),
-    "{old_catalog.lines()[0].replace("luminosity", "mass")}\n1,2,3,4,5,6,7,8,1,2,3,4,5,6,7\n",
+    "{catalog.lines()[0]}\n1,2,3,4,5,6,7,8,1,2,3,4,5,6,7\n",
   ]
   with_tool(() => {
     for contents in [[first] + rest, copy sim.one_of(near_misses).bytes] {

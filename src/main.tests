@@ -354,10 +354,11 @@ test "no star file is ever replaced, whichever stars the run reads" (
 
 test "a bad line leaves the old catalog alone" with scenarios {
   with_tool(() => {
-    write_file("catalog.csv", "old")
+    earlier = "{catalog.header}9,1.000000000,2.000000000,3.000000,4.0000,5.000000,6.000000,7.0000\n"
+    write_file("catalog.csv", earlier)
     expect run_command("- -o catalog.csv", input: "{six_stars}1,2,3,4,5,6,-7\n")
       == refusal(1, "line 10: luminosity is negative")
-    expect read_file("catalog.csv") == "old"
+    expect read_file("catalog.csv") == earlier
   })
 }
 

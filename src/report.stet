@@ -78,11 +78,15 @@ fn averages_row(label: Str, cataloged: Mean, missed: Mean, has_percentage: Bool)
   row
 }
 
+// Every breakdown has these, after its bins' bounds.
+pub const count_headings: List<Text> =
+  ["stars"] + Fate.all.map(fate => "{fate.name}") + ["completeness"]
+
 // The breakdown, as CSV.
 pub fn breakdown_table(study: Study, answers: Answers) -> Text {
   var text = ""
   var header = study.axes.flat_map(axis => ["{axis.name.text}_from", "{axis.name.text}_to"])
-  header += ["stars"] + Fate.all.map(fate => "{fate.name}") + ["completeness"]
+  header += count_headings
   for name in study.averages {
     header += Group.all.map(group => "{name.text}_{group.suffix}")
   }
