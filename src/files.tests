@@ -1,6 +1,10 @@
 // These tests run the real main on a simulated machine.
 import sim
-import server/scenarios { CommandResult, read_file, read_file_bytes, run_command, write_file }
+import tasks
+import server/scenarios {
+  CommandResult, count_files_containing, read_file, read_file_bytes, run_command, start_command,
+  write_file,
+}
 import ./main
 
 const three_stars = """
@@ -134,5 +138,28 @@ test "piped stars replace whatever an earlier run wrote" (seed: u64) with scenar
       )
       expect result.exit_code == 0
     }
+  })
+}
+
+// Pipes the stars in, and calls `meanwhile` once they've been read, just before the pipe ends.
+fn run_during(options: Str, stars: Str, meanwhile: fn()) -> CommandResult {
+  process = start_command("- {options}")
+  process.type_text(stars)
+  _ = tasks.sleep(10s)
+  expect process.exit_code() is none
+  meanwhile()
+  process.close_input()
+  code = process.wait_for_exit(1m) else panic("the run ends with its input")
+  CommandResult { exit_code: u8(code), stdout: process.stdout(), stderr: process.stderr() }
+}
+
+// As in `tee mine | mock-survey - -o mine`.
+test "stars that are saved during the run aren't replaced" with scenarios {
+  product = each(Product.all)
+  with_tool(() => {
+    result = run_during(writing(product), three_stars, () => write_file("mine", three_stars))
+    expect is_refusal(result, product) and read_file("mine") == three_stars
+    expect count_files_containing(if product == :catalog { "parallax" } else { "completeness" })
+      == 0
   })
 }
