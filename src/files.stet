@@ -80,6 +80,12 @@ pub fn Files.check(self, out: Path, product: Product) {
   }
 }
 
+pub spec fn Files.has_checked(self, out: Path, product: Product) -> Bool {
+  any Files.check(files, path, asked) returned _ {
+    identical(files, self) and path == out and asked == product
+  }
+}
+
 pub fn Files.spare_catalog(self, breakdown: Path) {
   if takes_catalog(breakdown, @catalog) {
     fail cli.invalid("mock-survey", "--breakdown is also the catalog's file")
@@ -89,11 +95,7 @@ pub fn Files.spare_catalog(self, breakdown: Path) {
 // Opens the named file or the one behind standard input, unless the run would write to a star file.
 // Returns none if standard input has to be read in order.
 pub fn Files.open_stars(self) -> io.File? {
-  claim if succeeds and @catalog is some(catalog) {
-    any Files.check(files, out, product) returned _ {
-      identical(files, self) and out == catalog and product == :catalog
-    }
-  }
+  claim if succeeds and @catalog is some(catalog) { @has_checked(catalog, :catalog) }
 
   if is_behind("/dev/stdout", @stars else "/dev/stdin") {
     fail cli.invalid("mock-survey", "standard output is the star file")

@@ -163,3 +163,21 @@ test "stars that are saved during the run aren't replaced" with scenarios {
       == 0
   })
 }
+
+test "a file that appears during a run is treated like one that was there at the start" (
+  bytes: List<u8>,
+) with scenarios {
+  product = sim.one_of(Product.all)
+  stars = sim.one_of([three_stars, old_catalog])
+  with_tool(() => {
+    for contents in [bytes[..], three_stars.bytes, old_catalog.bytes, old_breakdown.bytes] {
+      write_file("mine", contents)
+      early = run_command("- {writing(product)}", input: stars)
+      left = read_file_bytes("mine")
+
+      write_file("mine", "")
+      expect run_during(writing(product), stars, () => write_file("mine", contents)) == early
+      expect read_file_bytes("mine") == left
+    }
+  })
+}

@@ -30,9 +30,12 @@ fn write_both(survey: Survey, study: Study, files: Files, path: Path) -> (Census
   // Only this path is written, once it's been seen to be neither the stars nor the catalog.
   claim before io.save_or_print(written, _) {
     written == path
-      and any Files.check(checked, out, product) returned _ {
-        identical(checked, files) and out == path and product == :breakdown
-      }
+      and files.has_checked(path, :breakdown)
+  }
+
+  // It's checked again after the survey, however long that took.
+  claim if succeeds {
+    after write_catalog returned _ { files.has_checked(path, :breakdown) }
   }
 
   // What's saved adds up to the census that's returned.
@@ -69,6 +72,11 @@ fn write_catalog(survey: Survey, study: Study, files: Files) -> (Census, Answers
   claim before survey_all(_, _, _, started, _) {
     started.path == files.catalog
       and any Files.open_stars(opened) returned _ { identical(opened, files) }
+  }
+
+  // The catalog's file is checked again after the survey, however long that took.
+  claim if succeeds and files.catalog is some(out) {
+    after survey_all returned _ { files.has_checked(out, :catalog) }
   }
 
   var census = Census(), answers = Answers(study)
