@@ -38,6 +38,7 @@ None.
 - When the stars come from standard input, by any name, or from any pipe or device, a regular file that isn't empty is replaced only if it's an earlier catalog, for `-o`, or an earlier breakdown, for `--breakdown`. That's a file whose first line has the headings from `stars` to `completeness`, as whole cells, and no zero byte. A file that can't be read is neither.
 - `--breakdown` needs `--by`, and can't go where the catalog does, by any name or through standard output, unless that's a device such as a terminal. Two new names that differ only in case, on a disk that ignores it, are refused only once the catalog has been saved.
 - Both files are opened before the survey starts, and a bad line leaves both as they were. The catalog is saved first, then the breakdown, and then the report is written. If one of those fails, the run fails and the earlier ones stay, new and whole.
+- Each file is checked again, by the same rules, just before it's replaced. So a breakdown that's refused only then leaves the new catalog saved.
 - Ctrl-C or a kill leaves a hidden, unfinished copy beside the catalog or breakdown file, which the next run to that file removes.
 - `-o /dev/stdout` and the like are refused when the stream is redirected to a regular file. Leave out `-o` for that. `--breakdown /dev/stdout` writes to the stream, and so replaces nothing.
 - A catalog that goes to standard output or a pipe is written as it's made, so a failed run leaves part of it there, with no report and a nonzero exit code.

@@ -38,14 +38,26 @@ pub fn open_readable(path: Path) -> io.File? {
   io.open(path) catch io.Error { reason: :denied, .. } { return none }
 }
 
-// Whether a pipe, which has been read as far as its header, may be giving some or all of this
-// catalog's rows, in any order. It leaves the pipe's rows unread.
-pub fn may_feed(path: Path, header: Header, edit pipe: io.Reader) -> Bool {
+// How the stars in a pipe begin. The row is only looked for under a catalog's headings.
+pub type Opening { titles: List<Text>, first_row: List<u8>? }
+
+// The pipe has been read as far as its header. This leaves its rows unread.
+pub fn Opening.new(header: Header, edit pipe: io.Reader) -> Opening {
+  first_row = if has_catalog_headings(header) { peek_row(edit pipe) } else { none }
+  Opening { titles: header.titles, first_row }
+}
+
+fn has_catalog_headings(header: Header) -> Bool {
+  header.titles.first_items(catalog.usual_headings.size) == catalog.usual_headings
+}
+
+// Whether a pipe may be giving some or all of this catalog's rows, in any order.
+pub fn may_feed(path: Path, pipe: Opening) -> Bool {
   headings = catalog_header(path) else return false
   own = Header.parse(headings, 1) catch BadLine(_) { return false }
-  if own.titles != header.titles { return false }
+  if own.titles != pipe.titles { return false }
 
-  first = peek_row(edit pipe) else return true
+  first = pipe.first_row else return true
   var is_found = false
   io.open(path).each_line(row => { is_found = is_found or row == first })
   is_found

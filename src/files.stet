@@ -25,11 +25,13 @@ pub type Files {
   pub readonly stars: Path?,
   pub readonly catalog: Path?,
   pub readonly is_piped: Bool,  // Standard input counts as a pipe, even if a file is behind it.
+  stars_at_start: io.Stat?,
 }
   claim @stars is not none or @is_piped
 
 pub fn Files.new(stars: Path?, catalog: Path?) -> Files {
-  Files { stars, catalog, is_piped: if stars is some(named) { is_pipe(named) } else { true } }
+  is_piped = if stars is some(named) { is_pipe(named) } else { true }
+  Files { stars, catalog, is_piped, stars_at_start: io.stat(stars else "/dev/stdin") }
 }
 
 // Whether this is a pipe, a device, or a name for standard input such as /dev/fd/0.
@@ -69,7 +71,9 @@ pub fn Files.check(self, out: Path, product: Product) {
     fail cli.invalid("mock-survey", "{product.option} would overwrite a star file")
   }
 
-  if product == :breakdown { @spare_catalog(out) }
+  if product == :breakdown and takes_catalog(out, @catalog) {
+    fail cli.invalid("mock-survey", "--breakdown is also the catalog's file")
+  }
 
   // A pipe doesn't say which file its stars came from, or what was done to them on the way.
   if @is_piped and would_lose_data(out) and not product.is_in(out) {
@@ -86,12 +90,6 @@ pub spec fn Files.has_checked(self, out: Path, product: Product) -> Bool {
   }
 }
 
-pub fn Files.spare_catalog(self, breakdown: Path) {
-  if takes_catalog(breakdown, @catalog) {
-    fail cli.invalid("mock-survey", "--breakdown is also the catalog's file")
-  }
-}
-
 // Opens the named file or the one behind standard input, unless the run would write to a star file.
 // Returns none if standard input has to be read in order.
 pub fn Files.open_stars(self) -> io.File? {
@@ -105,8 +103,11 @@ pub fn Files.open_stars(self) -> io.File? {
   if @stars is some(named) { io.open(named) } else { io.open_stdin() }
 }
 
+// Whether the stars are read from this file, which may have been renamed since the run started.
 fn Files.is_input(self, path: Path) -> Bool {
-  if @stars is some(named) { io.is_same_file(named, path) } else { is_behind("/dev/stdin", path) }
+  if @stars is some(named) and io.is_same_file(named, path) { return true }
+  (some(stars), some(other)) = (@stars_at_start, io.stat(path)) else return false
+  stars.kind == :file and stars.is_same_file(other)
 }
 
 // Whether the catalog goes to this file, which needn't exist yet.

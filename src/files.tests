@@ -1,5 +1,6 @@
 // These tests run the real main on a simulated machine.
 import sim
+import system { FakeDisk }
 import tasks
 import server/scenarios {
   CommandResult, count_files_containing, read_file, read_file_bytes, run_command, start_command,
@@ -180,4 +181,12 @@ test "a file that appears during a run is treated like one that was there at the
       expect read_file_bytes("mine") == left
     }
   })
+}
+
+test "a catalog that's being surveyed is spared under a new name"
+    with Fs, Disk, FileInfo, FileControl = FakeDisk.new() {
+  io.save("first", old_catalog)
+  files = Files("first", "second")
+  io.rename("first", "second")
+  expect files.check("second", :catalog) fails cli.Error(_)
 }

@@ -29,8 +29,7 @@ claim never uses io.save_or_print except [write_both]
 fn write_both(survey: Survey, study: Study, files: Files, path: Path) -> (Census, Answers) {
   // Only this path is written, once it's been seen to be neither the stars nor the catalog.
   claim before io.save_or_print(written, _) {
-    written == path
-      and files.has_checked(path, :breakdown)
+    written == path and files.has_checked(path, :breakdown)
   }
 
   // It's checked again after the survey, however long that took.
@@ -49,10 +48,10 @@ fn write_both(survey: Survey, study: Study, files: Files, path: Path) -> (Census
   var found = (Census(), Answers(Study {}))
   io.save_or_print(path, add => {
     found = write_catalog(survey, study, files)
-
-    // On a disk that ignores case, this only shows once the catalog exists.
-    files.spare_catalog(path)
     add(report.breakdown_table(study, found.1))
+
+    // The file may have been written since, or on a disk that ignores case, be the new catalog.
+    files.check(path, :breakdown)
   })
 
   found
@@ -98,6 +97,7 @@ fn write_catalog(survey: Survey, study: Study, files: Files) -> (Census, Answers
     output = survey_all(survey, study, files.open_stars(), start)
     (census, answers) = (output.census, output.answers)
     writer = take output.file else panic("the output keeps its file")
+    files.check(path, :catalog)
   })
 
   (census, answers)

@@ -9,7 +9,7 @@ import system
 import tasks
 import ./catalog
 import ./census { Census }
-import ./earlier
+import ./earlier { Opening }
 import ./lines { a_cut_after_a_newline_loses_no_row, row_count, rows_from }
 import ./pieces
 import ./selection { Fate }
@@ -53,6 +53,29 @@ fn start_sync(edit writer: Writer) {
 fn sync_failure(edit writer: Writer) -> io.Error? {
   writer.sync() catch e { return e }
   none
+}
+
+// Does the slow part of a save now, so that little time passes between the last checks and the
+// rename.
+fn Output.sync(edit self) {
+  if @sync_interval is not none and edit @file is some(writer) { writer.sync() }
+}
+
+// Fails if piped stars may be coming from the catalog that this one would replace. That can mean
+// reading it all, so it's skipped if the file is as it was when it was last `compared`.
+fn Output.spare_source(self, pipe: Opening?, edit compared: io.Stat?) {
+  opening = pipe else return
+  path = @path else return
+  found = io.stat(path)
+  if compared is not none and found == compared { return }
+
+  compared = found
+  if earlier.may_feed(path, opening) {
+    fail cli.invalid(
+      "mock-survey",
+      "--out would overwrite a catalog that the piped stars may be from",
+    )
+  }
 }
 
 fn Output.add(edit self, take findings: Findings) {
@@ -296,21 +319,16 @@ pub fn survey_all(
   // Standard input isn't surveyed if it may be coming from the catalog that would be replaced.
   claim before Output.write {
     if stars is none and old output.path is some(path) {
-      any earlier.may_feed(asked, _, _) returned false { asked == path }
+      any earlier.may_feed(asked, _) returned false { asked == path }
     }
   }
 
   at_start = stars?.stat()
   var reader = if stars is some(file) { file.reader() } else { io.stdin() }
   var (header, header_line) = read_header(edit reader)
-  if at_start?.kind != :file
-      and output.path is some(path)
-      and earlier.may_feed(path, header, edit reader) {
-    fail cli.invalid(
-      "mock-survey",
-      "--out would overwrite a catalog that the piped stars may be from",
-    )
-  }
+  opening = if at_start?.kind == :file { none } else { Opening(header, edit reader) }
+  var compared: io.Stat? = none
+  output.spare_source(opening, edit compared)
 
   for at, name in study.columns { header.ask_for(name, wants_text: study.keeps_column(at)) }
   output.write(catalog.header_with(study.kept.map(column => column.heading)))
@@ -327,7 +345,7 @@ pub fn survey_all(
 
   job = Job { survey, study, header, advanced: tasks.Notify.new() }
   with Spares = Shelf {}, Lines = Tally { next_line: header_line + 1, advanced: job.advanced } {
-    (finished, _) = cores.fold_stream(
+    var (finished, _) = cores.fold_stream(
       Input { source },
       (edit input) => input.next(stars),
       :in_order,
@@ -341,6 +359,8 @@ pub fn survey_all(
       fail file.error(:changed)
     }
 
+    finished.sync()
+    finished.spare_source(opening, edit compared)
     finished
   }
 }
