@@ -30,6 +30,8 @@ const at_origin = "--observer 0 0 0 --observer-velocity 0 0 0 --latitudes 0 90 -
 const no_noise =
   "--position-error 0 --parallax-error 0 --magnitude-error 0 --motion-error 0 --velocity-error 0"
 
+const zero_byte = "found a zero byte, so the file is damaged or isn't plain text"
+
 fn with_tool(scene: fn()) {
   scenarios.run(main, autostart: false, files: [("stars.csv", six_stars)], scene)
 }
@@ -359,6 +361,21 @@ test "a bad line leaves the old catalog alone" with scenarios {
     expect run_command("- -o catalog.csv", input: "{six_stars}1,2,3,4,5,6,-7\n")
       == refusal(1, "line 10: luminosity is negative")
     expect read_file("catalog.csv") == earlier
+  })
+}
+
+test "zeroed bytes in an ignored column are a bad line" with scenarios {
+  with_tool(() => {
+    write_file(
+      "stars.csv",
+      "id,population,{columns}\n1,disk,-7,1,0.5,20,230,10,2\n2,di{"\0".repeat(36)}lge,2,3,0.25,5,-150,0,400\n",
+    )
+    expect run_command("stars.csv -o catalog.csv") == refusal(1, "line 3: {zero_byte}")
+
+    rows = "-7,1,0.5,20,230,10,2,disk\n-6,-2,-0.5,-15,210,-20,0.001,disk\n2,3,0.25,5,-150,0,400,bu"
+    expect run_command("- -o catalog.csv", input: "{columns},population\n{rows}{"\0".repeat(40)}")
+      == refusal(1, "line 4: {zero_byte}")
+    expect read_file("catalog.csv") is none
   })
 }
 
