@@ -25,6 +25,11 @@ pub spec fn is_unbroken(text: [u8], start: Int, end: Int) -> Bool {
   0 <= start <= end <= text.size and every at in start..end { text[at] != '\n' }
 }
 
+// Whether there's no zero byte from `start` up to `end`, which may be just past the text's end.
+pub spec fn is_intact(text: [u8], start: Int, end: Int) -> Bool {
+  every at in start..end { text.get(at) != 0 }
+}
+
 pub proof fn a_cut_loses_no_row(text: [u8], start: Int, end: Int) {
   require 0 <= start <= end, is_line_end(text, end)
 

@@ -1,7 +1,8 @@
 // These tests run the real main on a simulated machine.
 import math
 import server/scenarios {
-  CommandResult, check_all_or_nothing, read_file, run_command, start_command, write_file,
+  CommandResult, check_all_or_nothing, read_file, read_file_bytes, run_command, start_command,
+  write_file,
 }
 import sim
 import ./model { Sample, Setup }
@@ -376,6 +377,37 @@ test "zeroed bytes in an ignored column are a bad line" with scenarios {
     expect run_command("- -o catalog.csv", input: "{columns},population\n{rows}{"\0".repeat(40)}")
       == refusal(1, "line 4: {zero_byte}")
     expect read_file("catalog.csv") is none
+  })
+}
+
+test "wherever a star file is zeroed, that line is bad, and the stars that are left are spared" (
+  count: u8,
+) with scenarios {
+  (header, row) = sim.one_of([
+    ("{columns}", "-7,1,0.5,20,230,10,2"),
+    ("note,id,kind,{columns},age,more", `a,1,"b,c",-7,1,0.5,20,230,10,2,3,` + "long ".repeat(20)),
+    ("{catalog.header.trim()},{columns},note", "1,2,3,4,5,6,7,8,-7,1,0.5,20,230,10,2,disk"),
+  ])
+  front = "{sim.one_of(["", "# a comment\n\n"])}{header}\n"
+  var damaged =
+    (front + "{row}{sim.one_of(["\n", "\r\n", "\n\n"])}".repeat(Int(count))).into_bytes()
+  from = Sim.below(sim.one_of([front.size, damaged.size]))
+  for at in from..min(from + sim.one_of([1, 2, 40, 4096]), damaged.size) { damaged[at] = 0 }
+  damaged.extend(row)
+
+  line = 1 + damaged[..from].count(byte => byte == '\n')
+  with_tool(() => {
+    write_file("mine.csv", damaged)
+    for stars in ["mine.csv", "-"] {
+      expect run_command("{stars} -o catalog.csv", input: damaged)
+        == refusal(1, "line {line}: {zero_byte}")
+    }
+
+    for option in ["-o", "--by l 1 --breakdown"] {
+      expect run_command("stars.csv {option} mine.csv").exit_code == 2
+    }
+
+    expect read_file_bytes("mine.csv") == damaged
   })
 }
 

@@ -4,7 +4,7 @@ part proofs/survey
 import ./catalog { Typesetter, entries }
 import ./census { Census }
 import ./kept { Kept, cells_for }
-import ./lines { row_count, rows_from }
+import ./lines { is_intact, row_count, rows_from }
 import ./measure { Measurement, Measurements, Scene, Sight, Sights, Truths, sight_of }
 import ./screen
 import ./selection { Fate, Limits, detected, is_within }
@@ -81,6 +81,9 @@ pub fn Survey.observe(
   claim if succeeds {
     findings.census.counts.stars == old findings.census.counts.stars + row_count(text)
   }
+
+  // No rows were lost under zero bytes.
+  claim if succeeds { is_intact(text, 0, text.size) }
 
   // Each block that's read is surveyed once.
   claim before Survey.observe_block(_, surveyed, columns, _, _) {
