@@ -19,6 +19,7 @@ None.
 
 ## Other rules
 - A damaged row stops the run, and isn't a missed star. A last line needs no newline, so input that was cut off in its last cell is surveyed as if it were whole.
+- A zero byte makes a bad line anywhere, even in a comment or the header. A file with one in or above its header is no earlier catalog, and is spared like a star file if its first 16 MB still have a header or a row of seven numbers.
 - Blank lines are skipped, but still count toward the numbers of the stars below them. Lines that begin with `#` are comments only above the header.
 - Column names ignore case. Cells may be quoted or have spaces around them, but can't hold a line break.
 - An id is a whole number from 0 to 2^64 - 1. Stars that share one are separate stars with the same noise.

@@ -17,6 +17,7 @@ fn catalog_header(path: Path) -> List<u8>? {
   if not reader.buffered().starts_with(start) { return none }
   headings = try reader.read_line()
   if headings.get(start.size) is some(next) and next != ',' { return none }
+  if headings.has(0) { return none }  // The damage may hide a row that no catalog has.
   if reader.read_line() is some(row) and not catalog.could_write(row) { none } else { headings }
 }
 

@@ -77,6 +77,7 @@ test "a star file that only has a catalog's headings is spared" with scenarios {
     headings = saved.lines()[0]
     for stars in [
       "# mine\n{saved}",
+      "{headings}\0\0",
       saved.replace("l,b", "b,l"),
       saved.replace(",\n", ",old\n"),
       "{headings}\n1,39.8,17.1,0.68,15.4,-2.2,0.36,-2.9,-7,1,0.5,20,230,10,2,3\n",

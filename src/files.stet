@@ -138,9 +138,25 @@ fn is_behind(stream: Path, path: Path) -> Bool {
   io.stat(stream)?.kind == :file and io.is_same_file(stream, path)
 }
 
+// Whether the file has a star file's header, or seems to have had one before it was damaged.
 fn has_star_header(path: Path) -> Bool {
   file = earlier.open_readable(path) else return false
   var reader = file.reader(max_bytes: earlier.header_search_size)
-  _ = read_header(edit reader) catch BadLine(_) { return false }
+  _ = read_header(edit reader) catch BadLine(bad) {
+    return bad.problem == :zero_byte and has_star_remains(file)
+  }
+
   true
+}
+
+fn has_star_remains(file: io.File) -> Bool {
+  var reader = file.reader(max_bytes: earlier.header_search_size)
+  while reader.read_line() is some(line) {
+    if star_file.is_header_or_star(line) { return true }
+    if line.split(0).any(part => part.has(',') and star_file.is_header_or_star(part)) {
+      return true
+    }
+  }
+
+  false
 }

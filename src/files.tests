@@ -107,7 +107,7 @@ test "piped stars replace no file but one of the product's own kind" (first: u8,
     other,
     "\n",
     "# mine\n{own}",
-    "packed\0,{own}",
+    "packed\0,{own.lines()[0]}\n",
     own.replace(",", "\t"),
     own.replace("id,", "my_id,").replace("stars", "my_stars"),
     own.replace("radial_velocity", "radial_velocity2").replace("completeness", "completeness2"),

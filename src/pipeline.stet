@@ -293,6 +293,7 @@ fn Job.observe(self, stars: io.File?, take piece: Piece) -> Findings {
 pub fn read_header(edit reader: io.Reader) -> (Header, Int) {
   var line = 1
   while reader.read_line() is some(text) {
+    if text.has(0) { fail BadLine { line, problem: :zero_byte } }
     if not star_file.is_preamble(text) { return (Header.parse(text, line), line) }
     line += 1
   }

@@ -4,7 +4,7 @@ part proofs/rows
 
 import masks
 import ./lines {
-  a_line_is_one_row_or_none, is_line_end, is_one_line, is_row, is_unbroken, rows_from,
+  a_line_is_one_row_or_none, is_intact, is_line_end, is_one_line, is_row, is_unbroken, rows_from,
 }
 import ./stars { Count, Lane, LaneSet, block_size }
 
@@ -34,17 +34,20 @@ pub spec fn Rows.are_next(self, text: [u8], from: Size) -> Bool {
 }
 
 // Moves to the first column of the block at `from`, which is the start of a line, taking every line
-// for a row. Returns false if it sees one that's blank or too short for that.
+// for a row. Returns false if it sees one that's blank or too short for that, or sees a zero byte.
 pub simd fn Rows.find(edit self, text: [u8], from: Size) -> Bool {
   require from < text.size
 
   claim if result { @are_next(text, from) }
+  claim if result { is_intact(text, from, from + @size) }
 
   var at = from, count: Size = 0
   while count < block_size and at + 128 <= text.size {
     // No newline so far has been missed.
     invariant are_ends_before(text, from, @line_ends, count, at)
+    invariant is_intact(text, from, at)
 
+    if masks.bitmask_x64(k => min(text[at + k], text[at + 64 + k]) == 0) != 0 { return false }
     count = @add_ends(text, from, count, at)
     count = @add_ends(text, from, count, at + 64)
     at += 128
@@ -54,12 +57,15 @@ pub simd fn Rows.find(edit self, text: [u8], from: Size) -> Bool {
   while count < block_size and at < text.size {
     invariant are_line_ends(text, from, @line_ends, count)
       and at == start_after(from, @line_ends, count)
+    invariant is_intact(text, from, at)
 
     @line_ends[count] = at + text[at..].find_or_end('\n')
+    if text[at..@line_ends[count]].has(0) { return false }
     at = @line_ends[count] + 1
     count += 1
   }
 
+  proof no_end_is_past_the_last(text, from, @line_ends, count)
   @count = min(count, block_size)
   (@line_count, @size) = (@count, @line_ends[@count - 1] - from)
   @starts[0] = from

@@ -1,13 +1,14 @@
 // Reads stars from CSV. A row is one line, so a file can be cut at any line for another core.
 import unicode
 import ./cells { Cells }
-import ./lines { a_cut_loses_no_row, is_row, row_count, rows_from }
+import ./lines { a_cut_loses_no_row, is_intact, is_row, row_count, rows_from }
 import ./rows { Rows }
-import ./stars { Block, Lane, Property, block_size, max_number, zeros }
+import ./stars { Block, Lane, Property, block_size, max_number, property_count, zeros }
 import ./texts { Texts }
 
 pub type Problem =
   | no_header
+  | zero_byte
   | stray_return
   | missing_column(Property)
   | repeated_column(Text)
@@ -24,6 +25,7 @@ BadLine is Shown {
   fn text(self) -> Text {
     reason = match @problem {
       :no_header => "expected a header, such as x,y,z,vx,vy,vz,luminosity"
+      :zero_byte => "found a zero byte, so the file is damaged or isn't plain text"
       :stray_return => "lines have to end with LF or CR LF"
       :missing_column(property) => "the header has no column named {property.name}"
       :repeated_column(name) => "the header has two columns named {name}"
@@ -86,6 +88,15 @@ pub fn Header.parse(text: [u8], line: Int) -> Header {
   Header { line, titles, roles }
 }
 
+// Whether some text is a header, or has enough numbers to be a star's row.
+pub fn is_header_or_star(text: [u8]) -> Bool {
+  found = split_cells(text) else return false
+  if found.size < property_count { return false }
+  if found.count(cell => cell.to_float() is not none) >= property_count { return true }
+  _ = Header.parse(text, 1) catch BadLine(_) { return false }
+  true
+}
+
 // Has each block hold this column too, as the next of its `named` ones.
 pub fn Header.ask_for(edit self, name: Str, wants_text: Bool = false) {
   at = @titles.find_where(title => unicode.equals_no_case(title, name))
@@ -134,12 +145,16 @@ pub fn Header.next_block(self, text: [u8], edit cursor: Cursor, edit space: Work
   }
 
   claim if succeeds { result == (rows_from(text, old cursor.at) > 0) }
+  claim if succeeds {
+    is_intact(text, old cursor.at, if result { cursor.at } else { text.size })
+  }
 
   space.block.named.grow_to(@named.size, zeros)
   while space.block.texts.size < @named.size { space.block.texts.push(Texts()) }
   while cursor.at < text.size {
     invariant cursor.at >= old cursor.at
       and rows_from(text, cursor.at) == rows_from(text, old cursor.at)
+    invariant is_intact(text, old cursor.at, cursor.at)
 
     (from, line) = (cursor.at, cursor.line)
     if not (space.rows.find(text, from) and @read_block(text, line, edit space)) {
@@ -147,6 +162,14 @@ pub fn Header.next_block(self, text: [u8], edit cursor: Cursor, edit space: Work
       if space.rows.count == 0 or not @read_block(text, line, edit space) {
         proof a_cut_loses_no_row(text, from, from + space.rows.size)
         @read_lines(text[from..from + space.rows.size], line, edit space.block)
+      }
+
+      // The fast way doesn't look at all of an ignored cell.
+      if text[from..from + space.rows.size].find(0) is some(at) {
+        fail BadLine {
+          line: line + text[from..from + at].count(byte => byte == '\n'),
+          problem: :zero_byte,
+        }
       }
     }
 
@@ -289,6 +312,7 @@ fn named_text(cell: [u8]) -> [u8] {
 }
 
 fn Header.read_row(self, row: [u8], edit block: Block, lane: Lane) {
+  if row.has(0) { fail Problem.zero_byte }
   texts = split_cells(row) else fail Problem.bad_quotes
   if texts.size != @roles.size { fail Problem.wrong_cell_count(texts.size, @roles.size) }
   for i, role in @roles {

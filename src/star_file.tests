@@ -305,3 +305,12 @@ fn any_bare_cell(name: Str) -> Text {
   if name == "age" and Sim.below(3) == 0 { return sim.one_of(["", "NaN", "-0.0", "-1.5E-08"]) }
   sim.one_of(["2.50", "6.", ".5", "9007199254740993", any_number().trim().replace("\"", "")])
 }
+
+test "the first bad line is named, whether a zero byte comes before or after another fault" {
+  (header, good) = ("{plain_header},name", "1,2,3,4,5,6,7,a\n".repeat(each(0, 126, 127, 128)))
+  (zeroed, negative) = ("1,2,3,4,5,6,7,a\0\n", "1,2,3,4,5,6,-7,a\n")
+  line = 2 + good.count("\n")
+  expect read_stars(header, good + zeroed + negative) fails BadLine(bad)
+    and bad == BadLine { line, problem: :zero_byte }
+  expect problem_in(header, good + negative + zeroed) == "line {line}: luminosity is negative"
+}

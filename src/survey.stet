@@ -109,6 +109,7 @@ pub fn Survey.observe(
     // Each row has been counted, or is still to come.
     invariant findings.census.counts.stars + rows_from(text, cursor.at)
       == old findings.census.counts.stars + row_count(text)
+    invariant is_intact(text, 0, cursor.at)
     invariant if (old findings).agree(study) { findings.agree(study) }
 
     block = desk.reading.block

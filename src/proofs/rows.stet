@@ -29,6 +29,14 @@ proof fn each_line_is_a_row(text: [u8], from: Int, ends: [Int], count: Int) {
   }
 }
 
+proof fn no_end_is_past_the_last(text: [u8], from: Int, ends: [Int], count: Int) {
+  require are_line_ends(text, from, ends, count)
+
+  claim every i in 0..count { ends[i] < start_after(from, ends, count) }
+
+  if count > 0 { no_end_is_past_the_last(text, from, ends, count - 1) }
+}
+
 proof fn clearing_a_bit_leaves_one_fewer(mask: u64) {
   claim (mask.count_ones() == 0) == (mask == 0)
   claim mask == 0 or masks.clear_first_set_bit(mask).count_ones() == mask.count_ones() - 1
