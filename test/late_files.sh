@@ -20,3 +20,12 @@ for pair in 'plain plain' 'kept kept' 'plain packed'; do
     rm out/late
   done
 done
+
+# Nor is a report or a message added to stars that were saved behind its stream.
+for streams in '-o catalog.csv >> late' '> catalog.csv 2>> late'; do
+  rm -f late
+  code=0
+  { cat plain; cp plain late; } | eval "\"\$PROGRAM\" - $streams" 2> error || code=$?
+  test "$code" -eq 2
+  cmp plain late
+done

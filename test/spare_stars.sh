@@ -26,6 +26,7 @@ refuses() {
 
 for name in stars.csv soft hard; do
   for out in "-o $name" ">> $name" "1<> $name" "-o catalog.csv >> $name" \
+    "2>> $name" "-o catalog.csv 2<> $name" \
     "--by l 1 --breakdown $name" "--by l 1 --breakdown /dev/stdout -o catalog.csv >> $name"
   do
     for in in 'stars.csv' '- < stars.csv' '- <> stars.csv' '/dev/stdin < stars.csv'; do
