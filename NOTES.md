@@ -34,9 +34,10 @@ None.
 - An observer on the galaxy's axis has longitude 0 along +x. A star exactly at a pole has longitude 0, and no star has 360. A field that ends at 360 includes longitude 0.
 - Noise can make a parallax negative, as in a real catalog.
 - A run fails if the star file's size or time changes while it's being surveyed.
-- A run is refused if `-o` or `--breakdown` names the file that the stars are read from, or any readable file with a star file's header in its first 16 MB, or if standard output is the file that the stars are read from. It can't stop the shell's own `> stars.csv`.
+- A run is refused if `-o` or `--breakdown` names the file that the stars are read from, or any readable file with a star file's header in its first 16 MB.
 - The one exception is that `-o` replaces an earlier catalog, whichever columns it kept. That's a file whose first line starts with the eight usual headings, exactly as they're written, and whose first row, if it has one, has their usual decimals and then only numbers or empty cells. A file in that form that was joined by hand is one too. It's still refused if it's the file that the stars are read from, or if they come down a pipe with its headings and their first row, if any, is one of its rows.
 - When the stars come from standard input, by any name, or from any pipe or device, a regular file that isn't empty is replaced only if it's an earlier catalog, for `-o`, or an earlier breakdown, for `--breakdown`. That's a file whose first line has the headings from `stars` to `completeness`, as whole cells, and no zero byte. A file that can't be read is neither.
+- A run is refused if standard output or standard error leads to the file that the stars are read from, or to any file with a star file's header that doesn't start with a catalog's eight headings. That's checked before the survey and before the report. If it's standard error, every failure is a silent exit 2.
 - `--breakdown` needs `--by`, and can't go where the catalog does, by any name or through standard output, unless that's a device such as a terminal. Two new names that differ only in case, on a disk that ignores it, are refused only once the catalog has been saved.
 - Both files are opened before the survey starts, and a bad line leaves both as they were. The catalog is saved first, then the breakdown, and then the report is written. If one of those fails, the run fails and the earlier ones stay, new and whole.
 - Each file is checked again, by the same rules, just before it's replaced. So a breakdown that's refused only then leaves the new catalog saved.

@@ -48,7 +48,7 @@ pub fn Opening.new(header: Header, edit pipe: io.Reader) -> Opening {
   Opening { titles: header.titles, first_row }
 }
 
-fn has_catalog_headings(header: Header) -> Bool {
+pub fn has_catalog_headings(header: Header) -> Bool {
   header.titles.first_items(catalog.usual_headings.size) == catalog.usual_headings
 }
 

@@ -5,7 +5,7 @@ import file_details
 import io
 import ./earlier
 import ./pipeline { read_header }
-import ./star_file { BadLine }
+import ./star_file { BadLine, Header }
 
 // What's written to a file that an option names.
 pub table Product | option: Literal {
@@ -75,6 +75,12 @@ pub fn Files.check(self, out: Path, product: Product) {
     fail cli.invalid("mock-survey", "--breakdown is also the catalog's file")
   }
 
+  // A breakdown may share the report's stream, but a catalog can't if a file is behind that.
+  report: Path = if @catalog is none { "/dev/stderr" } else { "/dev/stdout" }
+  if is_behind(report, out) and (product == :catalog or is_replaced(out)) {
+    fail cli.invalid("mock-survey", "{product.option} would replace the file that takes the report")
+  }
+
   // A pipe doesn't say which file its stars came from, or what was done to them on the way.
   if @is_piped and would_lose_data(out) and not product.is_in(out) {
     fail cli.invalid(
@@ -90,17 +96,36 @@ pub spec fn Files.has_checked(self, out: Path, product: Product) -> Bool {
   }
 }
 
-// Opens the named file or the one behind standard input, unless the run would write to a star file.
+// Opens the named file or the one behind standard input, unless a stream would add to a star file.
 // Returns none if standard input has to be read in order.
 pub fn Files.open_stars(self) -> io.File? {
-  claim if succeeds and @catalog is some(catalog) { @has_checked(catalog, :catalog) }
+  @check_streams()
+  if @stars is some(named) { io.open(named) } else { io.open_stdin() }
+}
 
-  if is_behind("/dev/stdout", @stars else "/dev/stdin") {
+pub fn Files.check_streams(self) {
+  if leads_to_stars("/dev/stdout", @stars) {
     fail cli.invalid("mock-survey", "standard output is the star file")
   }
 
-  if @catalog is some(out) { @check(out, :catalog) }
-  if @stars is some(named) { io.open(named) } else { io.open_stdin() }
+  if leads_to_stars("/dev/stderr", @stars) {
+    fail cli.invalid("mock-survey", "standard error is the star file")
+  }
+}
+
+// Whether a message would be added to a star file. It isn't held back if we can't tell.
+pub fn must_stay_silent(stars: Path?) -> Bool {
+  leads_to_stars("/dev/stderr", stars) catch io.Error(_) { false }
+}
+
+// Whether a stream leads to this run's stars, or to any star file that doesn't start as a catalog
+// does.
+fn leads_to_stars(stream: Path, stars: Path?) -> Bool {
+  if is_behind(stream, stars else "/dev/stdin") { return true }
+
+  file = earlier.open_readable(stream) else return false
+  header = header_of(file) catch BadLine(_) { return false }
+  not earlier.has_catalog_headings(header)
 }
 
 // Whether the stars are read from this file, which may have been renamed since the run started.
@@ -141,12 +166,16 @@ fn is_behind(stream: Path, path: Path) -> Bool {
 // Whether the file has a star file's header, or seems to have had one before it was damaged.
 fn has_star_header(path: Path) -> Bool {
   file = earlier.open_readable(path) else return false
-  var reader = file.reader(max_bytes: earlier.header_search_size)
-  _ = read_header(edit reader) catch BadLine(bad) {
+  _ = header_of(file) catch BadLine(bad) {
     return bad.problem == :zero_byte and has_star_remains(file)
   }
 
   true
+}
+
+fn header_of(file: io.File) -> Header {
+  var reader = file.reader(max_bytes: earlier.header_search_size)
+  read_header(edit reader).0
 }
 
 fn has_star_remains(file: io.File) -> Bool {

@@ -9,7 +9,7 @@ import io
 import system
 import unix { Stderr }
 import ./census { Census }
-import ./files { Files }
+import ./files { Files, must_stay_silent }
 import ./options { Options }
 import ./pipeline { Output, survey_all }
 import ./report
@@ -67,10 +67,11 @@ fn write_catalog(survey: Survey, study: Study, files: Files) -> (Census, Answers
 
   claim if succeeds { result.1.add_up(study, result.0) }
 
-  // No survey starts until `open_stars` has seen that it won't overwrite them.
+  // No survey starts until the streams and the catalog's file have been checked.
   claim before survey_all(_, _, _, started, _) {
     started.path == files.catalog
-      and any Files.open_stars(opened) returned _ { identical(opened, files) }
+      and any Files.check_streams(checked) returned _ { identical(checked, files) }
+      and if files.catalog is some(out) { files.has_checked(out, :catalog) }
   }
 
   // The catalog's file is checked again after the survey, however long that took.
@@ -83,6 +84,8 @@ fn write_catalog(survey: Survey, study: Study, files: Files) -> (Census, Answers
     output = survey_all(survey, study, files.open_stars(), Output { file: none, answers })
     return (output.census, output.answers)
   }
+
+  files.check(path, :catalog)
 
   // A file is replaced only once it's complete. A pipe or a device can only be written as we go.
   is_saved = not (io.stat(path) is some(stat) and stat.kind != :file)
@@ -143,6 +146,7 @@ fn run(options: Options) -> u8 {
 
   has_breakdown = not study.axes.is_empty() and options.breakdown is none
   text = report.describe(census, study, answers, has_breakdown)
+  files.check_streams()  // Stars may have been saved there during the survey.
   if files.catalog is none { write_stderr(text) } else { io.write_stdout(text) }
   0
 }
@@ -155,8 +159,12 @@ fn write_stderr(text: Str) {
 }
 
 fn main() -> u8 {
-  options = cli.read<Options>("mock-survey") catch e { return cli.report(e) }
+  options = cli.read<Options>("mock-survey") catch e {
+    return if must_stay_silent(none) { 2 } else { cli.report(e) }
+  }
+
   run(options) catch e {
+    if must_stay_silent(options.stars.path()) { return 2 }
     if e is cli.Error(invalid) { return cli.report(invalid) }
     if e is io.Error { reason: :closed, .. } { return closed_pipe_code }
     code: u8 = if e is BadLine(_) { 1 } else { 2 }

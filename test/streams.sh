@@ -62,7 +62,7 @@ done
 
 for in in survey '"$PROGRAM" - < stars.csv' 'cat stars.csv | "$PROGRAM" -'; do
   for out in '' '-o f' '-o soft' '-o /dev/null'; do
-    for bins in '' f g /dev/stdout /dev/stderr; do
+    for bins in '' f g soft /dev/stdout /dev/stderr; do
       for streams in '> f' '>> g' '2> f' '2>> g' '> g 2>&1' '> g 2> f' '>> stars.csv' '2>> stars.csv'
       do
         try "$in $out ${bins:+--by l 1 --breakdown $bins} $streams"
