@@ -276,3 +276,95 @@ test "whatever fails, the breakdown is the old one or the new one" with scenario
     check_all_or_nothing("stars.csv --by age 5 --breakdown bins.csv")
   })
 }
+
+test "a star on a distance edge is in the bin that starts there, from off the axes" with scenarios {
+  galaxy = """
+    x,y,z,vx,vy,vz,luminosity
+    -3,4,0,100,0,0,1
+    -5,4,0,0,100,0,2
+    -4,5,0,30,40,0,3
+    -4,3,0,-20,10,20,4
+    -2,6,1,0,-60,80,5
+    -1,8,0,60,80,0,900
+    -3.0000001,4,0,10,0,0,1
+    -4,-1,0,0,0,50,0.008
+
+    """
+  expected = """
+    Stars                        8
+      cataloged                  7  87.50%
+      missed: at the observer    0   0.00%
+      missed: outside the field  0   0.00%
+      missed: too bright         0   0.00%
+      missed: too faint          1  12.50%
+      missed: hidden by dust     0   0.00%
+
+    True averages             all stars  cataloged   missed      bias
+      distance (kpc)             2.2500     1.8571   5.0000   -0.3929  -17.5%
+      height |z| (kpc)           0.1250     0.1429   0.0000   +0.0179  +14.3%
+      luminosity (Suns)        114.5010   130.8571   0.0080  +16.3561  +14.3%
+      apparent magnitude        16.9968    15.3438  28.5671   -1.6529
+      extinction (mag)           1.9125     1.4714   5.0000   -0.4411  -23.1%
+      proper motion (mas/yr)     5.3085     5.7656   2.1095   +0.4570   +8.6%
+      radial velocity (km/s)    28.3333    32.3810   0.0000   +4.0476
+      relative speed (km/s)     67.5000    70.0000  50.0000   +2.5000   +3.7%
+
+    distance_from,distance_to,stars,cataloged,at_observer,outside_field,too_bright,too_faint,hidden_by_dust,completeness
+    -inf,1,1,1,0,0,0,0,0,1.000000
+    1,3,4,4,0,0,0,0,0,1.000000
+    3,5,1,1,0,0,0,0,0,1.000000
+    5,inf,2,1,0,0,0,1,0,0.500000
+    ,,0,0,0,0,0,0,0,
+
+    """
+  options = "--observer -4 4 0 --observer-velocity 0 0 0 --by distance 1,3,5"
+  with_tool(() => {
+    write_file("stars.csv", galaxy)
+    expect run_command("stars.csv -o catalog.csv {options}") == CommandResult { stdout: expected }
+  })
+}
+
+test "a star on a speed edge is in the bin that starts there, from off the axes" with scenarios {
+  galaxy = """
+    x,y,z,vx,vy,vz,luminosity
+    6,5,0.75,110,-200,5,1
+    4,5,1,10,-100,5,2
+    5,6,0.5,40,-160,5,3
+    5,4,0.25,-40,-200,5,4
+    7,6,2.5,10,-260,85,5
+    2,1,0.5,-50,-120,5,0.002
+    6,6,1,109.9999999,-200,5,1
+
+    """
+  expected = """
+    Stars                        7
+      cataloged                  6  85.71%
+      missed: at the observer    0   0.00%
+      missed: outside the field  0   0.00%
+      missed: too bright         0   0.00%
+      missed: too faint          1  14.29%
+      missed: hidden by dust     0   0.00%
+
+    True averages             all stars  cataloged    missed     bias
+      distance (kpc)             1.9542     1.4466    5.0000  -0.5076  -26.0%
+      height |z| (kpc)           0.9286     1.0000    0.5000  +0.0714   +7.7%
+      luminosity (Suns)          2.2860     2.6667    0.0020  +0.3807  +16.7%
+      apparent magnitude        16.0818    14.5778   25.1060  -1.5040
+      extinction (mag)           0.0112     0.0075    0.0337  -0.0037  -33.4%
+      proper motion (mas/yr)     8.7935     9.5840    4.0502  +0.7905   +9.0%
+      radial velocity (km/s)    29.8592    39.5024  -28.0000  +9.6432
+      relative speed (km/s)     85.7143    83.3333  100.0000  -2.3810   -2.8%
+
+    speed_from,speed_to,stars,cataloged,at_observer,outside_field,too_bright,too_faint,hidden_by_dust,completeness
+    -inf,50,0,0,0,0,0,0,0,
+    50,100,3,3,0,0,0,0,0,1.000000
+    100,inf,4,3,0,0,0,1,0,0.750000
+    ,,0,0,0,0,0,0,0,
+
+    """
+  options = "--observer 5 5 0.5 --observer-velocity 10 -200 5 --by speed 50,100"
+  with_tool(() => {
+    write_file("stars.csv", galaxy)
+    expect run_command("stars.csv -o catalog.csv {options}") == CommandResult { stdout: expected }
+  })
+}
