@@ -1,3 +1,6 @@
+import arrays
+import sim
+
 const still = Vector { x: 0.0, y: 0.0, z: 0.0 }
 
 fn vector(x: F64, y: F64, z: F64) -> Vector { Vector { x, y, z } }
@@ -128,4 +131,38 @@ test "motions are the rates at which the angles and the distance change" (
   expect now.motion_l.is_near(l_change * now.direction.cos_b * 3.6e6 / years, 1e-5)
   expect now.motion_b.is_near((b_after - b_before) * 3.6e6 / years, 1e-5)
   expect now.radial_velocity.is_near((after.distance - before.distance) / step, 1e-5)
+}
+
+// Returns a vector of whole numbers and its length, which is whole too, both times 2^power.
+fn exact_vector(parts: [i8; 4], power: Int) -> (Vector, F64) {
+  [m, n, p, q] = arrays.map(parts, part => Int(part))
+  unit = 2.0.powi(power)
+  sides = [m * m + n * n - p * p - q * q, 2 * (m * q + n * p), 2 * (n * q - m * p)]
+  first = Sim.below(3)
+  [x, y, z] = arrays.map([0, 1, 2], k => F64(sides[(first + k) % 3]) * unit)
+  (vector(x, y, z), F64(m * m + n * n + p * p + q * q) * unit)
+}
+
+fn on_grid(steps: [i8; 3], offset: Vector = still) -> Vector {
+  [x, y, z] = arrays.map(steps, step => F64(step) / 4.0)
+  vector(x + offset.x, y + offset.y, z + offset.z)
+}
+
+test "a distance or a speed that a float can hold is exact, wherever the observer is" (
+  place: [i8; 3],
+  motion: [i8; 3],
+  first: [i8; 4],
+  second: [i8; 4],
+) {
+  (offset, distance) = exact_vector(first, Sim.below(60) - 30)
+  (velocity, speed) = exact_vector(second, Sim.below(60) - 30)
+  star = Star {
+    number: 1,
+    position: on_grid(place, offset),
+    velocity: on_grid(motion, velocity),
+    luminosity: 1.0,
+  }
+
+  view = Observer(on_grid(place), on_grid(motion)).view(star)
+  expect (view.distance, view.speed) == (distance, speed)
 }
