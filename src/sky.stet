@@ -48,8 +48,8 @@ pub inline fn Observer.view(self, star: Star) -> View {
   velocity = @relative(star.velocity, @velocity)
   in_plane_squared = offset.x * offset.x + offset.y * offset.y
   in_plane = in_plane_squared.sqrt()
-  distance = (in_plane_squared + offset.z * offset.z).sqrt()
-  per_distance = if distance < min_distance { F64.nan() } else { 1.0 / distance }
+  length = (in_plane_squared + offset.z * offset.z).sqrt()  // The distance, as turning rounded it.
+  per_distance = if length < min_distance { F64.nan() } else { 1.0 / length }
 
   // Every longitude meets at a pole, where we use 0.
   is_at_pole = in_plane_squared < F64.smallest_normal()
@@ -63,15 +63,22 @@ pub inline fn Observer.view(self, star: Star) -> View {
   along_b = velocity.z * cos_b - outward * sin_b
   mas_per_year = per_distance * (1.0 / km_per_s_in_au_per_year)
   View {
-    distance,
+    distance: separation(star.position, @position),
     parallax: per_distance,
     direction: Direction { cos_l, sin_l, cos_b, sin_b },
     motion_l: along_l * mas_per_year,
     motion_b: along_b * mas_per_year,
     proper_motion: (along_l * along_l + along_b * along_b).sqrt() * mas_per_year,
     radial_velocity: outward * cos_b + velocity.z * sin_b,
-    speed: (velocity.x * velocity.x + velocity.y * velocity.y + velocity.z * velocity.z).sqrt(),
+    speed: separation(star.velocity, @velocity),
   }
+}
+
+// The length of `to - from`. It's taken in the galaxy's axes, since turning a vector rounds it, and
+// could move a star off a bin's edge.
+inline fn separation(to: Vector, from: Vector) -> F64 {
+  (x, y, z) = (to.x - from.x, to.y - from.y, to.z - from.z)
+  (x * x + y * y + z * z).sqrt()
 }
 
 // Returns `to - from`, in axes whose x points to longitude 0 and whose y points to longitude 90.
