@@ -3,22 +3,27 @@
 set -eu
 
 galaxy() {
+  echo '# A title'
   echo 'x,y,z,vx,vy,vz,luminosity'
   yes "$1,2,3,4,5,6,7" | head -n "$2"
 }
+
+survey() { "$PROGRAM" "$1" --faint-limit 99; }
 
 # Surveys this many stars, and runs a command meanwhile. The catalog is over 1 MB, more than a pipe
 # holds, so the survey can't end before the command does.
 survey_during() {
   galaxy 1 "$count" > stars.csv
   touch -t 202001010000 stars.csv
-  { "$PROGRAM" "$from" --faint-limit 99 < stars.csv 2> report && echo 0 > code || echo $? > code; } |
+  { eval "$from" 2> report && echo 0 > code || echo $? > code; } |
     { read -r header; read -r row; eval "$1"; cat > rest; }
 }
 
 status=0
 for count in 18000 500000; do  # A small file is read in order, and a large one is cut up.
-  for from in stars.csv -; do
+  for from in 'survey stars.csv' 'survey - < stars.csv' 'survey - <> stars.csv' \
+    '{ read -r title; survey -; } < stars.csv'
+  do
     for change in \
       'galaxy 9 "$count" 1<> stars.csv' \
       'galaxy 9 1 1<> stars.csv' \
