@@ -301,6 +301,17 @@ pub fn read_header(edit reader: io.Reader) -> (Header, Int) {
   fail BadLine { line, problem: :no_header }
 }
 
+fn stat_of(stars: io.File?) -> io.Stat? {
+  if stars is some(file) { file.stat() } else { io.stat("/dev/stdin") }
+}
+
+// Otherwise the report could be of part of a galaxy, or of parts of two.
+fn fail_if_changed(stars: io.File?, at_start: io.Stat?) {
+  if at_start?.kind == :file and stat_of(stars) != at_start {
+    fail io.Error { path: stars?.name else "standard input", reason: :changed }
+  }
+}
+
 // With no `stars`, they come from standard input.
 pub fn survey_all(
   survey: Survey,
@@ -324,10 +335,15 @@ pub fn survey_all(
     }
   }
 
-  at_start = stars?.stat()
+  at_start = stat_of(stars)
   var reader = if stars is some(file) { file.reader() } else { io.stdin() }
   var (header, header_line) = read_header(edit reader)
-  opening = if at_start?.kind == :file { none } else { Opening(header, edit reader) }
+  opening = if stars is not none and at_start?.kind == :file {
+    none
+  } else {
+    Opening(header, edit reader)
+  }
+
   var compared: io.Stat? = none
   output.spare_source(opening, edit compared)
 
@@ -353,13 +369,13 @@ pub fn survey_all(
       output,
       piece => job.observe(stars, piece),
       Output.add,
-    )
-
-    // Otherwise the report could be of part of a galaxy, or of parts of two.
-    if stars is some(file) and at_start?.kind == :file and file.stat() != at_start {
-      fail file.error(:changed)
+    ) catch BadLine(bad) {
+      // If the file behind standard input is cut short, all that shows is half a row.
+      if stars is none { fail_if_changed(stars, at_start) }
+      fail bad
     }
 
+    fail_if_changed(stars, at_start)
     finished.sync()
     finished.spare_source(opening, edit compared)
     finished
