@@ -37,7 +37,7 @@ This is a deeper survey toward the bulge, from the other side of the galaxy and 
     tmp/mock-survey tmp/stars.csv -o tmp/bulge.csv --observer 8 0 0.1 --observer-velocity 0 -230 0 \
       --dust 1.8 --faint-limit 24 --longitudes 350 10 --latitudes -10 10 --seed 7
 
-Without `-o`, the catalog goes to standard output and the report to standard error. `-` reads the stars from standard input. The exit code is 1 for a bad line, which is named, and 2 for a bad option or a file that can't be read or written. A catalog or breakdown file is replaced only once it's complete, and never if it has a star file's header, unless `-o` finds an earlier catalog that kept those columns.
+Without `-o`, the catalog goes to standard output and the report to standard error. `-` reads the stars from standard input. The exit code is 1 for a bad line, which is named, and 2 for a bad option or a file that can't be read or written.
 
 On four x86-64 cores with AVX-512, 40 million stars take about this long, from a file that's in the system's cache to a catalog file. They need 6 to 12 MB of memory.
 
@@ -57,6 +57,8 @@ The input is CSV with a header. Columns can come in any order, and others are ig
 | `id` (optional) | The star's number. Without it, that's its line, counting from 1 below the header |
 
 Give the stars ids if you'll reorder them or survey a part, and want each to keep its noise.
+
+A zero byte, such as a crash can leave, makes a bad line wherever it is, even in an ignored column or a comment.
 
 ## The catalog
 The columns are `id`, `l` and `b` (degrees), `parallax` (mas), `magnitude`, `pm_l` and `pm_b` (mas/yr, with cos b included in `pm_l`) and `radial_velocity` (km/s, positive away). The rows are in the input's order. Longitude 0 points at the galaxy's axis, and grows counterclockwise as seen from +z, which is latitude 90. The default observer is about where the Sun is.
@@ -89,6 +91,8 @@ A NAME is one of a star's true values: `distance`, `height` (|z|), `luminosity`,
 - **`--average NAME`** may be repeated. It adds a row to the report's averages, unless they have that one already. In the breakdown, it's averaged over each bin's stars, those in the field and those cataloged, leaving out any that lack the value.
 - **Completeness** is the cataloged stars divided by those in the field, which are the ones counted neither at the observer nor outside it. Like an average, it's empty if there's nothing to divide by.
 
+A star on a `distance` or `speed` edge is in the bin that starts there, wherever the observer is, as long as a 64-bit float holds its offsets from the observer, their squares, their sum and the edge exactly. That's so on a grid of whole numbers, halves or quarters. Numbers such as 0.1, or the default observer's -8.2, are rounded as they're read. Then a star can fall on either side of an edge if it's nearer to it than about 1e-15 times the largest coordinate or velocity involved. The other values that are worked out, such as `l`, `b` and `radial_velocity`, can be rounded across an edge even on a grid.
+
 On the machine above, 40 million stars with ages and metallicities take 0.7 s in a few bins, and 1.4 s and 30 MB in 200 by 200 bins of the sky with two averages. Spread over all 40,804 bins with 13 averages, they take 5 s and 95 MB.
 
 ## Keeping columns
@@ -107,6 +111,23 @@ id,l,b,parallax,magnitude,pm_l,pm_b,radial_velocity,distance,true_magnitude,z
 
 On the machine above, keeping two columns of 40 million stars adds about 0.2 s, and twelve add 1.3 s. With twelve and nearly every star cataloged, the 7.5 GB catalog takes 12 s and 22 MB, from a file or a pipe.
 
+## Your files
+A catalog or breakdown file is replaced only once the new one is complete. A run exits with 2, and leaves the file alone, if:
+
+- `-o` or `--breakdown` names the file that the stars are read from, or any file with a star file's header, unless `-o` finds an earlier catalog that kept those columns. If the header was zeroed, a row of stars in the first 16 MB is enough.
+- The stars come from standard input or a pipe, and the file is neither empty nor an earlier catalog, for `-o`, or an earlier breakdown, for `--breakdown`.
+- The report's stream leads to a file that the run would replace, as in `-o f > f`. Devices and `> f 2>&1` are fine.
+- Standard output or standard error leads to a star file. If it's standard error, not even the refusal is written.
+
+Each file is checked before the survey, and again just before it's replaced. These limits remain:
+
+- The last check and the replacement are two steps, usually milliseconds apart. Stars that are saved between them are lost, and so are any that a program with the old file still open writes later, as `tee >(gzip > n.gz)` may.
+- A refusal ends the pipe, so a `tee` that feeds it may not save all of its stars.
+- An earlier catalog is replaced even if the piped stars were cut from it, and so is a file in that exact form that you joined by hand.
+- When you name the star file, other stars that are packed or converted aren't recognized, so `stars.csv -o stars.gz` replaces them.
+- Behind `>>` or `2>>`, only the file that the run itself reads is always recognized. Any other has to have a star file's header, which doesn't start like a catalog's. Stars that are saved there during the survey are spared the report, but not a catalog that's being printed.
+- The shell empties the file of a `> stars.csv` before the run starts. With `> f 2> f`, it has the report written over the start of the catalog.
+
 ## What's proved
 The proofs are about numbers that have been read, and not yet written. Turning text into numbers and back is only tested, and so is the astronomy: a "true value" here is whatever the program's formulas give, rounding included.
 
@@ -122,6 +143,7 @@ The input is cut into pieces, and each piece into blocks of up to 128 stars. In 
 
 - A file's pieces follow on from each other, and no cut splits a row, as long as nothing changes the file. That a change fails the run is only tested, and so is cutting a pipe or a small file, which Stet's library does.
 - A piece's blocks follow on from each other too. Each has as many stars as its lines have rows, and is surveyed once.
+- No piece has a zero byte. Refusing one in or above the header, and naming its line, are only tested.
 - Each of a block's stars is counted once, under its fate (cataloged, or the reason it was missed), and the counts add up to the total. A row is made for each cataloged star, in order and from its own readings, and for no other.
 - As many pieces are added to the output as were cut. Adding one writes its rows once, and adds its counts once.
 
@@ -143,8 +165,9 @@ For your files:
 
 - The catalog and the breakdown are the only files that are written.
 - If `-o` names a regular file, it's replaced by a new copy, and never written in place.
-- The survey doesn't start if `-o` is the star file that you named, and the breakdown isn't written if `--breakdown` is.
-- The same goes for any file in which a star file's header was found, unless it's `-o`'s and was recognized as an earlier catalog. Finding and recognizing those is only tested, and REVIEWS.md lists cases where they don't save your stars.
+- The survey doesn't start until `-o`'s file has passed a check, and the breakdown isn't written until `--breakdown`'s has. In a run that succeeds, both pass it again after the survey. That this comes before they're replaced is only tested.
+- That check refuses the star file that you named. It also refuses any file in which a star file's header was found, unless it's `-o`'s and was recognized as an earlier catalog.
+- If the stars come from `-`, or were found to come from a pipe, it refuses any file that was found to have something to lose, unless that was recognized as an earlier catalog, for `-o`, or an earlier breakdown, for `--breakdown`. All this finding and recognizing is only tested.
 
 **Where the proofs stop.** The prover can't see into `exp`, `ln`, `sin`, `cos` or `atan2`, so the code enforces three facts about their results on every call. Noise is capped at 6.7 errors, a measured position is held to a patch of sky around the true one that allows for that much noise, and the dust's density and column can't be negative. The rules above hold whatever those functions return. That enforcing these never changes a value is only tested.
 
@@ -158,4 +181,6 @@ For your files:
 - Copying a kept cell's text to its star's place in the block, writing a true value with six decimals, and the kept headings. The cells are compared with the two plain models. The first eight cells, the report and the breakdown are compared with those of a run that keeps nothing.
 - That a kill, a power cut or a failing disk leaves the old catalog or breakdown file, or the whole new one.
 - That a breakdown file is recognized as the catalog's under another name.
-- That the search finds a star file's header, that an earlier catalog and a pipe that comes from it are recognized, and that a run is refused if it would write to the file behind standard input, or if standard output is the star file.
+- That the search finds a star file's header, or what damage has left of the file, and that a pipe, an earlier breakdown, an earlier catalog and a pipe that comes from it are recognized.
+- That a run is refused if it would write to the file behind standard input, add to a star file through a standard stream, or replace the file that takes its report.
+- That a distance or a speed is exact where a float can hold it, as described above.

@@ -178,6 +178,7 @@ fn header_of(file: io.File) -> Header {
   read_header(edit reader).0
 }
 
+// A zero byte may be inside a cell, or may stand where a line used to end.
 fn has_star_remains(file: io.File) -> Bool {
   var reader = file.reader(max_bytes: earlier.header_search_size)
   while reader.read_line() is some(line) {
