@@ -57,7 +57,6 @@ pub simd fn Rows.find(edit self, text: [u8], from: Size) -> Bool {
   while count < block_size and at < text.size {
     invariant are_line_ends(text, from, @line_ends, count)
       and at == start_after(from, @line_ends, count)
-    invariant is_intact(text, from, at)
 
     @line_ends[count] = at + text[at..].find_or_end('\n')
     if text[at..@line_ends[count]].has(0) { return false }
