@@ -1,4 +1,3 @@
-import arrays
 import sim
 
 const still = Vector { x: 0.0, y: 0.0, z: 0.0 }
@@ -135,17 +134,17 @@ test "motions are the rates at which the angles and the distance change" (
 
 // Returns a vector of whole numbers and its length, which is whole too, both times 2^power.
 fn exact_vector(parts: [i8; 4], power: Int) -> (Vector, F64) {
-  [m, n, p, q] = arrays.map(parts, part => Int(part))
+  (m, n, p, q) = (Int(parts[0]), Int(parts[1]), Int(parts[2]), Int(parts[3]))
   unit = 2.0.powi(power)
   sides = [m * m + n * n - p * p - q * q, 2 * (m * q + n * p), 2 * (n * q - m * p)]
   first = Sim.below(3)
-  [x, y, z] = arrays.map([0, 1, 2], k => F64(sides[(first + k) % 3]) * unit)
-  (vector(x, y, z), F64(m * m + n * n + p * p + q * q) * unit)
+  scaled = List.filled_by(3, k => F64(sides[(first + k) % 3]) * unit)
+  (vector(scaled[0], scaled[1], scaled[2]), F64(m * m + n * n + p * p + q * q) * unit)
 }
 
 fn on_grid(steps: [i8; 3], offset: Vector = still) -> Vector {
-  [x, y, z] = arrays.map(steps, step => F64(step) / 4.0)
-  vector(x + offset.x, y + offset.y, z + offset.z)
+  [x, y, z] = steps
+  vector(F64(x) / 4.0 + offset.x, F64(y) / 4.0 + offset.y, F64(z) / 4.0 + offset.z)
 }
 
 test "a distance or a speed that a float can hold is exact, wherever the observer is" (
