@@ -113,15 +113,30 @@ test "piped stars replace no file but one of the product's own kind" (first: u8,
     own.replace("radial_velocity", "radial_velocity2").replace("completeness", "completeness2"),
     "{catalog.lines()[0]}\n1,2,3,4,5,6,7,8,1,2,3,4,5,6,7\n",
   ]
+  drawn = [first] + rest
+  drew_stars = with Fs, Disk, FileInfo, FileControl = FakeDisk.new() {
+    io.save("drawn", drawn)
+    has_star_header("drawn")
+  }
+
   with_tool(() => {
-    for contents in [[first] + rest, copy sim.one_of(near_misses).bytes] {
+    for contents in [drawn, copy sim.one_of(near_misses).bytes] {
       write_file("mine", contents)
       expect is_refusal(run_command("- {writing(product)}", input: three_stars), product)
       expect read_file_bytes("mine") == contents
 
-      // Stars that are named can't be coming from it.
-      expect run_command("stars.csv {writing(product)}").exit_code == 0
+      // Stars that are named can't be coming from it, but drawn bytes may happen to be stars.
+      is_stars = contents == drawn and drew_stars
+      expect run_command("stars.csv {writing(product)}").exit_code == if is_stars { 2 } else { 0 }
     }
+  })
+}
+
+test "a row of seven numbers is enough to spare a file whose start was zeroed" with scenarios {
+  (contents, code) = each(("\00,0,0,0,0,0,0", 2), ("\00,0,0,0,0,0", 0), ("\0\0\0", 0))
+  with_tool(() => {
+    write_file("mine", contents)
+    expect Int(run_command("stars.csv -o mine").exit_code) == code
   })
 }
 
