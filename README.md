@@ -111,6 +111,16 @@ id,l,b,parallax,magnitude,pm_l,pm_b,radial_velocity,distance,true_magnitude,z
 
 On the machine above, keeping two columns of 40 million stars adds about 0.2 s, and twelve add 1.3 s. With twelve and nearly every star cataloged, the 7.5 GB catalog takes 12 s and 22 MB, from a file or a pipe.
 
+## Limits
+You get no warning of any of these.
+
+- Input that's cut off in its last cell, or just after a row, is surveyed as if it were whole, since a last line needs no newline.
+- Stars that share an id are separate stars with the same noise.
+- A true value hides a column of the same name. If your file has a `height` column, `--keep height` still gives |z|.
+- `#` starts a comment only above the header. It doesn't comment a star out: that row is a bad line, or is surveyed if its first column is ignored. A header that starts with `#` is taken for a comment.
+- A star very near the observer, such as a Sun that was saved in single precision, swamps the average proper motion.
+- `--average l` doesn't wrap around at 360, so stars at 350 and 10 average 180.
+
 ## Your files
 A catalog or breakdown file is replaced only once the new one is complete. A run exits with 2, and leaves the file alone, if:
 
@@ -126,7 +136,8 @@ Each file is checked before the survey, and again just before it's replaced. The
 - An earlier catalog is replaced even if the piped stars were cut from it, and so is a file in that exact form that you joined by hand.
 - When you name the star file, other stars that are packed or converted aren't recognized, so `stars.csv -o stars.gz` replaces them.
 - Behind `>>` or `2>>`, only the file that the run itself reads is always recognized. Any other has to have a star file's header, which doesn't start like a catalog's. Stars that are saved there during the survey are spared the report, but not a catalog that's being printed.
-- The shell empties the file of a `> stars.csv` before the run starts. With `> f 2> f`, it has the report written over the start of the catalog.
+- The shell empties the file of a `> stars.csv` before the run starts.
+- `> f 2> f` is allowed, though it writes the report over the start of the catalog. Use `> f 2>&1` instead.
 
 ## What's proved
 The proofs are about numbers that have been read, and not yet written. Turning text into numbers and back is only tested, and so is the astronomy: a "true value" here is whatever the program's formulas give, rounding included.
