@@ -1,13 +1,12 @@
 // These tests run the real main on a simulated machine.
 import sim
 import server/scenarios { read_file, run_command, write_file }
-import ./main
+import ./tool { refusal, star_columns, with_tool }
 
-const needed = "x,y,z,vx,vy,vz,luminosity"
 const keep_needed = "--keep x --keep y --keep z --keep vx --keep vy --keep vz --keep Luminosity"
 
-const three_stars = """
-  {needed},age
+const stars_with_a_long_row = """
+  {star_columns},age
   -7,1,0.5,20,230,10,2.{"0".repeat(9000)},
   2,3,0.25,5,-150,0,400,3
   -8,0,1,5,-150,0,1e1,4
@@ -16,7 +15,7 @@ const three_stars = """
 
 // It starts with a catalog that can be surveyed, and passes on its text.
 fn with_catalog(scene: fn(Str)) {
-  scenarios.run(main.main, autostart: false, files: [("stars.csv", three_stars)], () => {
+  with_tool(stars_with_a_long_row, () => {
     expect run_command("stars.csv -o catalog.csv {keep_needed} --keep age").exit_code == 0
     scene(read_file("catalog.csv") else panic("it was saved"))
   })
@@ -27,13 +26,6 @@ fn expect_replaced(arguments: Str, input: Str = "") {
   expect read_file("catalog.csv") == run_command(arguments, input: input).stdout
 }
 
-fn expect_spared(arguments: Str, input: Str = "") {
-  before = read_file("catalog.csv")
-  result = run_command(arguments, input: input)
-  expect result.exit_code == 2 and result.stdout == "" and result.stderr.contains("would overwrite")
-  expect read_file("catalog.csv") == before
-}
-
 test "each catalog replaces the last, whichever columns either kept" (seed: u64) with scenarios {
   with_catalog(_ => {
     for _ in 0..3 {
@@ -41,7 +33,7 @@ test "each catalog replaces the last, whichever columns either kept" (seed: u64)
       other = sim.one_of(["", "--faint-limit -50", "--parallax-error 1e100 --position-error 1e100"])
       expect_replaced(
         "{sim.one_of(["stars.csv", "-"])} --seed {seed} {columns} {other}",
-        three_stars,
+        stars_with_a_long_row,
       )
     }
   })
@@ -49,8 +41,14 @@ test "each catalog replaces the last, whichever columns either kept" (seed: u64)
 
 test "a catalog is spared by a run that surveys it, and by a breakdown" with scenarios {
   with_catalog(saved => {
-    expect_spared("./catalog.csv -o catalog.csv")
-    expect_spared("stars.csv --by age 1 --breakdown catalog.csv")
+    for (arguments, option) in [
+      ("./catalog.csv -o catalog.csv", "--out"),
+      ("stars.csv --by age 1 --breakdown catalog.csv", "--breakdown"),
+    ] {
+      expect run_command(arguments)
+        == refusal(2, "{option} would overwrite a star file (see --help)")
+      expect read_file("catalog.csv") == saved
+    }
 
     [headings, long_row, _, last] = saved.lines() else panic("all three are cataloged")
     for piped in [
@@ -59,7 +57,11 @@ test "a catalog is spared by a run that surveys it, and by a breakdown" with sce
       "{headings}\n{long_row}",
       "# some\n{headings}\r\n\r\n{last}\r\n",
     ] {
-      expect_spared("- -o catalog.csv", piped)
+      expect run_command("- -o catalog.csv", input: piped) == refusal(
+        2,
+        "--out would overwrite a catalog that the piped stars may be from (see --help)",
+      )
+      expect read_file("catalog.csv") == saved
     }
   })
 }
@@ -83,7 +85,9 @@ test "a star file that only has a catalog's headings is spared" with scenarios {
       "{headings}\n1,39.8,17.1,0.68,15.4,-2.2,0.36,-2.9,-7,1,0.5,20,230,10,2,3\n",
     ] {
       write_file("catalog.csv", stars)
-      expect_spared("stars.csv -o catalog.csv")
+      expect run_command("stars.csv -o catalog.csv")
+        == refusal(2, "--out would overwrite a star file (see --help)")
+      expect read_file("catalog.csv") == stars
     }
   })
 }

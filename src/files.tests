@@ -6,36 +6,7 @@ import server/scenarios {
   CommandResult, count_files_containing, read_file, read_file_bytes, run_command, start_command,
   write_file,
 }
-import ./main
-
-const three_stars = """
-  x,y,z,vx,vy,vz,luminosity
-  -7,1,0.5,20,230,10,2
-  -6,-2,-0.5,-15,210,-20,0.001
-  2,3,0.25,5,-150,0,400
-
-  """
-
-const their_report = """
-  Stars                        3
-    cataloged                  2  66.67%
-    missed: at the observer    0   0.00%
-    missed: outside the field  0   0.00%
-    missed: too bright         0   0.00%
-    missed: too faint          1  33.33%
-    missed: hidden by dust     0   0.00%
-
-  True averages             all stars  cataloged   missed      bias
-    distance (kpc)             5.0957     6.1343   3.0183   +1.0387  +20.4%
-    height |z| (kpc)           0.4167     0.3750   0.5000   -0.0417  -10.0%
-    luminosity (Suns)        134.0003   201.0000   0.0010  +66.9997  +50.0%
-    apparent magnitude        19.2318    16.1424  25.4106   -3.0894
-    extinction (mag)           1.4547     1.8412   0.6818   +0.3865  +26.6%
-    proper motion (mas/yr)     4.4315     4.8823   3.5299   +0.4508  +10.2%
-    radial velocity (km/s)   -36.7108   -59.5124   8.8923  -22.8016
-    relative speed (km/s)    154.7131   206.4279  51.2835  +51.7148  +33.4%
-
-  """
+import ./tool { refusal, three_stars, three_stars_report, with_tool }
 
 const old_catalog = """
   id,l,b,parallax,magnitude,pm_l,pm_b,radial_velocity,x,y,z,vx,vy,vz,luminosity
@@ -57,13 +28,12 @@ const old_breakdown = """
 
   """
 
-fn with_tool(scene: fn()) {
-  scenarios.run(main.main, autostart: false, files: [("stars.csv", three_stars)], scene)
-}
+const a_star_file = "a star file"
+const a_possible_source = "a file that the piped stars may be from"
 
-fn is_refusal(result: CommandResult, product: Product) -> Bool {
+fn would_overwrite(product: Product, file: Str) -> Text {
   option = if product == :catalog { "--out" } else { "--breakdown" }
-  result.exit_code == 2 and result.stdout == "" and result.stderr.contains("{option} would")
+  "{option} would overwrite {file} (see --help)"
 }
 
 // The options that write a product to the file `mine`.
@@ -74,20 +44,21 @@ table writing(product: Product) -> Str {
 
 test "stars that were converted on their way down a pipe aren't replaced" with scenarios {
   product = each(Product.all)
-  with_tool(() => {
+  with_tool(three_stars, () => {
     write_file("mine", three_stars.replace(",", "\t"))
-    expect is_refusal(run_command("- {writing(product)}", input: three_stars), product)
+    expect run_command("- {writing(product)}", input: three_stars)
+      == refusal(2, would_overwrite(product, a_possible_source))
     expect read_file("mine") == three_stars.replace(",", "\t")
   })
 }
 
 test "piped stars replace an earlier catalog and breakdown, or empty files" with scenarios {
   (catalog, bins) = each((old_catalog, old_breakdown), ("", ""))
-  with_tool(() => {
+  with_tool(three_stars, () => {
     write_file("catalog.csv", catalog)
     write_file("bins.csv", bins)
     expect run_command("- -o catalog.csv --by distance 5 --breakdown bins.csv", input: three_stars)
-      == CommandResult { stdout: their_report }
+      == CommandResult { stdout: three_stars_report }
     expect read_file("catalog.csv") == run_command("stars.csv").stdout
     expect read_file("bins.csv") is some(saved) and saved.starts_with("distance_from,")
   })
@@ -119,14 +90,17 @@ test "piped stars replace no file but one of the product's own kind" (first: u8,
     has_star_header("drawn")
   }
 
-  with_tool(() => {
+  with_tool(three_stars, () => {
     for contents in [drawn, copy sim.one_of(near_misses).bytes] {
+      is_stars = contents == drawn and drew_stars
       write_file("mine", contents)
-      expect is_refusal(run_command("- {writing(product)}", input: three_stars), product)
+      expect run_command("- {writing(product)}", input: three_stars) == refusal(
+        2,
+        would_overwrite(product, if is_stars { a_star_file } else { a_possible_source }),
+      )
       expect read_file_bytes("mine") == contents
 
       // Stars that are named can't be coming from it, but drawn bytes may happen to be stars.
-      is_stars = contents == drawn and drew_stars
       expect run_command("stars.csv {writing(product)}").exit_code == if is_stars { 2 } else { 0 }
     }
   })
@@ -134,14 +108,14 @@ test "piped stars replace no file but one of the product's own kind" (first: u8,
 
 test "a row of seven numbers is enough to spare a file whose start was zeroed" with scenarios {
   (contents, code) = each(("\00,0,0,0,0,0,0", 2), ("\00,0,0,0,0,0", 0), ("\0\0\0", 0))
-  with_tool(() => {
+  with_tool(three_stars, () => {
     write_file("mine", contents)
     expect Int(run_command("stars.csv -o mine").exit_code) == code
   })
 }
 
 test "piped stars replace whatever an earlier run wrote" (seed: u64) with scenarios {
-  with_tool(() => {
+  with_tool(three_stars, () => {
     for _ in 0..3 {
       options = [
         sim.one_of(["", "--keep x", "--keep l --keep luminosity"]),
@@ -172,9 +146,10 @@ fn run_during(options: Str, stars: Str, meanwhile: fn()) -> CommandResult {
 // As in `tee mine | mock-survey - -o mine`.
 test "stars that are saved during the run aren't replaced" with scenarios {
   product = each(Product.all)
-  with_tool(() => {
+  with_tool(three_stars, () => {
     result = run_during(writing(product), three_stars, () => write_file("mine", three_stars))
-    expect is_refusal(result, product) and read_file("mine") == three_stars
+    expect result == refusal(2, would_overwrite(product, a_star_file))
+    expect read_file("mine") == three_stars
     expect count_files_containing(if product == :catalog { "parallax" } else { "completeness" })
       == 0
   })
@@ -185,7 +160,7 @@ test "a file that appears during a run is treated like one that was there at the
 ) with scenarios {
   product = sim.one_of(Product.all)
   stars = sim.one_of([three_stars, old_catalog])
-  with_tool(() => {
+  with_tool(three_stars, () => {
     for contents in [bytes[..], three_stars.bytes, old_catalog.bytes, old_breakdown.bytes] {
       write_file("mine", contents)
       early = run_command("- {writing(product)}", input: stars)

@@ -1,7 +1,7 @@
 // Most of these tests run the real main on a simulated machine.
 import sim
 import server/scenarios { CommandResult, read_file, run_command, write_file }
-import ./main
+import ./tool { keeping, no_noise, refusal, with_tool }
 
 const six_stars = """
   x,y,z,vx,vy,vz,luminosity,Age,feh,parent,note
@@ -16,16 +16,11 @@ const six_stars = """
 
 const observer = "--observer -8 0 0"
 
-fn with_tool(scene: fn()) {
-  scenarios.run(main.main, autostart: false, files: [("stars.csv", six_stars)], scene)
-}
-
 test "columns are copied as they're written, and a star that lacks one has an empty cell"
     with scenarios {
-  with_tool(() => {
-    exact = "--position-error 0 --parallax-error 0 --magnitude-error 0 --motion-error 0 --velocity-error 0"
+  with_tool(six_stars, () => {
     result = run_command(
-      "stars.csv {observer} {exact} --keep distance --keep age --keep FeH --keep parent"
+      "stars.csv {observer} {no_noise} --keep distance --keep age --keep FeH --keep parent"
     )
     expected = """
       id,l,b,parallax,magnitude,pm_l,pm_b,radial_velocity,distance,age,FeH,parent
@@ -38,10 +33,8 @@ test "columns are copied as they're written, and a star that lacks one has an em
   })
 }
 
-fn keeping(names: Str) -> Text { names.words().map(name => "--keep {name}").join(" ") }
-
 test "a true value has no noise, and a usual heading gets true_ in front" with scenarios {
-  with_tool(() => {
+  with_tool(six_stars, () => {
     input = """
       id,x,y,z,vx,vy,vz,luminosity,Age,feh,parent,note
       60,-8,0,0,10,240,5,1,4.5,0,1,here
@@ -52,7 +45,7 @@ test "a true value has no noise, and a usual heading gets true_ in front" with s
       10,-3,-0.5,2,-90,40,70,50,,-1.5E-08,6,halo
 
       """
-    options = keeping("Magnitude l radial_velocity extinction luminosity z vz")
+    options = keeping("Magnitude,l,radial_velocity,extinction,luminosity,z,vz")
     result = run_command("- {observer} --seed 7 {options}", input: input)
     expected = """
       id,l,b,parallax,magnitude,pm_l,pm_b,radial_velocity,true_Magnitude,true_l,true_radial_velocity,extinction,luminosity,z,vz
@@ -67,7 +60,7 @@ test "a true value has no noise, and a usual heading gets true_ in front" with s
 
 test "a kept name can be averaged and binned too, and the next catalog can keep another"
     with scenarios {
-  with_tool(() => {
+  with_tool(six_stars, () => {
     first = """
       Stars                        6
         cataloged                  3  50.00%
@@ -132,35 +125,32 @@ fn kept_parts(rows: Str) -> List<Text> {
 
 test "a bad cell stops the run, even if its star is missed" with scenarios {
   (good, bad, name) = each((",11,", ",old,", "age"), ("-5,0.2", "nan,0.2", "x"))
-  with_tool(() => {
+  with_tool(six_stars, () => {
     write_file("stars.csv", six_stars.replace(good, bad))
-    expect run_command("stars.csv -o catalog.csv {observer} --keep {name}") == CommandResult {
-      exit_code: 1,
-      stderr: "mock-survey: line 4: {name} isn't a finite number\n",
-    }
-
+    expect run_command("stars.csv -o catalog.csv {observer} --keep {name}")
+      == refusal(1, "line 4: {name} isn't a finite number")
     expect read_file("catalog.csv") is none
   })
 }
 
 test "an unknown name, a repeated one and a shared heading are refused" with scenarios {
+  clash = "would have the same heading (see --help)"
   (names, message) = each(
     ("mass", "no true value or column of the star file is named mass"),
-    ("id", "is named id"),
-    ("feh distance feh", "--keep names feh twice"),
-    ("luminosity Luminosity", "--keep names Luminosity twice"),
-    ("magnitude true_magnitude", "--keep magnitude and --keep true_magnitude would have the same"),
-    ("TRUE_magnitude Magnitude", "--keep TRUE_magnitude and --keep Magnitude would have the same"),
+    ("id", "no true value or column of the star file is named id"),
+    ("feh,distance,feh", "--keep names feh twice (see --help)"),
+    ("luminosity,Luminosity", "--keep names Luminosity twice (see --help)"),
+    ("magnitude,true_magnitude", "--keep magnitude and --keep true_magnitude {clash}"),
+    ("TRUE_magnitude,Magnitude", "--keep TRUE_magnitude and --keep Magnitude {clash}"),
   )
-  with_tool(() => {
+  with_tool(six_stars, () => {
     write_file("stars.csv", six_stars.replace("parent", "true_magnitude"))
-    result = run_command("stars.csv {keeping(names)}")
-    expect result.exit_code == 2 and result.stdout == "" and result.stderr.contains(message)
+    expect run_command("stars.csv {keeping(names)}") == refusal(2, message)
   })
 }
 
 test "an odd heading is quoted, and a column can have a usual one's name" with scenarios {
-  with_tool(() => {
+  with_tool(six_stars, () => {
     result = run_command(
       `- --keep 'a,"b"' --keep ID --keep parallax --keep l --keep b`,
       input: `x,y,z,vx,vy,vz,luminosity,"A,""B""",id,parallax,b`

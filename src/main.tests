@@ -8,15 +8,13 @@ import sim
 import ./model { Sample, Setup }
 import ./selection
 import ./stars { Star, Vector }
-import ./catalog
-
-const columns = "x,y,z,vx,vy,vz,luminosity"
+import ./tool { catalog_columns, no_noise, refusal, star_columns, with_tool }
 
 // Seen from the origin, there's a star for each fate, in the report's order.
-const six_stars = """
+const one_of_each_fate = """
   # A comment, and a blank line.
 
-  {columns}
+  {star_columns}
   0,0,1,0,47.40470463533348,-20,100
   0,0,0,1,2,3,1
   0,0,-1,0,0,0,1
@@ -28,18 +26,7 @@ const six_stars = """
 
 const at_origin = "--observer 0 0 0 --observer-velocity 0 0 0 --latitudes 0 90 --bright-limit 3"
 
-const no_noise =
-  "--position-error 0 --parallax-error 0 --magnitude-error 0 --motion-error 0 --velocity-error 0"
-
 const zero_byte = "found a zero byte, so the file is damaged or isn't plain text"
-
-fn with_tool(scene: fn()) {
-  scenarios.run(main, autostart: false, files: [("stars.csv", six_stars)], scene)
-}
-
-fn refusal(exit_code: u8, message: Str) -> CommandResult {
-  CommandResult { exit_code, stderr: "mock-survey: {message}\n" }
-}
 
 fn words_after(report: Str, label: Str) -> List<Str> {
   for line in report.lines() {
@@ -50,10 +37,10 @@ fn words_after(report: Str, label: Str) -> List<Str> {
 }
 
 test "a star for each fate" with scenarios {
-  with_tool(() => {
+  with_tool(one_of_each_fate, () => {
     saved = run_command("stars.csv -o catalog.csv {at_origin} {no_noise}")
     rows =
-      "{catalog.header}1,0.000000000,90.000000000,1.000000,9.9300,10.000000,0.000000,-20.0000\n"
+      "{catalog_columns}\n1,0.000000000,90.000000000,1.000000,9.9300,10.000000,0.000000,-20.0000\n"
     expect saved.exit_code == 0 and read_file("catalog.csv") == rows
     expect words_after(saved.stdout, "Stars") == ["6"]
     for fate in selection.Fate.all {
@@ -63,16 +50,16 @@ test "a star for each fate" with scenarios {
     expect words_after(saved.stdout, "distance (kpc)")
       == ["1.3350", "1.0000", "1.4020", "-0.3350", "-25.1%"]
 
-    piped = run_command("- {at_origin} {no_noise}", input: six_stars)
+    piped = run_command("- {at_origin} {no_noise}", input: one_of_each_fate)
     expect piped == CommandResult { stdout: rows, stderr: saved.stdout }
   })
 }
 
 test "the largest noise brings a star of magnitude 14.83 within a limit of 8.2" with scenarios {
-  with_tool(() => {
+  with_tool(one_of_each_fate, () => {
     result = run_command(
       "- --seed 7 --dust 0 --magnitude-error 1 --faint-limit 8.2",
-      input: "id,{columns}\n11407673014801847444,-7.2,0,0.02,0,0,0,1\n",
+      input: "id,{star_columns}\n11407673014801847444,-7.2,0,0.02,0,0,0,1\n",
     )
     expect result.stdout.lines() is [_, row] and row.split(',').get(4) == "8.1696"
     expect words_after(result.stderr, "cataloged") == ["1", "100.00%"]
@@ -81,17 +68,17 @@ test "the largest noise brings a star of magnitude 14.83 within a limit of 8.2" 
 }
 
 test "a field that ends at longitude 360 has a star at longitude 0" with scenarios {
-  with_tool(() => {
+  with_tool(one_of_each_fate, () => {
     result = run_command(
       "- --position-error 0 --longitudes {each("350 0", "360 10", "350 360", "360 360")}",
-      input: "{columns}\n-7.2,0,0.02,0,0,0,1\n",
+      input: "{star_columns}\n-7.2,0,0.02,0,0,0,1\n",
     )
     expect words_after(result.stderr, "cataloged") == ["1", "100.00%"]
   })
 }
 
 fn table_of(galaxy: [Star]) -> Text {
-  var text = "id,{columns}\n"
+  var text = "id,{star_columns}\n"
   for star in galaxy {
     (p, v) = (star.position, star.velocity)
     text.add("{star.number},{p.x},{p.y},{p.z},{v.x},{v.y},{v.z},{star.luminosity}\n")
@@ -152,7 +139,7 @@ fn compare_with_model(galaxy: [Star], seed: u64) {
   setup = model_setup(seed)
   everyone = galaxy.map(star => (star.number, model.observe(setup, star)))
   visible = everyone.filter(((_, seen)) => model_fate(seen) == "cataloged")
-  with_tool(() => {
+  with_tool(one_of_each_fate, () => {
     result = run_command(model_arguments(seed), input: table_of(galaxy))
     rows = result.stdout.lines()
     expect result.exit_code == 0 and rows.size == visible.size + 1
@@ -221,7 +208,7 @@ test "the breakdown matches the plain model, and asking for it changes nothing e
   (first, averaged) = (Sim.below(model_names.size), Sim.below(model_names.size))
   second = (first + 1 + Sim.below(model_names.size - 1)) % model_names.size
   by = "--by {model_names[first]} {model_edges} --by {model_names[second]} {model_edges}"
-  with_tool(() => {
+  with_tool(one_of_each_fate, () => {
     plain = run_command(model_arguments(seed), input: table_of(galaxy))
     result = run_command(
       "{model_arguments(seed)} {by} --average {model_names[averaged]}",
@@ -271,7 +258,7 @@ test "kept columns match the plain model, and keeping them changes nothing else"
   keep = chosen.map(at => "--keep {model_names[at]}").join(" ")
   noisy = "{model_scene} --position-error 1e9 --magnitude-error 9 --faint-limit 25"
   arguments = "{sim.one_of([model_arguments(seed), noisy])} --by vy 0 --average id"
-  with_tool(() => {
+  with_tool(one_of_each_fate, () => {
     plain = run_command(arguments, input: table_of(galaxy))
     result = run_command("{arguments} {keep}", input: table_of(galaxy))
     rows = result.stdout.lines().map(row => row.split(',').list())
@@ -295,7 +282,7 @@ test "a deeper survey of the stars in another order keeps every row" (
 ) with scenarios {
   galaxy = numbered(samples)
   faint = 15.0 + F64(limit) / 32.0
-  with_tool(() => {
+  with_tool(one_of_each_fate, () => {
     shallow = run_command("- --magnitude-error 2 --faint-limit {faint}", input: table_of(galaxy))
     deep = run_command(
       "- --magnitude-error 2 --faint-limit {faint + F64(gain) / 64.0}",
@@ -307,34 +294,34 @@ test "a deeper survey of the stars in another order keeps every row" (
 }
 
 test "bad options and files are refused" with scenarios {
-  with_tool(() => {
+  with_tool(one_of_each_fate, () => {
     expect run_command("gone") == refusal(2, `"gone": no such file or folder`)
-    expect run_command("-", input: "") == refusal(1, "line 1: expected a header, such as {columns}")
-    for options in [
-      "--dust -1",
-      "--dust-height 0",
-      "--magnitude-error -0.1",
-      "--faint-limit nan",
-      "--bright-limit 21",
-      "--latitudes 10 -10",
-      "--longitudes -10 10",
-      "--observer 0 0 1e101",
-      "-o ./stars.csv",
+    expect run_command("-", input: "")
+      == refusal(1, "line 1: expected a header, such as {star_columns}")
+    for (options, message) in [
+      ("--dust -1", "--dust: has to be from 0 to 1e100"),
+      ("--dust-height 0", "--dust-height: has to be from 1e-100 to 1e100"),
+      ("--magnitude-error -0.1", "--magnitude-error: has to be from 0 to 1e100"),
+      ("--faint-limit nan", "--faint-limit has to be a number, such as 0.5 or 1e-8"),
+      ("--bright-limit 21", "--bright-limit is fainter than --faint-limit"),
+      ("--latitudes 10 -10", "--latitudes needs the lower one first"),
+      ("--longitudes -10 10", "--longitudes: has to be from 0 to 360"),
+      ("--observer 0 0 1e101", "--observer: has to be from -1e100 to 1e100"),
+      ("-o ./stars.csv", "--out would overwrite a star file"),
     ] {
-      result = run_command("stars.csv {options}")
-      expect result.exit_code == 2 and result.stdout == ""
+      expect run_command("stars.csv {options}") == refusal(2, "{message} (see --help)")
     }
 
-    expect read_file("stars.csv") == six_stars
+    expect read_file("stars.csv") == one_of_each_fate
   })
 }
 
 // As in `cat stars.csv | mock-survey - -o stars.csv`.
 test "stars that come through a pipe aren't replaced by their catalog" with scenarios {
-  with_tool(() => {
-    result = run_command("- -o stars.csv", input: six_stars)
-    expect read_file("stars.csv") == six_stars
-    expect result.exit_code == 2 and result.stdout == ""
+  with_tool(one_of_each_fate, () => {
+    result = run_command("- -o stars.csv", input: one_of_each_fate)
+    expect read_file("stars.csv") == one_of_each_fate
+    expect result == refusal(2, "--out would overwrite a star file (see --help)")
   })
 }
 
@@ -346,36 +333,39 @@ test "no star file is ever replaced, whichever stars the run reads" (
   galaxy = table_of(numbered(samples.first_items(3)))
     .replace("id", if has_ids { `"ID"` } else { "age" })
     .replace("\n", sim.one_of(["\n", "\r\n"]))
-  with_tool(() => {
+  with_tool(one_of_each_fate, () => {
     write_file("mine.csv", front + galaxy)
     expect run_command("mine.csv -o catalog.csv").exit_code == 0
     result = run_command("{sim.one_of(["mine.csv", "-", "stars.csv"])} -o mine.csv", input: galaxy)
     expect read_file("mine.csv") == front + galaxy
-    expect result.exit_code == 2 and result.stdout == ""
+    expect result == refusal(2, "--out would overwrite a star file (see --help)")
   })
 }
 
 test "a bad line leaves the old catalog alone" with scenarios {
-  with_tool(() => {
-    earlier = "{catalog.header}9,1.000000000,2.000000000,3.000000,4.0000,5.000000,6.000000,7.0000\n"
+  with_tool(one_of_each_fate, () => {
+    earlier =
+      "{catalog_columns}\n9,1.000000000,2.000000000,3.000000,4.0000,5.000000,6.000000,7.0000\n"
     write_file("catalog.csv", earlier)
-    expect run_command("- -o catalog.csv", input: "{six_stars}1,2,3,4,5,6,-7\n")
+    expect run_command("- -o catalog.csv", input: "{one_of_each_fate}1,2,3,4,5,6,-7\n")
       == refusal(1, "line 10: luminosity is negative")
     expect read_file("catalog.csv") == earlier
   })
 }
 
 test "zeroed bytes in an ignored column are a bad line" with scenarios {
-  with_tool(() => {
+  with_tool(one_of_each_fate, () => {
     write_file(
       "stars.csv",
-      "id,population,{columns}\n1,disk,-7,1,0.5,20,230,10,2\n2,di{"\0".repeat(36)}lge,2,3,0.25,5,-150,0,400\n",
+      "id,population,{star_columns}\n1,disk,-7,1,0.5,20,230,10,2\n2,di{"\0".repeat(36)}lge,2,3,0.25,5,-150,0,400\n",
     )
     expect run_command("stars.csv -o catalog.csv") == refusal(1, "line 3: {zero_byte}")
 
     rows = "-7,1,0.5,20,230,10,2,disk\n-6,-2,-0.5,-15,210,-20,0.001,disk\n2,3,0.25,5,-150,0,400,bu"
-    expect run_command("- -o catalog.csv", input: "{columns},population\n{rows}{"\0".repeat(40)}")
-      == refusal(1, "line 4: {zero_byte}")
+    expect run_command(
+      "- -o catalog.csv",
+      input: "{star_columns},population\n{rows}{"\0".repeat(40)}",
+    ) == refusal(1, "line 4: {zero_byte}")
     expect read_file("catalog.csv") is none
   })
 }
@@ -384,9 +374,12 @@ test "wherever a star file is zeroed, that line is bad, and the stars that are l
   count: u8,
 ) with scenarios {
   (header, row) = sim.one_of([
-    ("{columns}", "-7,1,0.5,20,230,10,2"),
-    ("note,id,kind,{columns},age,more", `a,1,"b,c",-7,1,0.5,20,230,10,2,3,` + "long ".repeat(20)),
-    ("{catalog.header.trim()},{columns},note", "1,2,3,4,5,6,7,8,-7,1,0.5,20,230,10,2,disk"),
+    ("{star_columns}", "-7,1,0.5,20,230,10,2"),
+    (
+      "note,id,kind,{star_columns},age,more",
+      `a,1,"b,c",-7,1,0.5,20,230,10,2,3,` + "long ".repeat(20),
+    ),
+    ("{catalog_columns},{star_columns},note", "1,2,3,4,5,6,7,8,-7,1,0.5,20,230,10,2,disk"),
   ])
   front = "{sim.one_of(["", "# a comment\n\n"])}{header}\n"
   var damaged =
@@ -396,7 +389,7 @@ test "wherever a star file is zeroed, that line is bad, and the stars that are l
   damaged.extend(row)
 
   line = 1 + damaged[..from].count(byte => byte == '\n')
-  with_tool(() => {
+  with_tool(one_of_each_fate, () => {
     write_file("mine.csv", damaged)
     for stars in ["mine.csv", "-"] {
       expect run_command("{stars} -o catalog.csv", input: damaged)
@@ -412,14 +405,14 @@ test "wherever a star file is zeroed, that line is bad, and the stars that are l
 }
 
 test "whatever fails, the catalog is the old one or the new one" with scenarios {
-  with_tool(() => {
+  with_tool(one_of_each_fate, () => {
     write_file("catalog.csv", "old")
     check_all_or_nothing("stars.csv -o catalog.csv")
   })
 }
 
 test "a reader that goes away ends the tool with 141" with scenarios {
-  with_tool(() => {
+  with_tool(one_of_each_fate, () => {
     process = start_command("stars.csv")
     process.close_output()
     expect process.wait_for_exit(1m) == 141

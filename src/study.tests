@@ -1,6 +1,6 @@
 // These tests run the real main on a simulated machine.
 import server/scenarios { CommandResult, check_all_or_nothing, read_file, run_command, write_file }
-import ./main
+import ./tool { refusal, with_tool }
 
 const eight_stars = """
   x,y,z,vx,vy,vz,luminosity,Age,feh,note
@@ -53,17 +53,8 @@ const five_stars = """
 const count_columns =
   "stars,cataloged,at_observer,outside_field,too_bright,too_faint,hidden_by_dust,completeness"
 
-fn with_tool(scene: fn()) {
-  scenarios.run(
-    main.main,
-    autostart: false,
-    files: [("stars.csv", eight_stars), ("five.csv", five_stars)],
-    scene,
-  )
-}
-
 test "averages end the report's table, apart from those that it has already" with scenarios {
-  with_tool(() => {
+  with_tool(eight_stars, () => {
     options = "--average age --average feh --average speed --average galactic_radius"
     added = """
         age                         5.6250     5.3333      5.8000      -0.2917
@@ -77,7 +68,7 @@ test "averages end the report's table, apart from those that it has already" wit
 }
 
 test "a star at the observer has no l or b, and a true value hides a column" with scenarios {
-  with_tool(() => {
+  with_tool(eight_stars, () => {
     result = run_command(
       "- --observer 0 0 0 --average L --average b --average vx --average age",
       input: "x,y,z,vx,vy,vz,luminosity,l,age\n0,0,0,1,0,0,0,?,\n0,-1,1,2,0,0,0,?,\n",
@@ -88,29 +79,27 @@ test "a star at the observer has no l or b, and a true value hides a column" wit
 }
 
 test "a named column that isn't numbers stops the run" with scenarios {
-  with_tool(() => {
+  with_tool(eight_stars, () => {
     write_file("catalog.csv", "old")
     expect run_command("stars.csv -o catalog.csv --average note")
-      == CommandResult { exit_code: 1, stderr: "mock-survey: line 2: note isn't a finite number\n" }
+      == refusal(1, "line 2: note isn't a finite number")
     expect read_file("catalog.csv") == "old"
   })
 }
 
-fn expect_refusal(options: Str, message: Str) {
-  result = run_command("stars.csv {options}")
-  expect result.exit_code == 2 and result.stdout == "" and result.stderr.contains(message)
-}
-
 test "a name that's unknown or repeated is refused" with scenarios {
-  with_tool(() => {
-    expect_refusal("--average mass", "no true value or column of the star file is named mass")
-    expect_refusal("--average age --average feh --average AGE", "--average names AGE twice")
-    expect_refusal("--average speed --average Speed", "--average names Speed twice")
+  (options, message) = each(
+    ("--average mass", "no true value or column of the star file is named mass"),
+    ("--average age --average feh --average AGE", "--average names AGE twice (see --help)"),
+    ("--average speed --average Speed", "--average names Speed twice (see --help)"),
+  )
+  with_tool(eight_stars, () => {
+    expect run_command("stars.csv {options}") == refusal(2, message)
   })
 }
 
 test "a breakdown ends the report, and has a row for every bin" with scenarios {
-  with_tool(() => {
+  with_tool(eight_stars, () => {
     table = """
       distance_from,distance_to,{count_columns}
       -inf,0,0,0,0,0,0,0,0,
@@ -127,7 +116,7 @@ test "a breakdown ends the report, and has a row for every bin" with scenarios {
 
 test "it shows names and edges as they were typed, and averages each group of stars"
     with scenarios {
-  with_tool(() => {
+  with_tool(eight_stars, () => {
     added = """
         age                         5.6250     5.3333      5.8000      -0.2917
 
@@ -146,7 +135,7 @@ test "it shows names and edges as they were typed, and averages each group of st
 }
 
 test "two --by give every pair of bins" with scenarios {
-  with_tool(() => {
+  with_tool(five_stars, () => {
     stdout = """
       Stars                        5
         cataloged                  2  40.00%
@@ -179,7 +168,7 @@ test "two --by give every pair of bins" with scenarios {
 
       """
     expect run_command(
-      "five.csv -o catalog.csv --by magnitude 20 --by height 0.5 --average distance"
+      "stars.csv -o catalog.csv --by magnitude 20 --by height 0.5 --average distance"
     ) == CommandResult { stdout }
   })
 }
@@ -194,7 +183,7 @@ test "a star that's exactly on an edge of the sky is in the bin that starts ther
     ("0,0,49", 0, 90),
     ("0,0,-1", 0, -90),
   )
-  with_tool(() => {
+  with_tool(eight_stars, () => {
     result = run_command(
       "- --observer 0 0 0 --by l {l} --by b {b}",
       input: "x,y,z,vx,vy,vz,luminosity\n{place},0,0,0,1\n",
@@ -204,7 +193,7 @@ test "a star that's exactly on an edge of the sky is in the bin that starts ther
 }
 
 test "an odd name is quoted, and a tiny average has no minus sign" with scenarios {
-  with_tool(() => {
+  with_tool(eight_stars, () => {
     result = run_command(
       `- --by "a,b" 0 --average "a,b"`,
       input: "x,y,z,vx,vy,vz,luminosity,\"A,B\"\n1,2,3,4,5,6,0,-1e-9\n",
@@ -216,41 +205,53 @@ test "an odd name is quoted, and a tiny average has no minus sign" with scenario
   })
 }
 
+const bad_edges =
+  "--by age needs 1 to 200 rising numbers from -1e100 to 1e100, such as -1,-0.5,0 (see --help)"
+
 test "a bad --by is refused" with scenarios {
-  with_tool(() => {
-    expect_refusal("-o catalog.csv --by mass 1,2", "named mass")
-    expect_refusal("--by age 1 --by Age 2", "--by names Age twice")
-    expect_refusal("--by age 2,1", "--by age needs 1 to 200 rising numbers")
-    expect_refusal("--by age ''", "--by age needs")
-    expect_refusal("--by age", "--by")
-    expect_refusal("--by age 1 --by l 1 --by b 1", "--by can only be given twice")
+  (options, message) = each(
+    ("-o catalog.csv --by mass 1,2", "no true value or column of the star file is named mass"),
+    ("--by age 1 --by Age 2", "--by names Age twice (see --help)"),
+    ("--by age 2,1", bad_edges),
+    ("--by age ''", bad_edges),
+    ("--by age", "--by needs a value after it: NAME EDGES (see --help)"),
+    ("--by age 1 --by l 1 --by b 1", "--by can only be given twice (see --help)"),
+  )
+  with_tool(eight_stars, () => {
+    expect run_command("stars.csv {options}") == refusal(2, message)
     expect read_file("catalog.csv") is none
   })
 }
 
 test "--breakdown saves the table, which the report then leaves out" with scenarios {
-  with_tool(() => {
+  with_tool(five_stars, () => {
     options = "--by l 90,180,270 --by b 0"
-    result = run_command("five.csv {options} --breakdown bins.csv")
+    result = run_command("stars.csv {options} --breakdown bins.csv")
     catalog = """
       id,l,b,parallax,magnitude,pm_l,pm_b,radial_velocity
       10,39.805571097,17.081591737,0.682170,15.3900,-2.224329,0.363287,-2.9536
       12,16.389540354,1.239272095,0.001291,16.8837,-7.274099,-0.281360,-116.3821
 
       """
-    expect result == CommandResult { stdout: catalog, stderr: run_command("five.csv").stderr }
+    expect result == CommandResult { stdout: catalog, stderr: run_command("stars.csv").stderr }
     expect read_file("bins.csv") is some(table)
       and table.lines().size == 1 + 5 * 3
-      and run_command("five.csv {options}").stderr == "{result.stderr}\n{table}"
+      and run_command("stars.csv {options}").stderr == "{result.stderr}\n{table}"
   })
 }
 
 test "a breakdown file needs --by, and can't be the catalog or any star file" with scenarios {
-  with_tool(() => {
-    expect_refusal("--breakdown bins.csv", "--breakdown needs --by")
-    expect_refusal("-o catalog.csv --by age 5 --breakdown ./catalog.csv", "--breakdown is also")
-    expect_refusal("--by age 5 --breakdown ./stars.csv", "--breakdown would overwrite")
-    expect_refusal("--by age 5 --breakdown five.csv", "--breakdown would overwrite")
+  with_tool(eight_stars, () => {
+    write_file("five.csv", five_stars)
+    for (options, problem) in [
+      ("--breakdown bins.csv", "needs --by"),
+      ("-o catalog.csv --by age 5 --breakdown ./catalog.csv", "is also the catalog's file"),
+      ("--by age 5 --breakdown ./stars.csv", "would overwrite a star file"),
+      ("--by age 5 --breakdown five.csv", "would overwrite a star file"),
+    ] {
+      expect run_command("stars.csv {options}") == refusal(2, "--breakdown {problem} (see --help)")
+    }
+
     expect read_file("catalog.csv") is none and read_file("bins.csv") is none
     expect read_file("stars.csv") == eight_stars and read_file("five.csv") == five_stars
   })
@@ -263,7 +264,7 @@ test "a bad line, or a file that can't be made, leaves both files as they were" 
     ("-o catalog.csv --breakdown gone/bins.csv --by age 1", 2),
     ("-o gone/catalog.csv --breakdown bins.csv --by age 1", 2),
   )
-  with_tool(() => {
+  with_tool(eight_stars, () => {
     for name in ["catalog.csv", "bins.csv"] { write_file(name, "old") }
     expect Int(run_command("stars.csv {options}").exit_code) == exit_code
     expect read_file("catalog.csv") == "old" and read_file("bins.csv") == "old"
@@ -271,7 +272,7 @@ test "a bad line, or a file that can't be made, leaves both files as they were" 
 }
 
 test "whatever fails, the breakdown is the old one or the new one" with scenarios {
-  with_tool(() => {
+  with_tool(eight_stars, () => {
     write_file("bins.csv", "old")
     check_all_or_nothing("stars.csv --by age 5 --breakdown bins.csv")
   })
@@ -318,7 +319,7 @@ test "a star on a distance edge is in the bin that starts there, from off the ax
 
     """
   options = "--observer -4 4 0 --observer-velocity 0 0 0 --by distance 1,3,5"
-  with_tool(() => {
+  with_tool(eight_stars, () => {
     write_file("stars.csv", galaxy)
     expect run_command("stars.csv -o catalog.csv {options}") == CommandResult { stdout: expected }
   })
@@ -363,7 +364,7 @@ test "a star on a speed edge is in the bin that starts there, from off the axes"
 
     """
   options = "--observer 5 5 0.5 --observer-velocity 10 -200 5 --by speed 50,100"
-  with_tool(() => {
+  with_tool(eight_stars, () => {
     write_file("stars.csv", galaxy)
     expect run_command("stars.csv -o catalog.csv {options}") == CommandResult { stdout: expected }
   })
