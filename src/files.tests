@@ -1,4 +1,4 @@
-// These tests run the real main on a simulated machine.
+// Which files a run spares, and which it replaces. The scripts in test/ try links and streams.
 import sim
 import system { FakeDisk }
 import tasks
@@ -6,7 +6,19 @@ import server/scenarios {
   CommandResult, count_files_containing, read_file, read_file_bytes, run_command, start_command,
   write_file,
 }
-import ./tool { refusal, three_stars, three_stars_report, with_tool }
+import ./model { Sample, numbered, table_of }
+import ./tool {
+  catalog_columns, keeping, refusal, star_columns, three_stars, three_stars_report, with_tool,
+  zero_byte,
+}
+
+const stars_with_a_long_row = """
+  {star_columns},age
+  -7,1,0.5,20,230,10,2.{"0".repeat(9000)},
+  2,3,0.25,5,-150,0,400,3
+  -8,0,1,5,-150,0,1e1,4
+
+  """
 
 const old_catalog = """
   id,l,b,parallax,magnitude,pm_l,pm_b,radial_velocity,x,y,z,vx,vy,vz,luminosity
@@ -41,6 +53,183 @@ table writing(product: Product) -> Str {
   :catalog   => "-o mine"
   :breakdown => "-o catalog.csv --by distance 5 --breakdown mine"
 }
+
+// Star files
+
+// As in `cat stars.csv | mock-survey - -o stars.csv`.
+test "stars that come through a pipe aren't replaced by their catalog" with scenarios {
+  with_tool(three_stars, () => {
+    result = run_command("- -o stars.csv", input: three_stars)
+    expect read_file("stars.csv") == three_stars
+    expect result == refusal(2, would_overwrite(:catalog, a_star_file))
+  })
+}
+
+test "no star file is ever replaced, whichever stars the run reads" (
+  samples: List<Sample>,
+  has_ids: Bool,
+) with scenarios {
+  front = sim.one_of(["", "\u{feff}"]) + sim.one_of(["", "\n", "# a comment\n".repeat(1000)])
+  galaxy = table_of(numbered(samples.first_items(3)))
+    .replace("id", if has_ids { `"ID"` } else { "age" })
+    .replace("\n", sim.one_of(["\n", "\r\n"]))
+  with_tool(three_stars, () => {
+    write_file("mine.csv", front + galaxy)
+    expect run_command("mine.csv -o catalog.csv").exit_code == 0
+    result = run_command("{sim.one_of(["mine.csv", "-", "stars.csv"])} -o mine.csv", input: galaxy)
+    expect read_file("mine.csv") == front + galaxy
+    expect result == refusal(2, would_overwrite(:catalog, a_star_file))
+  })
+}
+
+test "wherever a star file is zeroed, that line is bad, and the stars that are left are spared" (
+  count: u8,
+) with scenarios {
+  (header, row) = sim.one_of([
+    ("{star_columns}", "-7,1,0.5,20,230,10,2"),
+    (
+      "note,id,kind,{star_columns},age,more",
+      `a,1,"b,c",-7,1,0.5,20,230,10,2,3,` + "long ".repeat(20),
+    ),
+    ("{catalog_columns},{star_columns},note", "1,2,3,4,5,6,7,8,-7,1,0.5,20,230,10,2,disk"),
+  ])
+  front = "{sim.one_of(["", "# a comment\n\n"])}{header}\n"
+  var damaged =
+    (front + "{row}{sim.one_of(["\n", "\r\n", "\n\n"])}".repeat(Int(count))).into_bytes()
+  from = Sim.below(sim.one_of([front.size, damaged.size]))
+  for at in from..min(from + sim.one_of([1, 2, 40, 4096]), damaged.size) { damaged[at] = 0 }
+  damaged.extend(row)
+
+  line = 1 + damaged[..from].count(byte => byte == '\n')
+  with_tool(three_stars, () => {
+    write_file("mine.csv", damaged)
+    for stars in ["mine.csv", "-"] {
+      expect run_command("{stars} -o catalog.csv", input: damaged)
+        == refusal(1, "line {line}: {zero_byte}")
+    }
+
+    for option in ["-o", "--by l 1 --breakdown"] {
+      expect run_command("stars.csv {option} mine.csv").exit_code == 2
+    }
+
+    expect read_file_bytes("mine.csv") == damaged
+  })
+}
+
+test "a row of seven numbers is enough to spare a file whose start was zeroed" with scenarios {
+  (contents, code) = each(("\00,0,0,0,0,0,0", 2), ("\00,0,0,0,0,0", 0), ("\0\0\0", 0))
+  with_tool(three_stars, () => {
+    write_file("mine", contents)
+    expect Int(run_command("stars.csv -o mine").exit_code) == code
+  })
+}
+
+test "a breakdown file needs --by, and can't be the catalog or any star file" with scenarios {
+  with_tool(three_stars, () => {
+    write_file("other.csv", stars_with_a_long_row)
+    for (options, problem) in [
+      ("--breakdown bins.csv", "needs --by"),
+      ("-o catalog.csv --by l 5 --breakdown ./catalog.csv", "is also the catalog's file"),
+      ("--by l 5 --breakdown ./stars.csv", "would overwrite a star file"),
+      ("--by l 5 --breakdown other.csv", "would overwrite a star file"),
+    ] {
+      expect run_command("stars.csv {options}") == refusal(2, "--breakdown {problem} (see --help)")
+    }
+
+    expect read_file("catalog.csv") is none and read_file("bins.csv") is none
+    expect read_file("stars.csv") == three_stars and read_file("other.csv") == stars_with_a_long_row
+  })
+}
+
+// Catalogs that can be surveyed
+
+const keep_needed = keeping("x,y,z,vx,vy,vz,Luminosity")
+
+// It starts with a catalog that can be surveyed, and passes on its text.
+fn with_catalog(scene: fn(Str)) {
+  with_tool(stars_with_a_long_row, () => {
+    expect run_command("stars.csv -o catalog.csv {keep_needed} --keep age").exit_code == 0
+    scene(read_file("catalog.csv") else panic("it was saved"))
+  })
+}
+
+fn expect_replaced(arguments: Str, input: Str = "") {
+  expect run_command("{arguments} -o catalog.csv", input: input).exit_code == 0
+  expect read_file("catalog.csv") == run_command(arguments, input: input).stdout
+}
+
+test "each catalog replaces the last, whichever columns either kept" (seed: u64) with scenarios {
+  with_catalog(_ => {
+    for _ in 0..3 {
+      columns = sim.one_of(["", "--keep age", keep_needed, "--keep l --keep age {keep_needed}"])
+      other = sim.one_of(["", "--faint-limit -50", "--parallax-error 1e100 --position-error 1e100"])
+      expect_replaced(
+        "{sim.one_of(["stars.csv", "-"])} --seed {seed} {columns} {other}",
+        stars_with_a_long_row,
+      )
+    }
+  })
+}
+
+test "a catalog is spared by a run that surveys it, and by a breakdown" with scenarios {
+  with_catalog(saved => {
+    for (arguments, product) in [
+      ("./catalog.csv -o catalog.csv", Product.catalog),
+      ("stars.csv --by age 1 --breakdown catalog.csv", Product.breakdown),
+    ] {
+      expect run_command(arguments) == refusal(2, would_overwrite(product, a_star_file))
+      expect read_file("catalog.csv") == saved
+    }
+
+    [headings, long_row, _, last] = saved.lines() else panic("all three are cataloged")
+    for piped in [
+      saved,
+      headings,
+      "{headings}\n{long_row}",
+      "# some\n{headings}\r\n\r\n{last}\r\n",
+    ] {
+      expect run_command("- -o catalog.csv", input: piped)
+        == refusal(2, would_overwrite(:catalog, "a catalog that the piped stars may be from"))
+      expect read_file("catalog.csv") == saved
+    }
+  })
+}
+
+test "a catalog is replaced by a survey of another catalog" with scenarios {
+  with_catalog(saved => {
+    write_file("copy.csv", saved)
+    expect_replaced("copy.csv --seed 1 {keep_needed} --keep age")
+    expect_replaced("- --seed 2 {keep_needed} --keep age", saved)
+  })
+}
+
+test "a star file that only has a catalog's headings is spared" with scenarios {
+  with_catalog(saved => {
+    headings = saved.lines()[0]
+    for stars in [
+      "# mine\n{saved}",
+      "{headings}\0\0",
+      saved.replace("l,b", "b,l"),
+      saved.replace(",\n", ",old\n"),
+      "{headings}\n1,39.8,17.1,0.68,15.4,-2.2,0.36,-2.9,-7,1,0.5,20,230,10,2,3\n",
+    ] {
+      write_file("catalog.csv", stars)
+      expect run_command("stars.csv -o catalog.csv")
+        == refusal(2, would_overwrite(:catalog, a_star_file))
+      expect read_file("catalog.csv") == stars
+    }
+  })
+}
+
+test "a catalog that's being surveyed is spared under a new name"
+    with Fs, Disk, FileInfo, FileControl = FakeDisk.new() {
+  io.save("first", old_catalog)
+  files = Files("first", "second")
+  io.rename("first", "second")
+  expect files.check("second", :catalog) fails cli.Error(_)
+}
+
+// Files that piped stars may be from
 
 test "stars that were converted on their way down a pipe aren't replaced" with scenarios {
   product = each(Product.all)
@@ -106,14 +295,6 @@ test "piped stars replace no file but one of the product's own kind" (first: u8,
   })
 }
 
-test "a row of seven numbers is enough to spare a file whose start was zeroed" with scenarios {
-  (contents, code) = each(("\00,0,0,0,0,0,0", 2), ("\00,0,0,0,0,0", 0), ("\0\0\0", 0))
-  with_tool(three_stars, () => {
-    write_file("mine", contents)
-    expect Int(run_command("stars.csv -o mine").exit_code) == code
-  })
-}
-
 test "piped stars replace whatever an earlier run wrote" (seed: u64) with scenarios {
   with_tool(three_stars, () => {
     for _ in 0..3 {
@@ -130,6 +311,8 @@ test "piped stars replace whatever an earlier run wrote" (seed: u64) with scenar
     }
   })
 }
+
+// Files that appear during a run
 
 // Pipes the stars in, and calls `meanwhile` once they've been read, just before the pipe ends.
 fn run_during(options: Str, stars: Str, meanwhile: fn()) -> CommandResult {
@@ -171,12 +354,4 @@ test "a file that appears during a run is treated like one that was there at the
       expect read_file_bytes("mine") == left
     }
   })
-}
-
-test "a catalog that's being surveyed is spared under a new name"
-    with Fs, Disk, FileInfo, FileControl = FakeDisk.new() {
-  io.save("first", old_catalog)
-  files = Files("first", "second")
-  io.rename("first", "second")
-  expect files.check("second", :catalog) fails cli.Error(_)
 }

@@ -1,14 +1,13 @@
 // These tests run the real main on a simulated machine.
 import math
 import server/scenarios {
-  CommandResult, check_all_or_nothing, read_file, read_file_bytes, run_command, start_command,
-  write_file,
+  CommandResult, check_all_or_nothing, read_file, run_command, start_command, write_file,
 }
 import sim
-import ./model { Sample, Setup }
+import ./model { Sample, Setup, numbered, table_of }
 import ./selection
 import ./stars { Star, Vector }
-import ./tool { catalog_columns, no_noise, refusal, star_columns, with_tool }
+import ./tool { catalog_columns, no_noise, refusal, star_columns, with_tool, zero_byte }
 
 // Seen from the origin, there's a star for each fate, in the report's order.
 const one_of_each_fate = """
@@ -25,8 +24,6 @@ const one_of_each_fate = """
   """
 
 const at_origin = "--observer 0 0 0 --observer-velocity 0 0 0 --latitudes 0 90 --bright-limit 3"
-
-const zero_byte = "found a zero byte, so the file is damaged or isn't plain text"
 
 fn words_after(report: Str, label: Str) -> List<Str> {
   for line in report.lines() {
@@ -75,20 +72,6 @@ test "a field that ends at longitude 360 has a star at longitude 0" with scenari
     )
     expect words_after(result.stderr, "cataloged") == ["1", "100.00%"]
   })
-}
-
-fn table_of(galaxy: [Star]) -> Text {
-  var text = "id,{star_columns}\n"
-  for star in galaxy {
-    (p, v) = (star.position, star.velocity)
-    text.add("{star.number},{p.x},{p.y},{p.z},{v.x},{v.y},{v.z},{star.luminosity}\n")
-  }
-
-  text
-}
-
-fn numbered(samples: [Sample]) -> List<Star> {
-  List.filled_by(samples.size, i => samples[i].star(u64(7 * i + 3)))
 }
 
 // The label of a star's fate under the limits in the test below.
@@ -316,32 +299,6 @@ test "bad options and files are refused" with scenarios {
   })
 }
 
-// As in `cat stars.csv | mock-survey - -o stars.csv`.
-test "stars that come through a pipe aren't replaced by their catalog" with scenarios {
-  with_tool(one_of_each_fate, () => {
-    result = run_command("- -o stars.csv", input: one_of_each_fate)
-    expect read_file("stars.csv") == one_of_each_fate
-    expect result == refusal(2, "--out would overwrite a star file (see --help)")
-  })
-}
-
-test "no star file is ever replaced, whichever stars the run reads" (
-  samples: List<Sample>,
-  has_ids: Bool,
-) with scenarios {
-  front = sim.one_of(["", "\u{feff}"]) + sim.one_of(["", "\n", "# a comment\n".repeat(1000)])
-  galaxy = table_of(numbered(samples.first_items(3)))
-    .replace("id", if has_ids { `"ID"` } else { "age" })
-    .replace("\n", sim.one_of(["\n", "\r\n"]))
-  with_tool(one_of_each_fate, () => {
-    write_file("mine.csv", front + galaxy)
-    expect run_command("mine.csv -o catalog.csv").exit_code == 0
-    result = run_command("{sim.one_of(["mine.csv", "-", "stars.csv"])} -o mine.csv", input: galaxy)
-    expect read_file("mine.csv") == front + galaxy
-    expect result == refusal(2, "--out would overwrite a star file (see --help)")
-  })
-}
-
 test "a bad line leaves the old catalog alone" with scenarios {
   with_tool(one_of_each_fate, () => {
     earlier =
@@ -367,40 +324,6 @@ test "zeroed bytes in an ignored column are a bad line" with scenarios {
       input: "{star_columns},population\n{rows}{"\0".repeat(40)}",
     ) == refusal(1, "line 4: {zero_byte}")
     expect read_file("catalog.csv") is none
-  })
-}
-
-test "wherever a star file is zeroed, that line is bad, and the stars that are left are spared" (
-  count: u8,
-) with scenarios {
-  (header, row) = sim.one_of([
-    ("{star_columns}", "-7,1,0.5,20,230,10,2"),
-    (
-      "note,id,kind,{star_columns},age,more",
-      `a,1,"b,c",-7,1,0.5,20,230,10,2,3,` + "long ".repeat(20),
-    ),
-    ("{catalog_columns},{star_columns},note", "1,2,3,4,5,6,7,8,-7,1,0.5,20,230,10,2,disk"),
-  ])
-  front = "{sim.one_of(["", "# a comment\n\n"])}{header}\n"
-  var damaged =
-    (front + "{row}{sim.one_of(["\n", "\r\n", "\n\n"])}".repeat(Int(count))).into_bytes()
-  from = Sim.below(sim.one_of([front.size, damaged.size]))
-  for at in from..min(from + sim.one_of([1, 2, 40, 4096]), damaged.size) { damaged[at] = 0 }
-  damaged.extend(row)
-
-  line = 1 + damaged[..from].count(byte => byte == '\n')
-  with_tool(one_of_each_fate, () => {
-    write_file("mine.csv", damaged)
-    for stars in ["mine.csv", "-"] {
-      expect run_command("{stars} -o catalog.csv", input: damaged)
-        == refusal(1, "line {line}: {zero_byte}")
-    }
-
-    for option in ["-o", "--by l 1 --breakdown"] {
-      expect run_command("stars.csv {option} mine.csv").exit_code == 2
-    }
-
-    expect read_file_bytes("mine.csv") == damaged
   })
 }
 

@@ -35,6 +35,20 @@ fn scaled(v: [i8; 3], by: F64) -> Vector {
   Vector { x: F64(v[0]) * by, y: F64(v[1]) * by, z: F64(v[2]) * by }
 }
 
+pub fn numbered(samples: [Sample]) -> List<Star> {
+  List.filled_by(samples.size, i => samples[i].star(u64(7 * i + 3)))
+}
+
+pub fn table_of(galaxy: [Star]) -> Text {
+  var text = "id,x,y,z,vx,vy,vz,luminosity\n"
+  for star in galaxy {
+    (p, v) = (star.position, star.velocity)
+    text.add("{star.number},{p.x},{p.y},{p.z},{v.x},{v.y},{v.z},{star.luminosity}\n")
+  }
+
+  text
+}
+
 pub fn block_of(stars: [Star]) -> Block {
   var block = Block { count: stars.size }
   for lane, star in stars {

@@ -240,23 +240,6 @@ test "--breakdown saves the table, which the report then leaves out" with scenar
   })
 }
 
-test "a breakdown file needs --by, and can't be the catalog or any star file" with scenarios {
-  with_tool(eight_stars, () => {
-    write_file("five.csv", five_stars)
-    for (options, problem) in [
-      ("--breakdown bins.csv", "needs --by"),
-      ("-o catalog.csv --by age 5 --breakdown ./catalog.csv", "is also the catalog's file"),
-      ("--by age 5 --breakdown ./stars.csv", "would overwrite a star file"),
-      ("--by age 5 --breakdown five.csv", "would overwrite a star file"),
-    ] {
-      expect run_command("stars.csv {options}") == refusal(2, "--breakdown {problem} (see --help)")
-    }
-
-    expect read_file("catalog.csv") is none and read_file("bins.csv") is none
-    expect read_file("stars.csv") == eight_stars and read_file("five.csv") == five_stars
-  })
-}
-
 test "a bad line, or a file that can't be made, leaves both files as they were" with scenarios {
   (options, exit_code) = each(
     ("-o catalog.csv --breakdown bins.csv --by note 1", 1),

@@ -49,3 +49,5 @@ pub const three_stars_report = """
     relative speed (km/s)    154.7131   206.4279  51.2835  +51.7148  +33.4%
 
   """
+
+pub const zero_byte = "found a zero byte, so the file is damaged or isn't plain text"
