@@ -35,7 +35,7 @@ test "a breakdown in parts matches plain counts and averages" (
 }
 
 // Plain addition gives 4600000.099984.
-test "rounding doesn't build up over many stars" {
+test "rounding doesn't build up in a bin's average over many stars" {
   var breakdown = Breakdown(1, 1)
   entries = [Entry { row: 0, fate: :cataloged }; 1000]
   for _ in 0..200 { breakdown.add(entries, [4600000.1; 1000]) }

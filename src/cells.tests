@@ -50,7 +50,7 @@ fn check_numbers(cells: [List<u8>], is_last: Bool = false) -> (Int, Int) {
 
 fn bytes_in(cells: [Str]) -> List<List<u8>> { cells.map(cell => copy cell.bytes) }
 
-test "the usual forms take a fast way" {
+test "the usual forms of a number are read in a fast way" {
   is_last = each(false, true)
   short = ["-8.204512", "0.000123456", "7", "-0.0", "-123456.1234567", "1234567", ".5", "-6."]
   expect check_numbers(bytes_in(short), is_last) == (0, 0)
@@ -58,7 +58,7 @@ test "the usual forms take a fast way" {
   expect check_numbers(bytes_in(long), is_last) == (4, 0)
 }
 
-test "other forms are left to the library" {
+test "unusual forms of a number are left to the library" {
   others = [
     "", "-", ".", "-.", "1.2.3", "1-2", "--1", "+1", " 1.5", "12345678", "1e+30", "1e-30", "e-05",
     "-e-5", "1e-5e-05", "1e-005", "1e-", "0.123456789012345678901234", "nan",
@@ -92,7 +92,7 @@ test "a decimal of any length is read as the library reads it" (whole: u64, frac
   _ = check_numbers(cells)
 }
 
-test "so is a decimal with any byte in any place" {
+test "a decimal with any byte in any place is read as the library reads it" {
   number = each("-12.3456789", "-1.2345678901234e-05", "5.25e+1")
   var cells = List<List<u8>>()
   for at in 0..number.size {
@@ -106,7 +106,7 @@ test "so is a decimal with any byte in any place" {
   _ = check_numbers(cells)
 }
 
-test "so is one that's halfway between two floats, or nearly" (fraction: u64) {
+test "a decimal at or near a tie between floats is read as the library reads it" (fraction: u64) {
   var cells = List<List<u8>>()
   for shift in 5..9 {
     // A float has 53 bits, so this is a tie once it's divided by a power of 2. It's then below

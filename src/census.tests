@@ -52,7 +52,10 @@ test "a star that lacks a property is counted, but left out of that average" {
   expect census.cataloged(:distance).value() is none
 }
 
-test "it changes no other star's part in the average" (others: List<(Fate, i16)>, at: u8) {
+test "a star that lacks a property changes no other star's part in the average" (
+  others: List<(Fate, i16)>,
+  at: u8,
+) {
   galaxy = others.first_items(block_size - 1).map(((fate, value)) => (fate, F64(value)))
   var with_it = copy galaxy, census = Census(), expected = Census()
   with_it.insert(Int(at) % (galaxy.size + 1), (:too_faint, each(F64.nan(), F64.infinity())))

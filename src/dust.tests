@@ -10,14 +10,14 @@ test "beyond the layer, extinction follows the cosecant of the latitude" {
   expect Dust(1.0, 0.1, 50.0).extinction(-50.0, 100.0).is_near(0.2, 1e-15)
 }
 
-test "a nearly level line of sight loses no digits" {
+test "extinction along a nearly level line of sight loses no digits" {
   expect Dust(1.0, 0.1, 0.1)
     .extinction(0.1 + each(0.0, 1e-16, -1e-14), 1.0)
     .is_near((-1.0).exp(), 1e-13)
   expect Dust(1.0, 0.1, 1e-14).extinction(-1e-14, 1.0).is_near(1.0, 1e-13)
 }
 
-test "it matches adding up the dust in small steps" (from: i8, to: i8) {
+test "extinction matches adding up the dust in small steps" (from: i8, to: i8) {
   (observer_z, star_z) = (F64(from) / 200.0, F64(to) / 200.0)
   steps = 4000
   var total = 0.0

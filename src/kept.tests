@@ -16,7 +16,7 @@ const six_stars = """
 
 const observer = "--observer -8 0 0"
 
-test "columns are copied as they're written, and a star that lacks one has an empty cell"
+test "kept columns are copied as they're written, and a star that lacks one has an empty cell"
     with scenarios {
   with_tool(six_stars, () => {
     result = run_command(
@@ -123,7 +123,7 @@ fn kept_parts(rows: Str) -> List<Text> {
   rows.lines().map(row => row.split(',').list()[8..].join(","))
 }
 
-test "a bad cell stops the run, even if its star is missed" with scenarios {
+test "a bad cell in a kept column stops the run, even if its star is missed" with scenarios {
   (good, bad, name) = each((",11,", ",old,", "age"), ("-5,0.2", "nan,0.2", "x"))
   with_tool(six_stars, () => {
     write_file("stars.csv", six_stars.replace(good, bad))
@@ -133,7 +133,7 @@ test "a bad cell stops the run, even if its star is missed" with scenarios {
   })
 }
 
-test "an unknown name, a repeated one and a shared heading are refused" with scenarios {
+test "--keep refuses an unknown name, a repeated one and a shared heading" with scenarios {
   clash = "would have the same heading (see --help)"
   (names, message) = each(
     ("mass", "no true value or column of the star file is named mass"),

@@ -33,7 +33,7 @@ fn words_after(report: Str, label: Str) -> List<Str> {
   panic("the report has no such line")
 }
 
-test "a star for each fate" with scenarios {
+test "a star of each fate is counted under it, from a file or a pipe" with scenarios {
   with_tool(one_of_each_fate, () => {
     saved = run_command("stars.csv -o catalog.csv {at_origin} {no_noise}")
     rows =
@@ -89,7 +89,8 @@ test "the catalog and the report match the plain model" (samples: List<Sample>, 
 }
 
 // Noise puts this star at longitude 359.99999999983.
-test "so they do for a star whose longitude rounds to 360" with scenarios {
+test "the catalog and the report match the plain model if a longitude rounds to 360"
+    with scenarios {
   at_center = Sample { place: [0, 0, 0], velocity: [0, 0, 0], brightness: 10 }
   compare_with_model([at_center.star(367)], 10)
 }

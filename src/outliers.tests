@@ -25,4 +25,4 @@ fn unmix(mixed: u64) -> u64 {
 // Undoes `n ^ (n >> bits)`, for 22 to 31 bits.
 fn unshift(n: u64, bits: Int) -> u64 { n ^ (n >> bits) ^ (n >> (2 * bits)) }
 
-test "the hash runs backward" (n: u64) { expect unmix(splitmix.mix(n)) == n }
+test "the noise's hash runs backward" (n: u64) { expect unmix(splitmix.mix(n)) == n }

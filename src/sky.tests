@@ -60,7 +60,7 @@ test "holding a star to its patch changes no angle" (l: u32, b: i32) {
   expect_unheld(direction_to(360.0 * F64(l) / 4_294_967_296.0, 90.0 * F64(b) / 2_147_483_648.0))
 }
 
-test "nor does it on a grid that closes in on the poles and on longitude 0" {
+test "holding a star to its patch changes no angle near the poles or longitude 0" {
   (l_sign, b_sign) = (each(1.0, -1.0), each(1.0, -1.0))
   for i in 0..40 {
     for k in 0..80 {
@@ -71,7 +71,7 @@ test "nor does it on a grid that closes in on the poles and on longitude 0" {
   }
 }
 
-test "nor on an axis, or at the most extreme distances" {
+test "holding a star to its patch changes no angle on an axis, or at extreme distances" {
   sizes = [0.0, -0.0, 1e-200, -1e-150, 2e-100, 1.0, -1.0, 1e100]
   position = vector(each(sizes), each(sizes), each(sizes))
   view = view_from(still, position)

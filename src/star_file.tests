@@ -130,7 +130,7 @@ fn any_cell(name: Str) -> Text {
   }
 }
 
-test "so it does for generated files of several blocks" (size: u8) {
+test "the fast way reads generated files of several blocks as the general way does" (size: u8) {
   header =
     sim.one_of([plain_header, "name,{plain_header},id", "id,x,name,y,z,vx,vy,vz,luminosity,name"])
   comma = sim.one_of([",", ",", ",  "])
@@ -266,7 +266,7 @@ fn Block.text_rows(self) -> List<Text> {
   List.filled_by(@count, lane => @texts.map(column => column.get(lane).utf8_lossy()).join(","))
 }
 
-test "either way, a cell's text is as it's written, without its spaces and quotes" (size: u8) {
+test "both ways of reading copy a cell as it's written, without its spaces and quotes" (size: u8) {
   columns = sim.one_of([
     "age,{plain_header},name,id",
     "id,name,{plain_header},age",

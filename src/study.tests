@@ -87,7 +87,7 @@ test "a named column that isn't numbers stops the run" with scenarios {
   })
 }
 
-test "a name that's unknown or repeated is refused" with scenarios {
+test "--average refuses a name that's unknown or repeated" with scenarios {
   (options, message) = each(
     ("--average mass", "no true value or column of the star file is named mass"),
     ("--average age --average feh --average AGE", "--average names AGE twice (see --help)"),
@@ -114,7 +114,7 @@ test "a breakdown ends the report, and has a row for every bin" with scenarios {
   })
 }
 
-test "it shows names and edges as they were typed, and averages each group of stars"
+test "a breakdown shows names and edges as they were typed, and averages each group of stars"
     with scenarios {
   with_tool(eight_stars, () => {
     added = """

@@ -139,7 +139,9 @@ test "the largest noise carries a star over a magnitude limit, in either directi
   }
 }
 
-test "it carries one over any edge of the field, even near a pole or longitude 0" (seed: u64) {
+test "the largest noise carries a star over any edge of the field, even near a pole or longitude 0" (
+  seed: u64,
+) {
   scene = scene_with(sim.one_of([0.1, 1e4, 1e6, 1e7]), 0.02, seed)
   star = lone_star(
     outliers.in_position(seed, u32(Sim.below(16)) << 28),
