@@ -1,37 +1,32 @@
 #!/bin/sh
 # The breakdown can go to a file, a pipe or a device, but never where the catalog goes.
-set -eu
+. "$(dirname "$0")/helpers.sh"
 
-{ echo 'x,y,z,vx,vy,vz,luminosity'; yes '1,2,3,4,5,6,7' | head -n 50000; } > stars.csv
-survey() { "$PROGRAM" stars.csv --by l 90 "$@"; }
-
-refuses() {
-  code=0
-  "$@" 2> error || code=$?
-  test "$code" -eq 2
-  grep -q -- '--breakdown is also' error
-}
+{ echo "$header"; yes '1,2,3,4,5,6,7' | head -n 50000; } > stars.csv
+survey() { tool stars.csv --by l 90 "$@"; }
+clash='--breakdown is also'
 
 # These names lead to the same place, though nothing is there yet.
 mkdir folder
 ln -s folder alias
 ln -s catalog.csv soft
-refuses survey -o folder/catalog.csv --breakdown alias/catalog.csv
-refuses survey -o catalog.csv --breakdown soft
-refuses survey -o soft --breakdown "$PWD/catalog.csv"
+refuses 'survey -o folder/catalog.csv --breakdown alias/catalog.csv' "$clash"
+refuses 'survey -o catalog.csv --breakdown soft' "$clash"
+refuses 'survey -o soft --breakdown "$PWD/catalog.csv"' "$clash"
 test ! -e catalog.csv
 test -z "$(ls -A folder)"
 
 survey -o catalog.csv --breakdown bins.csv > report
 cp catalog.csv original
 ln catalog.csv hard
-refuses survey -o catalog.csv --breakdown soft
-refuses survey -o catalog.csv --breakdown hard
-refuses survey --breakdown catalog.csv >> catalog.csv
+refuses 'survey -o catalog.csv --breakdown soft' "$clash"
+refuses 'survey -o catalog.csv --breakdown hard' "$clash"
+refuses 'survey --breakdown catalog.csv >> catalog.csv' "$clash"
 cmp catalog.csv original
 
 # The stars are more than a pipe holds, so this link is made after the survey has started.
-{ cat stars.csv; ln -s late.csv link; } | refuses "$PROGRAM" - --by l 90 -o late.csv --breakdown link
+{ cat stars.csv; ln -s late.csv link; } |
+  refuses 'tool - --by l 90 -o late.csv --breakdown link' "$clash"
 cmp late.csv original
 
 mkfifo pipe
@@ -42,6 +37,4 @@ cmp bins.csv through_pipe
 survey --breakdown /dev/null 2>&1 > /dev/null | cmp - report
 
 # A breakdown that can't be written is a failure.
-code=0
-survey -o catalog.csv --breakdown /dev/full > report 2> error || code=$?
-test "$code" -eq 2
+refuses 'survey -o catalog.csv --breakdown /dev/full'

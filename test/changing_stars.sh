@@ -1,14 +1,14 @@
 #!/bin/sh
 # A star file that changes during a survey gives no report, since that would be of no one galaxy.
-set -eu
+. "$(dirname "$0")/helpers.sh"
 
 galaxy() {
   echo '# A title'
-  echo 'x,y,z,vx,vy,vz,luminosity'
+  echo "$header"
   yes "$1,2,3,4,5,6,7" | head -n "$2"
 }
 
-survey() { "$PROGRAM" "$1" --faint-limit 99; }
+survey() { tool "$1" --faint-limit 99; }
 
 # Surveys this many stars, and runs a command meanwhile. The catalog is over 1 MB, more than a pipe
 # holds, so the survey can't end before the command does.
@@ -16,7 +16,7 @@ survey_during() {
   galaxy 1 "$count" > stars.csv
   touch -t 202001010000 stars.csv
   { eval "$from" 2> report && echo 0 > code || echo $? > code; } |
-    { read -r header; read -r row; eval "$1"; cat > rest; }
+    { read -r headings; read -r row; eval "$1"; cat > rest; }
 }
 
 status=0

@@ -3,7 +3,8 @@
 import math
 import os
 import random
-import subprocess
+
+from helpers import run
 
 DISTINCT, COPIES = 50_000, 40
 COLUMNS = "x,y,z,vx,vy,vz,luminosity,parent"
@@ -25,20 +26,18 @@ with open("stars.csv", "wb") as file:
     file.write(text)
 
 
-def run(*arguments, cores="4", stdin=None):
+def survey(*arguments, **how):
     """Returns the catalog, which replaces the last one, and the report with its breakdown."""
-    command = [os.environ["PROGRAM"], *arguments, *"-o catalog.csv --by distance 5,10 --average vx".split()]
-    done = subprocess.run(command, input=stdin, capture_output=True, env={**os.environ, "STET_CORES": cores})
-    assert done.returncode == 0, done.stderr
+    report, _ = run(*arguments, *"-o catalog.csv --by distance 5,10 --average vx".split(), **how)
     with open("catalog.csv") as file:
-        return file.read().splitlines(), done.stdout
+        return file.read().splitlines(), report
 
 
 # Under the first limit a few of a block's stars are measured, and under the second all of them.
 for limit, least in (("--faint-limit=20", 50_000), ("--faint-limit=29", 1_500_000)):
-    rows, report = run("stars.csv", limit, *KEEP)
-    assert run("-", limit, *KEEP, cores="1", stdin=text) == (rows, report)
-    plain_rows, plain_report = run("stars.csv", limit)
+    rows, report = survey("stars.csv", limit, *KEEP)
+    assert survey("-", limit, *KEEP, cores=1, stdin=text) == (rows, report)
+    plain_rows, plain_report = survey("stars.csv", limit)
     assert report == plain_report and len(rows) == len(plain_rows) > least
     assert rows[0] == f"{plain_rows[0]},{COLUMNS},distance,true_l"
     for row, plain in zip(rows[1:], plain_rows[1:]):

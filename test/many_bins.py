@@ -6,11 +6,12 @@ import itertools
 import math
 import os
 import random
-import subprocess
+
+from helpers import run
 
 DISTINCT, COPIES = 50_000, 40
 FATES = ("cataloged", "at_observer", "outside_field", "too_bright", "too_faint", "hidden_by_dust")
-OPTIONS = "--observer -8 0 0 --dust 0 --position-error 0 --magnitude-error 0 --bright-limit 14 --latitudes -3 90"
+OPTIONS = "--observer -8 0 0 --dust 0 --position-error 0 --magnitude-error 0 --bright-limit 14 --latitudes -3 90".split()
 
 rng = random.Random(3)
 stars = [
@@ -55,17 +56,10 @@ def check_ratio(cell, total, count):
     assert abs(float(cell) - total / count) < 6e-7 if count else cell == "", (cell, total, count)
 
 
-def run(source, *arguments, cores="4", stdin=None):
-    command = [os.environ["PROGRAM"], source, *OPTIONS.split(), *arguments]
-    done = subprocess.run(command, input=stdin, capture_output=True, env={**os.environ, "STET_CORES": cores})
-    assert done.returncode == 0, done.stderr
-    return done.stdout, done.stderr.decode()
-
-
 longitudes, ages = ["%.1f" % (1.8 * i) for i in range(200)], ["%.2f" % (0.07 * i) for i in range(200)]
 averages = ["--average", "feh", "--average", "age"]
 asked = ["--by", "l", ",".join(longitudes), "--by", "age", ",".join(ages), *averages]
-catalog, report = run("stars.csv", *asked)
+catalog, report = run("stars.csv", *OPTIONS, *asked)
 figures, table = report.rsplit("\n\n", 1)
 
 members = collections.defaultdict(list)
@@ -91,9 +85,9 @@ for k, line in enumerate(figures.splitlines()[:7]):
     assert f"{sum(int(row[4 + k]) for row in rows):,}" in line.split(), line
 
 # It's the same on one core and from a pipe, and it changes neither the catalog nor another figure.
-assert run("-", *asked, cores="1", stdin=text) == (catalog, report)
-assert run("stars.csv", *averages) == (catalog, figures + "\n")
-plain_catalog, plain_report = run("stars.csv")
+assert run("-", *OPTIONS, *asked, cores=1, stdin=text) == (catalog, report)
+assert run("stars.csv", *OPTIONS, *averages) == (catalog, figures + "\n")
+plain_catalog, plain_report = run("stars.csv", *OPTIONS)
 assert plain_catalog == catalog and plain_report.split() == figures.split()[:-10]
 known = [star[5] for star in stars if star[5] is not None]
 assert figures.split()[-10:-8] == ["feh", f"{math.fsum(known) / len(known):.4f}"], figures

@@ -4,7 +4,8 @@ import math
 import os
 import random
 import statistics
-import subprocess
+
+from helpers import run
 
 DISTINCT, COPIES = 50_000, 40
 EXACT = [f"--{name}-error=0" for name in ("position", "parallax", "magnitude", "motion", "velocity")]
@@ -20,16 +21,10 @@ with open("stars.csv", "wb") as file:
     file.write(text)
 
 
-def run(*arguments, cores="4", stdin=None):
-    command = [os.environ["PROGRAM"], *arguments]
-    return subprocess.run(command, input=stdin, capture_output=True, env={**os.environ, "STET_CORES": cores})
-
-
 def survey(*arguments, **how):
     """Returns the catalog's rows and the report's lines, once it's seen that they count every star."""
-    done = run(*arguments, **how)
-    assert done.returncode == 0, done.stderr
-    rows, report = done.stdout.decode().splitlines()[1:], done.stderr.decode().splitlines()
+    catalog, printed = run(*arguments, **how)
+    rows, report = catalog.splitlines()[1:], printed.splitlines()
     counts = [int(line.split()[-2].replace(",", "")) for line in report[1:7]]
     assert sum(counts) == DISTINCT * COPIES and counts[0] == len(rows), report
     return rows, report
@@ -73,7 +68,7 @@ assert report[9].split()[2] == f"{everyone:.4f}" and report[9].split()[5] == f"{
 
 # Noise is the same on one core and from a pipe, and a deeper survey keeps every row.
 noisy = survey("stars.csv", "--seed=5")
-assert survey("-", "--seed=5", cores="1", stdin=text) == noisy
+assert survey("-", "--seed=5", cores=1, stdin=text) == noisy
 assert set(noisy[0]) < set(survey("stars.csv", "--seed=5", "--faint-limit=20.5")[0])
 assert set(noisy[0]).isdisjoint(survey("stars.csv", "--seed=6")[0])
 
@@ -87,18 +82,17 @@ for k, size in enumerate((0.1 / 3.6e6, 0.1, 0.02, 0.1, 0.1, 1), start=1):
     assert abs(math.sqrt(statistics.fmean(error[k] ** 2 for error in errors)) / size - 1) < 0.02, k
 
 # A bad line far into the file is named, and leaves no catalog.
-done = run("-", "-o", "catalog.csv", stdin=text + b"1,2\n" + "".join(lines).encode() + b"3\n")
-assert done.returncode == 1 and f"line {DISTINCT * COPIES + 3}:".encode() in done.stderr, done.stderr
+_, message = run("-", "-o", "catalog.csv", stdin=text + b"1,2\n" + "".join(lines).encode() + b"3\n", exit_code=1)
+assert f"line {DISTINCT * COPIES + 3}:" in message, message
 assert os.listdir(".") == ["stars.csv"], os.listdir(".")
 
 # A catalog that's long enough to be synced as it's written can go to a file, a pipe or a device.
-deep = run("stars.csv", "--faint-limit=60")
-assert run("stars.csv", "--faint-limit=60", "-o", "/dev/stdout").stdout == deep.stdout + deep.stderr
+catalog, report = run("stars.csv", "--faint-limit=60")
+assert run("stars.csv", "--faint-limit=60", "-o", "/dev/stdout") == (catalog + report, "")
 for out in ("/dev/null", "catalog.csv"):
-    done = run("stars.csv", "--faint-limit=60", "-o", out)
-    assert (done.returncode, done.stdout) == (0, deep.stderr), done.stderr
-with open("catalog.csv", "rb") as file:
-    assert len(deep.stdout) > 100 << 20 and file.read() == deep.stdout
+    assert run("stars.csv", "--faint-limit=60", "-o", out) == (report, "")
+with open("catalog.csv", newline="") as file:
+    assert len(catalog) > 100 << 20 and file.read() == catalog
 
 # A simulation's export gives the same catalog and report as it does with every cell in quotes,
 # which has it read by the general code rather than in vector lanes.
@@ -119,6 +113,5 @@ for quote in ("", '"'):
     with open("stars.csv", "w") as file:
         file.write("id,part,x,y,z,vx,vy,vz,age,luminosity\n" + body * 4)
     results.append(run("stars.csv", "--faint-limit=60"))
-    assert results[-1].returncode == 0, results[-1].stderr
-assert results[0].stdout == results[1].stdout and results[0].stderr == results[1].stderr
-assert results[0].stdout.count(b"\n") > 3 * DISTINCT
+assert results[0] == results[1]
+assert results[0][0].count("\n") > 3 * DISTINCT
