@@ -8,8 +8,8 @@ import server/scenarios {
 }
 import ./model { Sample, numbered, table_of }
 import ./tool {
-  catalog_columns, keeping, refusal, star_columns, three_stars, three_stars_report, with_tool,
-  zero_byte,
+  catalog_columns, keeping, no_noise, refusal, star_columns, three_stars, three_stars_report,
+  with_tool, zero_byte,
 }
 
 const stars_with_a_long_row = """
@@ -156,6 +156,23 @@ fn with_catalog(scene: fn(Str)) {
 fn expect_replaced(arguments: Str, input: Str = "") {
   expect run_command("{arguments} -o catalog.csv", input: input).exit_code == 0
   expect read_file("catalog.csv") == run_command(arguments, input: input).stdout
+}
+
+test "a catalog that keeps the needed columns can be surveyed, but not over itself" with scenarios {
+  expected = """
+    id,l,b,parallax,magnitude,pm_l,pm_b,radial_velocity
+    1,26.565051177,-2.560638973,0.089353,19.3368,0.177021,0.044063,-14.8773
+    3,331.260204708,-6.054498479,0.140633,12.6622,1.833415,-1.427400,-387.2668
+
+    """
+  with_tool(three_stars, () => {
+    expect run_command("stars.csv -o catalog.csv {keeping(star_columns)}")
+      == CommandResult { stdout: three_stars_report }
+    expect run_command("catalog.csv -o catalog.csv")
+      == refusal(2, would_overwrite(:catalog, a_star_file))
+    result = run_command("catalog.csv --observer 3 -4 1 {no_noise}")
+    expect result.exit_code == 0 and result.stdout == expected
+  })
 }
 
 test "each catalog replaces the last, whichever columns either kept" (seed: u64) with scenarios {

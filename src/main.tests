@@ -7,7 +7,9 @@ import sim
 import ./model { Sample, Setup, numbered, table_of }
 import ./selection
 import ./stars { Star, Vector }
-import ./tool { catalog_columns, no_noise, refusal, star_columns, with_tool, zero_byte }
+import ./tool {
+  catalog_columns, no_noise, refusal, star_columns, three_stars, with_tool, zero_byte,
+}
 
 // Seen from the origin, there's a star for each fate, in the report's order.
 const one_of_each_fate = """
@@ -71,6 +73,81 @@ test "a field that ends at longitude 360 has a star at longitude 0" with scenari
       input: "{star_columns}\n-7.2,0,0.02,0,0,0,1\n",
     )
     expect words_after(result.stderr, "cataloged") == ["1", "100.00%"]
+  })
+}
+
+test "CR LF, blank lines and a last line with no newline lose no star" with scenarios {
+  galaxy = "# run 12\r\n\r\n{star_columns}\r\n-7,1,0.5,20,230,10,2\r\n\r\n"
+    + "-6,-2,-0.5,-15,210,-20,0.001\r\n  \r\n2,3,0.25,5,-150,0,400"
+  expected = """
+    id,l,b,parallax,magnitude,pm_l,pm_b,radial_velocity
+    1,39.805571092,17.081591707,0.611944,15.4203,-2.231307,0.472137,-1.6890
+    5,16.389540334,1.239272068,0.094033,16.8645,-7.483374,-0.088536,-117.3359
+
+    """
+  with_tool(galaxy, () => {
+    result = run_command("stars.csv {no_noise}")
+    expect result.exit_code == 0 and result.stdout == expected
+  })
+}
+
+test "a # doesn't comment a star out" with scenarios {
+  with_tool("# run 12\n\n{three_stars.replace("-6,", "\n#-6,")}", () => {
+    expect run_command("stars.csv -o catalog.csv") == refusal(1, "line 6: x isn't a finite number")
+  })
+}
+
+test "stars level with the observer, at a pole or on the field's edge are cataloged"
+    with scenarios {
+  galaxy = """
+    x,y,z,vx,vy,vz,luminosity
+    2,0,0.5,10,20,30,50
+    0,0,2.5,10,20,30,5
+    1,-1,-0.25,-40,15,5,80
+    1,1,0.5,1,2,3,50
+    0,0,-1,1,2,3,50
+    0.00005,0,0.5,0,1,0,1e-9
+
+    """
+  expected = """
+    id,l,b,parallax,magnitude,pm_l,pm_b,radial_velocity,extinction
+    1,0.000000000,0.000000000,0.500000,13.0321,2.109495,3.164243,10.0000,0.944378
+    2,0.000000000,90.000000000,0.500000,14.7292,2.109495,-1.054748,30.0000,0.141476
+    3,315.000000000,-27.938352730,0.624695,13.2975,-2.329548,-1.819071,-36.7008,2.203517
+    6,0.000000000,0.000000000,20000.000000,15.8249,4218.990531,0.000000,0.0000,0.000024
+
+    """
+  scene = "--observer 0 0 0.5 --observer-velocity 0 0 0 --dust 2.5 --dust-height 0.3"
+  field = "--longitudes 270 360 --latitudes -45 90"
+  with_tool(galaxy, () => {
+    result = run_command("stars.csv {scene} {field} --keep extinction {no_noise}")
+    expect result.exit_code == 0 and result.stdout == expected
+  })
+}
+
+test "stars that share an id share their noise" with scenarios {
+  galaxy = """
+    id,x,y,z,vx,vy,vz,luminosity
+    18446744073709551615,-7,1,0.5,20,230,10,2
+    0,-7,1,0.5,20,230,10,2
+    18446744073709551615,-7,1,0.5,20,230,10,2
+    0,2,3,0.25,5,-150,0,400
+
+    """
+  expected = """
+    id,l,b,parallax,magnitude,pm_l,pm_b,radial_velocity
+    18446744073709551615,39.805571092,17.081591707,0.747870,15.4302,-2.231307,0.472137,-1.6890
+    0,39.805571092,17.081591707,0.605296,15.4142,-2.231307,0.472137,-1.6890
+    18446744073709551615,39.805571092,17.081591707,0.747870,15.4302,-2.231307,0.472137,-1.6890
+    0,16.389540334,1.239272068,0.087385,16.8584,-7.483374,-0.088536,-117.3359
+
+    """
+  with_tool(galaxy, () => {
+    result = run_command(
+      "- --seed 3 --position-error 0 --motion-error 0 --velocity-error 0",
+      input: galaxy,
+    )
+    expect result.exit_code == 0 and result.stdout == expected
   })
 }
 

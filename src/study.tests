@@ -134,6 +134,40 @@ test "a breakdown shows names and edges as they were typed, and averages each gr
   })
 }
 
+test "a galaxy with no stars still gets its averages and its breakdown" with scenarios {
+  stdout = """
+    Stars                        0
+      cataloged                  0  -
+      missed: at the observer    0  -
+      missed: outside the field  0  -
+      missed: too bright         0  -
+      missed: too faint          0  -
+      missed: hidden by dust     0  -
+
+    True averages             all stars  cataloged  missed  bias
+      distance (kpc)                  -          -       -     -
+      height |z| (kpc)                -          -       -     -
+      luminosity (Suns)               -          -       -     -
+      apparent magnitude              -          -       -     -
+      extinction (mag)                -          -       -     -
+      proper motion (mas/yr)          -          -       -     -
+      radial velocity (km/s)          -          -       -     -
+      relative speed (km/s)           -          -       -     -
+      age                             -          -       -     -
+
+    age_from,age_to,stars,cataloged,at_observer,outside_field,too_bright,too_faint,hidden_by_dust,completeness,age_all,age_field,age_cataloged
+    -inf,5,0,0,0,0,0,0,0,,,,
+    5,inf,0,0,0,0,0,0,0,,,,
+    ,,0,0,0,0,0,0,0,,,,
+
+    """
+  galaxy = "x,y,z,vx,vy,vz,luminosity,age\n"
+  with_tool(galaxy, () => {
+    expect run_command("- -o catalog.csv --by age 5 --average age", input: galaxy)
+      == CommandResult { stdout }
+  })
+}
+
 test "two --by give every pair of bins" with scenarios {
   with_tool(five_stars, () => {
     stdout = """

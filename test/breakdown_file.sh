@@ -36,5 +36,8 @@ wait
 cmp bins.csv through_pipe
 survey --breakdown /dev/null 2>&1 > /dev/null | cmp - report
 
+# The two options can't share even a device.
+refuses 'survey -o /dev/null --breakdown /dev/null' "$clash"
+
 # A breakdown that can't be written is a failure.
 refuses 'survey -o catalog.csv --breakdown /dev/full'

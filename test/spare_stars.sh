@@ -56,6 +56,12 @@ for old in '' 'some notes' 'x,y,z' "$(cat kept)"; do
   tool plain 2> report | cmp - catalog.csv
 done
 
+# A copy of a catalog that's behind standard input is plainly another file. Down a pipe, it isn't.
+for in in - /dev/stdin; do
+  spares kept "cat kept | tool $in -o stars.csv"
+  tool $in -o stars.csv < kept > report
+done
+
 # A breakdown that's sent to a stream replaces nothing.
 ln -s /dev/stdout stream
 for name in /dev/stdout /dev/fd/1 stream; do

@@ -40,6 +40,7 @@ grep -q -e --breakdown f || wrong 'no --breakdown in the message'
 ln -s f soft
 ln -s /dev/stdout stream
 allows 'survey > f 2>&1'
+allows 'survey > f 2> f'
 allows 'survey -o f 2> f'
 allows 'survey -o /dev/stdout | cat'
 allows 'survey -o c.csv --by l 1 --breakdown /dev/stdout > f'
