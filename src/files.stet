@@ -3,9 +3,7 @@
 import cli
 import file_details
 import io
-import ./earlier
-import ./pipeline { read_header }
-import ./star_file { BadLine, Header }
+import ./contents { is_breakdown, is_catalog, is_star_file, is_star_file_unlike_a_catalog }
 
 // What's written to a file that an option names.
 pub table Product | option: Literal {
@@ -15,8 +13,8 @@ pub table Product | option: Literal {
 
 fn Product.is_in(self, path: Path) -> Bool {
   match self {
-    :catalog => earlier.is_catalog(path)
-    :breakdown => earlier.is_breakdown(path)
+    :catalog => is_catalog(path)
+    :breakdown => is_breakdown(path)
   }
 }
 
@@ -50,15 +48,15 @@ pub fn Files.check(self, out: Path, product: Product) {
   }
 
   claim if succeeds {
-    any has_star_header(path) returned false { path == out }
-      or (product == :catalog and any earlier.is_catalog(path) returned true { path == out })
+    any is_star_file(path) returned false { path == out }
+      or (product == :catalog and any is_catalog(path) returned true { path == out })
   }
 
   // If the stars are piped, all that can be lost is an earlier product of the same kind.
   claim if succeeds and @is_piped {
     any would_lose_data(path) returned false { path == out }
-      or (product == :catalog and any earlier.is_catalog(path) returned true { path == out })
-      or (product == :breakdown and any earlier.is_breakdown(path) returned true { path == out })
+      or (product == :catalog and any is_catalog(path) returned true { path == out })
+      or (product == :breakdown and any is_breakdown(path) returned true { path == out })
   }
 
   claim if succeeds and product == :breakdown {
@@ -66,8 +64,7 @@ pub fn Files.check(self, out: Path, product: Product) {
   }
 
   // An earlier catalog is compared with piped stars by `survey_all`, once they start to arrive.
-  if @is_input(out)
-      or (has_star_header(out) and not (product == :catalog and earlier.is_catalog(out))) {
+  if @is_input(out) or (is_star_file(out) and not (product == :catalog and is_catalog(out))) {
     fail cli.invalid("mock-survey", "{product.option} would overwrite a star file")
   }
 
@@ -118,14 +115,10 @@ pub fn must_stay_silent(stars: Path?) -> Bool {
   leads_to_stars("/dev/stderr", stars) catch io.Error(_) { false }
 }
 
-// Whether a stream leads to this run's stars, or to any star file that doesn't start as a catalog
-// does.
+// Whether a stream leads to this run's stars, or to others. Catalogs can be added to, so that a
+// script can gather several in one file.
 fn leads_to_stars(stream: Path, stars: Path?) -> Bool {
-  if is_behind(stream, stars else "/dev/stdin") { return true }
-
-  file = earlier.open_readable(stream) else return false
-  header = header_of(file) catch BadLine(_) { return false }
-  not earlier.has_catalog_headings(header)
+  is_behind(stream, stars else "/dev/stdin") or is_star_file_unlike_a_catalog(stream)
 }
 
 // Whether the stars are read from this file, which may have been renamed since the run started.
@@ -161,32 +154,4 @@ fn is_replaced(out: Path) -> Bool {
 // Whether a standard stream is redirected to or from this regular file.
 fn is_behind(stream: Path, path: Path) -> Bool {
   io.stat(stream)?.kind == :file and io.is_same_file(stream, path)
-}
-
-// Whether the file has a star file's header, or seems to have had one before it was damaged.
-fn has_star_header(path: Path) -> Bool {
-  file = earlier.open_readable(path) else return false
-  _ = header_of(file) catch BadLine(bad) {
-    return bad.problem == :zero_byte and has_star_remains(file)
-  }
-
-  true
-}
-
-fn header_of(file: io.File) -> Header {
-  var reader = file.reader(max_bytes: earlier.header_search_size)
-  read_header(edit reader).0
-}
-
-// A zero byte may be inside a cell, or may stand where a line used to end.
-fn has_star_remains(file: io.File) -> Bool {
-  var reader = file.reader(max_bytes: earlier.header_search_size)
-  while reader.read_line() is some(line) {
-    if star_file.is_header_or_star(line) { return true }
-    if line.split(0).any(part => part.has(',') and star_file.is_header_or_star(part)) {
-      return true
-    }
-  }
-
-  false
 }

@@ -293,7 +293,7 @@ test "piped stars replace no file but one of the product's own kind" (first: u8,
   drawn = [first] + rest
   drew_stars = with Fs, Disk, FileInfo, FileControl = FakeDisk.new() {
     io.save("drawn", drawn)
-    has_star_header("drawn")
+    is_star_file("drawn")
   }
 
   with_tool(three_stars, () => {

@@ -9,7 +9,7 @@ import system
 import tasks
 import ./catalog
 import ./census { Census }
-import ./earlier { Opening }
+import ./contents { Opening, may_feed }
 import ./lines { a_cut_after_a_newline_loses_no_row, row_count, rows_from }
 import ./pieces
 import ./selection { Fate }
@@ -70,7 +70,7 @@ fn Output.spare_source(self, pipe: Opening?, edit compared: io.Stat?) {
   if compared is not none and found == compared { return }
 
   compared = found
-  if earlier.may_feed(path, opening) {
+  if may_feed(path, opening) {
     fail cli.invalid(
       "mock-survey",
       "--out would overwrite a catalog that the piped stars may be from",
@@ -289,18 +289,6 @@ fn Job.observe(self, stars: io.File?, take piece: Piece) -> Findings {
   findings
 }
 
-// Returns the header and its line.
-pub fn read_header(edit reader: io.Reader) -> (Header, Int) {
-  var line = 1
-  while reader.read_line() is some(text) {
-    if text.has(0) { fail BadLine { line, problem: :zero_byte } }
-    if not star_file.is_preamble(text) { return (Header.parse(text, line), line) }
-    line += 1
-  }
-
-  fail BadLine { line, problem: :no_header }
-}
-
 fn stat_of(stars: io.File?) -> io.Stat? {
   if stars is some(file) { file.stat() } else { io.stat("/dev/stdin") }
 }
@@ -331,13 +319,13 @@ pub fn survey_all(
   // Standard input isn't surveyed if it may be coming from the catalog that would be replaced.
   claim before Output.write {
     if stars is none and old output.path is some(path) {
-      any earlier.may_feed(asked, _) returned false { asked == path }
+      any may_feed(asked, _) returned false { asked == path }
     }
   }
 
   at_start = stat_of(stars)
   var reader = if stars is some(file) { file.reader() } else { io.stdin() }
-  var (header, header_line) = read_header(edit reader)
+  var header = Header.read(edit reader)
   opening = if stars is not none and at_start?.kind == :file {
     none
   } else {
@@ -361,7 +349,7 @@ pub fn survey_all(
   }
 
   job = Job { survey, study, header, advanced: tasks.Notify.new() }
-  with Spares = Shelf {}, Lines = Tally { next_line: header_line + 1, advanced: job.advanced } {
+  with Spares = Shelf {}, Lines = Tally { next_line: job.header.line + 1, advanced: job.advanced } {
     var (finished, _) = cores.fold_stream(
       Input { source },
       (edit input) => input.next(stars),

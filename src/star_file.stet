@@ -1,4 +1,5 @@
 // Reads stars from CSV. A row is one line, so a file can be cut at any line for another core.
+import io
 import unicode
 import ./cells { Cells }
 import ./lines { a_cut_loses_no_row, is_intact, is_row, row_count, rows_from }
@@ -61,7 +62,19 @@ pub type Header {
 type NamedColumn { name: Text, role: Role, wants_text: Bool }
 
 // Comments are only allowed above the header, so that no star can be mistaken for one.
-pub fn is_preamble(text: [u8]) -> Bool { text.trim().is_empty() or text.starts_with("#") }
+fn is_preamble(text: [u8]) -> Bool { text.trim().is_empty() or text.starts_with("#") }
+
+// Leaves the reader at the line below the header.
+pub fn Header.read(edit reader: io.Reader) -> Header {
+  var line = 1
+  while reader.read_line() is some(text) {
+    if text.has(0) { fail BadLine { line, problem: :zero_byte } }
+    if not is_preamble(text) { return Header.parse(text, line) }
+    line += 1
+  }
+
+  fail BadLine { line, problem: :no_header }
+}
 
 pub fn Header.parse(text: [u8], line: Int) -> Header {
   // A file whose lines end with CR alone would otherwise be one long header, and have no stars.
