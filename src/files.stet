@@ -93,13 +93,7 @@ pub spec fn Files.has_checked(self, out: Path, product: Product) -> Bool {
   }
 }
 
-// Opens the named file or the one behind standard input, unless a stream would add to a star file.
-// Returns none if standard input has to be read in order.
-pub fn Files.open_stars(self) -> io.File? {
-  @check_streams()
-  if @stars is some(named) { io.open(named) } else { io.open_stdin() }
-}
-
+// Fails if a standard stream would add to a star file.
 pub fn Files.check_streams(self) {
   if leads_to_stars("/dev/stdout", @stars) {
     fail cli.invalid("mock-survey", "standard output is the star file")

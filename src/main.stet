@@ -14,6 +14,7 @@ import ./options { Options }
 import ./pipeline { Output, survey_all }
 import ./report
 import ./star_file { BadLine }
+import ./star_input { StarInput }
 import ./study { Answers, Study }
 import ./survey { Survey }
 
@@ -81,7 +82,8 @@ fn write_catalog(survey: Survey, study: Study, files: Files) -> (Census, Answers
 
   var census = Census(), answers = Answers(study)
   path = files.catalog else {
-    output = survey_all(survey, study, files.open_stars(), Output { file: none, answers })
+    files.check_streams()
+    output = survey_all(survey, study, StarInput.open(files.stars), Output { file: none, answers })
     return (output.census, output.answers)
   }
 
@@ -97,7 +99,8 @@ fn write_catalog(survey: Survey, study: Study, files: Files) -> (Census, Answers
       sync_interval: if is_saved { sync_interval } else { none },
     }
 
-    output = survey_all(survey, study, files.open_stars(), start)
+    files.check_streams()
+    output = survey_all(survey, study, StarInput.open(files.stars), start)
     (census, answers) = (output.census, output.answers)
     writer = take output.file else panic("the output keeps its file")
     files.check(path, :catalog)

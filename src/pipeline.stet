@@ -14,6 +14,7 @@ import ./lines { a_cut_after_a_newline_loses_no_row, row_count, rows_from }
 import ./pieces
 import ./selection { Fate }
 import ./star_file { BadLine, Header }
+import ./star_input { StarInput }
 import ./study { Answers, Study }
 import ./survey { Desk, Findings, Survey }
 
@@ -289,22 +290,10 @@ fn Job.observe(self, stars: io.File?, take piece: Piece) -> Findings {
   findings
 }
 
-fn stat_of(stars: io.File?) -> io.Stat? {
-  if stars is some(file) { file.stat() } else { io.stat("/dev/stdin") }
-}
-
-// Otherwise the report could be of part of a galaxy, or of parts of two.
-fn fail_if_changed(stars: io.File?, at_start: io.Stat?) {
-  if at_start?.kind == :file and stat_of(stars) != at_start {
-    fail io.Error { path: stars?.name else "standard input", reason: :changed }
-  }
-}
-
-// With no `stars`, they come from standard input.
 pub fn survey_all(
   survey: Survey,
   study: Study,
-  stars: io.File?,
+  stars: StarInput,
   take output: Output,
   piece_size: Size = usual_piece_size,
 ) -> Output {
@@ -318,20 +307,14 @@ pub fn survey_all(
 
   // Standard input isn't surveyed if it may be coming from the catalog that would be replaced.
   claim before Output.write {
-    if stars is none and old output.path is some(path) {
+    if stars.file is none and old output.path is some(path) {
       any may_feed(asked, _) returned false { asked == path }
     }
   }
 
-  at_start = stat_of(stars)
-  var reader = if stars is some(file) { file.reader() } else { io.stdin() }
+  var reader = stars.reader()
   var header = Header.read(edit reader)
-  opening = if stars is not none and at_start?.kind == :file {
-    none
-  } else {
-    Opening(header, edit reader)
-  }
-
+  opening = if stars.is_regular_file() { none } else { Opening(header, edit reader) }
   var compared: io.Stat? = none
   output.spare_source(opening, edit compared)
 
@@ -340,7 +323,7 @@ pub fn survey_all(
 
   // A small file may be one of the system's, whose size isn't true.
   start = reader.position()
-  source: Source = if stars is not none
+  source: Source = if stars.file is not none
       and reader.size() is some(end)
       and end > start + piece_size {
     :file(Uncut { start, end, piece_size })
@@ -352,18 +335,18 @@ pub fn survey_all(
   with Spares = Shelf {}, Lines = Tally { next_line: job.header.line + 1, advanced: job.advanced } {
     var (finished, _) = cores.fold_stream(
       Input { source },
-      (edit input) => input.next(stars),
+      (edit input) => input.next(stars.file),
       :in_order,
       output,
-      piece => job.observe(stars, piece),
+      piece => job.observe(stars.file, piece),
       Output.add,
     ) catch BadLine(bad) {
       // If the file behind standard input is cut short, all that shows is half a row.
-      if stars is none { fail_if_changed(stars, at_start) }
+      if stars.file is none { stars.fail_if_changed() }
       fail bad
     }
 
-    fail_if_changed(stars, at_start)
+    stars.fail_if_changed()
     finished.sync()
     finished.spare_source(opening, edit compared)
     finished

@@ -4,6 +4,7 @@ import ./dust { Dust }
 import ./measure { Errors, Scene }
 import ./selection { Limits }
 import ./sky { Observer, Span }
+import ./star_input { StarInput }
 import ./stars { Vector }
 
 with Fs, Disk, FileInfo, FileControl = FakeDisk.new()
@@ -47,7 +48,7 @@ fn survey_in_pieces(survey: Survey) -> Census {
   var census = Census()
   file_changes.save_by_writer("catalog", (edit writer) => {
     start = Output { file: writer.take(), answers: Answers(Study {}), sync_interval: 200 }
-    output = survey_all(survey, Study {}, io.open("stars"), start, 64)
+    output = survey_all(survey, Study {}, StarInput.open("stars"), start, 64)
     census = output.census
     writer = take output.file else panic("the output keeps its file")
   })
