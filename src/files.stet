@@ -3,7 +3,11 @@
 import cli
 import file_details
 import io
-import ./contents { is_breakdown, is_catalog, is_star_file, is_star_file_unlike_a_catalog }
+import ./contents {
+  Opening, is_breakdown, is_catalog, is_star_file, is_star_file_unlike_a_catalog, may_feed,
+}
+import ./star_file { Header }
+import ./star_input { StarInput }
 
 // What's written to a file that an option names.
 pub table Product | option: Literal {
@@ -22,18 +26,19 @@ fn Product.is_in(self, path: Path) -> Bool {
 pub type Files {
   pub readonly stars: Path?,
   pub readonly catalog: Path?,
-  pub readonly is_piped: Bool,  // Standard input counts as a pipe, even if a file is behind it.
+  // Even a file behind standard input counts, since the command line doesn't name it.
+  is_stdin_or_pipe: Bool,
   stars_at_start: io.Stat?,
 }
-  claim @stars is not none or @is_piped
+  claim @stars is not none or @is_stdin_or_pipe
 
 pub fn Files.new(stars: Path?, catalog: Path?) -> Files {
-  is_piped = if stars is some(named) { is_pipe(named) } else { true }
-  Files { stars, catalog, is_piped, stars_at_start: io.stat(stars else "/dev/stdin") }
+  is_stdin_or_pipe = if stars is some(named) { names_stdin_or_pipe(named) } else { true }
+  Files { stars, catalog, is_stdin_or_pipe, stars_at_start: io.stat(stars else "/dev/stdin") }
 }
 
 // Whether this is a pipe, a device, or a name for standard input such as /dev/fd/0.
-fn is_pipe(path: Path) -> Bool {
+fn names_stdin_or_pipe(path: Path) -> Bool {
   match io.stat(path)?.kind {
     none | some(:folder) => false
     some(:file) => is_behind("/dev/stdin", path) and io.stat_no_follow(path)?.kind == :link
@@ -53,7 +58,7 @@ pub fn Files.check(self, out: Path, product: Product) {
   }
 
   // If the stars are piped, all that can be lost is an earlier product of the same kind.
-  claim if succeeds and @is_piped {
+  claim if succeeds and @is_stdin_or_pipe {
     any would_lose_data(path) returned false { path == out }
       or (product == :catalog and any is_catalog(path) returned true { path == out })
       or (product == :breakdown and any is_breakdown(path) returned true { path == out })
@@ -63,7 +68,7 @@ pub fn Files.check(self, out: Path, product: Product) {
     any takes_catalog(path, to) returned false { path == out and to == @catalog }
   }
 
-  // An earlier catalog is compared with piped stars by `survey_all`, once they start to arrive.
+  // An earlier catalog is compared with piped stars by a `PipeCheck`, once they start to arrive.
   if @is_input(out) or (is_star_file(out) and not (product == :catalog and is_catalog(out))) {
     fail cli.invalid("mock-survey", "{product.option} would overwrite a star file")
   }
@@ -79,7 +84,7 @@ pub fn Files.check(self, out: Path, product: Product) {
   }
 
   // A pipe doesn't say which file its stars came from, or what was done to them on the way.
-  if @is_piped and would_lose_data(out) and not product.is_in(out) {
+  if @is_stdin_or_pipe and would_lose_data(out) and not product.is_in(out) {
     fail cli.invalid(
       "mock-survey",
       "{product.option} would overwrite a file that the piped stars may be from",
@@ -148,4 +153,38 @@ fn is_replaced(out: Path) -> Bool {
 // Whether a standard stream is redirected to or from this regular file.
 fn is_behind(stream: Path, path: Path) -> Bool {
   io.stat(stream)?.kind == :file and io.is_same_file(stream, path)
+}
+
+// `Files.check` lets an earlier catalog be replaced, but piped stars may be coming from it. This
+// compares that catalog with how they begin.
+pub type PipeCheck { catalog: Path?, opening: Opening?, compared: io.Stat? = none }
+
+// The reader is just below the header, and stays there.
+pub fn PipeCheck.new(
+  files: Files,
+  stars: StarInput,
+  header: Header,
+  edit reader: io.Reader,
+) -> PipeCheck {
+  // This covers fewer runs than `is_stdin_or_pipe`. If a regular file could be opened behind
+  // standard input, `Files.is_input` has told it from the catalog, even if it's a copy.
+  opening = if stars.is_regular_file() { none } else { Opening(header, edit reader) }
+  PipeCheck { catalog: files.catalog, opening }
+}
+
+// Fails if the stars may be coming from the catalog. That can mean reading it all, so it's skipped
+// if the file is as it was when it was last compared.
+pub fn PipeCheck.run(edit self) {
+  opening = @opening else return
+  path = @catalog else return
+  found = io.stat(path)
+  if @compared is not none and found == @compared { return }
+
+  @compared = found
+  if may_feed(path, opening) {
+    fail cli.invalid(
+      "mock-survey",
+      "--out would overwrite a catalog that the piped stars may be from",
+    )
+  }
 }

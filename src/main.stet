@@ -9,11 +9,13 @@ import io
 import system
 import unix { Stderr }
 import ./census { Census }
-import ./files { Files, must_stay_silent }
+import ./contents
+import ./files { Files, PipeCheck, must_stay_silent }
 import ./options { Options }
-import ./pipeline { Output, survey_all }
+import ./pipeline { Job, Results, Source, survey_all }
 import ./report
-import ./star_file { BadLine }
+import ./sink { Sink }
+import ./star_file { BadLine, Header }
 import ./star_input { StarInput }
 import ./study { Answers, Study }
 import ./survey { Survey }
@@ -27,7 +29,7 @@ claim never uses with_writer except [write_catalog]
 claim never uses io.save_or_print except [write_both]
 
 // The breakdown's file is opened first, so that a bad name is found before a long survey.
-fn write_both(survey: Survey, study: Study, files: Files, path: Path) -> (Census, Answers) {
+fn write_both(survey: Survey, study: Study, files: Files, path: Path) -> Results {
   // Only this path is written, once it's been seen to be neither the stars nor the catalog.
   claim before io.save_or_print(written, _) {
     written == path and files.has_checked(path, :breakdown)
@@ -39,17 +41,17 @@ fn write_both(survey: Survey, study: Study, files: Files, path: Path) -> (Census
   }
 
   // What's saved adds up to the census that's returned.
-  claim if succeeds { result.1.add_up(study, result.0) }
+  claim if succeeds { result.add_up(study) }
   claim if succeeds {
-    any report.breakdown_table(_, saved) returned _ { identical(saved, result.1) }
+    any report.breakdown_table(_, saved) returned _ { identical(saved, result.answers) }
   }
 
   files.check(path, :breakdown)
 
-  var found = (Census(), Answers(Study {}))
+  var found = Results { census: Census(), answers: Answers(Study {}) }
   io.save_or_print(path, add => {
     found = write_catalog(survey, study, files)
-    add(report.breakdown_table(study, found.1))
+    add(report.breakdown_table(study, found.answers))
 
     // The file may have been written since, or on a disk that ignores case, be the new catalog.
     files.check(path, :breakdown)
@@ -58,7 +60,7 @@ fn write_both(survey: Survey, study: Study, files: Files, path: Path) -> (Census
   found
 }
 
-fn write_catalog(survey: Survey, study: Study, files: Files) -> (Census, Answers) {
+fn write_catalog(survey: Survey, study: Study, files: Files) -> Results {
   // It's only written in place if it's been seen not to be a regular file.
   claim before with_writer(written, is_saved) {
     files.catalog == written
@@ -66,12 +68,11 @@ fn write_catalog(survey: Survey, study: Study, files: Files) -> (Census, Answers
         or any io.stat(asked) returned some(stat) { asked == written and stat.kind != :file })
   }
 
-  claim if succeeds { result.1.add_up(study, result.0) }
+  claim if succeeds { result.add_up(study) }
 
   // No survey starts until the streams and the catalog's file have been checked.
-  claim before survey_all(_, _, _, started, _) {
-    started.path == files.catalog
-      and any Files.check_streams(checked) returned _ { identical(checked, files) }
+  claim before survey_all {
+    any Files.check_streams(checked) returned _ { identical(checked, files) }
       and if files.catalog is some(out) { files.has_checked(out, :catalog) }
   }
 
@@ -80,33 +81,64 @@ fn write_catalog(survey: Survey, study: Study, files: Files) -> (Census, Answers
     after survey_all returned _ { files.has_checked(out, :catalog) }
   }
 
-  var census = Census(), answers = Answers(study)
   path = files.catalog else {
-    files.check_streams()
-    output = survey_all(survey, study, StarInput.open(files.stars), Output { file: none, answers })
-    return (output.census, output.answers)
+    var sink = Sink.stdout()
+    return survey_stars(survey, study, files, edit sink)
   }
 
   files.check(path, :catalog)
 
   // A file is replaced only once it's complete. A pipe or a device can only be written as we go.
   is_saved = not (io.stat(path) is some(stat) and stat.kind != :file)
+  var results: Results? = none
   with_writer(path, is_saved, (edit writer) => {
-    start = Output {
-      file: writer.take(),
-      path,
-      answers,
-      sync_interval: if is_saved { sync_interval } else { none },
-    }
-
-    files.check_streams()
-    output = survey_all(survey, study, StarInput.open(files.stars), start)
-    (census, answers) = (output.census, output.answers)
-    writer = take output.file else panic("the output keeps its file")
+    var sink = Sink.of(edit writer, if is_saved { sync_interval } else { none })
+    results = survey_stars(survey, study, files, edit sink)
+    writer = sink.take_writer()
     files.check(path, :catalog)
   })
 
-  (census, answers)
+  results else panic("the file was filled")
+}
+
+// Reads the stars, and writes their catalog to the sink.
+fn survey_stars(survey: Survey, study: Study, files: Files, edit sink: Sink) -> Results {
+  claim if succeeds { result.add_up(study) }
+
+  // Standard input isn't surveyed if it may be coming from the catalog that would be replaced.
+  claim before Sink.write {
+    if io.open_stdin returned none and files.catalog is some(path) {
+      any contents.may_feed(asked, _) returned false { asked == path }
+    }
+  }
+
+  files.check_streams()
+  stars = StarInput.open(files.stars)
+  var reader = stars.reader()
+  header = Header.read(edit reader)
+  var pipe_check = PipeCheck(files, stars, header, edit reader)
+  pipe_check.run()
+
+  results = survey_unless_changed(Job(survey, study, header), stars, reader, edit sink)
+  sink.sync()
+  pipe_check.run()
+  results
+}
+
+fn survey_unless_changed(
+  job: Job,
+  stars: StarInput,
+  take reader: io.Reader,
+  edit sink: Sink,
+) -> Results {
+  results = survey_all(job, stars.file, Source(stars.file, reader), edit sink) catch BadLine(bad) {
+    // If the file behind standard input is cut short, all that shows is half a row.
+    if stars.file is none { stars.fail_if_changed() }
+    fail bad
+  }
+
+  stars.fail_if_changed()
+  results
 }
 
 fn with_writer<E>(path: Path, is_saved: Bool, fill: fn(edit Writer) fails E | io.Error) {
@@ -141,7 +173,7 @@ fn run(options: Options) -> u8 {
 
   files = Files(options.stars.path(), options.out?.path())
   (survey, study) = (options.survey(), options.study())
-  (census, answers) = if options.breakdown?.path() is some(path) {
+  Results { census, answers } = if options.breakdown?.path() is some(path) {
     write_both(survey, study, files, path)
   } else {
     write_catalog(survey, study, files)

@@ -1,88 +1,34 @@
 // Reads, surveys and writes the pieces on all cores. The catalog comes out in the order of the
 // input.
-import cli
 import cores
-import file_changes { Writer }
 import io
 import streams
 import system
 import tasks
 import ./catalog
 import ./census { Census }
-import ./contents { Opening, may_feed }
 import ./lines { a_cut_after_a_newline_loses_no_row, row_count, rows_from }
 import ./pieces
 import ./selection { Fate }
+import ./sink { Sink }
 import ./star_file { BadLine, Header }
-import ./star_input { StarInput }
 import ./study { Answers, Study }
 import ./survey { Desk, Findings, Survey }
 
 const usual_piece_size = 1 << 18
 
-// With no `file`, the catalog goes to standard output.
-pub data Output {
-  file: Writer?,
-  path: Path? = none,  // where that file will be
-  census: Census = Census(),
-  answers: Answers,
-  sync_interval: Size? = none,  // in bytes, for a file that will be synced in the end
-  unsynced: Size = 0,
-}
+// What the report and the breakdown are made from.
+pub data Results { census: Census, answers: Answers }
 
-fn Output.write(edit self, bytes: [u8]) {
-  claim Writer.add.calls.size + io.write_stdout.calls.size == 1
-  claim before Writer.add(_, added) { added == bytes }
-  claim before io.write_stdout(printed) { printed == bytes and old @file is none }
+pub spec fn Results.add_up(self, study: Study) -> Bool { @answers.add_up(study, @census) }
 
-  edit writer = @file else return io.write_stdout(bytes)
-  writer.add(bytes)
-  @unsynced += bytes.size
-  if @sync_interval is some(interval) and @unsynced >= interval {
-    @unsynced = 0
-    start_sync(edit writer)
-  }
-}
-
-// Has the disk start on what's been written, so that little is left for the save's own sync. Only
-// the wait is canceled. The sync goes on, and if it fails, so does the next one.
-fn start_sync(edit writer: Writer) {
-  (failure, _) = tasks.race(() => sync_failure(edit writer), () => { _ = tasks.yield_now() })
-  if failure is some(e) and e.reason != :canceled { fail e }
-}
-
-fn sync_failure(edit writer: Writer) -> io.Error? {
-  writer.sync() catch e { return e }
-  none
-}
-
-// Does the slow part of a save now, so that little time passes between the last checks and the
-// rename.
-fn Output.sync(edit self) {
-  if @sync_interval is not none and edit @file is some(writer) { writer.sync() }
-}
-
-// Fails if piped stars may be coming from the catalog that this one would replace. That can mean
-// reading it all, so it's skipped if the file is as it was when it was last `compared`.
-fn Output.spare_source(self, pipe: Opening?, edit compared: io.Stat?) {
-  opening = pipe else return
-  path = @path else return
-  found = io.stat(path)
-  if compared is not none and found == compared { return }
-
-  compared = found
-  if may_feed(path, opening) {
-    fail cli.invalid(
-      "mock-survey",
-      "--out would overwrite a catalog that the piped stars may be from",
-    )
-  }
-}
+// What each piece is added to, in turn.
+type Output { sink: Sink, census: Census = Census(), answers: Answers }
 
 fn Output.add(edit self, take findings: Findings) {
   // A piece's rows are written once, and its stars are counted once.
-  claim Output.write.calls.size == 1
-  claim before Output.write(_, bytes) { bytes == old findings.page }
+  claim Sink.write.calls.size == 1
+  claim before Sink.write(_, bytes) { bytes == old findings.page }
   claim if succeeds {
     @census.counts.stars == old @census.counts.stars + old findings.census.counts.stars
   }
@@ -101,7 +47,7 @@ fn Output.add(edit self, take findings: Findings) {
     }
   }
 
-  @write(findings.page)
+  @sink.write(findings.page)
   @census.merge(findings.census)
   @answers.add(findings.notes)
   Spares.put_page(take findings.page)
@@ -163,11 +109,27 @@ fn first_line_of(piece: Size, text: [u8], advanced: tasks.Notify) -> Int {
   Lines.take_first_line(piece) else fail NoAnswer {}
 }
 
-// A pipe is read in turn. A file is only cut up in turn, and is read by the cores side by side.
-type Source = pipe(io.Reader, streams.LineReader) | file(Uncut)
+// A pipe or a small file is read in turn, as a stream. A large file is only cut up in turn, and is
+// read by the cores side by side.
+pub type Source = stream(io.Reader, streams.LineReader) | file(Uncut)
 
 // What's left of a file.
 type Uncut { start: Size, end: Size, piece_size: Size }
+
+// The reader is just below the header. With no `stars`, it reads standard input.
+pub fn Source.new(
+  stars: io.File?,
+  take reader: io.Reader,
+  piece_size: Size = usual_piece_size,
+) -> Source {
+  // A small file may be one of the system's, whose size isn't true.
+  start = reader.position()
+  if stars is not none and reader.size() is some(end) and end > start + piece_size {
+    :file(Uncut { start, end, piece_size })
+  } else {
+    :stream(reader, streams.LineReader.new_batching(system.no_limit, piece_size))
+  }
+}
 
 type Input { source: Source, next_piece: Size = 0 }
 
@@ -208,7 +170,7 @@ fn Input.next(edit self, stars: io.File?) -> Piece? {
   }
 
   match edit @source {
-    :pipe(reader, lines) => {
+    :stream(reader, lines) => {
       if not lines.next(() => reader.next()) { return none }
       piece.bench.text.clear()
       piece.bench.text.extend(lines.line_with_ending())
@@ -235,7 +197,13 @@ fn Input.next(edit self, stars: io.File?) -> Piece? {
   piece
 }
 
-type Job { survey: Survey, study: Study, header: Header, advanced: tasks.Notify }
+pub type Job { survey: Survey, study: Study, header: Header, advanced: tasks.Notify }
+
+// Fails unless the header has each column that the study names, once.
+pub fn Job.new(survey: Survey, study: Study, take header: Header) -> Job {
+  for at, name in study.columns { header.ask_for(name, wants_text: study.keeps_column(at)) }
+  Job { survey, study, header, advanced: tasks.Notify.new() }
+}
 
 fn Job.observe(self, stars: io.File?, take piece: Piece) -> Findings {
   // The piece is surveyed once, and nothing is left over from an earlier one.
@@ -244,7 +212,7 @@ fn Job.observe(self, stars: io.File?, take piece: Piece) -> Findings {
 
   claim if succeeds { result.agree(@study) }
 
-  // It has a star for each row, whether it's in a file or came from a pipe.
+  // It has a star for each row, whether it's in a file or came from a stream.
   spec size = old piece.size
   claim never uses files except [files.read]
   claim every contents: List<u8> {
@@ -290,65 +258,26 @@ fn Job.observe(self, stars: io.File?, take piece: Piece) -> Findings {
   findings
 }
 
-pub fn survey_all(
-  survey: Survey,
-  study: Study,
-  stars: StarInput,
-  take output: Output,
-  piece_size: Size = usual_piece_size,
-) -> Output {
+// Surveys all that's in the source, which was made from `stars`, and writes the catalog to the
+// sink.
+pub fn survey_all(job: Job, stars: io.File?, take source: Source, edit sink: Sink) -> Results {
   // As many pieces are surveyed and added to the output as are cut. The last `next` finds none.
   claim if succeeds { Job.observe.calls.size + 1 == Input.next.calls.size }
   claim if succeeds { Output.add.calls.size == Job.observe.calls.size }
 
-  claim if succeeds and (old output).answers.add_up(study, (old output).census) {
-    result.answers.add_up(study, result.census)
-  }
+  claim if succeeds { result.add_up(job.study) }
 
-  // Standard input isn't surveyed if it may be coming from the catalog that would be replaced.
-  claim before Output.write {
-    if stars.file is none and old output.path is some(path) {
-      any may_feed(asked, _) returned false { asked == path }
-    }
-  }
-
-  var reader = stars.reader()
-  var header = Header.read(edit reader)
-  opening = if stars.is_regular_file() { none } else { Opening(header, edit reader) }
-  var compared: io.Stat? = none
-  output.spare_source(opening, edit compared)
-
-  for at, name in study.columns { header.ask_for(name, wants_text: study.keeps_column(at)) }
-  output.write(catalog.header_with(study.kept.map(column => column.heading)))
-
-  // A small file may be one of the system's, whose size isn't true.
-  start = reader.position()
-  source: Source = if stars.file is not none
-      and reader.size() is some(end)
-      and end > start + piece_size {
-    :file(Uncut { start, end, piece_size })
-  } else {
-    :pipe(reader, streams.LineReader.new_batching(system.no_limit, piece_size))
-  }
-
-  job = Job { survey, study, header, advanced: tasks.Notify.new() }
+  sink.write(catalog.header_with(job.study.kept.map(column => column.heading)))
   with Spares = Shelf {}, Lines = Tally { next_line: job.header.line + 1, advanced: job.advanced } {
-    var (finished, _) = cores.fold_stream(
+    (output, _) = cores.fold_stream(
       Input { source },
-      (edit input) => input.next(stars.file),
+      (edit input) => input.next(stars),
       :in_order,
-      output,
-      piece => job.observe(stars.file, piece),
+      Output { sink: sink.take(), answers: Answers(job.study) },
+      piece => job.observe(stars, piece),
       Output.add,
-    ) catch BadLine(bad) {
-      // If the file behind standard input is cut short, all that shows is half a row.
-      if stars.file is none { stars.fail_if_changed() }
-      fail bad
-    }
-
-    stars.fail_if_changed()
-    finished.sync()
-    finished.spare_source(opening, edit compared)
-    finished
+    )
+    sink = take output.sink
+    Results { census: output.census, answers: take output.answers }
   }
 }

@@ -1,3 +1,4 @@
+import file_changes
 import sim
 import system { FakeDisk }
 import ./dust { Dust }
@@ -47,10 +48,13 @@ fn any_rows(count: Int) -> Text {
 fn survey_in_pieces(survey: Survey) -> Census {
   var census = Census()
   file_changes.save_by_writer("catalog", (edit writer) => {
-    start = Output { file: writer.take(), answers: Answers(Study {}), sync_interval: 200 }
-    output = survey_all(survey, Study {}, StarInput.open("stars"), start, 64)
-    census = output.census
-    writer = take output.file else panic("the output keeps its file")
+    input = StarInput.open("stars")
+    var reader = input.reader(), sink = Sink.of(edit writer, sync_interval: 200)
+    job = Job(survey, Study {}, Header.read(edit reader))
+    source = Source(input.file, reader, piece_size: 64)
+    census = survey_all(job, input.file, source, edit sink).census
+    sink.sync()
+    writer = sink.take_writer()
   })
 
   census
