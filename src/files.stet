@@ -22,19 +22,27 @@ fn Product.is_in(self, path: Path) -> Bool {
   }
 }
 
-// With no path, the stars come from standard input, and the catalog goes to standard output.
+// With no path, the stars come from standard input, the catalog goes to standard output, and any
+// breakdown ends the report.
 pub type Files {
   pub readonly stars: Path?,
   pub readonly catalog: Path?,
+  pub readonly breakdown: Path?,
   // Even a file behind standard input counts, since the command line doesn't name it.
   is_stdin_or_pipe: Bool,
   stars_at_start: io.Stat?,
 }
   claim @stars is not none or @is_stdin_or_pipe
 
-pub fn Files.new(stars: Path?, catalog: Path?) -> Files {
+pub fn Files.new(stars: Path?, catalog: Path?, breakdown: Path?) -> Files {
   is_stdin_or_pipe = if stars is some(named) { names_stdin_or_pipe(named) } else { true }
-  Files { stars, catalog, is_stdin_or_pipe, stars_at_start: io.stat(stars else "/dev/stdin") }
+  Files {
+    stars,
+    catalog,
+    breakdown,
+    is_stdin_or_pipe,
+    stars_at_start: io.stat(stars else "/dev/stdin"),
+  }
 }
 
 // Whether this is a pipe, a device, or a name for standard input such as /dev/fd/0.

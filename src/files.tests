@@ -241,7 +241,7 @@ test "a star file that only has a catalog's headings is spared" with scenarios {
 test "a catalog that's being surveyed is spared under a new name"
     with Fs, Disk, FileInfo, FileControl = FakeDisk.new() {
   io.save("first", old_catalog)
-  files = Files("first", "second")
+  files = Files("first", "second", none)
   io.rename("first", "second")
   expect files.check("second", :catalog) fails cli.Error(_)
 }

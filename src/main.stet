@@ -8,97 +8,72 @@ import file_changes { Writer }
 import io
 import system
 import unix { Stderr }
-import ./census { Census }
 import ./contents
 import ./files { Files, PipeCheck, must_stay_silent }
 import ./options { Options }
+import ./outputs { with_breakdown_file, with_catalog_sink }
 import ./pipeline { Job, Results, Source, survey_all }
 import ./report
 import ./sink { Sink }
 import ./star_file { BadLine, Header }
 import ./star_input { StarInput }
-import ./study { Answers, Study }
+import ./study { Study }
 import ./survey { Survey }
 
-const sync_interval = 16 << 20
 const closed_pipe_code = 141  // As after SIGPIPE, so that `| head` prints no error.
 
 // The catalog and the breakdown are the only files that are written.
-claim never uses files except [files.read, with_writer, Writer.add, Writer.sync, io.save_or_print]
-claim never uses with_writer except [write_catalog]
-claim never uses io.save_or_print except [write_both]
+claim never uses files except [
+  files.read,
+  outputs.with_writer,
+  Writer.add,
+  Writer.sync,
+  io.save_or_print,
+]
 
-// The breakdown's file is opened first, so that a bad name is found before a long survey.
-fn write_both(survey: Survey, study: Study, files: Files, path: Path) -> Results {
-  // Only this path is written, once it's been seen to be neither the stars nor the catalog.
-  claim before io.save_or_print(written, _) {
-    written == path and files.has_checked(path, :breakdown)
-  }
+claim never uses outputs.with_writer except [with_catalog_sink]
+claim never uses io.save_or_print except [with_breakdown_file]
+claim never uses with_catalog_sink except [survey_and_save]
+claim never uses with_breakdown_file except [survey_and_save]
 
-  // It's checked again after the survey, however long that took.
-  claim if succeeds {
-    after write_catalog returned _ { files.has_checked(path, :breakdown) }
-  }
-
-  // What's saved adds up to the census that's returned.
-  claim if succeeds { result.add_up(study) }
-  claim if succeeds {
-    any report.breakdown_table(_, saved) returned _ { identical(saved, result.answers) }
-  }
-
-  files.check(path, :breakdown)
-
-  var found = Results { census: Census(), answers: Answers(Study {}) }
-  io.save_or_print(path, add => {
-    found = write_catalog(survey, study, files)
-    add(report.breakdown_table(study, found.answers))
-
-    // The file may have been written since, or on a disk that ignores case, be the new catalog.
-    files.check(path, :breakdown)
-  })
-
-  found
-}
-
-fn write_catalog(survey: Survey, study: Study, files: Files) -> Results {
-  // It's only written in place if it's been seen not to be a regular file.
-  claim before with_writer(written, is_saved) {
-    files.catalog == written
-      and (is_saved
-        or any io.stat(asked) returned some(stat) { asked == written and stat.kind != :file })
-  }
-
-  claim if succeeds { result.add_up(study) }
-
+fn survey_and_save(survey: Survey, study: Study, files: Files) -> Results {
   // No survey starts until the streams and the catalog's file have been checked.
   claim before survey_all {
     any Files.check_streams(checked) returned _ { identical(checked, files) }
       and if files.catalog is some(out) { files.has_checked(out, :catalog) }
   }
 
-  // The catalog's file is checked again after the survey, however long that took.
+  // Only the breakdown's path is written, once it's been seen to be neither the stars nor the
+  // catalog.
+  claim before io.save_or_print(written, _) {
+    files.breakdown is some(out) and written == out and files.has_checked(out, :breakdown)
+  }
+
+  // Both files are checked again after the survey.
   claim if succeeds and files.catalog is some(out) {
     after survey_all returned _ { files.has_checked(out, :catalog) }
   }
 
-  path = files.catalog else {
-    var sink = Sink.stdout()
-    return survey_stars(survey, study, files, edit sink)
+  claim if succeeds and files.breakdown is some(out) {
+    after with_catalog_sink returned _ { files.has_checked(out, :breakdown) }
   }
 
-  files.check(path, :catalog)
+  // The catalog is only written in place if it's been seen not to be a regular file.
+  claim before outputs.with_writer(written, is_saved) {
+    files.catalog == written
+      and (is_saved
+        or any io.stat(asked) returned some(stat) { asked == written and stat.kind != :file })
+  }
 
-  // A file is replaced only once it's complete. A pipe or a device can only be written as we go.
-  is_saved = not (io.stat(path) is some(stat) and stat.kind != :file)
-  var results: Results? = none
-  with_writer(path, is_saved, (edit writer) => {
-    var sink = Sink.of(edit writer, if is_saved { sync_interval } else { none })
-    results = survey_stars(survey, study, files, edit sink)
-    writer = sink.take_writer()
-    files.check(path, :catalog)
+  // The breakdown that's saved adds up to the census that's returned.
+  claim if succeeds { result.add_up(study) }
+  claim if succeeds and files.breakdown is not none {
+    any report.breakdown_table(_, saved) returned _ { identical(saved, result.answers) }
+  }
+
+  with_breakdown_file(files, study, () => {
+    with_catalog_sink(files, (edit sink) => survey_stars(survey, study, files, edit sink))
   })
-
-  results else panic("the file was filled")
 }
 
 // Reads the stars, and writes their catalog to the sink.
@@ -141,25 +116,6 @@ fn survey_unless_changed(
   results
 }
 
-fn with_writer<E>(path: Path, is_saved: Bool, fill: fn(edit Writer) fails E | io.Error) {
-  // Only this path is written, and a save is all or nothing.
-  claim never uses files except [
-    file_changes.save_by_writer,
-    file_changes.create,
-    file_changes.write_from,
-    fill,
-  ]
-  claim before file_changes.save_by_writer(saved, _, _) { saved == path }
-  claim before file_changes.create(created) { created == path and not is_saved }
-  claim before file_changes.write_from { not is_saved }
-
-  if is_saved {
-    file_changes.save_by_writer(path, fill)
-  } else {
-    file_changes.write_from(file_changes.create(path), 0, fill)
-  }
-}
-
 fn run(options: Options) -> u8 {
   // A run succeeds only once its report has been written.
   claim if succeeds {
@@ -171,13 +127,9 @@ fn run(options: Options) -> u8 {
   // The breakdown that's shown or saved adds up to the counts that are reported.
   claim before report.describe(counted, asked, found, _) { found.add_up(asked, counted) }
 
-  files = Files(options.stars.path(), options.out?.path())
+  files = Files(options.stars.path(), options.out?.path(), options.breakdown?.path())
   (survey, study) = (options.survey(), options.study())
-  Results { census, answers } = if options.breakdown?.path() is some(path) {
-    write_both(survey, study, files, path)
-  } else {
-    write_catalog(survey, study, files)
-  }
+  Results { census, answers } = survey_and_save(survey, study, files)
 
   has_breakdown = not study.axes.is_empty() and options.breakdown is none
   text = report.describe(census, study, answers, has_breakdown)
