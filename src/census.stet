@@ -59,9 +59,36 @@ pub fn Mean.plus(self, other: Mean) -> Mean {
 pub data Means { cataloged: Mean = Mean {}, missed: Mean = Mean {} }
 
 // It leaves out the stars that lack the value.
-pub fn Means.of(values: Column, fates: [Fate]) -> Means {
-  (cataloged, missed) = finite_means(values, fates)
-  Means { cataloged, missed }
+pub simd fn Means.of(values: Column, fates: [Fate]) -> Means {
+  require fates.size <= block_size
+
+  var is_cataloged = [0; block_size], is_missed = [0; block_size]
+  for lane, fate in fates {
+    (is_cataloged[lane], is_missed[lane]) = (Int(fate == :cataloged), Int(fate != :cataloged))
+  }
+
+  Means { cataloged: mean_of(values, is_cataloged), missed: mean_of(values, is_missed) }
+}
+
+// Averages the lanes that are marked with 1, apart from stars that don't have this property. It
+// keeps a row of sums, so that one addition needn't wait for the last, and counts in floats, which
+// have no overflow to check.
+simd fn mean_of(values: Column, marks: [Int; block_size]) -> Mean {
+  var sums = [0.0; 8], counts = [0.0; 8]
+  for at in 0..block_size by 8 {
+    for k in 0..8 {
+      is_included = (marks[at + k] == 1) & values[at + k].is_finite()
+      sums[k] += if is_included { values[at + k] } else { 0.0 }
+      counts[k] += if is_included { 1.0 } else { 0.0 }
+    }
+  }
+
+  var mean = Mean {}
+  for k in 0..8 {
+    mean = mean.plus(Mean { sum: sums[k], count: Int(counts[k]) })
+  }
+
+  mean
 }
 
 pub fn Means.plus(self, other: Means) -> Means {
@@ -70,15 +97,12 @@ pub fn Means.plus(self, other: Means) -> Means {
 
 pub type Census {
   pub readonly counts: Counts = Counts(),
-  cataloged_means: [Mean; truth_count] = [Mean {}; truth_count],
-  missed_means: [Mean; truth_count] = [Mean {}; truth_count],
+  means: [Means; truth_count] = [Means {}; truth_count],
 }
 
 pub fn Census.new() -> Census { Census {} }
 
-pub fn Census.cataloged(self, truth: Truth) -> Mean { @cataloged_means[Int(truth)] }
-
-pub fn Census.missed(self, truth: Truth) -> Mean { @missed_means[Int(truth)] }
+pub fn Census.means_of(self, truth: Truth) -> Means { @means[Int(truth)] }
 
 pub fn Census.add(edit self, truths: Truths, fates: [Fate]) {
   require fates.size == truths.count
@@ -91,15 +115,16 @@ pub fn Census.add(edit self, truths: Truths, fates: [Fate]) {
   before = @counts.of(:cataloged)
   @counts.add(fates)
   cataloged_count = @counts.of(:cataloged) - before
-  (cataloged, missed) = sum_columns(truths, fates)
+  (cataloged_sums, missed_sums) = sum_columns(truths, fates)
   for i, column in truths.columns {
-    var found = Mean { sum: cataloged[i], count: cataloged_count }
-    var lost = Mean { sum: missed[i], count: fates.size - cataloged_count }
+    var added = Means {
+      cataloged: Mean { sum: cataloged_sums[i], count: cataloged_count },
+      missed: Mean { sum: missed_sums[i], count: fates.size - cataloged_count },
+    }
 
     // Sums can't overflow, so this means that a star lacks the property.
-    if not (found.sum + lost.sum).is_finite() { (found, lost) = finite_means(column, fates) }
-    @cataloged_means[i] = @cataloged_means[i].plus(found)
-    @missed_means[i] = @missed_means[i].plus(lost)
+    if not (added.cataloged.sum + added.missed.sum).is_finite() { added = Means.of(column, fates) }
+    @means[i] = @means[i].plus(added)
   }
 }
 
@@ -110,10 +135,7 @@ pub fn Census.merge(edit self, other: Census) {
   }
 
   @counts.merge(other.counts)
-  for i in 0..truth_count {
-    @cataloged_means[i] = @cataloged_means[i].plus(other.cataloged_means[i])
-    @missed_means[i] = @missed_means[i].plus(other.missed_means[i])
-  }
+  for i in 0..truth_count { @means[i] = @means[i].plus(other.means[i]) }
 }
 
 type Sums = [F64; truth_count]
@@ -123,6 +145,8 @@ type Sums = [F64; truth_count]
 simd fn sum_columns(truths: Truths, fates: [Fate]) -> (Sums, Sums) {
   require fates.size == truths.count
 
+  // A lane's sign is 1 if its star is cataloged, and -1 if it's missed. It stays 0 past the last
+  // star, because the last row of eight can reach lanes whose leftovers belong in neither sum.
   var signs = [0.0; block_size]
   for lane, fate in fates {
     signs[lane] = if fate == :cataloged { 1.0 } else { -1.0 }
@@ -149,37 +173,4 @@ inline fn row_totals(rows: [[F64; 8]; truth_count]) -> Sums {
   }
 
   totals
-}
-
-// The same for one column, apart from the stars that don't have this property.
-simd fn finite_means(values: Column, fates: [Fate]) -> (Mean, Mean) {
-  require fates.size <= block_size
-
-  var is_cataloged = [0; block_size], is_missed = [0; block_size]
-  for lane, fate in fates {
-    (is_cataloged[lane], is_missed[lane]) = (Int(fate == :cataloged), Int(fate != :cataloged))
-  }
-
-  (mean_of(values, is_cataloged), mean_of(values, is_missed))
-}
-
-// Averages the lanes that are marked with 1, apart from stars that don't have this property. It
-// keeps a row of sums, so that one addition needn't wait for the last, and counts in floats, which
-// have no overflow to check.
-simd fn mean_of(values: Column, marks: [Int; block_size]) -> Mean {
-  var sums = [0.0; 8], counts = [0.0; 8]
-  for at in 0..block_size by 8 {
-    for k in 0..8 {
-      is_included = (marks[at + k] == 1) & values[at + k].is_finite()
-      sums[k] += if is_included { values[at + k] } else { 0.0 }
-      counts[k] += if is_included { 1.0 } else { 0.0 }
-    }
-  }
-
-  var mean = Mean {}
-  for k in 0..8 {
-    mean = mean.plus(Mean { sum: sums[k], count: Int(counts[k]) })
-  }
-
-  mean
 }

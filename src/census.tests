@@ -35,8 +35,8 @@ test "a census in parts matches plain counts and averages" (parts: List<List<(Fa
     scale = F64(Int(truth) + 1)
     cataloged = galaxy.filter(star => star.0 == :cataloged).map(star => star.1 * scale)
     missed = galaxy.filter(star => star.0 != :cataloged).map(star => star.1 * scale)
-    expect census.cataloged(truth).value() == plain_mean(cataloged)
-    expect census.missed(truth).value() == plain_mean(missed)
+    expect census.means_of(truth).cataloged.value() == plain_mean(cataloged)
+    expect census.means_of(truth).missed.value() == plain_mean(missed)
   }
 }
 
@@ -48,8 +48,8 @@ test "a star that lacks a property is counted, but left out of that average" {
     (:too_faint, 3.0),
   ])
   expect census.counts.stars == 3
-  expect census.missed(:distance).value() == 3.0
-  expect census.cataloged(:distance).value() is none
+  expect census.means_of(:distance).missed.value() == 3.0
+  expect census.means_of(:distance).cataloged.value() is none
 }
 
 test "a star that lacks a property changes no other star's part in the average" (
@@ -62,7 +62,7 @@ test "a star that lacks a property changes no other star's part in the average" 
   add_stars(edit census, with_it)
   add_stars(edit expected, galaxy)
   for truth in Truth.all {
-    expect census.cataloged(truth) == expected.cataloged(truth)
-    expect census.missed(truth) == expected.missed(truth)
+    expect census.means_of(truth).cataloged == expected.means_of(truth).cataloged
+    expect census.means_of(truth).missed == expected.means_of(truth).missed
   }
 }

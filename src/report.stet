@@ -2,7 +2,7 @@
 import csv
 import unicode
 import ./breakdown { Group }
-import ./census { Census, Counts, Mean }
+import ./census { Census, Counts, Means }
 import ./measure { Truth }
 import ./selection { Fate }
 import ./study { Answers, Study }
@@ -48,19 +48,19 @@ fn averages_table(census: Census, study: Study, answers: Answers) -> Text {
   var rows: List<List<Text>> = [["True averages", "all stars", "cataloged", "missed", "bias"]]
   for truth in Truth.all {
     (label, has_percentage) = row_for(truth)
-    rows.push(averages_row(label, census.cataloged(truth), census.missed(truth), has_percentage))
+    rows.push(averages_row(label, census.means_of(truth), has_percentage))
   }
 
   for i, name in study.averages {
     if name.quantity is :truth(_) { continue }  // It has a row already.
-    means = answers.means[i]
-    rows.push(averages_row(name.text, means.cataloged, means.missed, has_percentage: false))
+    rows.push(averages_row(name.text, answers.means[i], has_percentage: false))
   }
 
   unicode.format_table(rows, [:left, :right, :right, :right, :right, :right])
 }
 
-fn averages_row(label: Str, cataloged: Mean, missed: Mean, has_percentage: Bool) -> List<Text> {
+fn averages_row(label: Str, means: Means, has_percentage: Bool) -> List<Text> {
+  Means { cataloged, missed } = means
   everyone = cataloged.plus(missed).value()
   var row: List<Text> = [
     "  {label}",
