@@ -6,17 +6,15 @@ import ./selection { Fate }
 import ./stars { Lane, LaneSet, block_size, whole_vectors }
 import ./texts { Texts }
 
-pub const header = "id,l,b,parallax,magnitude,pm_l,pm_b,radial_velocity\n"
-pub const usual_headings: List<Text> = header.trim().split(',').map(heading => "{heading}")
+pub const usual_headings: List<Text> = [
+  "id", "l", "b", "parallax", "magnitude", "pm_l", "pm_b", "radial_velocity",
+]
 
 pub fn header_with(kept: [Text]) -> Text {
   var line = ""
   csv.add_exact_row(edit line, usual_headings + kept, ',', :lf)
   line
 }
-
-// Angles are written to 9 places, and any from here up would round to 360.
-const full_circle = 359.9999999995
 
 const column_places: [Places; reading_count] = [9, 9, 6, 4, 6, 6, 4]
 
@@ -103,7 +101,7 @@ pub fn Typesetter.write_rows(
 fn Typesetter.spell(edit self, measured: Measurements) {
   digits.spell_wholes(measured.numbers, measured.count, edit @ids)
   for i in 0..reading_count {
-    @cells[i].spell(measured.readings[i], measured.count, column_places[i])
+    @cells[i].spell(measured.readings[i], measured.count, column_places[i], after_comma: true)
   }
 
   @unusual = unusual_lanes(measured)
@@ -117,7 +115,8 @@ simd fn unusual_lanes(measured: Measurements) -> LaneSet {
 }
 
 inline fn is_unusual(measured: Measurements, lane: Lane) -> Bool {
-  var size = if measured.reading(:longitude, lane) >= full_circle { max_decimal } else { 0.0 }
+  rounds_to_360 = measured.reading(:longitude, lane) >= longitude_limit(column_places[0])
+  var size = if rounds_to_360 { max_decimal } else { 0.0 }
   for i in 0..reading_count { size += measured.readings[i][lane].abs() }
   not (size < max_decimal)
 }
@@ -179,18 +178,26 @@ spec fn cells_of(kept: [Texts], origin: Lane) -> [u8] {
 // The general way to write a row.
 fn write_any_row(edit out: List<u8>, number: u64, measured: Measurements, lane: Lane) {
   if Int.of(number) is some(small) { out.extend_number(small, 10) } else { out.extend("{number}") }
-  longitude = measured.reading(:longitude, lane)
-  write_cell(edit out, if longitude >= full_circle { 0.0 } else { longitude }, column_places[0])
+  out.push(',')
+  write_longitude(edit out, measured.reading(:longitude, lane), column_places[0])
   for i in 1..reading_count {
-    write_cell(edit out, measured.readings[i][lane], column_places[i])
+    out.push(',')
+    write_number(edit out, measured.readings[i][lane], column_places[i])
   }
 
   out.push('\n')
 }
 
-// Writes a comma and the number. It's inlined so that its divisions are by constants.
-pub inline fn write_cell(edit out: List<u8>, value: F64, places: Places) {
-  out.push(',')
+// The least longitude that would round to 360.
+pub inline fn longitude_limit(places: Places) -> F64 { 360.0 - 0.5 / F64(powers_of_ten[places]) }
+
+// No star has longitude 360, so one that would round to it is written as 0.
+pub inline fn write_longitude(edit out: List<u8>, longitude: F64, places: Places) {
+  write_number(edit out, if longitude >= longitude_limit(places) { 0.0 } else { longitude }, places)
+}
+
+// It's inlined so that its divisions are by constants.
+pub inline fn write_number(edit out: List<u8>, value: F64, places: Places) {
   scale = powers_of_ten[places]
   scaled = value.abs() * F64(scale)
   if not (scaled < 1e15) {

@@ -57,7 +57,7 @@ pub fn is_catalog(path: Path) -> Bool { first_line_of_catalog(path) is not none 
 fn first_line_of_catalog(path: Path) -> List<u8>? {
   file = try open_readable(path)
   var reader = file.reader()
-  start = catalog.header.trim()
+  start = catalog.usual_headings.join(",")
   _ = reader.fill(start.size)
   if not reader.buffered().starts_with(start) { return none }
   headings = try reader.read_line()

@@ -1,7 +1,7 @@
 // Spells a block's numbers in decimal, with a number in each vector lane. Text is held in words,
 // with its first byte lowest, and can be followed there by anything.
 import ./stars { Column, Count, Lane, block_size, whole_vectors }
-import ./words { Words, ascii_zeros, no_words, shift_down, words_of }
+import ./words { Words, ascii_zeros, no_words, shift_down, shift_up, words_of }
 
 type PieceSize = u64 where it <= 10
 
@@ -13,7 +13,7 @@ pub data Pieces {
 
 pub inline fn Pieces.size(self, lane: Lane) -> Size { Int(@sizes[lane]) }
 
-// A cell such as ,-12.345678 is a head that ends at its first decimal place, and a tail of the
+// A number such as -12.345678 is a head that ends at its first decimal place, and a tail of the
 // other places.
 pub data Decimals { heads: Pieces = Pieces {}, tails: [u64; block_size] = [0; block_size] }
 
@@ -26,8 +26,15 @@ pub const powers_of_ten: [Int; 10] = [
 // A number has to be smaller than this in size for its head to fit in a word.
 pub const max_decimal = 9999.0
 
-// Spells each value, after a comma. A lane whose value isn't below `max_decimal` gets nonsense.
-pub simd fn Decimals.spell(edit self, values: Column, count: Count, places: Places) {
+// Spells each value, after a comma if that's asked for. A lane whose value isn't below
+// `max_decimal` gets nonsense.
+pub simd fn Decimals.spell(
+  edit self,
+  values: Column,
+  count: Count,
+  places: Places,
+  after_comma: Bool,
+) {
   (scale, tail_scale) = (F64(powers_of_ten[places]), F64(powers_of_ten[places - 1]))
   (per_tail_scale, padding) = (1.0 / tail_scale, F64(powers_of_ten[9 - places]))
   lanes = whole_vectors(count)
@@ -42,6 +49,11 @@ pub simd fn Decimals.spell(edit self, values: Column, count: Count, places: Plac
 
   to_digits(edit @heads.words, count)
   to_digits(edit @tails, count)
+
+  // What goes before the digits of a number, and of a negative one.
+  front: u64 = if after_comma { ',' } else { 0 }
+  front_size = u64(Int(after_comma))
+  signed_front = shift_up('-', 8 * front_size) | front
   for lane in 0..lanes {
     // 000wwwwd becomes 00wwww.d, and then loses the zeros in front.
     digits = @heads.words[lane]
@@ -52,12 +64,12 @@ pub simd fn Decimals.spell(edit self, values: Column, count: Count, places: Plac
     // What rounds to 0 has no sign.
     is_negative = 0.5 - values[lane] * scale >= 1.0
     @heads.words[lane] = if is_negative {
-      (text <<% 16) | (u64('-') << 8) | ','
+      shift_up(text, 8 * front_size + 8) | signed_front
     } else {
-      (text <<% 8) | ','
+      shift_up(text, 8 * front_size) | front
     }
 
-    @heads.sizes[lane] = (if is_negative { u64(10) } else { 9 }) - (unused >> 3)
+    @heads.sizes[lane] = (if is_negative { front_size + 9 } else { front_size + 8 }) - (unused >> 3)
     @tails[lane] |= ascii_zeros
   }
 }

@@ -1,6 +1,6 @@
 // The columns that --keep adds to the catalog.
 import unicode
-import ./catalog { usual_headings, write_cell }
+import ./catalog { longitude_limit, usual_headings, write_longitude, write_number }
 import ./digits { Decimals, max_decimal }
 import ./measure { Scene, Sights, Truths }
 import ./names { Name, Quantity, column_named }
@@ -8,9 +8,6 @@ import ./stars { Block, Column, Count }
 import ./texts { Texts }
 
 const places = 6
-
-// Any longitude from here up would round to 360.
-const full_circle = 359.9999995
 
 pub data Kept { name: Name, heading: Text }
 
@@ -65,12 +62,11 @@ fn Kept.cells(self, scene: Scene, block: Block, sights: Sights, truths: Truths) 
 
 fn spell(quantity: Quantity, values: Column, count: Count) -> Texts {
   var decimals = Decimals {}, cells = Texts()
-  decimals.spell(values, count, places)
-  limit = if quantity == :longitude { full_circle } else { max_decimal }
+  decimals.spell(values, count, places, after_comma: false)
+  limit = if quantity == :longitude { longitude_limit(places) } else { max_decimal }
   for lane in 0..count {
     if values[lane].abs() < limit {
-      // This leaves out the head's comma.
-      (head, head_size) = (decimals.heads.words[lane] >> 8, decimals.heads.size(lane) - 1)
+      (head, head_size) = (decimals.heads.words[lane], decimals.heads.size(lane))
       cells.set_words(lane, head, head_size, decimals.tails[lane], places - 1)
     } else {
       cells.set(lane, any_cell(quantity, values[lane]))
@@ -85,10 +81,11 @@ fn any_cell(quantity: Quantity, value: F64) -> List<u8> {
   if not value.is_finite() { return [] }
 
   var cell = List<u8>()
-  write_cell(
-    edit cell,
-    if quantity == :longitude and value >= full_circle { 0.0 } else { value },
-    places,
-  )
-  cell[1..]
+  if quantity == :longitude {
+    write_longitude(edit cell, value, places)
+  } else {
+    write_number(edit cell, value, places)
+  }
+
+  cell
 }

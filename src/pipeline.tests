@@ -79,7 +79,7 @@ test "cores that share a file give the catalog of one that reads it whole, or it
     }
 
     expect first_bad is none and census.counts == whole.census.counts
-    expect Fs.files["catalog"] == concat([catalog.header, whole.page])
+    expect Fs.files["catalog"] == concat([catalog.header_with([]), whole.page])
   })
 }
 
