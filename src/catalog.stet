@@ -1,6 +1,6 @@
 // Writes the catalog as CSV.
 import csv
-import ./digits { Decimals, Pieces, Places, max_decimal, powers_of_ten }
+import ./digits { Decimals, ShortTexts, Places, max_decimal, powers_of_ten }
 import ./measure { Measurement, Measurements, reading_count }
 import ./selection { Fate }
 import ./stars { Lane, LaneSet, block_size, whole_vectors }
@@ -34,7 +34,7 @@ const row_room = 3 * 10 + reading_count * 18 + 1
 
 // Scratch space, with the text of a block's cells.
 pub type Typesetter {
-  ids: [Pieces; 3] = [Pieces {}; 3],
+  ids: [ShortTexts; 3] = [ShortTexts {}; 3],
   cells: [Decimals; reading_count] = [Decimals {}; reading_count],
   unusual: LaneSet = LaneSet.first(0),  // These lanes' cells can't be used.
   // Rows are put together here, where small stores are cheap, and are then copied out.

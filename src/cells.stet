@@ -150,7 +150,7 @@ simd fn Cells.read_short(edit self, rows: Rows, edit values: Column) {
   for group in 0..groups {
     (first, second) = (@digit_words(0, group), @digit_words(1, group))
     strays = non_digits(first, second, second)
-    (high, low) = (eight_digits(first), eight_digits(second))
+    (high, low) = (parse_eight_digits(first), parse_eight_digits(second))
     for k in 0..8 {
       // Both sides of the division are exact floats, so it gives the nearest one to the decimal.
       scale = if strays[k] == 0 { values[8 * group + k] } else { F64.nan() }
@@ -203,7 +203,8 @@ simd fn Cells.read_long(edit self, rows: Rows, edit values: Column) {
     (first, second, third) =
       (@digit_words(0, group), @digit_words(1, group), @digit_words(2, group))
     strays = non_digits(first, second, third)
-    (high, middle, low) = (eight_digits(first), eight_digits(second), eight_digits(third))
+    (high, middle, low) =
+      (parse_eight_digits(first), parse_eight_digits(second), parse_eight_digits(third))
     for k in 0..8 {
       @leading[8 * group + k] = sixteen_digits(high[k], middle[k])
       @last[8 * group + k] = if strays[k] == 0 { F64(Int.wrap(low[k])) } else { F64.nan() }
@@ -233,7 +234,8 @@ simd fn Cells.read_whole(self, rows: Rows, edit ids: [u64; block_size]) -> LaneS
     }
 
     strays = non_digits(first, second, third)
-    (high, middle, low) = (eight_digits(first), eight_digits(second), eight_digits(third))
+    (high, middle, low) =
+      (parse_eight_digits(first), parse_eight_digits(second), parse_eight_digits(third))
     for k in 0..8 {
       faults[8 * group + k] = if sizes[k] -% 1 < 19 { strays[k] } else { 1 }
       ids[8 * group + k] = (high[k] *% 100_000_000 +% middle[k]) *% 100_000_000 +% low[k]
@@ -307,7 +309,7 @@ inline fn non_digits(a: Words, b: Words, c: Words) -> Words {
 }
 
 // The value of the eight digits in each word.
-inline fn eight_digits(words: Words) -> Words {
+inline fn parse_eight_digits(words: Words) -> Words {
   var pairs = [i16(0); 32], fours = [u32(0); 16], eights = no_words
   for k in 0..32 {
     pairs[k] = i16((u16.wrap(words[k / 4] >> (16 * (k % 4))) *% 2561) >> 8)

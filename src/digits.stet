@@ -3,19 +3,19 @@
 import ./stars { Column, Count, Lane, block_size, whole_vectors }
 import ./words { Words, ascii_zeros, no_words, shift_down, shift_up, words_of }
 
-type PieceSize = u64 where it <= 10
+type TextSize = u64 where it <= 10
 
 // Up to eight bytes of text for each lane.
-pub data Pieces {
+pub data ShortTexts {
   words: [u64; block_size] = [0; block_size],
-  sizes: [PieceSize; block_size] = [0; block_size],
+  sizes: [TextSize; block_size] = [0; block_size],
 }
 
-pub inline fn Pieces.size(self, lane: Lane) -> Size { Int(@sizes[lane]) }
+pub inline fn ShortTexts.size(self, lane: Lane) -> Size { Int(@sizes[lane]) }
 
 // A number such as -12.345678 is a head that ends at its first decimal place, and a tail of the
 // other places.
-pub data Decimals { heads: Pieces = Pieces {}, tails: [u64; block_size] = [0; block_size] }
+pub data Decimals { heads: ShortTexts = ShortTexts {}, tails: [u64; block_size] = [0; block_size] }
 
 pub type Places = Int where 1 <= it <= 9
 
@@ -74,8 +74,8 @@ pub simd fn Decimals.spell(
   }
 }
 
-// Spells each number as three pieces, of which the first two may be empty.
-pub simd fn spell_wholes(numbers: [u64; block_size], count: Count, edit pieces: [Pieces; 3]) {
+// Spells each number as three parts, of which the first two may be empty.
+pub simd fn spell_wholes(numbers: [u64; block_size], count: Count, edit parts: [ShortTexts; 3]) {
   lanes = whole_vectors(count)
   for lane in 0..lanes {
     // Vectors can't divide, so this guesses the quotient in floats. It may be one too small.
@@ -84,25 +84,21 @@ pub simd fn spell_wholes(numbers: [u64; block_size], count: Count, edit pieces: 
     rest = number -% guess *% 100_000_000
     upper = if rest >= 100_000_000 { guess + 1 } else { guess }
     high = small_whole(((F64(Int(upper)) + 0.5) * 1e-8).floor())
-    pieces[0].words[lane] = high
-    pieces[1].words[lane] = upper -% (high & 0xffff) * 100_000_000
-    pieces[2].words[lane] = if rest >= 100_000_000 { rest - 100_000_000 } else { rest }
+    parts[0].words[lane] = high
+    parts[1].words[lane] = upper -% (high & 0xffff) * 100_000_000
+    parts[2].words[lane] = if rest >= 100_000_000 { rest - 100_000_000 } else { rest }
   }
 
-  for i in 0..3 { to_digits(edit pieces[i].words, count) }
+  for i in 0..3 { to_digits(edit parts[i].words, count) }
   for lane in 0..lanes {
-    (high, middle, low) = (pieces[0].words[lane], pieces[1].words[lane], pieces[2].words[lane])
-    pieces[0].set(lane, high, leading_zero_bits(high))
-    pieces[1].set(lane, middle, if high == 0 { leading_zero_bits(middle) } else { 0 })
-    pieces[2].set(
-      lane,
-      low,
-      if high | middle == 0 { leading_zero_bits(low | (1 << 56)) } else { 0 },
-    )
+    (high, middle, low) = (parts[0].words[lane], parts[1].words[lane], parts[2].words[lane])
+    parts[0].set(lane, high, leading_zero_bits(high))
+    parts[1].set(lane, middle, if high == 0 { leading_zero_bits(middle) } else { 0 })
+    parts[2].set(lane, low, if high | middle == 0 { leading_zero_bits(low | (1 << 56)) } else { 0 })
   }
 }
 
-inline fn Pieces.set(edit self, lane: Size, digits: u64, unused_bits: u64) {
+inline fn ShortTexts.set(edit self, lane: Size, digits: u64, unused_bits: u64) {
   @words[lane] = shift_down(digits | ascii_zeros, unused_bits)
   @sizes[lane] = 8 - (unused_bits >> 3)
 }
@@ -120,13 +116,13 @@ inline fn to_digits(edit numbers: [u64; block_size], count: Count) {
   for group in 0..(count + 7) / 8 {
     var row = no_words
     for k in 0..8 { row[k] = numbers[8 * group + k] }
-    digits = eight_digits(row)
+    digits = spell_eight_digits(row)
     for k in 0..8 { numbers[8 * group + k] = digits[k] }
   }
 }
 
 // The values of the eight digits of each number below 1e8. Each step divides by multiplying.
-inline fn eight_digits(numbers: Words) -> Words {
+inline fn spell_eight_digits(numbers: Words) -> Words {
   var halves = no_words, eighths = [u16(0); 32]
   for k in 0..8 {
     // This leaves the quotient by 10,000 in the low half, and the remainder in the high one.

@@ -131,8 +131,8 @@ fn run(options: Options) -> u8 {
   (survey, study) = (options.survey(), options.study())
   Results { census, answers } = survey_and_save(survey, study, files)
 
-  has_breakdown = not study.axes.is_empty() and options.breakdown is none
-  text = report.describe(census, study, answers, has_breakdown)
+  ends_with_breakdown = not study.axes.is_empty() and files.breakdown is none
+  text = report.describe(census, study, answers, ends_with_breakdown)
   files.check_streams()  // Stars may have been saved there during the survey.
   if files.catalog is none { write_stderr(text) } else { io.write_stdout(text) }
   0

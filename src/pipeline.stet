@@ -74,14 +74,14 @@ locked port Spares = Shelf { take_bench, put_bench, take_page, put_page }
 type Tally {
   next_piece: Size = 0,
   next_line: Int,
-  counts: Map<Int, Count> = Map(),  // of the later pieces that were counted early
+  counts: Map<Int, LineCount> = Map(),  // of the later pieces that were counted early
   first_lines: Map<Int, Int> = Map(),
   advanced: tasks.Notify,
 }
 
-type Count { lines: Int, wants_first_line: Bool }
+type LineCount { lines: Int, wants_first_line: Bool }
 
-fn Tally.add(edit self, piece: Size, count: Count) {
+fn Tally.add(edit self, piece: Size, count: LineCount) {
   @counts[piece] = count
   while @counts.swap_remove(@next_piece) is some(next) {
     if next.wants_first_line {
@@ -101,7 +101,7 @@ fn Tally.knows(self, piece: Size) -> Bool { piece < @next_piece }
 locked port Lines = Tally { add, knows, take_first_line }
 
 fn first_line_of(piece: Size, text: [u8], advanced: tasks.Notify) -> Int {
-  Lines.add(piece, Count { lines: pieces.count_newlines(text), wants_first_line: true })
+  Lines.add(piece, LineCount { lines: pieces.count_newlines(text), wants_first_line: true })
   if Lines.take_first_line(piece) is some(line) { return line }
 
   // This is only canceled when another piece has failed, and then that's what is reported.
@@ -248,7 +248,7 @@ fn Job.observe(self, stars: io.File?, take piece: Piece) -> Findings {
       }
     }
 
-    Lines.add(piece.number, Count { lines, wants_first_line: false })
+    Lines.add(piece.number, LineCount { lines, wants_first_line: false })
   } else {
     first_line = first_line_of(piece.number, text, @advanced)
     _ = @survey.observe(@study, @header, text, first_line, edit desk, edit findings)

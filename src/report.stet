@@ -22,9 +22,9 @@ table row_for(truth: Truth) -> (Str, Bool) {
 
 const nothing = "-"
 
-pub fn describe(census: Census, study: Study, answers: Answers, has_breakdown: Bool) -> Text {
+pub fn describe(census: Census, study: Study, answers: Answers, ends_with_breakdown: Bool) -> Text {
   var text = "{counts_table(census.counts)}\n{averages_table(census, study, answers)}"
-  if has_breakdown { text.add("\n{breakdown_table(study, answers)}") }
+  if ends_with_breakdown { text.add("\n{breakdown_table(study, answers)}") }
   text
 }
 

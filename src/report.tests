@@ -1,7 +1,7 @@
 import ./measure { Truths }
 
 fn describe_plain(census: Census) -> Text {
-  describe(census, Study {}, Answers(Study {}), has_breakdown: false)
+  describe(census, Study {}, Answers(Study {}), ends_with_breakdown: false)
 }
 
 test "the bias is the catalog's average minus that of all the stars" {

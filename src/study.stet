@@ -121,8 +121,8 @@ pub fn Notes.add(
   }
 
   (width, start) = (study.averages.size, @values.size)
-  has_breakdown = not study.axes.is_empty()
-  if has_breakdown {
+  has_bins = not study.axes.is_empty()
+  if has_bins {
     rows = study.rows(scene, block, sights, truths)
     for lane, fate in fates { @entries.push(Entry { row: u16(rows[lane]), fate }) }
     @values.grow_by(block.count * width, 0.0)
@@ -132,7 +132,7 @@ pub fn Notes.add(
   for i, name in study.averages {
     values = name.quantity.values(scene, block, sights, truths)
     @means[i] = @means[i].plus(Means.of(values, fates))
-    if has_breakdown {
+    if has_bins {
       for lane in 0..block.count { @values[start + lane * width + i] = values[lane] }
     }
   }
