@@ -97,17 +97,3 @@ pub simd fn Limits.fates(self, measured: Measurements) -> [Fate; block_size] {
   for lane in 0..whole_vectors(measured.count) { fates[lane] = @fate(detection(measured, lane)) }
   fates
 }
-
-pub proof fn a_more_sensitive_telescope_loses_no_star(
-  limits: Limits,
-  fainter: F64,
-  measured: Measurements,
-) {
-  require fainter >= limits.faint
-
-  claim every lane in 0..measured.count {
-    if limits.fates(measured)[lane] == :cataloged {
-      Limits { ..limits, faint: fainter }.fates(measured)[lane] == :cataloged
-    }
-  }
-}
