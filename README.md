@@ -1,14 +1,17 @@
 # Mock Galaxy Survey
 
-`mock-survey` shows how a simulated galaxy's stars would appear to an observer inside it. It turns each star into a sky position, a magnitude and a motion, dims it by a layer of dust, adds repeatable noise and applies a survey's limits. It writes the catalog, and reports why the other stars were missed and how that biases the catalog's averages. It can also break the survey down into bins, average your own columns, and keep them and the true values in the catalog.
+`mock-survey` is for comparing a simulated galaxy with real observations. It shows how the galaxy's stars would appear to an observer inside it, and which of them a telescope would miss.
+
+You give it a CSV file of stars, with their positions, velocities and luminosities. It works out each star's place on the sky, brightness and motion, dims it by a layer of dust, and adds repeatable measurement noise. Then it writes a catalog of the stars that the telescope would see, and reports why the others were missed and how that biases the catalog's averages.
 
 ## Try it
+You need Stet and Python 3. In this folder, these commands build the program, make a toy galaxy of a million stars, and survey it from about where the Sun is.
 
     stet build -o tmp/mock-survey
     python3 demo/galaxy.py 1000000 > tmp/stars.csv
     tmp/mock-survey tmp/stars.csv -o tmp/catalog.csv
 
-It prints:
+The last one saves the catalog in tmp/catalog.csv, and prints this report.
 
 ```text
 Stars                        1,000,000
@@ -139,59 +142,30 @@ Each file is checked before the survey, and again just before it's replaced. The
 - The shell empties the file of a `> stars.csv` before the run starts.
 - `> f 2> f` is allowed, though it writes the report over the start of the catalog. Use `> f 2>&1` instead.
 
-## What's proved
-The proofs are about numbers that have been read, and not yet written. Turning text into numbers and back is only tested, and so is the astronomy: a "true value" here is whatever the program's formulas give, rounding included.
+## What you can rely on
+These rules are meant to hold always, within the limits above. What's *proved* has been checked by Stet for every possible input, and what's *only tested* has been tried on examples and on random inputs.
 
-These hold for every star, even one that's so clearly missed that the program saves time by not measuring it:
+1. **Every star that you supply is either in the catalog or counted under exactly one reason for being missed, or else the run fails.** It's proved that as many stars are read as there are rows, that each star is counted once, and that the counts add up. It's also proved that a row is made for each cataloged star and no other, and that no row with a zero byte is accepted. That a pipe or a small file is read in full, that the rows reach the catalog in order, and that a run fails if its star file changes are only tested.
+2. **A star's noise depends only on its number and the seed.** It's proved that, for the error sizes that you ask for, neither the other stars, their order nor the telescope's limits change it. That each star gets the right number, on any number of cores, and that the noise is Gaussian and independent are only tested.
+3. **Making the telescope more sensitive never removes a star from your catalog.** It's proved that with a fainter `--faint-limit`, a cataloged star is still cataloged, with the same measurements.
+4. **A star is cataloged exactly when what was measured of it is within the survey's limits. Otherwise it counts under the first reason that's true of it.** This is proved, with "at the observer" meaning that its magnitude can't be worked out. That this happens nowhere else is only tested.
+5. **Positions, brightnesses and motions are what the observer would really see, and dust never brightens a star.** The part about dust is proved. The astronomy is only tested, against known values and separate, simple versions of the survey, on up to two million stars.
+6. **The bias that you're shown comes from the missing stars alone.** It's proved that the values in the report's eight usual averages have no noise in them. Working out the averages and the bias is only tested, and so are the rows that `--average` adds.
+7. **A run that fails never leaves a part of a catalog or of a breakdown under that file's name, and no run overwrites your stars or adds to them.** This is proved in part.
+   - It's proved that the catalog and the breakdown are the only files that are written, and that an ordinary catalog file is replaced by a new copy, and never written in place.
+   - It's proved that the catalog's file is checked before the survey, and the breakdown's before it's written. In a run that succeeds, both are checked again after the survey. The check refuses the star file that you named, and any file that it recognizes as stars, unless that's an earlier catalog for `-o`. With piped stars, it refuses any file in which it finds something to lose, apart from an earlier output of the same kind.
+   - Recognizing files and pipes is only tested. So are the checks on standard input, output and error, that the last check comes before the file is replaced, and that a kill, a power cut or a failing disk leaves either the old file or the whole new one.
+8. **Every star is in exactly one row of the breakdown, and each count column adds up to the report's count.** This is proved, and so is that the row is the one for the star's true values. The rows' labels, completeness and averages are only tested.
+9. **No noise or limit changes which bin a star is in.** This is proved.
+10. **Asking for bins or averages never changes the catalog or the report's other figures.** This is only tested, by comparing runs with and without them.
+11. **Each kept cell belongs to the star in whose row it stands, and has no noise in it.** It's proved that kept true values have no noise, and that each row gets the cells that were set aside for its own star. That the right text was set aside is only tested.
+12. **Keeping columns never changes which stars are cataloged, their first eight cells, the report or the breakdown.** It's proved that the same stars are cataloged with the same measurements, and that adding the kept cells changes no other cell. The rest is only tested, by comparing runs.
+13. **A run that succeeds has given you its report.** It's proved that the report was written without an error. That the run doesn't replace the file that takes it is only tested.
 
-- A star is cataloged exactly when its measurements are within the limits. Otherwise it's given the first reason that's true of them. A star counts as "at the observer" when its magnitude can't be worked out, and it's only tested that this happens nowhere else.
-- A fainter `--faint-limit` never removes a star, or changes what's measured of it.
-- A star's noise depends only on its number, the seed and the errors' sizes that you asked for. Neither the other stars nor the limits change it.
-- Dust never brightens a star, in truth or as it's measured.
-- The values that go into the report's eight usual averages are each star's true ones, with no noise.
+### Where all the proofs stop
+- **They cover the program's steps one at a time.** That each step hands the right result to the next is mostly only tested, by running the whole program.
+- **They're about numbers, and not text.** Reading the options, the header and the numbers, naming a bad line, and writing numbers out are only tested.
+- **They take the astronomy as given.** A "true value" is whatever the program's formulas give, rounding included. That distances and speeds are exact on a grid is only tested.
+- **They rely on three bounds that the program enforces on every star,** because the prover can't see into functions such as `exp` and `sin`. Noise is capped at 6.7 times the error, a measured position is held as near to the true one as that much noise allows, and the amount of dust can't be negative. That enforcing these never changes a value is only tested, with the largest noise there is, near the poles and near longitude 0.
 
-The input is cut into pieces, and each piece into blocks of up to 128 stars. In a run that succeeds:
-
-- A file's pieces follow on from each other, and no cut splits a row, as long as nothing changes the file. That a change fails the run is only tested, and so is cutting a pipe or a small file, which Stet's library does.
-- A piece's blocks follow on from each other too. Each has as many stars as its lines have rows, and is surveyed once.
-- No piece has a zero byte. Refusing one in or above the header, and naming its line, are only tested.
-- Each of a block's stars is counted once, under its fate (cataloged, or the reason it was missed), and the counts add up to the total. A row is made for each cataloged star, in order and from its own readings, and for no other.
-- As many pieces are added to the output as were cut. Adding one writes its rows once, and adds its counts once.
-
-These steps are proved one by one, as are those for a block below. Handing each one's result to the next is only tested. That includes gathering the rows that were made, and writing the pieces in the input's order.
-
-In a breakdown:
-
-- Every value belongs in exactly one bin, and is put in that one. A true value that's been rounded to just below an edge goes in the bin below.
-- Each of a block's stars is counted once, in the row of its true values and under the same fate as in the report. No seed, error or limit changes its row.
-- Over the whole run, each fate's column adds up to the report's count, and each row's fates add up to its stars.
-
-With `--keep`:
-
-- Each row gets kept cells once, from its own star's place in the block. That the right text was put in that place is only tested.
-- Kept true values have no noise in them.
-- What's kept doesn't change which of a block's stars get rows, or what's measured of them. Adding a row's kept cells changes none of its other cells, and no earlier row.
-
-For your files:
-
-- The catalog and the breakdown are the only files that are written.
-- If `-o` names a regular file, it's replaced by a new copy, and never written in place.
-- The survey doesn't start until `-o`'s file has passed a check, and the breakdown isn't written until `--breakdown`'s has. In a run that succeeds, both pass it again after the survey. That this comes before they're replaced is only tested.
-- That check refuses the star file that you named. It also refuses any file in which a star file's header was found, unless it's `-o`'s and was recognized as an earlier catalog.
-- If the stars come from `-`, or were found to come from a pipe, it refuses any file that was found to have something to lose, unless that was recognized as an earlier catalog, for `-o`, or an earlier breakdown, for `--breakdown`. All this finding and recognizing is only tested.
-
-**Where the proofs stop.** The prover can't see into `exp`, `ln`, `sin`, `cos` or `atan2`, so the code enforces three facts about their results on every call. Noise is capped at 6.7 errors, a measured position is held to a patch of sky around the true one that allows for that much noise, and the dust's density and column can't be negative. The rules above hold whatever those functions return. That enforcing these never changes a value is only tested.
-
-## What's only tested
-- The astronomy: the formulas for positions, motions, magnitudes and dust, which the claims share with the code. These are compared with known values and with two plain models, one of them in Python and on two million stars.
-- That the cap and the patch change nothing. The tests use stars with the largest noise there is, 6.66 errors, and put each limit exactly where they land. They also close in on the poles and on longitude 0.
-- That the noise is Gaussian and independent, and that the catalog and the line numbers are the same on one core or several, from a file or a pipe.
-- Reading the options, the header, and each row's cells and number into its star. The text of the catalog's rows, adding up the averages, and the report. The vector code that reads and writes numbers is compared with the general code, which handles the unusual ones.
-- Reading names, edges and named columns, and the breakdown's labels, completeness, averages and text. These are compared with the two plain models too, with up to 40,804 bins.
-- That asking for bins or averages changes neither the catalog nor the report's other figures. The claims about each star's fate and row hold whatever is asked, but they start after its cells have been read.
-- Copying a kept cell's text to its star's place in the block, writing a true value with six decimals, and the kept headings. The cells are compared with the two plain models. The first eight cells, the report and the breakdown are compared with those of a run that keeps nothing.
-- That a kill, a power cut or a failing disk leaves the old catalog or breakdown file, or the whole new one.
-- That a breakdown file is recognized as the catalog's under another name.
-- That the search finds a star file's header, or what damage has left of the file, and that a pipe, an earlier breakdown, an earlier catalog and a pipe that comes from it are recognized.
-- That a run is refused if it would write to the file behind standard input, add to a star file through a standard stream, or replace the file that takes its report.
-- That a distance or a speed is exact where a float can hold it, as described above.
+To check all this yourself, run `stet prove --thorough`, and then `stet test --thorough --scripts`.
