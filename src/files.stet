@@ -183,6 +183,14 @@ pub fn PipeCheck.new(
 // Fails if the stars may be coming from the catalog. That can mean reading it all, so it's skipped
 // if the file is as it was when it was last compared.
 pub fn PipeCheck.run(edit self) {
+  // The first comparison is never skipped.
+  claim if succeeds
+      and old @compared is none
+      and old @opening is not none
+      and old @catalog is some(out) {
+    any may_feed(asked, _) returned false { asked == out }
+  }
+
   opening = @opening else return
   path = @catalog else return
   found = io.stat(path)

@@ -106,6 +106,8 @@ fn survey_unless_changed(
   take reader: io.Reader,
   edit sink: Sink,
 ) -> Results {
+  claim if succeeds { result.add_up(job.study) }
+
   results = survey_all(job, stars.file, Source(stars.file, reader), edit sink) catch BadLine(bad) {
     // If the file behind standard input is cut short, all that shows is half a row.
     if stars.file is none { stars.fail_if_changed() }

@@ -197,7 +197,7 @@ fn Input.next(edit self, stars: io.File?) -> Piece? {
   piece
 }
 
-pub type Job { survey: Survey, study: Study, header: Header, advanced: tasks.Notify }
+pub type Job { survey: Survey, pub readonly study: Study, header: Header, advanced: tasks.Notify }
 
 // Fails unless the header has each column that the study names, once.
 pub fn Job.new(survey: Survey, study: Study, take header: Header) -> Job {
